@@ -1,0 +1,51 @@
+// green STREET
+//
+// Shows whether a street's traffic lights work together.
+import cli
+import io
+import screen_io { ScreenIo }
+import terminal
+import extra/term_ui as ui
+import ./app { App }
+import ./street { Street }
+import ./view
+
+// Plots vehicles against the lights that they reach, and suggests small shifts in timing.
+data Options {
+  street: cli.File,  // the street's layout, as JSON
+}
+
+Options is cli.Cli { street as "STREET" }
+
+// How long the program has to finish after a signal such as SIGTERM.
+const time_to_stop = 5s
+
+// Takes over the terminal, runs the view until it ends, and then puts the terminal back.
+fn run_on_screen(edit app: App) -> ui.Ending {
+  (ending, received) = terminal.full_screen(time_to_stop, screen => with ScreenIo = screen.io() {
+    ui.run(edit app, (edit draft, edit provider) => with ui.View = edit provider {
+      view.show(edit draft)
+    })
+  })
+
+  // If a signal stopped the program, it exits by that signal once main has returned.
+  if received is some(signal) { Signals.exit_with_signal(signal) }
+  ending
+}
+
+fn main() -> u8 {
+  options = cli.read<Options>("green") catch e { return cli.report(e) }
+  layout = Street.from_json(io.read(options.street.path())) catch e {
+    return io.report(1, "green: can't read the street: {e}")
+  }
+
+  var app = App.new(layout)
+  ending = run_on_screen(edit app) catch e {
+    return io.report(1, "green: can't use the terminal: {e}")
+  }
+
+  match ending {
+    :quit => 0
+    :interrupted => 130  // as a shell reports Ctrl-C
+  }
+}
