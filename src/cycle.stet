@@ -1,0 +1,99 @@
+// Signal cycles, and how a lamp's changes are cut into them.
+
+// Milliseconds since 1970. The range is far wider than the years that a log can name.
+pub type Time = Int where -(1 << 50) <= it <= 1 << 50
+
+// These are in the order that a cycle shows them.
+pub type Color = red | green | amber
+
+// One round of a lamp. A phase includes its first instant and not its last, so a vehicle that
+// arrives just as the lamp changes meets the new color. A phase that wasn't shown has no length.
+pub data Cycle { start: Time, green_at: Time, amber_at: Time, end: Time }
+  where start <= green_at <= amber_at <= end
+
+pub fn Cycle.length(self) -> Int { @end - @start }
+
+pub fn Cycle.contains(self, at: Time) -> Bool { @start <= at < @end }
+
+// Returns when the phase begins and ends.
+pub fn Cycle.phase(self, color: Color) -> (Time, Time) {
+  match color {
+    :red => (@start, @green_at)
+    :green => (@green_at, @amber_at)
+    :amber => (@amber_at, @end)
+  }
+}
+
+pub fn Cycle.color_at(self, at: Time) -> Color {
+  require @contains(at)
+
+  // The instant is in the phase of that color, and in no other.
+  claim every color: Color {
+    (@phase(color).0 <= at < @phase(color).1) == (color == result)
+  }
+
+  if at < @green_at { :red } else if at < @amber_at { :green } else { :amber }
+}
+
+fn Cycle.empty(at: Time) -> Cycle { Cycle { start: at, green_at: at, amber_at: at, end: at } }
+
+// Returns the cycle as it is once its last phase, of this color, has lasted until `end`.
+fn Cycle.continued(self, color: Color, end: Time) -> Cycle {
+  require @end <= end
+
+  match color {
+    :red => Cycle { start: @start, green_at: end, amber_at: end, end }
+    :green => Cycle { ..self, amber_at: end, end }
+    :amber => Cycle { ..self, end }
+  }
+}
+
+// Each cycle begins where the one before it ends, and no two overlap.
+pub spec fn is_chain(cycles: [Cycle]) -> Bool {
+  (every i in 1..cycles.size { cycles[i - 1].end == cycles[i].start })
+    and every j in 0..cycles.size {
+      every i in 0..j { cycles[i].end <= cycles[j].start }
+    }
+}
+
+// All that one lamp has shown. The last cycle is still running, and is filled in only as far as the
+// change to `color`.
+pub type Lamp { cycles: List<Cycle> = [], color: Color = :red }
+  claim is_chain(@cycles)
+
+pub fn Lamp.new() -> Lamp { Lamp {} }
+
+// Returns false, and does nothing, if the lamp has changed since that time.
+pub fn Lamp.change(edit self, at: Time, color: Color) -> Bool {
+  if @cycles.last() is some(running) {
+    if at < running.end { return false }
+    @cycles[@cycles.size - 1] = running.continued(@color, at)
+  }
+
+  // A cycle normally begins with red, but it begins with green if the log has missed the red.
+  if @cycles.is_empty() or Int(color) < Int(@color) { @cycles.push(Cycle.empty(at)) }
+  @color = color
+  true
+}
+
+// Returns the cycles that cover the instants from `from` to `to`. If the running cycle is one of
+// them, it's taken to last through `to`.
+pub fn Lamp.cycles_between(self, from: Time, to: Time) -> List<Cycle> {
+  claim is_chain(result)
+
+  // Nothing is left uncovered, apart from the time before the lamp's first change.
+  claim if from <= to and @cycles.size > 0 and @cycles[0].start <= to {
+    result.size > 0
+      and result[0].start <= max(from, @cycles[0].start)
+      and result[result.size - 1].end > to
+  }
+
+  end = @cycles.partition_point(cycle => cycle.start <= to)
+  if end == 0 or to < from { return [] }
+
+  first = @cycles[..end - 1].partition_point(cycle => cycle.end <= from)
+  var found = copy @cycles[first..end]
+  last = @cycles[end - 1]
+  if last.end <= to { found[found.size - 1] = last.continued(@color, to + 1) }
+  found
+}
