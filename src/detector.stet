@@ -1,0 +1,91 @@
+// A vehicle detector's readings, and whether they can be trusted.
+import ./cycle { Time }
+
+// A queue can stand on a detector for a whole red, but hardly for longer than this.
+const longest_on_ms = 180_000
+
+// Real traffic can't turn a detector on this many times in so short a time.
+const chatter_readings = 10
+pub const chatter_ms = 5_000
+
+// One vehicle, if the detector is sound. `off` is none while the detector is still on.
+pub data Reading { on: Time, off: Time? }
+
+pub table Fault | description: Str {
+  stuck_on      | "stuck on"
+  chattering    | "chattering"
+}
+
+// A reading is pending until the detector turns off, since it may yet turn out to be stuck.
+pub type Trust = sound | pending | stuck
+
+// A vehicle at the stop line.
+pub data Arrival { at: Time, trust: Trust }
+
+pub type Detector { readings: List<Reading> = [] }
+
+pub fn Detector.new() -> Detector { Detector {} }
+
+// Returns false, and does nothing, if the detector has changed since that time. A report of the
+// state that it's already in isn't another vehicle.
+pub fn Detector.switch(edit self, at: Time, is_on: Bool) -> Bool {
+  if edit @readings.last() is some(last) {
+    if at < (last.off else last.on) { return false }
+    if last.off is none {
+      if not is_on { last.off = at }
+      return true
+    }
+  }
+
+  if is_on { @readings.push(Reading { on: at, off: none }) }
+  true
+}
+
+// Returns the readings that touch this period, and enough on each side to recognize chatter that
+// crosses its edge.
+pub fn Detector.readings_near(self, from: Int, to: Int) -> [Reading] {
+  end = @readings.partition_point(reading => reading.on <= to + chatter_ms)
+  first = @readings[..end].partition_point(reading => {
+    reading.off is some(off) and off < from - chatter_ms
+  })
+
+  @readings[first..end]
+}
+
+// The detector stayed on for over three minutes, or turned on ten times within five seconds.
+pub spec fn is_stuck(readings: [Reading], now: Time) -> Bool {
+  (any reading in readings { (reading.off else now) - reading.on > 180_000 })
+    or any i in 9..readings.size { readings[i].on - readings[i - 9].on <= 5_000 }
+}
+
+pub fn find_fault(readings: [Reading], now: Time) -> Fault? {
+  claim (result is not none) == is_stuck(readings, now)
+
+  if readings.any(reading => (reading.off else now) - reading.on > longest_on_ms) {
+    return :stuck_on
+  }
+
+  for last in chatter_readings - 1..readings.size {
+    if readings[last].on - readings[last + 1 - chatter_readings].on <= chatter_ms {
+      return :chattering
+    }
+  }
+
+  none
+}
+
+// Returns an arrival for each reading, `lead_ms` after the detector turned on. A fault spoils all
+// of the readings, since a failing detector often seems to recover between its spells.
+pub fn to_arrivals(readings: [Reading], lead_ms: Size, now: Time) -> List<Arrival> {
+  claim result.size == readings.size
+  claim every i, arrival in result {
+    arrival.at == readings[i].on + lead_ms
+      and (arrival.trust is :sound) == (not is_stuck(readings, now) and readings[i].off is not none)
+  }
+
+  has_fault = find_fault(readings, now) is not none
+  readings.map(reading => Arrival {
+    at: reading.on + lead_ms,
+    trust: if has_fault { :stuck } else if reading.off is none { :pending } else { :sound },
+  })
+}
