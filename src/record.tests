@@ -1,0 +1,42 @@
+import ./entry { Event }
+import ./samples { high_street }
+
+fn record_of(events: [(Time, Event)]) -> Record {
+  var kept = Record.new(high_street())
+  for (at, event) in events { kept.add(Entry { at, junction: 0, event }) }
+  kept
+}
+
+fn priorities_of(switches: [(Time, Bool)]) -> List<(Time, Time?)> {
+  kept = record_of(switches.map(((at, is_on)) => (at, Event.priority(is_on))))
+  kept.junctions[0].priorities().map(spell => (spell.from, spell.to))
+}
+
+test "different lamps and detectors needn't be in order with each other" {
+  kept = record_of([
+    (50, :lamp(:onward, :red)),
+    (40, :lamp(:back, :red)),
+    (30, :detector(:onward, "1", true)),
+    (20, :detector(:onward, "2", true)),
+  ])
+  expect kept.span == (20, 50) and kept.junctions[0].latest == 50
+  expect kept.junctions[1].latest is none
+}
+
+test "a lamp or a detector that goes back in time is refused" {
+  expect record_of([(50, :lamp(:back, :red)), (49, :lamp(:back, :green))]) fails :out_of_order
+  expect record_of([
+    (50, :detector(:back, "1", true)),
+    (49, :detector(:back, "1", false)),
+  ]) fails :out_of_order
+}
+
+test "priority lasts from its first on to its off" {
+  expect priorities_of([(10, true), (20, true), (30, false), (40, true)]) == [(10, 30), (40, none)]
+}
+
+test "priority that's late or unpaired is still kept" {
+  expect priorities_of([(30, false)]) == [(30, 30)]
+  expect priorities_of([(30, false), (10, true)]) == [(10, 30)]
+  expect priorities_of([(90, true), (10, true), (20, false)]) == [(10, 20), (90, none)]
+}
