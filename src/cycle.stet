@@ -97,3 +97,13 @@ pub fn Lamp.cycles_between(self, from: Time, to: Time) -> List<Cycle> {
   if last.end <= to { found[found.size - 1] = last.continued(@color, to + 1) }
   found
 }
+
+// An instant that a chain covers is in exactly one of its cycles.
+pub proof fn is_in_one_cycle(cycles: [Cycle], at: Time) {
+  require is_chain(cycles), cycles.size > 0
+
+  claim cycles.count(cycle => cycle.start <= at < cycle.end)
+    == if cycles[0].start <= at < cycles[cycles.size - 1].end { 1 } else { 0 }
+
+  if cycles.size > 1 { is_in_one_cycle(cycles[..cycles.size - 1], at) }
+}

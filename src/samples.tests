@@ -1,8 +1,48 @@
 // Inputs that the tests of several modules share.
-import ./street { Street }
+import ./cycle { Color }
+import ./entry { Entry, Event }
+import ./record { Record }
+import ./street { Direction, Street }
 
 pub const street_json = `{"name": "High Street", "onward": "East", "back": "West", "junctions": [`
   + `{"name": "Mill"}, {"name": "Church", "travel_seconds": 30},`
   + `{"name": "Park", "travel_seconds": 20, "detector_seconds": 4}]}`
 
 pub fn high_street() -> Street { Street.from_json(street_json) }
+
+// Ten cycles of 60 s at every junction: red for 30 s, green for 27 s and amber for 3 s. The
+// eleventh has reached its green.
+pub fn steady_lamps() -> List<Entry> {
+  var entries = List<Entry>()
+  for junction in 0..3 {
+    for direction in Direction.all {
+      for start in 0..=600 by 60 {
+        for (second, color) in [(0, Color.red), (30, Color.green), (57, Color.amber)] {
+          if start + second <= 630 {
+            entries.push(at_second(start + second, junction, :lamp(direction, color)))
+          }
+        }
+      }
+    }
+  }
+
+  entries
+}
+
+pub fn at_second(second: Int, junction: Size, event: Event) -> Entry {
+  Entry { at: second * 1000, junction, event }
+}
+
+// A vehicle that crosses a detector at this second.
+pub fn vehicle(second: Int, junction: Size, direction: Direction, lane: Str = "1") -> List<Entry> {
+  [
+    Entry { at: second * 1000, junction, event: :detector(direction, lane, true) },
+    Entry { at: second * 1000 + 300, junction, event: :detector(direction, lane, false) },
+  ]
+}
+
+pub fn record_of(entries: [Entry]) -> Record {
+  var kept = Record.new(high_street())
+  for each in entries.sorted_by(each => each.at) { kept.add(each) }
+  kept
+}

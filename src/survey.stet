@@ -1,0 +1,200 @@
+// Places an approach's arrivals in its cycles, and decides which of them may count toward advice.
+import ./cycle { Cycle, Time, is_chain }
+import ./detector { Arrival, Fault }
+import ./record { ApproachRecord, Priority, Record }
+import ./street { Approach, Street }
+
+// A cycle is irregular if its length is further than this from the usual one.
+const tolerance_percent = 10
+
+// It includes both ends.
+pub data Period { from: Time, to: Time }
+
+// Whether a cycle counts, or why it doesn't.
+pub type Status = counted | priority | after_priority | unfinished | old_timing | irregular
+
+pub data Row { cycle: Cycle, status: Status, arrivals: List<Arrival> }
+
+pub data Survey {
+  rows: List<Row>,
+  // A cycle of the usual length, if any cycle could count.
+  usual: Cycle?,
+  faults: List<(Text, Fault)>,
+  // Vehicles that came before the lamp's first report, and so met no known color.
+  unplaced: Size,
+}
+
+// A cycle that counts, and when its vehicles arrived. Advice is worked out from these alone.
+pub data Sample { cycle: Cycle, times: List<Time> }
+
+// What a cycle is judged by.
+data Conditions {
+  // A cycle has to lie within this to be whole, and to have had its readings checked for chatter.
+  settled: Period,
+  priorities: List<Priority>,
+  // When traffic may be arriving from a cycle that priority interrupted at the junction before.
+  disturbances: List<Priority>,
+  timing_since: Time?,
+}
+
+pub fn of_approach(kept: Record, layout: Street, approach: Approach, period: Period) -> Survey {
+  claim every row in result.rows {
+    if row.status is :counted {
+      not is_interrupted(row.cycle, kept.junctions[approach.junction].priorities())
+    }
+  }
+
+  junction = kept.junctions[approach.junction]
+  now = junction.latest else return Survey { rows: [], usual: none, faults: [], unplaced: 0 }
+  known = Period { from: period.from, to: min(period.to, now) }
+  conditions = Conditions {
+    settled: Period { from: known.from, to: min(known.to, now - detector.chatter_ms) },
+    priorities: junction.priorities(),
+    disturbances: disturbances(kept, layout, approach, period),
+    timing_since: timing_since(kept, layout, approach, period.to),
+  }
+
+  lead_ms = layout.junctions[approach.junction].detector_seconds * 1000
+  (arrivals, faults) = read_detectors(kept.approach(approach), known, lead_ms, now)
+  cycles = kept.approach(approach).lamp.cycles_between(known.from, known.to)
+  usual = usual_cycle(cycles, conditions)
+  Survey {
+    rows: place(cycles, arrivals, conditions, usual),
+    usual,
+    faults,
+    unplaced: arrivals.count(arrival => cycles.is_empty() or arrival.at < cycles[0].start),
+  }
+}
+
+pub fn Survey.samples(self) -> List<Sample> {
+  // Only cycles that count get through, and of their arrivals, only the sound ones.
+  claim every sample in result {
+    any row in @rows {
+      row.status is :counted
+        and row.cycle == sample.cycle
+        and every at in sample.times { row.arrivals.has(Arrival { at, trust: :sound }) }
+    }
+  }
+
+  claim result.size == @rows.count(row => row.status is :counted)
+
+  @rows.filter(row => row.status is :counted).map(row => Sample {
+    cycle: row.cycle,
+    times: row.arrivals.filter(arrival => arrival.trust is :sound).map(arrival => arrival.at),
+  })
+}
+
+fn place(cycles: [Cycle], arrivals: [Arrival], conditions: Conditions, usual: Cycle?) -> List<Row> {
+  proved require is_chain(cycles)
+
+  // Each cycle has a row, with just the arrivals that fall in it. By `is_in_one_cycle`, that puts
+  // each arrival in one row.
+  claim result.size == cycles.size
+  claim every i, row in result {
+    row.cycle == cycles[i]
+      and row.arrivals == arrivals.filter(each => cycles[i].start <= each.at < cycles[i].end)
+  }
+
+  cycles.map(each => Row {
+    cycle: each,
+    status: obstacle(each, conditions)
+      else (if is_usual(each, usual) { :counted } else { :irregular }),
+    arrivals: arrivals.filter(arrival => each.contains(arrival.at)),
+  })
+}
+
+// Returns the arrivals in this period, and the detectors that are faulty in it.
+fn read_detectors(
+  source: ApproachRecord,
+  period: Period,
+  lead_ms: Size,
+  now: Time,
+) -> (List<Arrival>, List<(Text, Fault)>) {
+  var arrivals = List<Arrival>(), faults = List<(Text, Fault)>()
+  for name, sensor in source.detectors {
+    readings = sensor.readings_near(period.from - lead_ms, period.to - lead_ms)
+    arrivals.append(detector.to_arrivals(readings, lead_ms, now))
+    if detector.find_fault(readings, now) is some(fault) { faults.push((name, fault)) }
+  }
+
+  arrivals.retain(arrival => period.from <= arrival.at <= period.to)
+  (arrivals, faults)
+}
+
+// Priority was on at some instant of the cycle.
+spec fn is_interrupted(subject: Cycle, priorities: [Priority]) -> Bool {
+  any spell in priorities {
+    not (spell.from >= subject.end or spell.to is some(to) and to < subject.start)
+  }
+}
+
+fn overlaps(subject: Cycle, spell: Priority) -> Bool {
+  spell.from < subject.end and (spell.to else subject.start) >= subject.start
+}
+
+// Returns what keeps a cycle from counting, apart from its length.
+fn obstacle(subject: Cycle, conditions: Conditions) -> Status? {
+  claim (result == :priority) == is_interrupted(subject, conditions.priorities)
+  claim result != :counted
+
+  if conditions.priorities.any(spell => overlaps(subject, spell)) {
+    :priority
+  } else if conditions.disturbances.any(spell => overlaps(subject, spell)) {
+    :after_priority
+  } else if subject.start < conditions.settled.from or subject.end > conditions.settled.to {
+    :unfinished
+  } else if conditions.timing_since is some(since) and subject.start < since {
+    :old_timing
+  } else if not (subject.start < subject.green_at < subject.amber_at) {
+    :irregular
+  } else {
+    none
+  }
+}
+
+// Returns the median by length. Cycles that can't count have no say in it.
+fn usual_cycle(cycles: [Cycle], conditions: Conditions) -> Cycle? {
+  candidates = cycles
+    .filter(each => obstacle(each, conditions) is none)
+    .sorted_by(each => (each.length(), each.green_at - each.start))
+  candidates.get((candidates.size - 1) / 2)
+}
+
+// This leaves out a controller's recovery from priority, and a cycle that spans a gap in the log.
+fn is_usual(subject: Cycle, usual: Cycle?) -> Bool {
+  usual is some(typical)
+    and (subject.length() - typical.length()).abs() * 100 <= typical.length() * tolerance_percent
+}
+
+// Returns each spell of priority at the junction before, and each cycle that it interrupted there,
+// prolonged by the drive from there.
+fn disturbances(
+  kept: Record,
+  layout: Street,
+  approach: Approach,
+  period: Period,
+) -> List<Priority> {
+  source = layout.before(approach) else return []
+  travel_ms = layout.travel_ms(source.junction, approach.junction)
+  spells = kept.junctions[source.junction].priorities()
+  interrupted = kept.approach(source).lamp
+    .cycles_between(period.from - travel_ms, period.to)
+    .filter(each => spells.any(spell => overlaps(each, spell)))
+    .map(each => Priority { from: each.start, to: each.end - 1 })
+
+  (spells + interrupted).map(spell => Priority { ..spell, to: spell.to.map(to => to + travel_ms) })
+}
+
+// Returns when the timing last changed, here or for the traffic that comes from the junction
+// before.
+fn timing_since(kept: Record, layout: Street, approach: Approach, until: Time) -> Time? {
+  var changes = kept.junctions[approach.junction].timing_changes.filter(at => at <= until)
+  if layout.before(approach) is some(source) {
+    travel_ms = layout.travel_ms(source.junction, approach.junction)
+    for at in kept.junctions[source.junction].timing_changes {
+      if at <= until { changes.push(at + travel_ms) }
+    }
+  }
+
+  changes.max()
+}

@@ -1,0 +1,100 @@
+import ./entry { Entry }
+import ./samples { at_second, high_street, record_of, steady_lamps, vehicle }
+import ./street { Direction }
+
+const whole = Period { from: 0, to: 700_000 }
+
+fn survey_of(
+  entries: [Entry],
+  junction: Size = 1,
+  direction: Direction = :onward,
+  period: Period = whole,
+) -> Survey {
+  of_approach(record_of(entries), high_street(), Approach { junction, direction }, period)
+}
+
+// Returns the second at which each cycle with this status starts.
+fn Survey.starts(self, status: Status) -> List<Int> {
+  @rows.filter(row => row.status == status).map(row => row.cycle.start / 1000)
+}
+
+fn Survey.counted_seconds(self) -> List<Int> {
+  @samples().flat_map(sample => sample.times.map(at => at / 1000))
+}
+
+fn priority_at(junction: Size, from: Int, to: Int) -> List<Entry> {
+  [at_second(from, junction, :priority(true)), at_second(to, junction, :priority(false))]
+}
+
+test "an arrival at the instant of a change goes with the new cycle, whichever line is first" {
+  car = vehicle(60, 1, :onward)
+  found = survey_of(each(steady_lamps() + car, car + steady_lamps()))
+  expect found.rows[0].arrivals.is_empty() and found.rows[1].arrivals.size == 1
+}
+
+test "a vehicle arrives some time after it crosses a detector that's set back" {
+  expect survey_of(steady_lamps() + vehicle(58, 2, :onward), 2).counted_seconds() == [62]
+}
+
+test "a vehicle from before the lamp's first report is set apart" {
+  found = survey_of(steady_lamps() + vehicle(-5, 1, :onward), period: Period { from: -9000, to: 0 })
+  expect found.unplaced == 1 and found.rows[0].arrivals.is_empty()
+}
+
+test "a cycle counts only if it's wholly in the period, and ended five seconds ago" {
+  expect survey_of(steady_lamps()).starts(:unfinished) == [600]
+  cut = survey_of(steady_lamps(), period: Period { from: 1, to: 179_999 })
+  expect cut.starts(:unfinished) == [0, 120] and cut.starts(:counted) == [60]
+
+  early = steady_lamps().filter(line => line.at <= 600_000)
+  expect survey_of(early + vehicle(604, 1, :back)).starts(:unfinished) == [540, 600]
+  expect survey_of(early + vehicle(605, 1, :back)).starts(:unfinished) == [600]
+}
+
+test "priority takes out each cycle that it touches, in both directions" {
+  found = survey_of(steady_lamps() + priority_at(1, 119, 180), direction: each(Direction.all))
+  expect found.starts(:priority) == [60, 120, 180]
+  expect survey_of(steady_lamps() + [at_second(500, 1, :priority(true))]).starts(:priority)
+    == [480, 540, 600]
+}
+
+test "priority also takes out the cycles that its traffic reaches at the next junction" {
+  entries = steady_lamps() + priority_at(0, 130, 135)
+  expect survey_of(entries).starts(:after_priority) == [120, 180]
+  expect survey_of(entries, direction: :back).starts(:after_priority).is_empty()
+}
+
+test "cycles from before a change of timing don't count, here or at the next junction" {
+  entries = steady_lamps() + [at_second(120, 0, :timing_change)]
+  expect survey_of(entries, 0).starts(:old_timing) == [0, 60]
+  expect survey_of(entries, 1).starts(:old_timing) == [0, 60, 120]
+  expect survey_of(entries, 0, period: Period { from: 0, to: 119_000 }).starts(:counted) == [0]
+}
+
+test "a gap in the log, or a missing green, makes a cycle irregular" {
+  gap = steady_lamps().filter(line => not (130_000 < line.at < 250_000))
+  expect survey_of(gap).starts(:irregular) == [120]
+  expect survey_of(steady_lamps().filter(line => line.at != 90_000)).starts(:irregular) == [60]
+}
+
+test "a stuck detector's readings are all left out, and its neighbor's are kept" {
+  stuck = vehicle(10, 1, :onward, "2") + [at_second(100, 1, :detector(:onward, "2", true))]
+  found = survey_of(steady_lamps() + stuck + vehicle(20, 1, :onward))
+  expect found.counted_seconds() == [20] and found.faults == [("2", Fault.stuck_on)]
+}
+
+test "a reading doesn't count while its detector is still on" {
+  found = survey_of(steady_lamps() + [at_second(500, 1, :detector(:onward, "1", true))])
+  expect found.counted_seconds().is_empty() and found.faults.is_empty()
+}
+
+type Second = Int where 0 <= it <= 625
+
+test "every vehicle is in one row" (seconds: List<Second>, lost_changes: List<Second>) {
+  lamps =
+    steady_lamps().filter(line => line.at == 0 or lost_changes.all(lost => lost != line.at / 1000))
+  cars = Set.of(seconds).keys().sorted()
+  found = survey_of(lamps + cars.flat_map(second => vehicle(second, 1, :onward)))
+  expect found.rows.flat_map(row => row.arrivals.map(arrival => arrival.at / 1000)) == cars
+  expect found.rows.all(row => row.arrivals.all(arrival => row.cycle.contains(arrival.at)))
+}
