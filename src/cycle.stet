@@ -35,6 +35,33 @@ pub fn Cycle.color_at(self, at: Time) -> Color {
   if at < @green_at { :red } else if at < @amber_at { :green } else { :amber }
 }
 
+// Returns the same cycle, this many milliseconds later.
+pub fn Cycle.shifted(self, ms: Int) -> Cycle {
+  // Every phase moves by the same amount, so each keeps its length and its place in the order.
+  claim every color: Color {
+    result.phase(color).0 == @phase(color).0 + ms and result.phase(color).1 == @phase(color).1 + ms
+  }
+
+  Cycle { start: @start + ms, green_at: @green_at + ms, amber_at: @amber_at + ms, end: @end + ms }
+}
+
+// Returns the color at any time, had the lamp run this one cycle over and over.
+pub fn Cycle.repeating_color(self, at: Time) -> Color {
+  require @start < @end
+
+  claim if @contains(at) { result == @color_at(at) }
+
+  @color_at(@start + (at - @start).floor_mod(@length()))
+}
+
+// Whatever the lamp showed, the shifted lamp shows just that much later.
+pub proof fn shift_only_delays(cycle: Cycle, ms: Time, at: Time, later: Time) {
+  require cycle.start < cycle.end, later == at + ms
+  require -(1 << 50) <= cycle.start + ms, cycle.end + ms <= 1 << 50
+
+  claim cycle.shifted(ms).repeating_color(later) == cycle.repeating_color(at)
+}
+
 fn Cycle.empty(at: Time) -> Cycle { Cycle { start: at, green_at: at, amber_at: at, end: at } }
 
 // Returns the cycle as it is once its last phase, of this color, has lasted until `end`.

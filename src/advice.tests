@@ -1,0 +1,85 @@
+import ./cycle { Cycle }
+
+// Cycles that are red for 30 s and then green until a 3 s amber, with vehicles at these seconds.
+fn leg_with(seconds: [Int], is_next: Bool = false, cycles: Size = 10, length: Int = 60) -> Leg {
+  samples = List.filled_by(cycles, i => {
+    start = i * length * 1000
+    end = start + length * 1000
+    Sample {
+      cycle: Cycle { start, green_at: start + 30_000, amber_at: end - 3000, end },
+      times: seconds.map(second => start + second * 1000),
+    }
+  })
+
+  Leg {
+    approach: Approach { junction: if is_next { 1 } else { 0 }, direction: :onward },
+    is_next,
+    samples,
+  }
+}
+
+fn advice_for(legs: [Leg]) -> Advice { advise(legs, try_shifts(legs)) }
+
+test "the smallest shift that catches a bunch is suggested" {
+  expect advice_for([leg_with([24, 26, 28])]) == :shift(-6)
+  expect advice_for([leg_with([57, 59, 2])]) == :shift(6)
+}
+
+test "traffic that already meets green, or is spread evenly, needs no shift" {
+  expect advice_for([leg_with([35, 40, 45])]) == :keep
+  expect advice_for([leg_with(List.filled_by(60, second => second))]) == :keep
+}
+
+test "a shift isn't suggested if the other direction would lose more" {
+  expect advice_for([leg_with([25]), leg_with([55, 56])]) == :keep
+}
+
+test "an earlier green sends traffic to the next junction earlier" {
+  expect advice_for([leg_with([25]), leg_with([31, 32], is_next: true)]) == :keep
+  expect advice_for([leg_with([45]), leg_with([27], is_next: true)]) == :shift(3)
+}
+
+test "a gain that chance could explain isn't suggested" {
+  expect advice_for([leg_with([29], cycles: 8)]) == :keep
+  expect advice_for([leg_with([29], cycles: 9)]) == :shift(-1)
+}
+
+test "a leg with fewer cycles weighs as much by the hour" {
+  expect effect_on(leg_with([29], cycles: each(5, 20)), -1).hourly_gain() == 60
+}
+
+test "there's no advice if a leg can't be seen" {
+  unseen = each(leg_with([40], is_next: true, cycles: 4), leg_with([], is_next: true))
+  expect advice_for([leg_with([24, 26, 28]), unseen]) == :too_little_data(unseen.approach)
+}
+
+test "there's no advice between junctions whose cycles differ" {
+  expect advice_for([leg_with([28]), leg_with([45], is_next: true, length: 62)]) == :out_of_step
+  expect advice_for([leg_with([28]), leg_with([45], is_next: true, length: 61)]) == :shift(-2)
+}
+
+type Second = Int where 0 <= it < 60
+
+test "an estimate agrees with turning a dial of the cycle's seconds" (
+  seconds: List<Second>,
+  shift: Shift,
+  is_next: Bool,
+) {
+  dial = "r".repeat(30) + "g".repeat(27) + "aaa"
+
+  // Here the dial turns under the vehicles. At the next junction, the vehicles move around it.
+  turned = if shift >= 0 {
+    dial[60 - shift..] + dial[..60 - shift]
+  } else {
+    dial[-shift..] + dial[..-shift]
+  }
+
+  after = seconds.count(second => {
+    'g' == if is_next { dial[(second + shift + 60) % 60] } else { turned[second] }
+  })
+
+  found = effect_on(leg_with(seconds.map(second => Int(second)), is_next, cycles: 2), shift)
+  expect found.vehicles == 2 * seconds.size
+  expect found.on_green == 2 * seconds.count(second => dial[second] == 'g')
+  expect found.on_green + found.gained - found.lost == 2 * after
+}
