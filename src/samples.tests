@@ -46,3 +46,20 @@ pub fn record_of(entries: [Entry]) -> Record {
   for each in entries.sorted_by(each => each.at) { kept.add(each) }
   kept
 }
+
+// Steady lamps, and two vehicles in each cycle on every approach. They all meet green, except those
+// that go onward at Church, which are up to 6 s early.
+pub fn early_at_church() -> List<Entry> {
+  var entries = steady_lamps()
+  for start in 0..600 by 60 {
+    for junction in 0..3 {
+      for direction in Direction.all {
+        first = if junction == 1 and direction is :onward { 24 } else { 40 }
+        entries += vehicle(start + first, junction, direction)
+        entries += vehicle(start + first + 2, junction, direction)
+      }
+    }
+  }
+
+  entries
+}
