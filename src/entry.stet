@@ -21,6 +21,7 @@ pub table Problem   | description: Str {
   unknown_direction | "the street has no such direction"
   bad_event         | "its event is unknown or has the wrong fields"
   out_of_order      | "it's older than the last from its source"
+  ahead             | "its time is far ahead of the lines around it"
 }
 
 // Returns none for a blank line or a comment.

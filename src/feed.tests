@@ -1,0 +1,49 @@
+import ./samples { high_street }
+
+const good = """
+  1970-01-01T00:00:00Z,Mill,red,East
+  1970-01-01T00:00:10Z,Mill,on,East,1
+  1970-01-01T00:00:11Z,Mill,off,East,1
+
+  """
+
+const green = "1970-01-01T00:00:30Z,Mill,green,East\n"
+const far_ahead = "2970-01-01T00:00:20Z,Mill,green,East\n"
+
+fn feed_of(pieces: [[u8]]) -> Feed {
+  var reader = Feed.new(high_street())
+  for piece in pieces { reader.push(piece, high_street()) }
+  reader
+}
+
+test "it doesn't matter where the bytes are cut" {
+  at = each(0..good.size)
+  expect feed_of([good[..at], good[at..]]) == feed_of([good])
+}
+
+test "a line waits for its line break" {
+  expect feed_of([good, green.trim()]).kept.span == (0, 11_000)
+  expect feed_of([good, green]).kept.span == (0, 30_000)
+}
+
+test "a line that can't be used is counted, and the rest are still read" {
+  reader = feed_of([good, "nonsense\n", "1970-01-01T00:00:05Z,Mill,on,East,1\n", green])
+  expect reader.skipped == 2
+  expect reader.last_skip == Skip { line_number: 5, problem: :out_of_order }
+  expect reader.kept == feed_of([good, green]).kept
+}
+
+test "one line from the far future is skipped, even if it's the first" {
+  expect feed_of([good, far_ahead, green]).last_skip == Skip { line_number: 4, problem: :ahead }
+  expect feed_of([good, far_ahead, green]).kept == feed_of([good, green]).kept
+  expect feed_of([far_ahead, good]).kept == feed_of([good]).kept
+}
+
+test "a log may resume after a long gap" {
+  reader = feed_of([good, good.replace("T00", "T05")])
+  expect reader.skipped == 0 and reader.kept.span == (0, 18_011_000)
+}
+
+test "no bytes keep the lines after them from being read" (noise: List<u8>) {
+  expect feed_of([good, noise, "\n", green]).kept.span == (0, 30_000)
+}
