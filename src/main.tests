@@ -1,51 +1,78 @@
-// These tests run the real main on a fake terminal. Time is simulated, so waiting takes no time.
-import sockets { FakeSignals }
-import system { FakeDisk, FakeEnv, FakeLog, FakeStdin, FakeStdout }
-import unix { FakeTerminal }
-import ./samples { street_json }
+// These tests run the real main on a simulated machine, where waiting takes no time.
+import extra/tui
+import server/scenarios {
+  HostProcess, becomes_true, main_host, run_command, start_command, write_file,
+}
+import ./samples { early_at_church, log_of, street_json }
 
-fn disk_with_street() -> FakeDisk {
-  var disk = FakeDisk.new()
-  disk.files["street.json"] = copy street_json.bytes
-  disk
+fn screen(program: HostProcess) -> Text {
+  var pane = tui.Pane.new(80, 24, 0)
+  _ = pane.push(program.terminal_output().bytes)
+  pane.frame(0).text()
 }
 
-with Env = FakeEnv { vars: Map(), arguments: ["street.json"] },
-  Fs, Disk = disk_with_street(),
-  Log = FakeLog.new(),
-  Signals = FakeSignals.new(),
-  Stdin = FakeStdin { input: [], stays_open: true },
-  Stdout, Console = FakeStdout.new(),
-  Terminal = FakeTerminal.new()
-
-test "q quits, and the terminal is put back" {
-  // If the q were lost, the program would rightly keep running.
-  run_as_written()
-  Stdin.after(2s, "q")
-  expect main() == 0 and Terminal.mode is :normal
-  expect Stdout.out.contains("Church")
+fn soon_shows(program: HostProcess, expected: Str) -> Bool {
+  becomes_true(2s, () => screen(program).contains(expected))
 }
 
-test "Ctrl-C isn't a success" {
-  run_as_written()
-  Stdin.after(1s, "\x03")
-  expect main() == 130
+fn start_following(log: Str) -> HostProcess {
+  write_file("street.json", street_json)
+  write_file("log.csv", log)
+  start_command("street.json log.csv", has_terminal: true)
 }
 
-test "the terminal is put back after SIGTERM" {
-  run_as_written()  // If the signal were lost, the program would rightly keep running.
-  Signals.after(1s, :term)
-  _ = main()
-  expect Terminal.mode is :normal and Signals.exit_signal == :term
+test "the screen follows a log as it grows, until q" with scenarios {
+  scenarios.run(main, autostart: false, () => {
+    log = log_of(early_at_church())
+    program = start_following(log[..log.size / 4])
+    expect soon_shows(program, "too little data")
+    write_file("log.csv", log)
+    expect soon_shows(program, "6 s earlier") and not screen(program).contains("skipped")
+    program.type_text("q")
+    expect program.wait_for_exit(1s) == 0
+  })
 }
 
-test "it says so if there's no terminal" {
-  Terminal.attached = false
-  expect main() == 1 and Log.lines.any(line => line.contains("can't use the terminal"))
+test "a log that's rotated is read afresh" with scenarios {
+  scenarios.run(main, autostart: false, () => {
+    program = start_following(log_of(early_at_church()))
+    expect soon_shows(program, "6 s earlier")
+    main_host().edit_disk(disk => { _ = disk.files.swap_remove("log.csv") })
+    expect soon_shows(program, "Can't read the log")
+    write_file("log.csv", "")
+    expect soon_shows(program, "Waiting for") and not screen(program).contains("Can't read")
+  })
 }
 
-test "a street file that isn't valid is reported before the screen opens" {
-  run_as_written()
-  Fs.files["street.json"] = copy "[]".bytes
-  expect main() == 1 and Log.lines.any(line => line.contains("can't read the street"))
+test "Ctrl-C isn't a success" with scenarios {
+  scenarios.run(main, autostart: false, () => {
+    program = start_following("")
+    expect soon_shows(program, "High Street")
+    program.type_text("\x03")
+    expect program.wait_for_exit(1s) == 130
+  })
+}
+
+test "the terminal is put back after SIGTERM" with scenarios {
+  scenarios.run(main, autostart: false, () => {
+    program = start_following("")
+    expect soon_shows(program, "High Street")
+    program.signal(:term)
+    expect program.wait_for_exit(1s) == 143 and not screen(program).contains("High Street")
+  })
+}
+
+test "what keeps the screen from opening is reported" with scenarios {
+  scenarios.run(main, autostart: false, () => {
+    write_file("street.json", street_json)
+    write_file("log.csv", "")
+    for (arguments, message) in [
+      ("log.csv log.csv", "can't read the street"),
+      ("street.json other.csv", "can't read the log"),
+      ("street.json log.csv", "can't use the terminal"),
+    ] {
+      outcome = run_command(arguments)
+      expect outcome.exit_code == 1 and outcome.stderr.contains(message)
+    }
+  })
 }

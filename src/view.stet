@@ -2,15 +2,84 @@
 import extra/term_ui as ui
 import extra/tui { Style }
 import ./app { App }
+import ./report { Report }
+import ./street { Approach, Direction }
+import ./words
+
+const bold = Style { bold: true }
+const warning = Style { color: :yellow }
 
 // This runs again after every key or timer, so the state changes only inside a handler.
-pub fn show(edit app: App) {
-  ui.label(app.street.name, style: Style { bold: true })
-  for at, junction in app.street.junctions {
-    ui.label(junction.name, style: Style { reverse: at == app.selected })
+pub fn show(edit state: App) {
+  heading(state)
+  if state.report is some(current) {
+    chosen = junction_table(state, current)
+    state.select(chosen)
+  } else {
+    ui.label("Waiting for the log's first lines.")
   }
 
-  if ui.is_pressed(:up) { app.move_selection(-1) }
-  if ui.is_pressed(:down) { app.move_selection(1) }
+  ui.spacer()
+  notices(state)
   if ui.is_pressed(:char('q')) { ui.quit() }
+}
+
+fn heading(state: App) {
+  ui.row(gap: 2, () => {
+    ui.label(state.street.name, style: bold, width: :fill)
+    if state.report is some(current) {
+      minutes = (current.period.to - current.period.from) / 60_000
+      ui.label("{minutes} min to {words.date_and_time(current.period.to, state.log.kept.zone)}")
+    }
+
+    ui.label(if state.is_loading { "loading" } else { "live" }, style: bold)
+  })
+}
+
+// Returns the junction that's selected.
+fn junction_table(state: App, current: Report) -> Size {
+  layout = state.street
+  columns = [
+    ui.TableColumn { title: "Junction", width: :at_most(18) },
+    ui.TableColumn { title: "Cycle", width: :fixed(5), align: :right },
+    ui.TableColumn { title: layout.onward, width: :at_most(12), align: :right },
+    ui.TableColumn { title: layout.back, width: :at_most(12), align: :right },
+    ui.TableColumn { title: " Advice" },
+  ]
+
+  count = layout.junctions.size
+  ui.table_list(
+    "junctions",
+    columns,
+    count,
+    state.selected,
+    height: :fixed(min(count, 4) + 1),
+    (junction, column) => {
+      assessment = current.assessments[junction]
+      match column {
+        0 => ui.label(layout.junctions[junction].name)
+        1 => ui.label(cycle_length(current, junction), align: :right)
+        2 | 3 =>
+          ui.label(words.share_on_green(assessment.trial(0).effects[column - 2]), align: :right)
+        else => {
+          style = Style { bold: assessment.advice is :shift(_) }
+          ui.label(" {words.for_advice(assessment, layout)}", style)
+        }
+      }
+    },
+  )
+}
+
+fn cycle_length(current: Report, junction: Size) -> Text {
+  usual =
+    Direction.all.filter_map(direction => current.survey(Approach { junction, direction }).usual)
+  if usual.first() is some(cycle) { words.seconds(cycle.length()) } else { "-" }
+}
+
+fn notices(state: App) {
+  if state.read_error is some(message) { ui.label("Can't read the log: {message}", warning) }
+  if state.log.last_skip is some(last) {
+    lines = state.log.skipped.with_noun("line", "lines")
+    ui.label("{lines} skipped. Line {last.line_number}: {last.problem.description}", warning)
+  }
 }

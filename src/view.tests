@@ -1,17 +1,48 @@
 // A Session runs the view with no terminal.
-import ./samples { high_street }
+import ./samples { early_at_church, high_street, log_of }
 
 const up = "\x1b[A"
 const down = "\x1b[B"
 
-fn frame_after(keys: Str) -> tui.Frame {
-  var state = App.new(high_street()), session = ui.Session.new((80, 24))
+fn app_with(log: Str) -> App {
+  var state = App.new(high_street())
+  state.receive(:added(copy log.bytes, false))
+  state
+}
+
+fn frame_after(take start: App, keys: Str, size: (Int, Int) = (80, 24)) -> tui.Frame {
+  var state = start, session = ui.Session.new(size)
   session.send_keys(keys)
   session.render((edit provider) => with ui.View = edit provider { show(edit state) })
 }
 
+fn sample_app() -> App { app_with(log_of(early_at_church())) }
+
+// Returns the screen's text with each run of spaces made one, so that tests don't depend on layout.
+fn screen_after(take start: App, keys: Str = "") -> Text {
+  frame_after(start, keys).text().lines().map(line => line.words().list().join(" ")).join("\n")
+}
+
+test "each junction has its cycle, its shares on green and its advice" {
+  screen = screen_after(sample_app())
+  expect screen.contains("30 min to 1970-01-01 00:10:30 live")
+  expect screen.contains("Church 60 s 0% 100% 6 s earlier, +120/h on green")
+  expect screen.contains("Park 60 s 100% 100% leave as it is")
+}
+
 test "the arrows choose a junction, and stop at the ends of the street" {
-  expect ui.highlighted_text(frame_after(up)).contains("Mill")
-  expect ui.highlighted_text(frame_after(down)).contains("Church")
-  expect ui.highlighted_text(frame_after(down.repeat(5))).contains("Park")
+  expect ui.highlighted_text(frame_after(sample_app(), up)).contains("Mill")
+  expect ui.highlighted_text(frame_after(sample_app(), down)).contains("Church")
+  expect ui.highlighted_text(frame_after(sample_app(), down.repeat(5))).contains("Park")
+}
+
+test "times are shown in the log's own zone" {
+  screen = screen_after(app_with("2027-01-09T23:30:00-05:00,Mill,red,East\n".repeat(2)))
+  expect screen.contains("2027-01-09 23:30:00") and screen.contains("too little data: Mill East")
+}
+
+test "skipped lines are reported, even if no line could be used" {
+  screen = screen_after(app_with("# note\nnonsense\n1970-01-01T00:00:00Z,Moor,red,East\n"))
+  expect screen.contains("Waiting for")
+  expect screen.contains("2 lines skipped. Line 3: the street has no such junction")
 }

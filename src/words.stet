@@ -1,0 +1,46 @@
+// How times, numbers and advice are put into words.
+import time
+import ./advice { Advice, Effect, Shift }
+import ./cycle { Time }
+import ./report { Assessment }
+import ./street { Approach, Street }
+
+// Returns the time as the log writes it, which is `zone` minutes ahead of UTC.
+fn local(at: Time, zone: time.Offset) -> Moment { Moment.from_ms(at + zone * 60_000) }
+
+pub fn hour_and_minute(at: Time, zone: time.Offset) -> Text {
+  clock = time.time_of_day(local(at, zone))
+  "{clock.hour.zero_pad(2)}:{clock.minute.zero_pad(2)}"
+}
+
+pub fn date_and_time(at: Time, zone: time.Offset) -> Text {
+  second = time.time_of_day(local(at, zone)).second
+  "{time.date(local(at, zone))} {hour_and_minute(at, zone)}:{second.zero_pad(2)}"
+}
+
+pub fn seconds(ms: Int) -> Text { "{(ms + 500) / 1000} s" }
+
+pub fn percent(part: Int, whole: Size) -> Text {
+  if whole == 0 { "-" } else { "{(200 * part + whole) / (2 * whole)}%" }
+}
+
+pub fn share_on_green(effect: Effect) -> Text { percent(effect.on_green, effect.vehicles) }
+
+pub fn hourly(gain: Int) -> Text {
+  if gain > 0 { "+{gain}/h" } else { "{gain}/h" }
+}
+
+pub fn for_shift(shift: Shift) -> Text {
+  if shift == 0 { "no shift" } else if shift < 0 { "{-shift} s earlier" } else { "{shift} s later" }
+}
+
+pub fn for_advice(assessment: Assessment, layout: Street) -> Text {
+  match assessment.advice {
+    :shift(shift) => "{for_shift(shift)}, {hourly(assessment.trial(shift).hourly_gain())} on green"
+    :keep => "leave as it is"
+    :out_of_step => "cycle lengths don't match"
+    :too_little_data(approach) => {
+      "too little data: {layout.junctions[approach.junction].name} {layout.direction_name(approach.direction)}"
+    }
+  }
+}
