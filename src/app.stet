@@ -1,5 +1,7 @@
 // What the technician is looking at. This module knows nothing about the terminal.
+import ./demo { Demo }
 import ./feed { Feed }
+import ./record { Record }
 import ./report { Report }
 import ./street { Street }
 import ./survey { Period }
@@ -7,30 +9,54 @@ import ./tail { News }
 
 const window_minutes = 30
 
+pub type Source = log(Feed) | demo(Demo)
+
 pub type App {
   pub readonly street: Street,
-  pub readonly log: Feed,
+  pub readonly source: Source,
   // It's none until something has been recorded.
   pub readonly report: Report? = none,
   pub readonly selected: Size = 0,
-  pub readonly is_loading: Bool = true,
+  pub readonly is_loading: Bool = false,
   // Why the log couldn't be read at the last try.
   pub readonly read_error: Text? = none,
 }
 
-pub fn App.new(take layout: Street) -> App { App { log: Feed.new(layout), street: layout } }
+pub fn App.for_log(take layout: Street) -> App {
+  App { source: :log(Feed.new(layout)), street: layout }
+}
+
+pub fn App.for_demo() -> App {
+  var state = App { source: :demo(Demo.new()), street: demo.layout }
+  state.refresh()
+  state
+}
+
+pub fn App.kept(self) -> read Record {
+  match @source {
+    :log(log) => log.kept
+    :demo(simulation) => simulation.kept
+  }
+}
 
 pub fn App.receive(edit self, news: News) {
+  :log(log) = edit @source else panic("only a log has news")
   @read_error = none
   match news {
     :added(bytes, has_more) => {
       @is_loading = has_more
       if bytes.is_empty() { return }
-      @log.push(bytes, @street)
+      log.push(bytes, @street)
     }
-    :replaced => (@log, @is_loading) = (Feed.new(@street), true)
+    :replaced => (log, @is_loading) = (Feed.new(@street), true)
   }
 
+  @refresh()
+}
+
+pub fn App.advance_demo(edit self, ms: Size) {
+  :demo(simulation) = edit @source else panic("only the demo can be advanced")
+  simulation.advance(ms)
   @refresh()
 }
 
@@ -45,7 +71,7 @@ pub fn App.select(edit self, junction: Size) {
 }
 
 fn App.refresh(edit self) {
-  @report = @log.kept.span.map(((_, latest)) => {
-    Report.new(@log.kept, @street, Period { from: latest - window_minutes * 60_000, to: latest })
+  @report = @kept().span.map(((_, latest)) => {
+    Report.new(@kept(), @street, Period { from: latest - window_minutes * 60_000, to: latest })
   })
 }

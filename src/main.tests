@@ -18,7 +18,7 @@ fn soon_shows(program: HostProcess, expected: Str) -> Bool {
 fn start_following(log: Str) -> HostProcess {
   write_file("street.json", street_json)
   write_file("log.csv", log)
-  start_command("street.json log.csv", has_terminal: true)
+  start_command("follow street.json log.csv", has_terminal: true)
 }
 
 test "the screen follows a log as it grows, until q" with scenarios {
@@ -71,8 +71,16 @@ test "what keeps the screen from opening is reported" with scenarios {
       ("street.json other.csv", "can't read the log"),
       ("street.json log.csv", "can't use the terminal"),
     ] {
-      outcome = run_command(arguments)
+      outcome = run_command("follow {arguments}")
       expect outcome.exit_code == 1 and outcome.stderr.contains(message)
     }
+  })
+}
+
+test "the demo starts with half an hour recorded, and runs on" with scenarios {
+  scenarios.run(main, autostart: false, () => {
+    program = start_command("demo", has_terminal: true)
+    expect soon_shows(program, "30 min to 2027-01-08 07:30")
+    expect becomes_true(20s, () => screen(program).contains("30 min to 2027-01-08 07:31"))
   })
 }

@@ -29,7 +29,7 @@ fn heading(state: App) {
     ui.label(state.street.name, style: bold, width: :fill)
     if state.report is some(current) {
       minutes = (current.period.to - current.period.from) / 60_000
-      ui.label("{minutes} min to {words.date_and_time(current.period.to, state.log.kept.zone)}")
+      ui.label("{minutes} min to {words.date_and_time(current.period.to, state.kept().zone)}")
     }
 
     ui.label(if state.is_loading { "loading" } else { "live" }, style: bold)
@@ -78,8 +78,8 @@ fn cycle_length(current: Report, junction: Size) -> Text {
 
 fn notices(state: App) {
   if state.read_error is some(message) { ui.label("Can't read the log: {message}", warning) }
-  if state.log.last_skip is some(last) {
-    lines = state.log.skipped.with_noun("line", "lines")
+  if state.source is :log(log) and log.last_skip is some(last) {
+    lines = log.skipped.with_noun("line", "lines")
     ui.label("{lines} skipped. Line {last.line_number}: {last.problem.description}", warning)
   }
 }

@@ -5,7 +5,7 @@ const up = "\x1b[A"
 const down = "\x1b[B"
 
 fn app_with(log: Str) -> App {
-  var state = App.new(high_street())
+  var state = App.for_log(high_street())
   state.receive(:added(copy log.bytes, false))
   state
 }
