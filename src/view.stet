@@ -2,11 +2,14 @@
 import extra/term_ui as ui
 import extra/tui { Style }
 import ./app { App }
+import ./plot
 import ./report { Report }
 import ./street { Approach, Direction }
+import ./survey { Survey }
 import ./words
 
 const bold = Style { bold: true }
+const muted = Style { dim: true }
 const warning = Style { color: :yellow }
 
 // This runs again after every key or timer, so the state changes only inside a handler.
@@ -14,12 +17,18 @@ pub fn show(edit state: App) {
   heading(state)
   if state.report is some(current) {
     chosen = junction_table(state, current)
+    ui.row(height: :fill, gap: 2, () => {
+      for direction in Direction.all {
+        ui.column(width: :fill, () => approach_pane(state, current, direction))
+      }
+    })
+
     state.select(chosen)
   } else {
     ui.label("Waiting for the log's first lines.")
+    ui.spacer()
   }
 
-  ui.spacer()
   notices(state)
   if ui.is_pressed(:char('q')) { ui.quit() }
 }
@@ -76,7 +85,41 @@ fn cycle_length(current: Report, junction: Size) -> Text {
   if usual.first() is some(cycle) { words.seconds(cycle.length()) } else { "-" }
 }
 
+fn approach_pane(state: App, current: Report, direction: Direction) {
+  found = current.survey(Approach { junction: state.selected, direction })
+  ui.row(gap: 2, () => {
+    ui.label(state.street.direction_name(direction), style: bold)
+    counted = found.rows.count(row => row.status is :counted)
+    ui.label(
+      "{counted} of {found.rows.size} cycles count",
+      style: muted,
+      align: :right,
+      width: :fill,
+    )
+  })
+
+  ui.canvas((edit frame) => plot.draw(edit frame, found, state.kept().zone))
+}
+
+// Returns what's been left out of an approach, other than cycles.
+fn omissions(found: Survey) -> List<Text> {
+  var said = found.faults.map(((name, fault)) => "detector {name} {fault.description}")
+  if found.unplaced > 0 {
+    said.push("{found.unplaced.with_noun("vehicle", "vehicles")} before the first lamp change")
+  }
+
+  said
+}
+
 fn notices(state: App) {
+  if state.report is some(current) {
+    for direction in Direction.all {
+      said = omissions(current.survey(Approach { junction: state.selected, direction }))
+      name = state.street.direction_name(direction)
+      if not said.is_empty() { ui.label("{name} leaves out: {said.join(", ")}", warning) }
+    }
+  }
+
   if state.read_error is some(message) { ui.label("Can't read the log: {message}", warning) }
   if state.source is :log(log) and log.last_skip is some(last) {
     lines = log.skipped.with_noun("line", "lines")

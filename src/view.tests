@@ -1,5 +1,5 @@
 // A Session runs the view with no terminal.
-import ./samples { early_at_church, high_street, log_of }
+import ./samples { at_second, early_at_church, high_street, log_of }
 
 const up = "\x1b[A"
 const down = "\x1b[B"
@@ -45,4 +45,17 @@ test "skipped lines are reported, even if no line could be used" {
   screen = screen_after(app_with("# note\nnonsense\n1970-01-01T00:00:00Z,Moor,red,East\n"))
   expect screen.contains("Waiting for")
   expect screen.contains("2 lines skipped. Line 3: the street has no such junction")
+}
+
+test "the plots are those of the selected junction, and a stuck detector there is named" {
+  state = app_with(log_of(early_at_church() + [at_second(9, 1, :detector(:back, "kerb", true))]))
+  expect screen_after(state, down).contains("East 10 of 11 cycles count West 10 of 11 cycles count")
+  expect screen_after(state, down).contains("West leaves out: detector kerb stuck on")
+  expect not screen_after(state).contains("stuck")
+}
+
+type Cells = Int where 0 <= it <= 130
+
+test "a screen of any size can be drawn" (columns: Cells, rows: Cells) {
+  expect frame_after(sample_app(), down, (columns, rows)) succeeds
 }

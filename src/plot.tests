@@ -1,0 +1,35 @@
+import ./entry { Entry }
+import ./samples { at_second, high_street, record_of, steady_lamps, vehicle }
+import ./street { Approach }
+import ./survey { Period }
+
+fn plot_of(entries: [Entry], rows: Size) -> List<Text> {
+  approach = Approach { junction: 0, direction: :onward }
+  found =
+    survey.of_approach(record_of(entries), high_street(), approach, Period { from: 0, to: 700_000 })
+  var frame = Frame.new((27, rows))
+  draw(edit frame, found, 0)
+  frame.text().lines().map(line => "{line.trim_end()}")
+}
+
+test "each arrival is a dot in its own cycle, and the total shows those that count" {
+  cars = [1, 481, 510, 545, 569, 570, 571, 572].flat_map(second => vehicle(second, 0, :onward))
+  priority = [at_second(490, 0, :priority(true)), at_second(495, 0, :priority(false))]
+  expect plot_of(steady_lamps() + cars + priority, 5) == [
+    "now    ░red 30 s░",
+    "00:08P ⠂░░░░░░░░░⠂",
+    "00:09  ░⠂░░░░░░░⠂⠲",
+    "00:10~ ░░░░░░░░░",  // Its green has just begun, and takes the last of its ten cells.
+    "all    ▃▃░░░░░░░▃█",
+  ]
+}
+
+test "a stuck detector's readings aren't drawn as vehicles" {
+  stuck = [at_second(400, 0, :detector(:onward, "1", true))]
+  lines = plot_of(steady_lamps() + stuck, 8)
+  expect lines.has("00:06  ░░░░░░░░░░   ×") and lines.has("all    ░░░░░░░░░░")
+}
+
+test "an approach with no lamp changes says so" {
+  expect plot_of([], 8)[0].starts_with("No lamp changes")
+}
