@@ -1,4 +1,5 @@
 // What the technician is looking at. This module knows nothing about the terminal.
+import ./advice { Shift }
 import ./demo { Demo }
 import ./feed { Feed }
 import ./record { Record }
@@ -17,6 +18,8 @@ pub type App {
   // It's none until something has been recorded.
   pub readonly report: Report? = none,
   pub readonly selected: Size = 0,
+  // The shift that the technician has chosen to try, in place of the suggested one.
+  own_shift: Shift? = none,
   pub readonly is_loading: Bool = false,
   // Why the log couldn't be read at the last try.
   pub readonly read_error: Text? = none,
@@ -67,7 +70,33 @@ pub fn App.note_read_error(edit self, take message: Text) {
 pub fn App.select(edit self, junction: Size) {
   require junction < @street.junctions.size
 
-  @selected = junction
+  if junction != @selected { (@selected, @own_shift) = (junction, none) }
+}
+
+pub fn App.suggested_shift(self) -> Shift? {
+  if @report is some(current) and current.assessments[@selected].advice is :shift(shift) {
+    shift
+  } else {
+    none
+  }
+}
+
+// Returns the shift whose estimate is on the screen.
+pub fn App.tried_shift(self) -> Shift { @own_shift else @suggested_shift() else 0 }
+
+// It stops at the largest shift each way.
+pub fn App.slide(edit self, seconds: Int) {
+  @own_shift = (@tried_shift() + seconds).clamp(-advice.max_shift, advice.max_shift)
+}
+
+pub fn App.try_suggestion(edit self) { @own_shift = none }
+
+// Only the simulated street can be retimed from here.
+pub fn App.apply_shift(edit self) {
+  :demo(simulation) = @source else return
+  @source = :demo(simulation.shifted(@selected, @tried_shift()))
+  @own_shift = none
+  @refresh()
 }
 
 fn App.refresh(edit self) {

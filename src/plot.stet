@@ -2,6 +2,7 @@
 // on the color that it met. So a bunch that comes in every cycle shows as an upright band.
 import time
 import extra/tui { Frame, Style }
+import ./advice { Shift }
 import ./bands { Band }
 import ./cycle { Color, Cycle }
 import ./survey { Row, Status, Survey }
@@ -32,7 +33,8 @@ pub table mark(status: Status) -> Str {
 const bright: tui.Color = :numbered(231)
 const faint: tui.Color = :numbered(245)
 
-pub fn draw(edit frame: Frame, found: Survey, zone: time.Offset) {
+// The top row shows the usual timing, and the bottom row shows it after the shift.
+pub fn draw(edit frame: Frame, found: Survey, shift: Shift, zone: time.Offset) {
   if frame.columns < margin + bands.most_bands or frame.rows < 4 { return }
 
   rows = found.rows.filter(row => row.cycle.length() > 0)
@@ -40,15 +42,22 @@ pub fn draw(edit frame: Frame, found: Survey, zone: time.Offset) {
     return frame.put(0, 0, "No lamp changes in this period.", Style {})
   }
 
-  // The total gets whatever the cycles don't need, up to four rows.
-  total_rows = (frame.rows - 1 - rows.size).clamp(1, 4)
-  shown = rows.last_items(frame.rows - 1 - total_rows)
+  // The total gets whatever the cycles don't need, up to eight rows.
+  total_rows = (frame.rows - 2 - rows.size).clamp(1, 8)
+  shown = rows.last_items(frame.rows - 2 - total_rows)
   span_ms = found.usual?.length() else shown.map(row => row.cycle.length()).max() else 0
   for i, row in shown { draw_cycle(edit frame, 1 + i, row, span_ms, zone) }
 
   usual = found.usual else return
   draw_timing(edit frame, 0, "now", usual, 0)
   draw_total(edit frame, 1 + shown.size, total_rows, found, usual)
+  draw_timing(
+    edit frame,
+    1 + shown.size + total_rows,
+    "{words.signed(shift)} s",
+    usual,
+    shift * 1000,
+  )
 }
 
 // Red is hatched, so that it can be told from green without color.

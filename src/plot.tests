@@ -8,19 +8,20 @@ fn plot_of(entries: [Entry], rows: Size) -> List<Text> {
   found =
     survey.of_approach(record_of(entries), high_street(), approach, Period { from: 0, to: 700_000 })
   var frame = Frame.new((27, rows))
-  draw(edit frame, found, 0)
+  draw(edit frame, found, -6, 0)
   frame.text().lines().map(line => "{line.trim_end()}")
 }
 
 test "each arrival is a dot in its own cycle, and the total shows those that count" {
   cars = [1, 481, 510, 545, 569, 570, 571, 572].flat_map(second => vehicle(second, 0, :onward))
   priority = [at_second(490, 0, :priority(true)), at_second(495, 0, :priority(false))]
-  expect plot_of(steady_lamps() + cars + priority, 5) == [
+  expect plot_of(steady_lamps() + cars + priority, 6) == [
     "now    ░red 30 s░",
     "00:08P ⠂░░░░░░░░░⠂",
     "00:09  ░⠂░░░░░░░⠂⠲",
     "00:10~ ░░░░░░░░░",  // Its green has just begun, and takes the last of its ten cells.
     "all    ▃▃░░░░░░░▃█",
+    "-6 s   red 30 s          ░░",
   ]
 }
 

@@ -2,6 +2,7 @@
 import extra/term_ui as ui
 import extra/tui { Style }
 import ./app { App }
+import ./estimate
 import ./plot
 import ./report { Report }
 import ./street { Approach, Direction }
@@ -23,6 +24,7 @@ pub fn show(edit state: App) {
       }
     })
 
+    estimate.summary(current.assessments[state.selected], state.tried_shift())
     state.select(chosen)
   } else {
     ui.label("Waiting for the log's first lines.")
@@ -30,7 +32,18 @@ pub fn show(edit state: App) {
   }
 
   notices(state)
+  handle_keys(edit state)
+}
+
+fn handle_keys(edit state: App) {
+  if ui.is_pressed(:left) { state.slide(-1) }
+  if ui.is_pressed(:right) { state.slide(1) }
+  if ui.is_pressed(:char('s')) { state.try_suggestion() }
+  if ui.is_pressed(:char('a')) { state.apply_shift() }
   if ui.is_pressed(:char('q')) { ui.quit() }
+
+  applying = if state.source is :demo(_) { "  a apply" } else { "" }
+  ui.label("↑↓ junction  ←→ shift  s suggested{applying}  q quit", muted)
 }
 
 fn heading(state: App) {
@@ -98,7 +111,13 @@ fn approach_pane(state: App, current: Report, direction: Direction) {
     )
   })
 
-  ui.canvas((edit frame) => plot.draw(edit frame, found, state.kept().zone))
+  ui.canvas((edit frame) => plot.draw(edit frame, found, state.tried_shift(), state.kept().zone))
+  estimate.for_direction(
+    current.assessments[state.selected],
+    state.tried_shift(),
+    direction,
+    state.street,
+  )
 }
 
 // Returns what's been left out of an approach, other than cycles.
@@ -113,9 +132,9 @@ fn omissions(found: Survey) -> List<Text> {
 
 fn notices(state: App) {
   if state.report is some(current) {
-    for direction in Direction.all {
-      said = omissions(current.survey(Approach { junction: state.selected, direction }))
-      name = state.street.direction_name(direction)
+    for leg in current.assessments[state.selected].legs {
+      said = omissions(current.survey(leg.approach))
+      name = words.for_approach(leg.approach, state.street)
       if not said.is_empty() { ui.label("{name} leaves out: {said.join(", ")}", warning) }
     }
   }

@@ -3,6 +3,8 @@ import ./samples { at_second, early_at_church, high_street, log_of }
 
 const up = "\x1b[A"
 const down = "\x1b[B"
+const right = "\x1b[C"
+const left = "\x1b[D"
 
 fn app_with(log: Str) -> App {
   var state = App.for_log(high_street())
@@ -50,8 +52,44 @@ test "skipped lines are reported, even if no line could be used" {
 test "the plots are those of the selected junction, and a stuck detector there is named" {
   state = app_with(log_of(early_at_church() + [at_second(9, 1, :detector(:back, "kerb", true))]))
   expect screen_after(state, down).contains("East 10 of 11 cycles count West 10 of 11 cycles count")
-  expect screen_after(state, down).contains("West leaves out: detector kerb stuck on")
+  expect screen_after(state, down).contains("Church West leaves out: detector kerb stuck on")
   expect not screen_after(state).contains("stuck")
+
+  // Park's estimate rests on that detector too.
+  expect screen_after(state, down + down).contains("Church West leaves out")
+}
+
+test "the estimate covers both directions, here and at the next junction" {
+  screen = screen_after(sample_app(), down)
+  expect screen.contains("Here 0% → 100% +120/h Here 100% → 100% 0/h")
+  expect screen.contains("Then Park 100% → 100% 0/h Then Mill 100% → 100% 0/h")
+  expect screen.contains("6 s earlier: +120/h in all (suggested)")
+  expect screen_after(sample_app()).contains("Then Church 0% → 100% +120/h Then the street ends")
+}
+
+test "the arrows slide the timing as far as 15 s, and s goes back to the suggestion" {
+  expect screen_after(sample_app(), down + right).contains("5 s earlier: +60/h in all")
+  expect not screen_after(sample_app(), down + right).contains("(suggested)")
+  expect screen_after(sample_app(), down + right + "s").contains("(suggested)")
+
+  far = screen_after(sample_app(), down + left.repeat(30))
+  expect far.contains("15 s earlier: -120/h") and far.contains("Then Mill 100% → 0% -120/h")
+}
+
+test "another junction starts from its own suggestion" {
+  expect screen_after(sample_app(), left + down).contains("6 s earlier: +120/h")
+}
+
+test "an estimate from too little data isn't offered as a gain" {
+  screen =
+    screen_after(app_with(log_of(early_at_church().filter(line => line.at < 200_000))), right)
+  expect screen.contains("Here too little data") and screen.contains("1 s later: no estimate")
+}
+
+test "a retimes the simulated street, and does nothing to a real one" {
+  expect screen_after(App.for_demo(), down).contains("(suggested)")
+  expect screen_after(App.for_demo(), down + "a").contains("no shift: 0/h")
+  expect screen_after(sample_app(), "a") == screen_after(sample_app())
 }
 
 type Cells = Int where 0 <= it <= 130

@@ -20,15 +20,21 @@ pub fn date_and_time(at: Time, zone: time.Offset) -> Text {
 
 pub fn seconds(ms: Int) -> Text { "{(ms + 500) / 1000} s" }
 
-pub fn percent(part: Int, whole: Size) -> Text {
+fn percent(part: Int, whole: Size) -> Text {
   if whole == 0 { "-" } else { "{(200 * part + whole) / (2 * whole)}%" }
 }
 
 pub fn share_on_green(effect: Effect) -> Text { percent(effect.on_green, effect.vehicles) }
 
-pub fn hourly(gain: Int) -> Text {
-  if gain > 0 { "+{gain}/h" } else { "{gain}/h" }
+pub fn share_after_shift(effect: Effect) -> Text {
+  percent(effect.on_green + effect.gained - effect.lost, effect.vehicles)
 }
+
+pub fn signed(number: Int) -> Text {
+  if number > 0 { "+{number}" } else { "{number}" }
+}
+
+pub fn hourly(gain: Int) -> Text { "{signed(gain)}/h" }
 
 pub fn for_shift(shift: Shift) -> Text {
   if shift == 0 { "no shift" } else if shift < 0 { "{-shift} s earlier" } else { "{shift} s later" }
@@ -39,8 +45,10 @@ pub fn for_advice(assessment: Assessment, layout: Street) -> Text {
     :shift(shift) => "{for_shift(shift)}, {hourly(assessment.trial(shift).hourly_gain())} on green"
     :keep => "leave as it is"
     :out_of_step => "cycle lengths don't match"
-    :too_little_data(approach) => {
-      "too little data: {layout.junctions[approach.junction].name} {layout.direction_name(approach.direction)}"
-    }
+    :too_little_data(approach) => "too little data: {for_approach(approach, layout)}"
   }
+}
+
+pub fn for_approach(approach: Approach, layout: Street) -> Text {
+  "{layout.junctions[approach.junction].name} {layout.direction_name(approach.direction)}"
 }
