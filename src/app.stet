@@ -1,5 +1,6 @@
 // What the technician is looking at. This module knows nothing about the terminal.
 import ./advice { Shift }
+import ./cycle { Time }
 import ./demo { Demo }
 import ./feed { Feed }
 import ./record { Record }
@@ -8,7 +9,10 @@ import ./street { Street }
 import ./survey { Period }
 import ./tail { News }
 
-const window_minutes = 30
+const minute_ms = 60_000
+
+// The lengths of period that can be chosen, in minutes.
+const period_lengths = [30, 60, 15]
 
 pub type Source = log(Feed) | demo(Demo)
 
@@ -20,6 +24,9 @@ pub type App {
   pub readonly selected: Size = 0,
   // The shift that the technician has chosen to try, in place of the suggested one.
   own_shift: Shift? = none,
+  // Where the period ends, unless it's keeping up with the newest entry.
+  pub readonly paused_at: Time? = none,
+  length_choice: Size = 0,
   pub readonly is_loading: Bool = false,
   // Why the log couldn't be read at the last try.
   pub readonly read_error: Text? = none,
@@ -51,7 +58,7 @@ pub fn App.receive(edit self, news: News) {
       if bytes.is_empty() { return }
       log.push(bytes, @street)
     }
-    :replaced => (log, @is_loading) = (Feed.new(@street), true)
+    :replaced => (log, @is_loading, @paused_at) = (Feed.new(@street), true, none)
   }
 
   @refresh()
@@ -99,8 +106,28 @@ pub fn App.apply_shift(edit self) {
   @refresh()
 }
 
+// Moves the period through the record. It stops at the oldest entry, and goes live at the newest.
+pub fn App.move_period(edit self, minutes: Int) {
+  (earliest, latest) = @kept().span else return
+  end = (@paused_at else latest) + minutes * minute_ms
+  @paused_at = if end >= latest { none } else { max(end, earliest) }
+  @refresh()
+}
+
+pub fn App.toggle_pause(edit self) {
+  @paused_at = if @paused_at is none { @kept().span?.1 } else { none }
+  @refresh()
+}
+
+pub fn App.choose_next_length(edit self) {
+  @length_choice = (@length_choice + 1) % period_lengths.size
+  @refresh()
+}
+
 fn App.refresh(edit self) {
   @report = @kept().span.map(((_, latest)) => {
-    Report.new(@kept(), @street, Period { from: latest - window_minutes * 60_000, to: latest })
+    to = @paused_at else latest
+    from = to - period_lengths[@length_choice] * minute_ms
+    Report.new(@kept(), @street, Period { from, to })
   })
 }

@@ -40,10 +40,16 @@ fn handle_keys(edit state: App) {
   if ui.is_pressed(:right) { state.slide(1) }
   if ui.is_pressed(:char('s')) { state.try_suggestion() }
   if ui.is_pressed(:char('a')) { state.apply_shift() }
+  if ui.is_pressed(:char('[')) { state.move_period(-5) }
+  if ui.is_pressed(:char(']')) { state.move_period(5) }
+  if ui.is_pressed(:char('{')) { state.move_period(-60) }
+  if ui.is_pressed(:char('}')) { state.move_period(60) }
+  if ui.is_pressed(:char(' ')) { state.toggle_pause() }
+  if ui.is_pressed(:char('w')) { state.choose_next_length() }
   if ui.is_pressed(:char('q')) { ui.quit() }
 
   applying = if state.source is :demo(_) { "  a apply" } else { "" }
-  ui.label("↑↓ junction  ←→ shift  s suggested{applying}  q quit", muted)
+  ui.label("↑↓ junction  ←→ shift  s suggested{applying}  [ ] time  space pause  q quit", muted)
 }
 
 fn heading(state: App) {
@@ -54,7 +60,15 @@ fn heading(state: App) {
       ui.label("{minutes} min to {words.date_and_time(current.period.to, state.kept().zone)}")
     }
 
-    ui.label(if state.is_loading { "loading" } else { "live" }, style: bold)
+    mode = if state.is_loading {
+      "loading"
+    } else if state.paused_at is none {
+      "live"
+    } else {
+      "paused"
+    }
+
+    ui.label(mode, style: bold)
   })
 }
 

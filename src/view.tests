@@ -92,6 +92,41 @@ test "a retimes the simulated street, and does nothing to a real one" {
   expect screen_after(sample_app(), "a") == screen_after(sample_app())
 }
 
+test "the period moves through the record, and stops at its ends" {
+  expect screen_after(sample_app(), "[").contains("00:05:30 paused")
+  expect screen_after(sample_app(), "[").contains("5 of 6 cycles count")
+  expect screen_after(sample_app(), "\{]").contains("00:05:00 paused")
+  expect screen_after(sample_app(), each("[]", "\{}", "[ ")).contains("00:10:30 live")
+}
+
+test "w chooses the period's length" {
+  expect screen_after(sample_app(), "w").contains("60 min to")
+  expect screen_after(sample_app(), "ww").contains("15 min to")
+  expect screen_after(sample_app(), "www").contains("30 min to")
+}
+
+test "the record keeps growing during a pause" {
+  var state = App.for_demo()
+  state.toggle_pause()
+  state.advance_demo(60_000)
+  expect screen_after(state).contains("07:29:59 paused")
+  expect screen_after(state, " ").contains("07:30:59 live")
+}
+
+test "no keys make the screen fail, with or without a record" (
+  choices: List<u8>,
+  has_record: Bool,
+) {
+  var state = if has_record { sample_app() } else { app_with("") }
+  var session = ui.Session.new((80, 24))
+  for choice in choices.first_items(30) {
+    _ = session.render((edit provider) => with ui.View = edit provider { show(edit state) })
+    events = session.active_events()
+    session.send_event(events[choice % events.size])
+    expect state.selected < 3
+  }
+}
+
 type Cells = Int where 0 <= it <= 130
 
 test "a screen of any size can be drawn" (columns: Cells, rows: Cells) {
