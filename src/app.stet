@@ -27,6 +27,7 @@ pub type App {
   // Where the period ends, unless it's keeping up with the newest entry.
   pub readonly paused_at: Time? = none,
   length_choice: Size = 0,
+  pub shows_help: Bool = false,
   pub readonly is_loading: Bool = false,
   // Why the log couldn't be read at the last try.
   pub readonly read_error: Text? = none,

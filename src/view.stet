@@ -3,6 +3,7 @@ import extra/term_ui as ui
 import extra/tui { Style }
 import ./app { App }
 import ./estimate
+import ./help
 import ./plot
 import ./report { Report }
 import ./street { Approach, Direction }
@@ -33,6 +34,7 @@ pub fn show(edit state: App) {
 
   notices(state)
   handle_keys(edit state)
+  if state.shows_help and help.show() { state.shows_help = false }
 }
 
 fn handle_keys(edit state: App) {
@@ -46,10 +48,11 @@ fn handle_keys(edit state: App) {
   if ui.is_pressed(:char('}')) { state.move_period(60) }
   if ui.is_pressed(:char(' ')) { state.toggle_pause() }
   if ui.is_pressed(:char('w')) { state.choose_next_length() }
+  if ui.is_pressed(:char('?')) { state.shows_help = true }
   if ui.is_pressed(:char('q')) { ui.quit() }
 
   applying = if state.source is :demo(_) { "  a apply" } else { "" }
-  ui.label("↑↓ junction  ←→ shift  s suggested{applying}  [ ] time  space pause  q quit", muted)
+  ui.label("↑↓ junction  ←→ shift  s suggested{applying}  [ ] time  ? help  q quit", muted)
 }
 
 fn heading(state: App) {

@@ -113,6 +113,12 @@ test "the record keeps growing during a pause" {
   expect screen_after(state, " ").contains("07:30:59 live")
 }
 
+test "? explains the marks and the keys, until it's closed" {
+  screen = screen_after(sample_app(), "?")
+  expect screen.contains("P interrupted by emergency priority") and screen.contains("60 minutes")
+  expect screen_after(sample_app(), each("??", "?\x1b")) == screen_after(sample_app())
+}
+
 test "no keys make the screen fail, with or without a record" (
   choices: List<u8>,
   has_record: Bool,
