@@ -85,7 +85,7 @@ pub fn Survey.samples(self) -> List<Sample> {
 }
 
 fn place(cycles: [Cycle], arrivals: [Arrival], conditions: Conditions, usual: Cycle?) -> List<Row> {
-  proved require is_chain(cycles)
+  proved require is_chain(cycles), is_in_order(arrivals)
 
   // Each cycle has a row, with just the arrivals that fall in it. By `is_in_one_cycle`, that puts
   // each arrival in one row.
@@ -99,11 +99,28 @@ fn place(cycles: [Cycle], arrivals: [Arrival], conditions: Conditions, usual: Cy
     cycle: each,
     status: obstacle(each, conditions)
       else (if is_usual(each, usual) { :counted } else { :irregular }),
-    arrivals: arrivals.filter(arrival => each.contains(arrival.at)),
+    arrivals: arrivals_in(each, arrivals),
   })
 }
 
-// Returns the arrivals in this period, and the detectors that are faulty in it.
+spec fn is_in_order(arrivals: [Arrival]) -> Bool {
+  every j in 0..arrivals.size {
+    every i in 0..j { arrivals[i].at <= arrivals[j].at }
+  }
+}
+
+// This searches, since a flashing lamp and a chattering detector make thousands of each.
+fn arrivals_in(subject: Cycle, arrivals: [Arrival]) -> [Arrival] {
+  proved require is_in_order(arrivals)
+
+  claim result == arrivals.filter(each => subject.start <= each.at < subject.end)
+
+  first = arrivals.partition_point(each => each.at < subject.start)
+  end = arrivals.partition_point(each => each.at < subject.end)
+  arrivals[first..end]
+}
+
+// Returns the arrivals in this period in order of time, and the detectors that are faulty in it.
 fn read_detectors(
   source: ApproachRecord,
   period: Period,
@@ -118,6 +135,7 @@ fn read_detectors(
   }
 
   arrivals.retain(arrival => period.from <= arrival.at <= period.to)
+  arrivals.sort_by(arrival => arrival.at)
   (arrivals, faults)
 }
 
