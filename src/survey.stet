@@ -38,6 +38,16 @@ data Conditions {
 }
 
 pub fn of_approach(kept: Record, layout: Street, approach: Approach, period: Period) -> Survey {
+  // An arrival is within its row's cycle, and no other row's cycle overlaps that.
+  claim every row in result.rows {
+    every arrival in row.arrivals { row.cycle.start <= arrival.at < row.cycle.end }
+  }
+
+  claim every j in 0..result.rows.size {
+    every i in 0..j { result.rows[i].cycle.end <= result.rows[j].cycle.start }
+  }
+
+  // No cycle that priority touched is counted.
   claim every row in result.rows {
     if row.status is :counted {
       not is_interrupted(row.cycle, kept.junctions[approach.junction].priorities())

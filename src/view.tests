@@ -1,4 +1,6 @@
 // A Session runs the view with no terminal.
+import ./cycle { Color }
+import ./entry { Event }
 import ./samples { at_second, early_at_church, high_street, log_of }
 
 const up = "\x1b[A"
@@ -137,4 +139,34 @@ type Cells = Int where 0 <= it <= 130
 
 test "a screen of any size can be drawn" (columns: Cells, rows: Cells) {
   expect frame_after(sample_app(), down, (columns, rows)) succeeds
+}
+
+type Place = Int where 0 <= it < 3
+type Second = Int where -700 <= it <= 700
+type Oddity = lamp(Direction, Color) | detector(Direction, Bool) | priority(Bool) | timing_change
+
+test "no mixture of stray and late lines makes the screen fail" (
+  oddities: List<(Second, Place, Oddity)>,
+  has_base: Bool,
+  junction: Place,
+) {
+  var log = if has_base { log_of(early_at_church()) } else { "" }
+  for (second, place, oddity) in oddities {
+    event: Event = match oddity {
+      :lamp(direction, color) => :lamp(direction, color)
+      :detector(direction, is_on) => :detector(direction, "2", is_on)
+      :priority(is_on) => :priority(is_on)
+      :timing_change => :timing_change
+    }
+
+    log.add(log_of([at_second(second, place, event)]))
+  }
+
+  expect frame_after(app_with(log), down.repeat(junction) + left + "[") succeeds
+}
+
+test "a cycle that spans all of the years that can be written is drawn" {
+  log = "0000-01-01T00:00:00Z,Mill,red,East\n".repeat(2)
+    + "9999-12-31T23:59:58Z,Mill,on,East,1\n9999-12-31T23:59:59Z,Mill,green,East\n"
+  expect screen_after(app_with(log)).contains("East 0 of 1 cycles count")
 }
