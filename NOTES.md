@@ -3,7 +3,9 @@
 ## Open questions
 - SPEC.md names no source of readings. The program follows a log file in a format of its own, and has a simulated street for trying it out. A real controller's log has to be converted.
 - SPEC.md doesn't say how small a "small" shift is. It's up to 15 seconds either way, in whole seconds.
-- SPEC.md doesn't say when a detector is stuck. It's stuck if it stays on for more than 3 minutes, or turns on 10 times within 5 seconds.
+- SPEC.md doesn't say when a detector is stuck. It's stuck if it stays on for more than 3 minutes, or turns on 10 times within 5 seconds. One that's stuck off gives no readings, and isn't noticed unless its approach has no others.
+- When one of an approach's detectors is left out, the others aren't scaled up to make up for it, so that direction weighs less in the total. The screen names the detector. Should advice be withheld instead?
+- The estimate for the next junction supposes that all of its arrivals move with the shift. That's right for a queue that a green releases, and overstates it for vehicles that never stopped. Side streets and queue lengths aren't modeled.
 
 ## Rules that must always hold
 1. Every arrival belongs to exactly one cycle and one lamp color.
@@ -12,3 +14,32 @@
 4. A suggested shift leaves the length and order of all signal phases unchanged.
 5. I'm never advised to make a shift that, by the estimate, loses more vehicles in the other direction or at the next junctions than it gains.
 6. A line of the log that can't be used is reported, and doesn't stop the screen.
+
+## Other rules
+### Cycles
+- A cycle runs from one red to the next. If a red is missing from the log, the green after an amber begins a cycle, which doesn't count.
+- A vehicle that arrives just as the lamp changes meets the new color. Amber isn't green.
+- A detection from before the lamp's first report has no known color. It isn't an arrival, and the screen says how many there were.
+- A cycle counts once it's wholly inside the period and its junction has reported something 5 s after its end.
+- A cycle doesn't count if it has no red or no green, or if its length is over 10% from the median of those that could count.
+- Priority takes out every cycle that it touches, in both directions, and the cycles that their traffic reaches at the next junctions. It lasts until its `priority-off`. An off with no on takes out its own cycle.
+- A `timing-change` takes out the earlier cycles at its junction, and those that its earlier traffic reaches at the next ones.
+
+### Detectors
+- A detector that's stuck at any time in the period, or within 5 s of it, is left out for the whole period.
+- A reading doesn't count until its detector has turned off. A second `on` with no `off` between isn't another vehicle.
+
+### Advice
+- The suggestion is the shift with the largest total gain per hour, among those whose gain is at least three standard deviations above chance. A tie goes to the smaller shift, and then to the earlier.
+- There's no advice, and no total, unless both directions here and at the next junctions each have five cycles that count and a vehicle in them. So one-way streets get none.
+- Nor is there any if the median cycle lengths of those approaches differ by more than a second.
+
+### The log
+- The present is the time of the newest line, whatever that line reports, and times are shown with its offset from UTC.
+- A line is read once its line break has been written. Fields can't be quoted.
+- Each lamp and each detector has to report in order, or the line is skipped. Priority and timing changes are accepted however late they come.
+- The first line, and any that leaps more than 10 minutes ahead, waits for the next. It's skipped if that one is more than 10 minutes behind it.
+- The log has to be a regular file. If it's rotated or rewritten, the screen starts over from the new one. All of its readings are kept in memory until then.
+
+### The demo
+- It starts with half an hour recorded, and runs at four times real speed.
