@@ -44,6 +44,24 @@ test "a log may resume after a long gap" {
   expect reader.skipped == 0 and reader.kept.span == (0, 18_011_000)
 }
 
+test "a line from the distant past is kept, and doesn't move the present" {
+  reader = feed_of([good, "0000-01-01T00:00:00Z,Mill,on,East,\x00\n", green])
+  expect reader.skipped == 0 and reader.kept.span == (-62_167_219_200_000, 30_000)
+}
+
+fn is_entry(line: [u8]) -> Bool {
+  (entry.parse(line, high_street()) catch _ { none }) is not none
+}
+
 test "no bytes keep the lines after them from being read" (noise: List<u8>) {
-  expect feed_of([good, noise, "\n", green]).kept.span == (0, 30_000)
+  reader = feed_of([good, noise, "\n", green])
+  if not noise.split('\n').any(line => is_entry(line)) {
+    expect reader.kept == feed_of([good, green]).kept
+    return
+  }
+
+  // The noise holds real entries, which may have changed the same lamp at a later time.
+  lamp = reader.kept.junctions[0].approaches[0].lamp
+  expect lamp.cycles_between(30_000, 30_000).last()?.color_at(30_000) == :green
+    or reader.last_skip == Skip { line_number: reader.line_count, problem: :out_of_order }
 }
