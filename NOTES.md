@@ -4,6 +4,8 @@
 - SPEC.md names no source of readings. The program follows a log file in a format of its own, and has a simulated street for trying it out. A real controller's log has to be converted.
 - SPEC.md doesn't say how small a "small" shift is. It's up to 15 seconds either way, in whole seconds.
 - SPEC.md doesn't say when a detector is stuck. It's stuck if it stays on for more than 3 minutes, or turns on 10 times within 5 seconds. One that's stuck off gives no readings, and isn't noticed unless its approach has no others.
+- Rules 2 and 3 don't say whether a line that's left out may still tell the time. It can't move the period or make a cycle count. But any line can show that a detector at its junction has now been on for 3 minutes, since ignoring that would let a stuck detector count, and any line can confirm a leap in the log's time.
+- If every lamp falls silent, or every junction stays in priority, the present stands still. The last advice stays up, and the heading shows the period growing. Should it lapse instead?
 - When one of an approach's detectors is left out, the others aren't scaled up to make up for it, so that direction weighs less in the total. The screen names the detector. Should advice be withheld instead?
 - The estimate for the next junction supposes that all of its arrivals move with the shift. That's right for a queue that a green releases, and overstates it for vehicles that never stopped. Side streets and queue lengths aren't modeled.
 
@@ -20,7 +22,7 @@
 - A cycle runs from one red to the next. If a red is missing from the log, the green after an amber begins a cycle, which doesn't count.
 - A vehicle that arrives just as the lamp changes meets the new color. Amber isn't green.
 - A detection from before the lamp's first report has no known color. It isn't an arrival, and the screen says how many there were.
-- A cycle counts once it's wholly inside the period and its junction has reported something 5 s after its end.
+- A cycle counts once it's wholly inside the period and its junction's clock is 5 s past its end.
 - A cycle doesn't count if it has no red or no green, or if its length is over 10% from the median of those that could count.
 - Priority takes out every cycle that it touches, in both directions, and the cycles that their traffic reaches at the next junctions. It lasts until its `priority-off`. An off with no on takes out its own cycle.
 - A `timing-change` takes out the earlier cycles at its junction, and those that its earlier traffic reaches at the next ones.
@@ -35,7 +37,9 @@
 - Nor is there any if the median cycle lengths of those approaches differ by more than a second.
 
 ### The log
-- The present is the time of the newest line, whatever that line reports, and times are shown with its offset from UTC.
+- A junction's clock is its newest lamp change outside a cycle that priority interrupted, and the present is the latest of those clocks. No detector's line moves it.
+- A live period starts 15, 30 or 60 minutes before the present, and runs on to the newest line. A pause ends it at the present.
+- Times are shown with the newest line's offset from UTC.
 - A line is read once its line break has been written. Fields can't be quoted.
 - Each lamp and each detector has to report in order, or the line is skipped. Priority and timing changes are accepted however late they come.
 - The first line, and any that leaps more than 10 minutes ahead, waits for the next. It's skipped if that one is more than 10 minutes behind it.

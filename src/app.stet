@@ -107,16 +107,20 @@ pub fn App.apply_shift(edit self) {
   @refresh()
 }
 
-// Moves the period through the record. It stops at the oldest entry, and goes live at the newest.
+// Returns the time that periods are measured from. While the record has no clock, no cycle counts.
+fn App.present(self) -> Time? { @kept().clock() else @kept().span?.1 }
+
+// Moves the period through the record. It stops at the oldest entry, and goes live at the present.
 pub fn App.move_period(edit self, minutes: Int) {
-  (earliest, latest) = @kept().span else return
-  end = (@paused_at else latest) + minutes * minute_ms
-  @paused_at = if end >= latest { none } else { max(end, earliest) }
+  (earliest, _) = @kept().span else return
+  present = @present() else return
+  end = (@paused_at else present) + minutes * minute_ms
+  @paused_at = if end >= present { none } else { max(end, earliest) }
   @refresh()
 }
 
 pub fn App.toggle_pause(edit self) {
-  @paused_at = if @paused_at is none { @kept().span?.1 } else { none }
+  @paused_at = if @paused_at is none { @present() } else { none }
   @refresh()
 }
 
@@ -125,10 +129,13 @@ pub fn App.choose_next_length(edit self) {
   @refresh()
 }
 
+// A live period runs on past the present to the newest entry, so that each dot appears at once.
+fn App.period(self) -> Period? {
+  (_, latest) = try @kept().span
+  from = (@paused_at else try @present()) - period_lengths[@length_choice] * minute_ms
+  Period { from, to: @paused_at else latest }
+}
+
 fn App.refresh(edit self) {
-  @report = @kept().span.map(((_, latest)) => {
-    to = @paused_at else latest
-    from = to - period_lengths[@length_choice] * minute_ms
-    Report.new(@kept(), @street, Period { from, to })
-  })
+  @report = @period().map(period => Report.new(@kept(), @street, period))
 }

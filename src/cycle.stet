@@ -85,7 +85,7 @@ pub spec fn is_chain(cycles: [Cycle]) -> Bool {
 
 // All that one lamp has shown. The last cycle is still running, and is filled in only as far as the
 // change to `color`.
-pub type Lamp { cycles: List<Cycle> = [], color: Color = :red }
+pub type Lamp { pub readonly cycles: List<Cycle> = [], color: Color = :red }
   claim is_chain(@cycles)
 
 pub fn Lamp.new() -> Lamp { Lamp {} }

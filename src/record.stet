@@ -1,12 +1,18 @@
 // Everything that the street's junctions have reported.
 import time
-import ./cycle { Lamp, Time }
+import ./cycle { Cycle, Lamp, Time }
 import ./detector { Detector }
 import ./entry { Entry, Problem }
 import ./street { Approach, Direction, Street }
 
 // A spell of emergency priority. It includes both ends, and `to` is none while it lasts.
 pub data Priority { from: Time, to: Time? }
+
+pub fn Priority.overlaps(self, subject: Cycle) -> Bool {
+  @from < subject.end and @lasts_until(subject.start)
+}
+
+fn Priority.lasts_until(self, at: Time) -> Bool { (@to else at) >= at }
 
 pub data ApproachRecord { lamp: Lamp = Lamp.new(), detectors: Map<Text, Detector> = Map() }
 
@@ -15,7 +21,7 @@ pub data JunctionRecord {
   // When priority was turned on or off, in order of time.
   priority_switches: List<(Time, Bool)> = [],
   timing_changes: List<Time> = [],
-  // Each junction has its own present, since one's lines may reach the log later than another's.
+  // The time of its newest entry. One junction's lines may reach the log later than another's.
   latest: Time? = none,
 }
 
@@ -76,4 +82,21 @@ pub fn JunctionRecord.priorities(self) -> List<Priority> {
   }
 
   spells
+}
+
+// Returns the time by which advice goes: the newest lamp change outside an interrupted cycle. If
+// any line could move it, a stuck detector or an interrupted cycle would decide which cycles count.
+pub fn Record.clock(self) -> Time? { @junctions.filter_map(junction => junction.clock()).max() }
+
+pub fn JunctionRecord.clock(self) -> Time? {
+  spells = @priorities()
+  @approaches.filter_map(approach => last_steady_change(approach.lamp, spells)).max()
+}
+
+fn last_steady_change(lamp: Lamp, spells: [Priority]) -> Time? {
+  running = try lamp.cycles.last()
+  if not spells.any(spell => spell.lasts_until(running.start)) { return running.end }
+
+  finished = lamp.cycles[..lamp.cycles.size - 1]
+  finished.last_where(each => not spells.any(spell => spell.overlaps(each)))?.end
 }

@@ -40,3 +40,17 @@ test "priority that's late or unpaired is still kept" {
   expect priorities_of([(30, false), (10, true)]) == [(10, 30)]
   expect priorities_of([(90, true), (10, true), (20, false)]) == [(10, 20), (90, none)]
 }
+
+test "only a lamp change outside an interrupted cycle moves the clock" {
+  lamps: List<(Time, Event)> = [
+    (0, :lamp(:back, :green)),
+    (10, :lamp(:back, :red)),
+    (20, :lamp(:back, :green)),
+  ]
+  expect record_of(lamps + [(30, :detector(:back, "1", true)), (40, :timing_change)]).clock() == 20
+
+  interrupted = lamps + [(25, :priority(true)), (26, :priority(false))]
+  expect record_of(interrupted).clock() == 10
+  expect record_of(interrupted + [(30, :lamp(:back, :red))]).clock() == 30
+  expect record_of(lamps + [(5, :priority(true))]).clock() is none
+}

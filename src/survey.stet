@@ -29,8 +29,9 @@ pub data Sample { cycle: Cycle, times: List<Time> }
 
 // What a cycle is judged by.
 data Conditions {
-  // A cycle has to lie within this to be whole, and to have had its readings checked for chatter.
-  settled: Period,
+  period: Period,
+  // This has to be far enough past a cycle's end for its readings to have been checked for chatter.
+  clock: Time?,
   priorities: List<Priority>,
   // When traffic may be arriving from a cycle that priority interrupted at the junction before.
   disturbances: List<Priority>,
@@ -58,7 +59,8 @@ pub fn of_approach(kept: Record, layout: Street, approach: Approach, period: Per
   now = junction.latest else return Survey { rows: [], usual: none, faults: [], unplaced: 0 }
   known = Period { from: period.from, to: min(period.to, now) }
   conditions = Conditions {
-    settled: Period { from: known.from, to: min(known.to, now - detector.chatter_ms) },
+    period,
+    clock: junction.clock(),
     priorities: junction.priorities(),
     disturbances: disturbances(kept, layout, approach, period),
     timing_since: timing_since(kept, layout, approach, period.to),
@@ -156,20 +158,16 @@ spec fn is_interrupted(subject: Cycle, priorities: [Priority]) -> Bool {
   }
 }
 
-fn overlaps(subject: Cycle, spell: Priority) -> Bool {
-  spell.from < subject.end and (spell.to else subject.start) >= subject.start
-}
-
 // Returns what keeps a cycle from counting, apart from its length.
 fn obstacle(subject: Cycle, conditions: Conditions) -> Status? {
   claim (result == :priority) == is_interrupted(subject, conditions.priorities)
   claim result != :counted
 
-  if conditions.priorities.any(spell => overlaps(subject, spell)) {
+  if conditions.priorities.any(spell => spell.overlaps(subject)) {
     :priority
-  } else if conditions.disturbances.any(spell => overlaps(subject, spell)) {
+  } else if conditions.disturbances.any(spell => spell.overlaps(subject)) {
     :after_priority
-  } else if subject.start < conditions.settled.from or subject.end > conditions.settled.to {
+  } else if not is_settled(subject, conditions.period, conditions.clock) {
     :unfinished
   } else if conditions.timing_since is some(since) and subject.start < since {
     :old_timing
@@ -178,6 +176,13 @@ fn obstacle(subject: Cycle, conditions: Conditions) -> Status? {
   } else {
     none
   }
+}
+
+fn is_settled(subject: Cycle, period: Period, clock: Time?) -> Bool {
+  period.from <= subject.start
+    and subject.end <= period.to
+    and clock is some(now)
+    and subject.end <= now - detector.chatter_ms
 }
 
 // Returns the median by length. Cycles that can't count have no say in it.
@@ -207,7 +212,7 @@ fn disturbances(
   spells = kept.junctions[source.junction].priorities()
   interrupted = kept.approach(source).lamp
     .cycles_between(period.from - travel_ms, period.to)
-    .filter(each => spells.any(spell => overlaps(each, spell)))
+    .filter(each => spells.any(spell => spell.overlaps(each)))
     .map(each => Priority { from: each.start, to: each.end - 1 })
 
   (spells + interrupted).map(spell => Priority { ..spell, to: spell.to.map(to => to + travel_ms) })

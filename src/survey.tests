@@ -1,4 +1,4 @@
-import ./entry { Entry }
+import ./entry { Entry, Event }
 import ./samples { at_second, high_street, record_of, steady_lamps, vehicle }
 import ./street { Direction }
 
@@ -47,8 +47,10 @@ test "a cycle counts only if it's wholly in the period, and ended five seconds a
   expect cut.starts(:unfinished) == [0, 120] and cut.starts(:counted) == [60]
 
   early = steady_lamps().filter(line => line.at <= 600_000)
-  expect survey_of(early + vehicle(604, 1, :back)).starts(:unfinished) == [540, 600]
-  expect survey_of(early + vehicle(605, 1, :back)).starts(:unfinished) == [600]
+  green: Event = :lamp(:back, :green)
+  expect survey_of(early + [at_second(604, 1, green)]).starts(:unfinished) == [540, 600]
+  expect survey_of(early + [at_second(605, 1, green)]).starts(:unfinished) == [600]
+  expect survey_of(early + vehicle(605, 1, :back)).starts(:unfinished) == [540, 600]
 }
 
 test "priority takes out each cycle that it touches, in both directions" {

@@ -1,7 +1,7 @@
 // A Session runs the view with no terminal.
 import ./cycle { Color }
-import ./entry { Event }
-import ./samples { at_second, early_at_church, high_street, log_of }
+import ./entry { Entry, Event }
+import ./samples { at_second, early_at_church, high_street, log_of, vehicle }
 
 const up = "\x1b[A"
 const down = "\x1b[B"
@@ -169,4 +169,48 @@ test "a cycle that spans all of the years that can be written is drawn" {
   log = "0000-01-01T00:00:00Z,Mill,red,East\n".repeat(2)
     + "9999-12-31T23:59:58Z,Mill,on,East,1\n9999-12-31T23:59:59Z,Mill,green,East\n"
   expect screen_after(app_with(log)).contains("East 0 of 1 cycles count")
+}
+
+// A period of 15 minutes that's full, so that moving its start would drop a cycle. The lamps last
+// changed at 1,200 s, and only the oldest cycle in the period has a vehicle that's 9 s early.
+fn full_period() -> List<Entry> {
+  later = early_at_church().map(line => Entry { ..line, at: line.at + 600_000 })
+  early_at_church().filter(line => line.at < 600_000)
+    + later.filter(line => line.at <= 1_200_000)
+    + vehicle(321, 1, :onward)
+}
+
+// Returns the advice and the estimates that are on the screen for Church, over 15 minutes.
+fn estimates_after(entries: [Entry], keys: Str) -> List<Text> {
+  screen = screen_after(app_with(log_of(entries)), down + "ww" + keys)
+  screen.lines().filter(line => line.contains("/h")).map(line => "{line}")
+}
+
+test "a stuck detector's line doesn't move the advice, even if it's the log's newest" {
+  stuck = [
+    at_second(900, 1, :detector(:onward, "bad", true)),
+    at_second(each(1201, 1206, 1500), 1, :detector(:onward, "bad", false)),
+  ]
+
+  keys = each("", " ", "[")
+  expect estimates_after(full_period(), keys).any(line => line.contains("(suggested)"))
+  expect estimates_after(full_period() + stuck, keys) == estimates_after(full_period(), keys)
+}
+
+test "nor does a line from a cycle that priority has interrupted" {
+  base = full_period() + [at_second(1200, 1, :priority(true))]
+  newest = each(
+    [at_second(1230, 1, :lamp(:onward, :green))],
+    [at_second(1230, 1, :priority(false))],
+    vehicle(1230, 1, :onward),
+  )
+
+  expect estimates_after(base, "").any(line => line.contains("(suggested)"))
+  expect estimates_after(base + newest, "") == estimates_after(base, "")
+}
+
+test "a vehicle is plotted without waiting for a lamp to change" {
+  state = app_with(log_of(early_at_church() + vehicle(640, 0, :onward)))
+  expect screen_after(state).contains("30 min to 1970-01-01 00:10:40 live")
+  expect screen_after(state).count("⠂") == screen_after(sample_app()).count("⠂") + 1
 }
