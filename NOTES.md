@@ -28,7 +28,7 @@
 - A `timing-change` takes out the earlier cycles at its junction, and those that its earlier traffic reaches at the next ones.
 
 ### Detectors
-- A detector that's stuck at any time in the period, or within 5 s of it, is left out for the whole period.
+- A detector that's stuck at any time in the period, or within 5 s of it, is left out for the whole period. For one that's set back, the period starts earlier by its drive to the stop line.
 - A reading doesn't count until its detector has turned off. A second `on` with no `off` between isn't another vehicle.
 
 ### Advice

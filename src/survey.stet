@@ -141,7 +141,7 @@ fn read_detectors(
 ) -> (List<Arrival>, List<(Text, Fault)>) {
   var arrivals = List<Arrival>(), faults = List<(Text, Fault)>()
   for name, sensor in source.detectors {
-    readings = sensor.readings_near(period.from - lead_ms, period.to - lead_ms)
+    readings = sensor.readings_near(period.from - lead_ms, period.to)
     arrivals.append(detector.to_arrivals(readings, lead_ms, now))
     if detector.find_fault(readings, now) is some(fault) { faults.push((name, fault)) }
   }

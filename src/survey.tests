@@ -85,6 +85,18 @@ test "a stuck detector's readings are all left out, and its neighbor's are kept"
   expect found.counted_seconds() == [20] and found.faults == [("2", Fault.stuck_on)]
 }
 
+test "a set-back detector is left out if it's stuck as the period ends" {
+  chatter = List.filled_by(20, i => Entry {
+    at: 298_000 + i * 250,
+    junction: 2,
+    event: :detector(:onward, "1", i % 2 == 0),
+  })
+
+  entries = steady_lamps() + vehicle(20, 2, :onward) + chatter
+  found = survey_of(entries, 2, period: Period { from: 0, to: 300_000 })
+  expect found.counted_seconds().is_empty() and found.faults == [("1", Fault.chattering)]
+}
+
 test "a reading doesn't count while its detector is still on" {
   found = survey_of(steady_lamps() + [at_second(500, 1, :detector(:onward, "1", true))])
   expect found.counted_seconds().is_empty() and found.faults.is_empty()
