@@ -12,7 +12,7 @@ pub fn Priority.overlaps(self, subject: Cycle) -> Bool {
   @from < subject.end and @lasts_until(subject.start)
 }
 
-fn Priority.lasts_until(self, at: Time) -> Bool { (@to else at) >= at }
+pub fn Priority.lasts_until(self, at: Time) -> Bool { (@to else at) >= at }
 
 pub data ApproachRecord { lamp: Lamp = Lamp.new(), detectors: Map<Text, Detector> = Map() }
 

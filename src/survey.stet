@@ -210,10 +210,15 @@ fn disturbances(
   source = layout.before(approach) else return []
   travel_ms = layout.travel_ms(source.junction, approach.junction)
   spells = kept.junctions[source.junction].priorities()
-  interrupted = kept.approach(source).lamp
-    .cycles_between(period.from - travel_ms, period.to)
+  lamp = kept.approach(source).lamp
+  var interrupted = lamp.cycles_between(period.from - travel_ms, period.to)
     .filter(each => spells.any(spell => spell.overlaps(each)))
     .map(each => Priority { from: each.start, to: each.end - 1 })
+
+  // The running cycle has no end yet, so priority may have come to it after the period's.
+  if lamp.cycles.last() is some(running) and spells.any(spell => spell.lasts_until(running.start)) {
+    interrupted.push(Priority { from: running.start, to: none })
+  }
 
   (spells + interrupted).map(spell => Priority { ..spell, to: spell.to.map(to => to + travel_ms) })
 }

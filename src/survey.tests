@@ -66,6 +66,14 @@ test "priority also takes out the cycles that its traffic reaches at the next ju
   expect survey_of(entries, direction: :back).starts(:after_priority).is_empty()
 }
 
+test "it does so while the interrupted cycle is still running, even after the period's end" {
+  // Mill has been green since 150 s, and priority then holds it there.
+  held = steady_lamps().filter(line => line.junction != 0 or line.at <= 150_000)
+  entries = held + [at_second(190, 0, :priority(true))]
+  found = survey_of(entries, period: Period { from: 0, to: each(180_000, 190_000) })
+  expect found.starts(:counted) == [0, 60]
+}
+
 test "cycles from before a change of timing don't count, here or at the next junction" {
   entries = steady_lamps() + [at_second(120, 0, :timing_change)]
   expect survey_of(entries, 0).starts(:old_timing) == [0, 60]
