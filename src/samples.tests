@@ -67,19 +67,18 @@ pub fn early_at_church() -> List<Entry> {
 // Writes entries out as a log.
 pub fn log_of(entries: [Entry]) -> Text {
   layout = high_street()
-  var log = ""
-  for line in entries.sorted_by(each => each.at) {
-    event = match line.event {
-      :lamp(direction, color) => "{color.name},{layout.direction_name(direction)}"
-      :detector(direction, name, true) => "on,{layout.direction_name(direction)},{name}"
-      :detector(direction, name, false) => "off,{layout.direction_name(direction)},{name}"
-      :priority(true) => "priority-on"
-      :priority(false) => "priority-off"
-      :timing_change => "timing-change"
-    }
+  entries.sorted_by(each => each.at).map(line => line_of(line, layout)).join("")
+}
 
-    log.add("{Moment.from_ms(line.at)},{layout.junctions[line.junction].name},{event}\n")
+pub fn line_of(line: Entry, layout: Street) -> Text {
+  event = match line.event {
+    :lamp(direction, color) => "{color.name},{layout.direction_name(direction)}"
+    :detector(direction, name, true) => "on,{layout.direction_name(direction)},{name}"
+    :detector(direction, name, false) => "off,{layout.direction_name(direction)},{name}"
+    :priority(true) => "priority-on"
+    :priority(false) => "priority-off"
+    :timing_change => "timing-change"
   }
 
-  log
+  "{Moment.from_ms(line.at)},{layout.junctions[line.junction].name},{event}\n"
 }

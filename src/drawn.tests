@@ -1,0 +1,114 @@
+// Untidy mornings, drawn from a seed. Most times are whole seconds, so that ties are common.
+import random { Rng }
+import ./app { App }
+import ./cycle { Color }
+import ./entry { Entry }
+import ./samples { at_second, line_of, vehicle }
+import ./street { Approach, Direction, Junction, Street }
+
+// Each junction's lines reach the log `lags_ms` late.
+pub data Morning { layout: Street, entries: List<Entry>, lags_ms: List<Int> }
+
+pub fn pick<T: Copy>(edit rng: Rng, choices: [T]) -> T { choices[rng.below(choices.size)] }
+
+pub fn draw_morning(edit rng: Rng) -> Morning {
+  junctions = List.filled_by(pick(edit rng, [1, 2, 3, 3, 4]), number => Junction {
+    name: "J{number}",
+    travel_seconds: rng.between(0, 70),
+    detector_seconds: pick(edit rng, [0, 0, 4, 20, 70]),
+  })
+
+  seconds = rng.between(600, 1500)
+  length = rng.between(45, 70)
+  var entries = List<Entry>()
+  for junction in 0..junctions.size {
+    drift = pick(edit rng, [0, 0, 0, 0, 0, 0, 1, 2])
+    for direction in Direction.all {
+      entries += draw_cycles(edit rng, Approach { junction, direction }, length + drift, seconds)
+    }
+  }
+
+  for _ in 0..rng.below(4) { entries += draw_incident(edit rng, junctions.size, seconds) }
+
+  // Some lines are lost, and a late junction's newest ones haven't come yet.
+  loss = pick(edit rng, [0.0, 0.005, 0.03])
+  lags_ms = junctions.map(_ => pick(edit rng, [0, 0, 7_000, 200_000]))
+  Morning {
+    layout: Street { name: "Drawn", onward: "East", back: "West", junctions },
+    entries: entries.filter(
+      line => not rng.chance(loss) and line.at + lags_ms[line.junction] <= seconds * 1000
+    ),
+    lags_ms,
+  }
+}
+
+// Cycles of about this length, each with a bunch of traffic and a stray vehicle.
+fn draw_cycles(edit rng: Rng, approach: Approach, length: Int, seconds: Int) -> List<Entry> {
+  Approach { junction, direction } = approach
+  red = rng.between(15, 30)
+  bunch = rng.below(length)
+  var entries = List<Entry>(), start = rng.below(length)
+  while start < seconds {
+    end = start + length + if rng.chance(0.25) { rng.between(-8, 8) } else { 0 }
+    green = start + red + rng.between(-2, 2)
+    for (second, color) in [(start, Color.red), (green, Color.green), (end - 3, Color.amber)] {
+      entries.push(at_second(second, junction, :lamp(direction, color)))
+    }
+
+    for car in 0..rng.below(4) { entries += vehicle(start + bunch + car, junction, direction) }
+    entries += vehicle(start + rng.between(-length, length), junction, direction, "2")
+    start = end
+  }
+
+  entries
+}
+
+// The faults are close to their limits, on either side.
+fn draw_incident(edit rng: Rng, junctions: Size, seconds: Int) -> List<Entry> {
+  (junction, at) = (rng.below(junctions), rng.below(seconds))
+  approach = Approach { junction, direction: pick(edit rng, Direction.all) }
+  match rng.below(9) {
+    0 => [at_second(at, junction, :timing_change)]
+    1 => [at_second(at, junction, :priority(rng.chance(0.5)))]
+    2..=4 => [
+      at_second(at, junction, :priority(true)),
+      at_second(at + rng.below(90), junction, :priority(false)),
+    ]
+    5..=6 => held_on(approach, "3", at * 1000, rng.between(179, 182) * 1000)
+    else => chatter(approach, "3", at * 1000, rng.between(4999, 5001))
+  }
+}
+
+pub fn held_on(approach: Approach, lane: Str, at: Int, ms: Int) -> List<Entry> {
+  Approach { junction, direction } = approach
+  [
+    Entry { at, junction, event: :detector(direction, lane, true) },
+    Entry { at: at + ms, junction, event: :detector(direction, lane, false) },
+  ]
+}
+
+// Ten readings, of which the last begins `ms` after the first.
+pub fn chatter(approach: Approach, lane: Str, at: Int, ms: Int) -> List<Entry> {
+  List.filled_by(10, i => held_on(approach, lane, at + ms * i / 9, 100)).join([])
+}
+
+pub fn Morning.lines(self) -> List<Text> {
+  @entries.sorted_by(line => line.at + @lags_ms[line.junction]).map(line => line_of(line, @layout))
+}
+
+// What the technician does after choosing a period of 15 minutes, which most mornings overfill.
+pub type Look = live | paused | five_minutes_back
+
+pub fn app_for(layout: Street, lines: [Text], look: Look) -> App {
+  var state = App.for_log(layout)
+  state.choose_next_length()
+  state.choose_next_length()
+  state.receive(:added(lines.join("").into_bytes(), false))
+  match look {
+    :live => {}
+    :paused => state.toggle_pause()
+    :five_minutes_back => state.move_period(-5)
+  }
+
+  state
+}

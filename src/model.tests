@@ -1,0 +1,253 @@
+// A slow, plain version of the whole way from a log's text to the advice. It follows NOTES.md, and
+// shares no logic with the program, so that one slip can't change both.
+import time
+import ./advice { Advice }
+import ./drawn { Look }
+import ./street { Approach, Direction, Street }
+
+// `source` is "East" for a lamp, "East,1" for a detector, and otherwise empty.
+data Line { at: Int, junction: Int, word: Text, source: Text }
+
+pub data Log { lines: List<Line> = [], skipped: Int = 0 }
+
+const colors = ["red", "green", "amber"]
+const never_ends = 1 << 60
+
+pub fn read_log(text: Str, layout: Street) -> Log {
+  parsed = text.lines().map(line => parse(line, layout))
+  lines = parsed.filter_map(line => line)
+  var log = Log { skipped: parsed.size - lines.size }, newest = -never_ends
+  var changes = Map<(Int, Text), Line>()
+  for i, line in lines {
+    next = lines.get(i + 1)
+    is_leap = line.at > newest + 600_000
+    if is_leap and next is none { break }
+
+    last = changes.get((line.junction, line.source))
+    if is_leap and (next?.at else 0) < line.at - 600_000 or line.at < (last?.at else line.at) {
+      log.skipped += 1
+      continue
+    }
+
+    is_repeat = line.source.has(',') and line.word == (last?.word else "off")
+    if not line.source.is_empty() and not is_repeat { changes[(line.junction, line.source)] = line }
+    newest = max(newest, line.at)
+    log.lines.push(line)
+  }
+
+  log
+}
+
+fn parse(text: Str, layout: Street) -> Line? {
+  fields = text.split(',').map(field => "{field}")
+  if fields.size < 3 { return none }
+
+  at = try time.parse(fields[0])
+  junction = try layout.junctions.find_where(each => each.name == fields[1])
+  Line { at: at.ms(), junction, word: fields[2], source: fields[3..].join(",") }
+}
+
+fn Log.from(self, junction: Int, source: Str) -> List<Line> {
+  @lines.filter(line => line.junction == junction and line.source == source)
+}
+
+fn name_of(direction: Direction) -> Str {
+  if direction is :onward { "East" } else { "West" }
+}
+
+// One cycle of a lamp, as the lines that reported it.
+data Round { start: Int, end: Int, lines: List<Line> }
+
+fn Round.length(self) -> Int { @end - @start }
+
+fn Round.color(self, at: Int) -> Text {
+  (@lines.last_where(line => line.at <= at) else panic("a round begins with a line")).word
+}
+
+fn Round.shows(self, color: Str) -> Bool {
+  @lines.any(line => @color(line.at) == color and line.at < @end)
+}
+
+fn Log.rounds(self, approach: Approach) -> List<Round> {
+  var rounds = List<Round>(), rank = colors.size
+  for line in @from(approach.junction, name_of(approach.direction)) {
+    new_rank = colors.find(line.word) else panic("a lamp has a color")
+    if new_rank < rank {
+      if edit rounds.last() is some(last) { last.end = line.at }
+      rounds.push(Round { start: line.at, end: never_ends, lines: [] })
+    }
+
+    rounds[rounds.size - 1].lines.push(line)
+    rank = new_rank
+  }
+
+  rounds
+}
+
+// `events` are a junction's lines that have no source.
+fn had_priority(events: [Line], start: Int, end: Int) -> Bool {
+  switches = events.filter(line => line.word != "timing-change").sorted_by(line => line.at)
+  switches.any(line => start <= line.at < end)
+    or switches.last_where(line => line.at < start)?.word == "priority-on"
+}
+
+fn Log.clock(self, junction: Int) -> Int? {
+  events = @from(junction, "")
+  Direction.all
+    .flat_map(direction => @rounds(Approach { junction, direction }))
+    .filter(round => not had_priority(events, round.start, round.end))
+    .map(round => if round.end < never_ends { round.end } else { round.lines.last()?.at else 0 })
+    .max()
+}
+
+// Returns both ends of the period.
+pub fn Log.period(self, layout: Street, look: Look) -> (Int, Int) {
+  times = @lines.map(line => line.at).sorted()
+  newest = times[times.size - 1]
+  present =
+    List.filled_by(layout.junctions.size, i => @clock(i)).filter_map(at => at).max() else newest
+  end = if look is :five_minutes_back { max(present - 300_000, times[0]) } else { present }
+  (end - 900_000, if look is :live { newest } else { end })
+}
+
+// Returns when each vehicle that a sound detector saw reached the stop line.
+fn Log.vehicles(self, layout: Street, approach: Approach, period: (Int, Int)) -> List<Int> {
+  lead = layout.junctions[approach.junction].detector_seconds * 1000
+  here = @lines.filter(line => line.junction == approach.junction)
+  now = here.map(line => line.at).max() else 0
+  var vehicles = List<Int>()
+  for source in Set.of(here.map(line => line.source)) {
+    if not source.starts_with("{name_of(approach.direction)},") { continue }
+
+    var readings = List<(Int, Int)>(), since: Int? = none
+    for line in @from(approach.junction, source) {
+      if line.word == "on" {
+        since = since else line.at
+      } else if since.take() is some(on) {
+        readings.push((on, line.at))
+      }
+    }
+
+    if since is some(on) { readings.push((on, never_ends)) }
+    near = readings.filter(((on, off)) => off >= period.0 - lead - 5000 and on <= period.1 + 5000)
+    is_stuck = near.any(((on, off)) => {
+      min(off, now) - on > 180_000 or near.count(other => on <= other.0 <= on + 5000) >= 10
+    })
+
+    if not is_stuck {
+      vehicles += near.filter(each => each.1 < never_ends).map(each => each.0 + lead)
+    }
+  }
+
+  vehicles.sorted()
+}
+
+fn Log.counted_rounds(self, layout: Street, approach: Approach, period: (Int, Int)) -> List<Round> {
+  clock = @clock(approach.junction) else return []
+  var rounds = @rounds(approach).filter(round => {
+    period.0 <= round.start
+      and round.end <= min(period.1, clock - 5000)
+      and round.shows("red")
+      and round.shows("green")
+  })
+
+  // Takes out what priority or a change of timing reaches, from this far away.
+  before = approach.junction + if approach.direction is :onward { -1 } else { 1 }
+  for junction in [approach.junction, before] {
+    if not (0 <= junction < layout.junctions.size) { continue }
+
+    seconds = layout.junctions[max(junction, approach.junction)].travel_seconds else 0
+    drive = if junction == before { seconds * 1000 } else { 0 }
+    events = @from(junction, "")
+    rounds.retain(round => not had_priority(events, round.start - drive, round.end))
+    for line in events.filter(line => line.word == "timing-change" and line.at <= period.1) {
+      rounds.retain(round => round.start >= line.at + drive)
+    }
+
+    if junction == before {
+      for source in @rounds(Approach { ..approach, junction }) {
+        if had_priority(events, source.start, source.end) {
+          rounds.retain(round => round.end <= source.start or round.start >= source.end + drive)
+        }
+      }
+    }
+  }
+
+  usual = median_length(rounds)
+  rounds.filter(round => 9 * usual <= 10 * round.length() <= 11 * usual)
+}
+
+fn median_length(rounds: [Round]) -> Int {
+  rounds.map(round => round.length()).sorted().get((rounds.size - 1) / 2) else 0
+}
+
+// The cycles that count on one approach, each with its vehicles.
+pub data Seen { approach: Approach, rounds: List<Round>, vehicles: List<List<Int>> }
+
+pub fn Log.see(self, layout: Street, approach: Approach, period: (Int, Int)) -> Seen {
+  rounds = @counted_rounds(layout, approach, period)
+  all = @vehicles(layout, approach, period)
+  Seen {
+    approach,
+    vehicles: rounds.map(round => all.filter(at => round.start <= at < round.end)),
+    rounds,
+  }
+}
+
+// Returns the time and the color of each vehicle, cycle by cycle.
+pub fn Seen.dots(self) -> List<List<(Int, Text)>> {
+  List.filled_by(@rounds.size, i => @vehicles[i].map(at => (at, @rounds[i].color(at))))
+}
+
+// Returns how many vehicles would be won and lost if they all came this much later in their cycles.
+fn Seen.changes(self, ms: Int) -> (Int, Int) {
+  var won = 0, lost = 0
+  for i, round in @rounds {
+    for at in @vehicles[i] {
+      moved = round.start + (at + ms - round.start).floor_mod(round.length())
+      if round.color(at) != "green" and round.color(moved) == "green" { won += 1 }
+      if round.color(at) == "green" and round.color(moved) != "green" { lost += 1 }
+    }
+  }
+
+  (won, lost)
+}
+
+// Returns the hourly gain of each shift from -15 s to 15 s, and the advice.
+pub fn advise(street: [Seen], junction: Int) -> (List<Int>, Advice) {
+  legs = [(0, Direction.onward), (0, :back), (1, :onward), (-1, :back)].filter_map(
+    ((step, direction)) => street.first_where(
+      seen => seen.approach.junction == junction + step and seen.approach.direction == direction
+    )
+  )
+
+  var gains = List<Int>(), best: (Int, Int)? = none
+  for shift in -15..=15 {
+    var gain = 0, net = 0, changed = 0
+    for leg in legs {
+      seconds = if leg.approach.junction == junction { -shift } else { shift }
+      (won, lost) = leg.changes(seconds * 1000)
+      ms = leg.rounds.sum(round => round.length())
+      if ms > 0 { gain += (won - lost) * 3_600_000 / ms }
+      net += won - lost
+      changed += won + lost
+    }
+
+    gains.push(gain)
+    is_clear = gain > 0 and F64(net) >= 3.0 * F64(changed).sqrt()
+    (most, smallest) = best else (0, 0)
+    if is_clear and (gain > most or gain == most and shift.abs() < smallest.abs()) {
+      best = (gain, shift)
+    }
+  }
+
+  for leg in legs {
+    if leg.rounds.size < 5 or leg.vehicles.join([]).is_empty() {
+      return (gains, :too_little_data(leg.approach))
+    }
+  }
+
+  lengths = legs.map(leg => median_length(leg.rounds)).sorted()
+  if lengths[lengths.size - 1] - lengths[0] > 1000 { return (gains, :out_of_step) }
+  (gains, if best is some((_, shift)) { :shift(shift) } else { :keep })
+}
