@@ -1,7 +1,8 @@
 // These tests go from a log's text to the advice, and let the log set the period.
 import random { Rng }
 import ./advice { Advice }
-import ./drawn { Look, app_for, draw_morning, pick }
+import ./drawn { Look, Morning, app_for, chatter, draw_morning, held_on, pick }
+import ./entry { Entry }
 import ./model { Seen }
 import ./street { Approach, Direction }
 
@@ -66,4 +67,120 @@ test "the drawn logs lead to every kind of advice" {
   expect given.count(each => each is :shift(_)) >= 10
   expect given.has(:keep) and given.has(:out_of_step)
   expect given.any(each => each is :too_little_data(_))
+}
+
+fn Morning.report(self, look: Look) -> Report {
+  app_for(@layout, @lines(), look).report else panic("the log isn't empty")
+}
+
+// Any later line could show that a detector which was left on is stuck, so this leaves none on.
+fn draw_quiet_morning(edit rng: Rng) -> Morning {
+  var morning = draw_morning(edit rng)
+  for junction in 0..morning.layout.junctions.size {
+    at = morning.entries.filter(line => line.junction == junction).map(line => line.at).max() else 0
+    for direction in Direction.all {
+      for lane in ["1", "2", "3"] {
+        morning.entries.push(Entry { at, junction, event: :detector(direction, lane, false) })
+      }
+    }
+  }
+
+  morning
+}
+
+fn draw_approach(edit rng: Rng, layout: Street) -> Approach {
+  Approach { junction: rng.below(layout.junctions.size), direction: pick(edit rng, Direction.all) }
+}
+
+type Spot = first | middle | last
+
+test "a stuck detector changes no estimate, wherever its fault touches the period" (
+  seed: u64,
+  look: Look,
+  spot: Spot,
+  is_chattering: Bool,
+) {
+  set_time_limit(120s)
+  var rng = random.new(seed)
+  var morning = draw_quiet_morning(edit rng)
+  before = morning.report(look)
+  approach = draw_approach(edit rng, morning.layout)
+
+  // At either end of the period, the fault may share just one instant with it.
+  ms = if is_chattering { 5000 } else { pick(edit rng, [180_001, 300_000]) }
+  overlap = pick(edit rng, [0, 1, ms / 2])
+  start = match spot {
+    :first => before.period.from + overlap - ms
+    :middle => rng.between(before.period.from, before.period.to)
+    :last => before.period.to - overlap
+  }
+
+  morning.entries += if is_chattering {
+    chatter(approach, "bad", start, ms)
+  } else {
+    held_on(approach, "bad", start, ms)
+  }
+
+  // Before and after, it seems to work.
+  for at in before.period.from..before.period.to + 30_000 by 17_000 {
+    if not (start - 300 <= at <= start + ms + 100) {
+      morning.entries += held_on(approach, "bad", at, 300)
+    }
+  }
+
+  after = morning.report(look)
+  expect after.assessments == before.assessments
+
+  // If no cycle can count, the period goes by the log's ends, and may have moved off the fault.
+  expect after.survey(approach).faults.any(fault => fault.0 == "bad")
+    or after.assessments.all(each => each.legs.all(leg => leg.samples.is_empty()))
+}
+
+test "an interrupted cycle changes no estimate, even as the period's first or its last" (
+  seed: u64,
+  look: Look,
+  spot: Spot,
+) {
+  set_time_limit(120s)
+  var rng = random.new(seed)
+  var morning = draw_quiet_morning(edit rng)
+  approach = draw_approach(edit rng, morning.layout)
+  Approach { junction, direction } = approach
+  rows = morning.report(look).survey(approach).rows.filter(row => row.cycle.length() > 1)
+  choices = match spot {
+    :first => rows.first_items(2)
+    :middle => rows[..]
+    :last => rows.last_items(2)
+  }
+
+  if choices.is_empty() { return }
+
+  // If the cycle is still running, its new lines may be the newest in the log.
+  start = pick(edit rng, choices).cycle.start
+  cycles = app_for(morning.layout, morning.lines(), look).kept().approach(approach).lamp.cycles
+  next = cycles.first_where(each => each.start > start)
+  end = next?.start else start + 240_000
+  for is_on in [true, false] {
+    morning.entries.push(Entry { at: end - 1, junction, event: :priority(is_on) })
+  }
+
+  before = morning.report(look)
+
+  // Its lamp changes at other times, in the same order, and it has a bunch of new vehicles.
+  morning.entries.sort_by(line => line.at)
+  var at = start + 1
+  for edit line in morning.entries {
+    is_its_lamp = line.junction == junction and line.event is :lamp(own, _) and own == direction
+    if is_its_lamp and start < line.at < end {
+      at = rng.between(at, end - 1)
+      line.at = at
+    }
+  }
+
+  lead_ms = morning.layout.junctions[junction].detector_seconds * 1000
+  for lane, arrival in [start, rng.between(start, end - 1), end - 1] {
+    morning.entries += held_on(approach, "extra {lane}", arrival - lead_ms, 300)
+  }
+
+  expect morning.report(look).assessments == before.assessments
 }

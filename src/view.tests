@@ -209,6 +209,12 @@ test "nor does a line from a cycle that priority has interrupted" {
   expect estimates_after(base + newest, "") == estimates_after(base, "")
 }
 
+test "the period follows the newest line if priority has been on from the start" {
+  priority = List.filled_by(3, junction => at_second(0, junction, :priority(true)))
+  screen = screen_after(app_with(log_of(early_at_church() + priority + vehicle(900, 0, :back))))
+  expect screen.contains("30 min to 1970-01-01 00:15:00") and screen.contains("0 of 11 cycles")
+}
+
 test "a vehicle is plotted without waiting for a lamp to change" {
   state = app_with(log_of(early_at_church() + vehicle(640, 0, :onward)))
   expect screen_after(state).contains("30 min to 1970-01-01 00:10:40 live")
