@@ -1,4 +1,5 @@
 // Tries each small shift of a junction's timing against the recorded arrivals, and picks one.
+import ./cycle { Cycle, Time, is_median }
 import ./street { Approach }
 import ./survey { Sample }
 
@@ -30,28 +31,87 @@ pub fn Effect.hourly_gain(self) -> Int {
   if @observed_ms == 0 { 0 } else { (@gained - @lost) * 3_600_000 / @observed_ms }
 }
 
-pub fn Trial.hourly_gain(self) -> Int { @effects.sum(effect => effect.hourly_gain()) }
+pub fn Trial.hourly_gain(self) -> Int {
+  claim result == @total()
+
+  @effects.sum(effect => effect.hourly_gain())
+}
 
 // Returns whether the gain is more than chance would give. If the shift made no real difference,
 // each vehicle that changed would be a coin toss, so this asks for three standard deviations.
 pub fn Trial.is_clear_gain(self) -> Bool {
+  claim result == @beats_chance()
+
   net = @effects.sum(effect => effect.gained - effect.lost)
   changed = @effects.sum(effect => effect.gained + effect.lost)
   @hourly_gain() > 0 and net > 0 and net * net >= 9 * changed
 }
 
+// The instant is in the green of this cycle, had that run over and over.
+spec fn meets_green(subject: Cycle, at: Int) -> Bool {
+  subject.start < subject.end
+    and subject.green_at
+      <= subject.start + (at - subject.start).floor_mod(subject.end - subject.start)
+      < subject.amber_at
+}
+
+// Counts the vehicles that a delay would bring into green, and those that it would take out of it.
+spec fn won(subject: Cycle, times: [Time], delay_ms: Int) -> Int {
+  times.count(at => not meets_green(subject, at) and meets_green(subject, at + delay_ms))
+}
+
+spec fn lost(subject: Cycle, times: [Time], delay_ms: Int) -> Int {
+  times.count(at => meets_green(subject, at) and not meets_green(subject, at + delay_ms))
+}
+
+spec fn Effect.is_of(self, samples: [Sample], delay_ms: Int) -> Bool {
+  @vehicles == samples.sum(each => each.times.size)
+    and @on_green == samples.sum(each => each.times.count(at => meets_green(each.cycle, at)))
+    and @gained == samples.sum(each => won(each.cycle, each.times, delay_ms))
+    and @lost == samples.sum(each => lost(each.cycle, each.times, delay_ms))
+    and @observed_ms == samples.sum(each => each.cycle.end - each.cycle.start)
+}
+
+// After a shift, vehicles come earlier in a cycle of that junction, and later in one of the next.
+spec fn Leg.delay_ms(self, shift: Int) -> Int {
+  if @is_next { 1000 * shift } else { -1000 * shift }
+}
+
+// There's a trial of each shift up to 15 s either way, with its effect on each of these legs.
+pub spec fn are_trials_of(trials: [Trial], legs: [Leg]) -> Bool {
+  trials.size == 31 and every i, trial in trials { trial.shift == i - 15 and trial.is_of(legs) }
+}
+
+pub spec fn Trial.is_of(self, legs: [Leg]) -> Bool {
+  @effects.size == legs.size
+    and every i, leg in legs { @effects[i].is_of(leg.samples, leg.delay_ms(@shift)) }
+}
+
 // Each cycle is slid by itself, and wraps around, so that nothing outside the samples is consulted.
 fn effect_on(leg: Leg, shift: Shift) -> Effect {
+  claim result.is_of(leg.samples, leg.delay_ms(shift))
+
   // At the next junction the lamps stay put, and it's the traffic that comes later. That's the same
   // as its lamps changing earlier.
   ms = 1000 * if leg.is_next { -shift } else { shift }
   var total = Effect { vehicles: 0, on_green: 0, gained: 0, lost: 0, observed_ms: 0 }
-  for sample in leg.samples {
+  for done, sample in leg.samples {
+    invariant total.is_of(leg.samples[..done], -ms)
+
     slid = sample.cycle.shifted(ms)
     total.observed_ms += sample.cycle.length()
-    for at in sample.times {
+    spec before = total
+    for i, at in sample.times {
+      invariant total.vehicles == before.vehicles + i and total.observed_ms == before.observed_ms
+      invariant total.on_green
+        == before.on_green + sample.times[..i].count(each => meets_green(sample.cycle, each))
+      invariant total.gained == before.gained + won(sample.cycle, sample.times[..i], -ms)
+      invariant total.lost == before.lost + lost(sample.cycle, sample.times[..i], -ms)
+
       was_green = sample.cycle.color_at(at) is :green
       is_green = slid.repeating_color(at) is :green
+      prove was_green == meets_green(sample.cycle, at)
+      prove is_green == meets_green(sample.cycle, at - ms)
       total.vehicles += 1
       if was_green { total.on_green += 1 }
       if is_green and not was_green { total.gained += 1 }
@@ -64,6 +124,8 @@ fn effect_on(leg: Leg, shift: Shift) -> Effect {
 
 // Returns a trial of each shift, from the earliest to the latest.
 pub fn try_shifts(legs: [Leg]) -> List<Trial> {
+  claim are_trials_of(result, legs)
+
   var trials = List<Trial>()
   for shift in -max_shift..=max_shift {
     trials.push(Trial { shift, effects: legs.map(leg => effect_on(leg, shift)) })
@@ -77,10 +139,62 @@ pub fn Leg.has_enough_data(self) -> Bool {
 }
 
 fn Leg.median_cycle_ms(self) -> Int {
-  @samples.map(sample => sample.cycle.length()).sorted()[(@samples.size - 1) / 2]
+  require not @samples.is_empty()
+
+  claim is_median(result, @samples.map(sample => sample.cycle))
+
+  (cycle.median(@samples.map(sample => sample.cycle)) else panic("there's a sample")).length()
+}
+
+// The leg has five cycles that count, and a vehicle in them.
+pub spec fn Leg.is_seen(self) -> Bool {
+  @samples.size >= 5 and any sample in @samples { sample.times.size > 0 }
+}
+
+// The vehicles an hour that are gained on all of the legs together, less those that are lost.
+pub spec fn Trial.total(self) -> Int {
+  @effects.sum(each => {
+    if each.observed_ms == 0 { 0 } else { (each.gained - each.lost) * 3_600_000 / each.observed_ms }
+  })
+}
+
+spec fn Trial.beats_chance(self) -> Bool {
+  net = @effects.sum(effect => effect.gained - effect.lost)
+  @total() > 0 and net > 0 and net * net >= 9 * @effects.sum(effect => effect.gained + effect.lost)
+}
+
+// A tie goes to the smaller shift, and then to the earlier.
+spec fn Trial.is_best_of(self, trials: [Trial]) -> Bool {
+  @beats_chance() and every other in trials {
+    if other.beats_chance() {
+      other.total() < @total()
+        or other.total() == @total() and (@shift.abs(), @shift) <= (other.shift.abs(), other.shift)
+    }
+  }
+}
+
+// The conditions for the four kinds of advice never hold together, so a clear gain is never kept
+// back.
+pub spec fn Advice.is_due(self, legs: [Leg], trials: [Trial]) -> Bool {
+  are_seen = every leg in legs { leg.is_seen() }
+  are_in_step = are_seen and every one in legs {
+    every other in legs { one.median_cycle_ms() - other.median_cycle_ms() <= 1000 }
+  }
+
+  match self {
+    :too_little_data(approach) => any leg in legs { leg.approach == approach and not leg.is_seen() }
+    :out_of_step => are_seen and not are_in_step
+    :keep => are_in_step and every trial in trials { not trial.beats_chance() }
+    :shift(shift) => are_in_step
+      and any trial in trials { trial.shift == shift and trial.is_best_of(trials) }
+  }
 }
 
 pub fn advise(legs: [Leg], trials: [Trial]) -> Advice {
+  proved require are_trials_of(trials, legs)
+
+  claim result.is_due(legs, trials)
+
   // A suggested shift gains vehicles over all of the legs together, and none of them is unseen.
   claim if result is :shift(shift) {
     (any trial in trials { trial.shift == shift and trial.hourly_gain() > 0 })
@@ -99,6 +213,14 @@ pub fn advise(legs: [Leg], trials: [Trial]) -> Advice {
 
 // Returns the largest clear gain, and of equal ones, the smallest shift.
 fn best_trial(trials: [Trial]) -> Trial? {
+  proved require every i, trial in trials { trial.shift == i - 15 }
+
+  claim if result is some(best) {
+    best.is_best_of(trials)
+  } else {
+    every trial in trials { not trial.beats_chance() }
+  }
+
   claim if result is some(best) { trials.has(best) and best.hourly_gain() > 0 }
   claim every trial in trials {
     if trial.is_clear_gain() {

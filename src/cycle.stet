@@ -75,6 +75,28 @@ fn Cycle.continued(self, color: Color, end: Time) -> Cycle {
   }
 }
 
+// It's the middle one of these cycles' lengths, or the shorter of two in the middle.
+pub spec fn is_median(length: Int, cycles: [Cycle]) -> Bool {
+  cycles.count(each => each.end - each.start < length) <= (cycles.size - 1) / 2
+    and cycles.count(each => each.end - each.start <= length) > (cycles.size - 1) / 2
+}
+
+pub fn median(cycles: [Cycle]) -> Cycle? {
+  claim (result is none) == cycles.is_empty()
+  claim if result is some(middle) {
+    cycles.has(middle) and is_median(middle.end - middle.start, cycles)
+  }
+
+  sorted = cycles.sorted_by(each => (each.length(), each.green_at - each.start))
+  at = (sorted.size - 1) / 2
+  middle = try sorted.get(at)
+  spec length = middle.end - middle.start
+  prove sorted[at..].count(each => each.end - each.start < length) == 0
+  prove sorted[..at + 1].count(each => each.end - each.start <= length) == at + 1
+  prove is_median(length, sorted)
+  middle
+}
+
 // Each cycle begins where the one before it ends, and no two overlap.
 pub spec fn is_chain(cycles: [Cycle]) -> Bool {
   (every i in 1..cycles.size { cycles[i - 1].end == cycles[i].start })

@@ -187,10 +187,7 @@ fn is_settled(subject: Cycle, period: Period, clock: Time?) -> Bool {
 
 // Returns the median by length. Cycles that can't count have no say in it.
 fn usual_cycle(cycles: [Cycle], conditions: Conditions) -> Cycle? {
-  candidates = cycles
-    .filter(each => obstacle(each, conditions) is none)
-    .sorted_by(each => (each.length(), each.green_at - each.start))
-  candidates.get((candidates.size - 1) / 2)
+  cycle.median(cycles.filter(each => obstacle(each, conditions) is none))
 }
 
 // This leaves out a controller's recovery from priority, and a cycle that spans a gap in the log.
