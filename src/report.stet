@@ -1,5 +1,5 @@
 // The whole street over one period: each approach's survey, and each junction's advice.
-import ./advice { Advice, Leg, Shift, Trial }
+import ./advice { Advice, Leg, Shift, Trial, are_trials_of }
 import ./record { Record }
 import ./street { Approach, Direction, Street }
 import ./survey { Period, Survey }
@@ -13,7 +13,33 @@ pub type Report {
   pub readonly assessments: List<Assessment>,
 }
 
+// A shift affects both directions at its junction, and each of them at the next junction that it
+// reaches.
+spec fn affected(junction: Size, junctions: Int) -> [(Int, Direction)] {
+  [(junction, Direction.onward), (junction, Direction.back)]
+    + (if junction + 1 < junctions { [(junction + 1, Direction.onward)] } else { [] })
+    + (if junction > 0 { [(junction - 1, Direction.back)] } else { [] })
+}
+
+// The advice follows from trying every shift on each approach that it affects, once each.
+spec fn Assessment.is_for(self, junction: Size, junctions: Int) -> Bool {
+  @legs.size == affected(junction, junctions).size
+    and (every i, leg in @legs {
+      leg.approach.junction == affected(junction, junctions)[i].0
+        and leg.approach.direction == affected(junction, junctions)[i].1
+        and leg.is_next == (i >= 2)
+    })
+    and are_trials_of(@trials, @legs)
+    and @advice.is_due(@legs, @trials)
+}
+
 pub fn Report.new(kept: Record, layout: Street, period: Period) -> Report {
+  claim result.period == period and result.assessments.size == layout.junctions.size
+  claim every junction, assessment in result.assessments {
+    assessment.is_for(junction, layout.junctions.size)
+      and every leg in assessment.legs { leg.samples == result.survey(leg.approach).samples() }
+  }
+
   surveys = List.filled_by(layout.junctions.size, junction => Direction.all.map(direction => {
     survey.of_approach(kept, layout, Approach { junction, direction }, period)
   }))
@@ -29,6 +55,13 @@ pub fn Report.survey(self, approach: Approach) -> read Survey {
 pub fn Assessment.trial(self, shift: Shift) -> read Trial { @trials[shift + advice.max_shift] }
 
 fn assess(junction: Size, layout: Street, surveys: [List<Survey>]) -> Assessment {
+  proved require junction < layout.junctions.size
+
+  claim result.is_for(junction, layout.junctions.size)
+  claim every leg in result.legs {
+    leg.samples == surveys[leg.approach.junction][Int(leg.approach.direction)].samples()
+  }
+
   own = Direction.all.map(direction => Approach { junction, direction })
   legs = (own + own.filter_map(approach => layout.after(approach))).map(approach => Leg {
     approach,
