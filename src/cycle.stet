@@ -1,4 +1,5 @@
 // Signal cycles, and how a lamp's changes are cut into them.
+import ./history { History }
 
 // Milliseconds since 1970. The range is far wider than the years that a log can name.
 pub type Time = Int where -(1 << 50) <= it <= 1 << 50
@@ -105,15 +106,53 @@ pub spec fn is_chain(cycles: [Cycle]) -> Bool {
     }
 }
 
+// Returns the color of the last report that's no later than this instant.
+pub spec fn reported_color(reports: [(Time, Color)], at: Int) -> Color? {
+  last = try reports.last()
+  if last.0 <= at { last.1 } else { reported_color(reports[..reports.size - 1], at) }
+}
+
+// At every instant of the cycle, its color is the one that was last reported.
+pub spec fn Cycle.agrees_with(self, reports: [(Time, Color)]) -> Bool {
+  every at in @start..@end {
+    reported_color(reports, at)
+      == if at < @green_at { Color.red } else if at < @amber_at { Color.green } else { Color.amber }
+  }
+}
+
 // All that one lamp has shown. The last cycle is still running, and is filled in only as far as the
 // change to `color`.
-pub type Lamp { pub readonly cycles: List<Cycle> = [], color: Color = :red }
+pub type Lamp {
+  pub readonly cycles: List<Cycle> = [],
+  color: Color = :red,
+  // The changes that it has accepted.
+  pub readonly reports: History<(Time, Color)> = History.new(),
+}
   claim is_chain(@cycles)
+  claim every cycle in @cycles { cycle.agrees_with(@reports.items()) }
+  claim @cycles.is_empty() == @reports.items().is_empty()
+  claim if @cycles.last() is some(running) {
+    @cycles[0].start == @reports.items()[0].0
+      and @reports.items().last() == (running.end, @color)
+      and running.phase(@color).1 == running.end
+  }
 
 pub fn Lamp.new() -> Lamp { Lamp {} }
 
 // Returns false, and does nothing, if the lamp has changed since that time.
 pub fn Lamp.change(edit self, at: Time, color: Color) -> Bool {
+  claim result == not ((old @reports).items().last() is some(last) and at < last.0)
+  claim if result {
+    @reports.items() == (old @reports).items() + [(at, color)]
+  } else {
+    identical(self, old self)
+  }
+
+  // Only a return to an earlier color ends a cycle.
+  claim if result and (old @reports).items().last() is some(last) {
+    @cycles.size == (old @cycles).size + if Int(color) < Int(last.1) { 1 } else { 0 }
+  }
+
   if @cycles.last() is some(running) {
     if at < running.end { return false }
     @cycles[@cycles.size - 1] = running.continued(@color, at)
@@ -122,6 +161,7 @@ pub fn Lamp.change(edit self, at: Time, color: Color) -> Bool {
   // A cycle normally begins with red, but it begins with green if the log has missed the red.
   if @cycles.is_empty() or Int(color) < Int(@color) { @cycles.push(Cycle.empty(at)) }
   @color = color
+  @reports.add((at, color))
   true
 }
 
@@ -129,6 +169,18 @@ pub fn Lamp.change(edit self, at: Time, color: Color) -> Bool {
 // them, it's taken to last through `to`.
 pub fn Lamp.cycles_between(self, from: Time, to: Time) -> List<Cycle> {
   claim is_chain(result)
+  claim every cycle in result { cycle.agrees_with(@reports.items()) }
+
+  // A finished cycle is there, unchanged, if it touches those instants. Only the running one isn't
+  // finished, and it outlasts them.
+  claim every i in 0..@cycles.size - 1 {
+    if from <= to and @cycles[i].start <= to and from < @cycles[i].end { result.has(@cycles[i]) }
+  }
+
+  claim every cycle in result {
+    @cycles[..@cycles.size - 1].has(cycle)
+      or cycle.start == @cycles[@cycles.size - 1].start and cycle.end > to
+  }
 
   // Nothing is left uncovered, apart from the time before the lamp's first change.
   claim if from <= to and @cycles.size > 0 and @cycles[0].start <= to {
