@@ -1,5 +1,6 @@
 // A vehicle detector's readings, and whether they can be trusted.
 import ./cycle { Time }
+import ./history { History }
 
 // A queue can stand on a detector for a whole red, but hardly for longer than this.
 const longest_on_ms = 180_000
@@ -22,28 +23,88 @@ pub type Trust = sound | pending | stuck
 // A vehicle at the stop line.
 pub data Arrival { at: Time, trust: Trust }
 
-pub type Detector { readings: List<Reading> = [] }
+pub type Detector {
+  pub readonly readings: List<Reading> = [],
+  // The switches that it has accepted, each with whether it said on.
+  pub readonly reports: History<(Time, Bool)> = History.new(),
+}
+  // Each time that it turned on is a reading, which lasts until it next turned off.
+  claim @readings.size == turns(@reports.items(), true).size
+  claim every i, reading in @readings {
+    reading.on == turns(@reports.items(), true)[i]
+      and reading.off == turns(@reports.items(), false).get(i)
+  }
+
+  claim @readings.size == turns(@reports.items(), false).size + Int(is_left_on(@reports.items()))
+  claim is_left_on(@reports.items()) == (@readings.last() is some(last) and last.off is none)
+  claim every reading in @readings { reading.on <= (reading.off else reading.on) }
+  claim every j in 0..@readings.size {
+    every i in 0..j { @readings[i].off is some(off) and off <= @readings[j].on }
+  }
+
+spec fn is_left_on(reports: [(Time, Bool)]) -> Bool { reports.last() is some(last) and last.1 }
+
+// Returns the times of the reports that turned a detector on, or of those that turned it off.
+spec fn turns(reports: [(Time, Bool)], is_on: Bool) -> [Time] {
+  last = reports.last() else return []
+  before = reports[..reports.size - 1]
+  turns(before, is_on) + if last.1 == is_on and is_left_on(before) != is_on { [last.0] } else { [] }
+}
 
 pub fn Detector.new() -> Detector { Detector {} }
 
 // Returns false, and does nothing, if the detector has changed since that time. A report of the
 // state that it's already in isn't another vehicle.
 pub fn Detector.switch(edit self, at: Time, is_on: Bool) -> Bool {
-  if edit @readings.last() is some(last) {
-    if at < (last.off else last.on) { return false }
-    if last.off is none {
-      if not is_on { last.off = at }
-      return true
-    }
+  claim result == not ((old @readings).last() is some(last) and at < (last.off else last.on))
+  claim if result {
+    @reports.items() == (old @reports).items() + [(at, is_on)]
+  } else {
+    identical(self, old self)
   }
 
-  if is_on { @readings.push(Reading { on: at, off: none }) }
+  if @readings.last() is some(last) and at < (last.off else last.on) { return false }
+
+  @reports.add((at, is_on))
+  if edit @readings.last() is some(last) and last.off is none {
+    if not is_on { last.off = at }
+  } else if is_on {
+    @readings.push(Reading { on: at, off: none })
+  }
+
   true
+}
+
+// The readings that touch this period, or come within five seconds of it.
+pub spec fn Detector.near(self, from: Int, to: Int) -> [Reading] {
+  @readings.filter(
+    each => each.on <= to + 5_000 and not (each.off is some(off) and off < from - 5_000)
+  )
+}
+
+// At some instant of the period, the detector was in a reading of over three minutes, or in a burst
+// of ten within five seconds. This looks at all of its readings.
+pub spec fn Detector.fails_during(self, from: Int, to: Int, now: Time) -> Bool {
+  (any each in @readings {
+    (each.off else now) - each.on > 180_000 and each.on <= to and (each.off else now) >= from
+  })
+    or any i in 9..@readings.size {
+      @readings[i].on - @readings[i - 9].on <= 5_000
+        and @readings[i - 9].on <= to
+        and @readings[i].on >= from
+    }
 }
 
 // Returns the readings that touch this period, and enough on each side to recognize chatter that
 // crosses its edge.
 pub fn Detector.readings_near(self, from: Int, to: Int) -> [Reading] {
+  claim result == @near(from, to)
+
+  // No fault is missed for being at the period's edge.
+  claim every now: Time {
+    if @fails_during(from, to, now) { is_stuck(result, now) }
+  }
+
   end = @readings.partition_point(reading => reading.on <= to + chatter_ms)
   first = @readings[..end].partition_point(reading => {
     reading.off is some(off) and off < from - chatter_ms
