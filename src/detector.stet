@@ -63,6 +63,8 @@ pub fn Detector.switch(edit self, at: Time, is_on: Bool) -> Bool {
     identical(self, old self)
   }
 
+  claim if result and @readings.last() is some(last) { (last.off else last.on) <= at }
+
   if @readings.last() is some(last) and at < (last.off else last.on) { return false }
 
   @reports.add((at, is_on))

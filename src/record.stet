@@ -1,8 +1,9 @@
 // Everything that the street's junctions have reported.
 import time
-import ./cycle { Cycle, Lamp, Time }
+import ./cycle { Color, Cycle, Lamp, Time }
 import ./detector { Detector }
 import ./entry { Entry, Problem }
+import ./history { History }
 import ./street { Approach, Direction, Street }
 
 // A spell of emergency priority. It includes both ends, and `to` is none while it lasts.
@@ -16,13 +17,80 @@ pub fn Priority.lasts_until(self, at: Time) -> Bool { (@to else at) >= at }
 
 pub data ApproachRecord { lamp: Lamp = Lamp.new(), detectors: Map<Text, Detector> = Map() }
 
-pub data JunctionRecord {
-  approaches: [ApproachRecord; 2] = [ApproachRecord {}, ApproachRecord {}],
+pub type JunctionRecord {
+  pub readonly approaches: [ApproachRecord; 2] = [ApproachRecord {}, ApproachRecord {}],
   // When priority was turned on or off, in order of time.
   priority_switches: List<(Time, Bool)> = [],
-  timing_changes: List<Time> = [],
+  pub readonly timing_changes: List<Time> = [],
   // The time of its newest entry. One junction's lines may reach the log later than another's.
-  latest: Time? = none,
+  pub readonly latest: Time? = none,
+  // The entries that it has accepted, in the log's order.
+  pub readonly entries: History<Entry> = History.new(),
+}
+  // Every entry goes to its own lamp, detector or list, and nothing else does.
+  claim every direction: Direction {
+    @approaches[Int(direction)].lamp.reports.items() == lamp_lines(@entries.items(), direction)
+  }
+
+  claim every direction: Direction {
+    every name: Text {
+      @approaches[Int(direction)].reports_of(name)
+        == detector_lines(@entries.items(), direction, name)
+    }
+  }
+
+  claim @priority_switches == priority_lines(@entries.items())
+  claim @timing_changes
+    == @entries.items().filter(line => line.event is :timing_change).map(line => line.at)
+  claim every line in @entries.items() { @latest is some(at) and line.at <= at }
+  claim if @latest is some(at) {
+    any line in @entries.items() { line.at == at }
+  }
+
+  claim every approach in @approaches { approach.is_up_to(@latest) }
+
+// None of its changes is later than this.
+spec fn ApproachRecord.is_up_to(self, latest: Time?) -> Bool {
+  (if @lamp.cycles.last() is some(running) { latest is some(at) and running.end <= at })
+    and every _, sensor in @detectors {
+      if sensor.readings.last() is some(last) {
+        latest is some(at) and (last.off else last.on) <= at
+      }
+    }
+}
+
+spec fn ApproachRecord.reports_of(self, name: Text) -> [(Time, Bool)] {
+  if @detectors.get(name) is some(sensor) { sensor.reports.items() } else { [] }
+}
+
+spec fn lamp_lines(entries: [Entry], direction: Direction) -> [(Time, Color)] {
+  last = entries.last() else return []
+  lamp_lines(entries[..entries.size - 1], direction)
+    + if last.event is :lamp(its, color) and its == direction { [(last.at, color)] } else { [] }
+}
+
+spec fn detector_lines(entries: [Entry], direction: Direction, name: Text) -> [(Time, Bool)] {
+  last = entries.last() else return []
+  before = detector_lines(entries[..entries.size - 1], direction, name)
+  if last.event is :detector(its, its_name, is_on) and its == direction and its_name == name {
+    before + [(last.at, is_on)]
+  } else {
+    before
+  }
+}
+
+// These are in order of time, and those with the same time are in the log's order.
+spec fn priority_lines(entries: [Entry]) -> [(Time, Bool)] {
+  claim every j in 0..result.size {
+    every i in 0..j { result[i].0 <= result[j].0 }
+  }
+
+  last = entries.last() else return []
+  before = priority_lines(entries[..entries.size - 1])
+  :priority(is_on) = last.event else return before
+  before.filter(line => line.0 <= last.at)
+    + [(last.at, is_on)]
+    + before.filter(line => line.0 > last.at)
 }
 
 pub type Record {
@@ -33,6 +101,9 @@ pub type Record {
 }
 
 pub fn Record.new(layout: Street) -> Record {
+  claim result.junctions.size == layout.junctions.size
+  claim every junction in result.junctions { junction.entries.items().is_empty() }
+
   Record { junctions: layout.junctions.map(_ => JunctionRecord {}) }
 }
 
@@ -42,6 +113,20 @@ pub fn Record.approach(self, approach: Approach) -> read ApproachRecord {
 
 // Each lamp and each detector has to report in order, but they needn't be in order with each other.
 pub fn Record.add(edit self, new: Entry) {
+  claim @junctions.size == (old @junctions).size
+  claim every i, junction in @junctions {
+    junction.entries.items()
+      == (old @junctions)[i].entries.items()
+        + if succeeds and i == new.junction { [new] } else { [] }
+  }
+
+  // Priority and timing changes are never refused, and nor is any entry that's in order.
+  claim if fails {
+    new.event is :lamp(_, _) | :detector(_, _, _)
+      and (old @junctions)[new.junction].latest is some(latest)
+      and new.at < latest
+  }
+
   if not @junctions[new.junction].add(new) { fail Problem.out_of_order }
 
   (earliest, latest) = @span else (new.at, new.at)
@@ -50,6 +135,12 @@ pub fn Record.add(edit self, new: Entry) {
 }
 
 fn JunctionRecord.add(edit self, new: Entry) -> Bool {
+  claim @entries.items() == (old @entries).items() + if result { [new] } else { [] }
+  claim result
+    or new.event is :lamp(_, _) | :detector(_, _, _)
+      and old @latest is some(latest)
+      and new.at < latest
+
   match new.event {
     :lamp(direction, color) => {
       if not @approaches[Int(direction)].lamp.change(new.at, color) { return false }
@@ -61,11 +152,14 @@ fn JunctionRecord.add(edit self, new: Entry) -> Bool {
     // This is never refused, however late it is, or its cycle would go on to be counted.
     :priority(is_on) => {
       position = @priority_switches.partition_point(switch => switch.0 <= new.at)
+      prove @priority_switches[..position] == @priority_switches.filter(line => line.0 <= new.at)
+      prove @priority_switches[position..] == @priority_switches.filter(line => line.0 > new.at)
       @priority_switches.insert(position, (new.at, is_on))
     }
     :timing_change => @timing_changes.push(new.at)
   }
 
+  @entries.add(new)
   @latest = max(@latest else new.at, new.at)
   true
 }
