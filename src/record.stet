@@ -85,6 +85,16 @@ spec fn priority_lines(entries: [Entry]) -> [(Time, Bool)] {
     every i in 0..j { result[i].0 <= result[j].0 }
   }
 
+  claim every line in entries {
+    if line.event is :priority(is_on) { result.has((line.at, is_on)) }
+  }
+
+  claim every switch in result {
+    any line in entries {
+      line.at == switch.0 and line.event is :priority(is_on) and is_on == switch.1
+    }
+  }
+
   last = entries.last() else return []
   before = priority_lines(entries[..entries.size - 1])
   :priority(is_on) = last.event else return before
@@ -164,10 +174,68 @@ fn JunctionRecord.add(edit self, new: Entry) -> Bool {
   true
 }
 
+// Priority was switched at some instant from `start` up to `end`, or else the last switch before
+// that turned it on.
+spec fn is_on_during(switches: [(Time, Bool)], start: Int, end: Int) -> Bool {
+  any i, switch in switches {
+    start <= switch.0 < end
+      or switch.1 and switch.0 < start and (i == switches.size - 1 or switches[i + 1].0 >= start)
+  }
+}
+
+pub spec fn JunctionRecord.had_priority(self, start: Int, end: Int) -> Bool {
+  is_on_during(priority_lines(@entries.items()), start, end)
+}
+
+// Whatever order the log's lines came in, a priority line is never overlooked, and an on lasts at
+// least until there's an off.
+pub proof fn priority_is_noticed(junction: JunctionRecord, line: Entry, start: Int, end: Int) {
+  require junction.entries.items().has(line), line.event is :priority(_), start <= end
+
+  claim if start <= line.at < end { junction.had_priority(start, end) }
+  claim if line.event is :priority(true) and line.at < start {
+    junction.had_priority(start, end) or any off in junction.entries.items() {
+      off.event is :priority(false) and line.at <= off.at < start
+    }
+  }
+
+  switches = priority_lines(junction.entries.items())
+  if switches.find_last_where(switch => switch.0 < start) is some(i) {
+    prove if switches[i].1 { is_on_during(switches, start, end) }
+  }
+}
+
+pub spec fn is_covered(spells: [Priority], start: Int, end: Int) -> Bool {
+  any spell in spells {
+    spell.from < end and not (spell.to is some(to) and to < start)
+  }
+}
+
 // An off that has no on is a spell of one instant, so that at least its own cycle is left out.
 pub fn JunctionRecord.priorities(self) -> List<Priority> {
+  claim every start: Int {
+    every end: Int {
+      if start <= end { is_covered(result, start, end) == @had_priority(start, end) }
+    }
+  }
+
   var spells = List<Priority>()
-  for (at, is_on) in @priority_switches {
+  for done, (at, is_on) in @priority_switches {
+    invariant (spells.last() is some(last) and last.to is none)
+      == (done > 0 and @priority_switches[done - 1].1)
+    invariant every spell in spells {
+      done > 0 and spell.from <= (spell.to else spell.from) <= @priority_switches[done - 1].0
+    }
+
+    invariant every i in 0..spells.size - 1 { spells[i].to is not none }
+    invariant every start: Int {
+      every end: Int {
+        if start <= end {
+          is_covered(spells, start, end) == is_on_during(@priority_switches[..done], start, end)
+        }
+      }
+    }
+
     if edit spells.last() is some(last) and last.to is none {
       if not is_on { last.to = at }
     } else {
