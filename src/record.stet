@@ -246,19 +246,51 @@ pub fn JunctionRecord.priorities(self) -> List<Priority> {
   spells
 }
 
-// Returns the time by which advice goes: the newest lamp change outside an interrupted cycle. If
-// any line could move it, a stuck detector or an interrupted cycle would decide which cycles count.
-pub fn Record.clock(self) -> Time? { @junctions.filter_map(junction => junction.clock()).max() }
-
-pub fn JunctionRecord.clock(self) -> Time? {
-  spells = @priorities()
-  @approaches.filter_map(approach => last_steady_change(approach.lamp, spells)).max()
+// Priority touched this one of the lamp's cycles. The running cycle has no end yet.
+pub spec fn JunctionRecord.interrupts(self, lamp: Lamp, i: Int) -> Bool {
+  lamp.cycles.get(i) is some(its)
+    and @had_priority(its.start, if i == lamp.cycles.size - 1 { 1 << 51 } else { its.end })
 }
 
-fn last_steady_change(lamp: Lamp, spells: [Priority]) -> Time? {
+// The lamp has changed at this time or later, in or at the end of an uninterrupted cycle.
+pub spec fn JunctionRecord.lamp_has_reached(self, lamp: Lamp, at: Int) -> Bool {
+  any i, its in lamp.cycles { its.end >= at and not @interrupts(lamp, i) }
+}
+
+pub spec fn JunctionRecord.has_reached(self, at: Int) -> Bool {
+  any approach in @approaches { @lamp_has_reached(approach.lamp, at) }
+}
+
+// Returns the time by which advice goes: the newest lamp change outside an interrupted cycle. If
+// any line could move it, a stuck detector or an interrupted cycle would decide which cycles count.
+pub fn Record.clock(self) -> Time? {
+  claim every at: Int {
+    (result is some(now) and now >= at) == any junction in @junctions { junction.has_reached(at) }
+  }
+
+  @junctions.filter_map(junction => junction.clock()).max()
+}
+
+pub fn JunctionRecord.clock(self) -> Time? {
+  claim every at: Int { (result is some(now) and now >= at) == @has_reached(at) }
+
+  @approaches.filter_map(approach => @last_steady_change(approach.lamp)).max()
+}
+
+fn JunctionRecord.last_steady_change(self, lamp: Lamp) -> Time? {
+  claim every at: Int {
+    (result is some(now) and now >= at) == @lamp_has_reached(lamp, at)
+  }
+
+  spells = @priorities()
   running = try lamp.cycles.last()
+  prove is_covered(spells, running.start, 1 << 51) == @interrupts(lamp, lamp.cycles.size - 1)
   if not spells.any(spell => spell.lasts_until(running.start)) { return running.end }
 
   finished = lamp.cycles[..lamp.cycles.size - 1]
+  prove every i, each in finished {
+    is_covered(spells, each.start, each.end) == @interrupts(lamp, i)
+  }
+
   finished.last_where(each => not spells.any(spell => spell.overlaps(each)))?.end
 }
