@@ -23,6 +23,12 @@ pub type Trust = sound | pending | stuck
 // A vehicle at the stop line.
 pub data Arrival { at: Time, trust: Trust }
 
+pub spec fn count_at(arrivals: [Arrival], at: Int) -> Int { arrivals.count(each => each.at == at) }
+
+pub spec fn count_sound_at(arrivals: [Arrival], at: Int) -> Int {
+  arrivals.count(each => each.at == at and each.trust is :sound)
+}
+
 pub type Detector {
   pub readonly readings: List<Reading> = [],
   // The switches that it has accepted, each with whether it said on.
@@ -144,6 +150,16 @@ pub fn to_arrivals(readings: [Reading], lead_ms: Size, now: Time) -> List<Arriva
   claim every i, arrival in result {
     arrival.at == readings[i].on + lead_ms
       and (arrival.trust is :sound) == (not is_stuck(readings, now) and readings[i].off is not none)
+  }
+
+  claim every at: Time {
+    count_at(result, at) == readings.count(each => each.on == at - lead_ms)
+      and count_sound_at(result, at)
+        == if is_stuck(readings, now) {
+          0
+        } else {
+          readings.count(each => each.on == at - lead_ms and each.off is not none)
+        }
   }
 
   has_fault = find_fault(readings, now) is not none

@@ -1,7 +1,8 @@
 // Places an approach's arrivals in its cycles, and decides which of them may count toward advice.
-import ./cycle { Cycle, Time, is_chain }
-import ./detector { Arrival, Fault }
+import ./cycle { Cycle, Time, is_chain, is_in_one_cycle }
+import ./detector { Arrival, Detector, Fault, count_at, count_sound_at }
 import ./record { ApproachRecord, Priority, Record }
+import ./scope { Scope, readings_at, sound_readings_at }
 import ./street { Approach, Street }
 
 // A cycle is irregular if its length is further than this from the usual one.
@@ -38,7 +39,35 @@ data Conditions {
   timing_since: Time?,
 }
 
+// Each row has every vehicle that came in its cycle, once, and knows the color that it met.
+pub spec fn Survey.has_arrivals_of(self, subject: Scope) -> Bool {
+  every row in @rows {
+    row.cycle.agrees_with(subject.lamp().reports.items()) and every at: Time {
+      is_here = row.cycle.start <= at < row.cycle.end and subject.includes(at)
+      count_at(row.arrivals, at) == (if is_here { subject.vehicles_at(at) } else { 0 })
+        and count_sound_at(row.arrivals, at)
+          == if is_here { subject.sound_vehicles_at(at) } else { 0 }
+    }
+  }
+}
+
+// Each instant of the period since the lamp's first report is in exactly one row.
+pub spec fn Survey.covers(self, subject: Scope) -> Bool {
+  every at: Time {
+    if subject.includes(at)
+        and subject.lamp().reports.items().first() is some(first)
+        and first.0 <= at {
+      @rows.count(row => row.cycle.start <= at < row.cycle.end) == 1
+    }
+  }
+}
+
 pub fn of_approach(kept: Record, layout: Street, approach: Approach, period: Period) -> Survey {
+  require approach.junction < layout.junctions.size, kept.junctions.size == layout.junctions.size
+
+  claim result.covers(Scope { kept, layout, approach, period })
+  claim result.has_arrivals_of(Scope { kept, layout, approach, period })
+
   // An arrival is within its row's cycle, and no other row's cycle overlaps that.
   claim every row in result.rows {
     every arrival in row.arrivals { row.cycle.start <= arrival.at < row.cycle.end }
@@ -67,8 +96,23 @@ pub fn of_approach(kept: Record, layout: Street, approach: Approach, period: Per
   }
 
   lead_ms = layout.junctions[approach.junction].detector_seconds * 1000
-  (arrivals, faults) = read_detectors(kept.approach(approach), known, lead_ms, now)
+  (arrivals, faults) = read_detectors(kept.approach(approach), period, lead_ms, now)
+  spec subject = Scope { kept, layout, approach, period }
+  prove every at: Time {
+    count_at(arrivals, at) == (if subject.includes(at) { subject.vehicles_at(at) } else { 0 })
+      and count_sound_at(arrivals, at)
+        == if subject.includes(at) { subject.sound_vehicles_at(at) } else { 0 }
+  }
+
   cycles = kept.approach(approach).lamp.cycles_between(known.from, known.to)
+  prove every at: Time {
+    if cycles.size > 0 and cycles[0].start <= at < cycles[cycles.size - 1].end {
+      cycles.count(each => each.start <= at < each.end) == 1
+    }
+  } by {
+    is_in_one_cycle(cycles, at)
+  }
+
   usual = usual_cycle(cycles, conditions)
   Survey {
     rows: place(cycles, arrivals, conditions, usual),
@@ -102,9 +146,22 @@ fn place(cycles: [Cycle], arrivals: [Arrival], conditions: Conditions, usual: Cy
   // Each cycle has a row, with just the arrivals that fall in it. By `is_in_one_cycle`, that puts
   // each arrival in one row.
   claim result.size == cycles.size
+  claim every row in result {
+    if row.status is :counted { not is_interrupted(row.cycle, conditions.priorities) }
+  }
+
   claim every i, row in result {
     row.cycle == cycles[i]
       and row.arrivals == arrivals.filter(each => cycles[i].start <= each.at < cycles[i].end)
+  }
+
+  claim every row in result {
+    every at: Time {
+      is_here = row.cycle.start <= at < row.cycle.end
+      count_at(row.arrivals, at) == (if is_here { count_at(arrivals, at) } else { 0 })
+        and count_sound_at(row.arrivals, at)
+          == if is_here { count_sound_at(arrivals, at) } else { 0 }
+    }
   }
 
   cycles.map(each => Row {
@@ -132,23 +189,80 @@ fn arrivals_in(subject: Cycle, arrivals: [Arrival]) -> [Arrival] {
   arrivals[first..end]
 }
 
-// Returns the arrivals in this period in order of time, and the detectors that are faulty in it.
+// Returns the arrivals in this period up to `now` in order of time, and the detectors that are
+// faulty in it.
 fn read_detectors(
   source: ApproachRecord,
   period: Period,
   lead_ms: Size,
   now: Time,
 ) -> (List<Arrival>, List<(Text, Fault)>) {
-  var arrivals = List<Arrival>(), faults = List<(Text, Fault)>()
-  for name, sensor in source.detectors {
-    readings = sensor.readings_near(period.from - lead_ms, period.to)
-    arrivals.append(detector.to_arrivals(readings, lead_ms, now))
-    if detector.find_fault(readings, now) is some(fault) { faults.push((name, fault)) }
+  claim is_in_order(result.0)
+  claim every at: Time {
+    if period.from <= at <= min(period.to, now) {
+      are_from(result.0, source.detectors.values(), at, period, lead_ms, now)
+    } else {
+      count_at(result.0, at) == 0 and count_sound_at(result.0, at) == 0
+    }
   }
 
-  arrivals.retain(arrival => period.from <= arrival.at <= period.to)
+  var arrivals = List<Arrival>(), faults = List<(Text, Fault)>()
+  spec var done: [Detector] = []
+  for name, sensor in source.detectors {
+    invariant done + _rest.entry_list().map(each => each.value) == source.detectors.values()
+    invariant every at: Time {
+      if period.from <= at <= period.to { are_from(arrivals, done, at, period, lead_ms, now) }
+    }
+
+    (found, fault) = read_detector(sensor, period, lead_ms, now)
+    arrivals.append(found)
+    if fault is some(kind) { faults.push((name, kind)) }
+    spec done = done + [sensor]
+  }
+
+  arrivals.retain(arrival => period.from <= arrival.at <= min(period.to, now))
   arrivals.sort_by(arrival => arrival.at)
   (arrivals, faults)
+}
+
+fn read_detector(
+  sensor: Detector,
+  period: Period,
+  lead_ms: Size,
+  now: Time,
+) -> (List<Arrival>, Fault?) {
+  claim every at: Time {
+    if period.from <= at <= period.to {
+      count_at(result.0, at) == readings_at(sensor, at - lead_ms)
+        and count_sound_at(result.0, at)
+          == sound_readings_at(sensor, at - lead_ms, period.from - lead_ms, period.to, now)
+    }
+  }
+
+  readings = sensor.readings_near(period.from - lead_ms, period.to)
+  prove every at: Time {
+    if period.from <= at <= period.to {
+      readings.count(each => each.on == at - lead_ms) == readings_at(sensor, at - lead_ms)
+        and readings.count(each => each.on == at - lead_ms and each.off is not none)
+          == sensor.readings.count(each => each.on == at - lead_ms and each.off is not none)
+    }
+  }
+
+  (detector.to_arrivals(readings, lead_ms, now), detector.find_fault(readings, now))
+}
+
+spec fn are_from(
+  arrivals: [Arrival],
+  sensors: [Detector],
+  at: Int,
+  period: Period,
+  lead_ms: Int,
+  now: Time,
+) -> Bool {
+  count_at(arrivals, at) == sensors.sum(sensor => readings_at(sensor, at - lead_ms))
+    and count_sound_at(arrivals, at) == sensors.sum(
+      sensor => sound_readings_at(sensor, at - lead_ms, period.from - lead_ms, period.to, now)
+    )
 }
 
 // Priority was on at some instant of the cycle.
