@@ -137,6 +137,8 @@ pub type Lamp {
       and running.phase(@color).1 == running.end
   }
 
+pub spec fn Lamp.finished(self) -> [Cycle] { @cycles[..max(@cycles.size - 1, 0)] }
+
 pub fn Lamp.new() -> Lamp { Lamp {} }
 
 // Returns false, and does nothing, if the lamp has changed since that time.
@@ -178,9 +180,11 @@ pub fn Lamp.cycles_between(self, from: Time, to: Time) -> List<Cycle> {
   }
 
   claim every cycle in result {
-    @cycles[..@cycles.size - 1].has(cycle)
-      or cycle.start == @cycles[@cycles.size - 1].start and cycle.end > to
+    @finished().has(cycle) or cycle.start == @cycles[@cycles.size - 1].start and cycle.end > to
   }
+
+  claim result.filter(each => from < each.end <= to)
+    == @finished().filter(each => from < each.end <= to)
 
   // Nothing is left uncovered, apart from the time before the lamp's first change.
   claim if from <= to and @cycles.size > 0 and @cycles[0].start <= to {
@@ -196,6 +200,18 @@ pub fn Lamp.cycles_between(self, from: Time, to: Time) -> List<Cycle> {
   var found = copy @cycles[first..end]
   last = @cycles[end - 1]
   if last.end <= to { found[found.size - 1] = last.continued(@color, to + 1) }
+  prove found.filter(each => from < each.end <= to)
+      == @cycles[first..end - 1].filter(each => from < each.end <= to) by {
+    prove found == @cycles[first..end - 1] + [found[found.size - 1]]
+  }
+
+  prove @finished().filter(each => from < each.end <= to)
+      == @cycles[first..end - 1].filter(each => from < each.end <= to) by {
+    prove @finished() == @cycles[..first] + @cycles[first..end - 1] + @finished()[end - 1..]
+    prove @cycles[..first].filter(each => from < each.end <= to).is_empty()
+    prove @finished()[end - 1..].filter(each => from < each.end <= to).is_empty()
+  }
+
   found
 }
 

@@ -13,7 +13,7 @@ pub fn Priority.overlaps(self, subject: Cycle) -> Bool {
   @from < subject.end and @lasts_until(subject.start)
 }
 
-pub fn Priority.lasts_until(self, at: Time) -> Bool { (@to else at) >= at }
+fn Priority.lasts_until(self, at: Time) -> Bool { (@to else at) >= at }
 
 pub data ApproachRecord { lamp: Lamp = Lamp.new(), detectors: Map<Text, Detector> = Map() }
 
@@ -250,6 +250,70 @@ pub fn JunctionRecord.priorities(self) -> List<Priority> {
 pub spec fn JunctionRecord.interrupts(self, lamp: Lamp, i: Int) -> Bool {
   lamp.cycles.get(i) is some(its)
     and @had_priority(its.start, if i == lamp.cycles.size - 1 { 1 << 51 } else { its.end })
+}
+
+// Some instant from `start` up to `end` had priority, or is in a cycle that it interrupted.
+pub spec fn JunctionRecord.had_interruption(self, lamp: Lamp, start: Int, end: Int) -> Bool {
+  @had_priority(start, end) or any i, its in lamp.cycles {
+    @interrupts(lamp, i) and its.start < end and (i == lamp.cycles.size - 1 or start < its.end)
+  }
+}
+
+// Returns each spell of priority, and each cycle between these times that it interrupted.
+pub fn JunctionRecord.interruptions(self, lamp: Lamp, from: Time, to: Time) -> List<Priority> {
+  claim every start: Int {
+    every end: Int {
+      if from <= start < end <= to {
+        is_covered(result, start, end) == @had_interruption(lamp, start, end)
+      }
+    }
+  }
+
+  spells = @priorities()
+  running = lamp.cycles.last() else return spells
+  touched = lamp.cycles_between(from, to).filter(each => spells.any(spell => spell.overlaps(each)))
+  prove every i, its in lamp.finished() {
+    is_covered(spells, its.start, its.end) == @interrupts(lamp, i)
+  }
+
+  prove is_covered(spells, running.start, 1 << 51) == @interrupts(lamp, lamp.cycles.size - 1)
+  prove every i, its in lamp.finished() {
+    if from <= to and its.start <= to and from < its.end and @interrupts(lamp, i) {
+      touched.has(its)
+    }
+  }
+
+  prove every each in touched {
+    (each.start == running.start and @interrupts(lamp, lamp.cycles.size - 1))
+      or any i, its in lamp.finished() { its == each and @interrupts(lamp, i) }
+  }
+
+  var interrupted = touched.map(each => Priority { from: each.start, to: each.end - 1 })
+  prove every start: Int {
+    every end: Int {
+      is_covered(interrupted, start, end)
+        == any each in touched { each.start < end and start < each.end }
+    }
+  }
+
+  // The running cycle has no end yet, so priority may have come to it after `to`.
+  if spells.any(spell => spell.lasts_until(running.start)) {
+    interrupted.push(Priority { from: running.start, to: none })
+  }
+
+  prove every start: Int {
+    every end: Int {
+      if from <= start < end <= to {
+        is_covered(interrupted, start, end) == any i, its in lamp.cycles {
+          @interrupts(lamp, i)
+            and its.start < end
+            and (i == lamp.cycles.size - 1 or start < its.end)
+        }
+      }
+    }
+  }
+
+  spells + interrupted
 }
 
 // The lamp has changed at this time or later, in or at the end of an uninterrupted cycle.

@@ -1,6 +1,6 @@
 // What a survey has to find, said in terms of the record alone. Only claims use this module. It
 // has its own copy of each limit, so that one slip can't change both it and the code.
-import ./cycle { Lamp, Time }
+import ./cycle { Cycle, Lamp, Time, is_median }
 import ./detector { Detector, is_stuck }
 import ./record { JunctionRecord, Record }
 import ./street { Approach, Street }
@@ -47,4 +47,52 @@ pub spec fn readings_at(sensor: Detector, on: Int) -> Int {
 pub spec fn sound_readings_at(sensor: Detector, on: Int, from: Int, to: Int, now: Time) -> Int {
   if is_stuck(sensor.near(from, to), now) { return 0 }
   sensor.readings.count(each => each.on == on and each.off is not none)
+}
+
+// Returns the junction that the traffic comes from, and the drive from there.
+spec fn Scope.source(self) -> (JunctionRecord, Int)? {
+  here = @approach.junction
+  there = if @approach.direction is :onward { here - 1 } else { here + 1 }
+  if there < 0 or there >= @layout.junctions.size { return none }
+  (@kept.junctions[there], (@layout.junctions[max(here, there)].travel_seconds else 0) * 1000)
+}
+
+// The cycle overlaps priority at the junction before, or a cycle that was interrupted there, or the
+// drive that follows either.
+pub spec fn Scope.is_disturbed(self, subject: Cycle) -> Bool {
+  (source, drive_ms) = @source() else return false
+  lamp = source.approaches[Int(@approach.direction)].lamp
+  source.had_interruption(lamp, subject.start - drive_ms, subject.end)
+}
+
+pub spec fn Scope.is_retimed_after(self, start: Int) -> Bool {
+  (any at in @junction().timing_changes { start < at <= @period.to })
+    or @source() is some((source, drive_ms))
+      and any at in source.timing_changes { start - drive_ms < at <= @period.to }
+}
+
+// Nothing but its length could keep this cycle from counting.
+pub spec fn Scope.admits(self, subject: Cycle) -> Bool {
+  @period.from <= subject.start < subject.green_at < subject.amber_at
+    and subject.end <= @period.to
+    and @junction().has_reached(subject.end + 5_000)
+    and not @junction().had_priority(subject.start, subject.end)
+    and not @is_disturbed(subject)
+    and not @is_retimed_after(subject.start)
+}
+
+pub spec fn Scope.candidates(self) -> [Cycle] { @lamp().finished().filter(each => @admits(each)) }
+
+// These are all of the candidates that are within 10% of the median length, and nothing else.
+pub spec fn Scope.counts_just(self, cycles: [Cycle]) -> Bool {
+  @candidates().is_empty() and cycles.is_empty() or any usual in @candidates() {
+    is_median(usual.end - usual.start, @candidates())
+      and cycles == @candidates().filter(each => is_close(each, usual))
+  }
+}
+
+pub spec fn is_close(subject: Cycle, usual: Cycle) -> Bool {
+  9 * (usual.end - usual.start)
+    <= 10 * (subject.end - subject.start)
+    <= 11 * (usual.end - usual.start)
 }

@@ -1,8 +1,8 @@
 // Places an approach's arrivals in its cycles, and decides which of them may count toward advice.
-import ./cycle { Cycle, Time, is_chain, is_in_one_cycle }
+import ./cycle { Cycle, Time, is_chain, is_in_one_cycle, is_median }
 import ./detector { Arrival, Detector, Fault, count_at, count_sound_at }
-import ./record { ApproachRecord, Priority, Record }
-import ./scope { Scope, readings_at, sound_readings_at }
+import ./record { ApproachRecord, Priority, Record, is_covered }
+import ./scope { Scope, is_close, readings_at, sound_readings_at }
 import ./street { Approach, Street }
 
 // A cycle is irregular if its length is further than this from the usual one.
@@ -62,11 +62,17 @@ pub spec fn Survey.covers(self, subject: Scope) -> Bool {
   }
 }
 
+pub spec fn counted_cycles(rows: [Row]) -> [Cycle] {
+  rows.filter(row => row.status is :counted).map(row => row.cycle)
+}
+
 pub fn of_approach(kept: Record, layout: Street, approach: Approach, period: Period) -> Survey {
   require approach.junction < layout.junctions.size, kept.junctions.size == layout.junctions.size
 
   claim result.covers(Scope { kept, layout, approach, period })
   claim result.has_arrivals_of(Scope { kept, layout, approach, period })
+
+  claim Scope { kept, layout, approach, period }.counts_just(counted_cycles(result.rows))
 
   // An arrival is within its row's cycle, and no other row's cycle overlaps that.
   claim every row in result.rows {
@@ -80,21 +86,14 @@ pub fn of_approach(kept: Record, layout: Street, approach: Approach, period: Per
   // No cycle that priority touched is counted.
   claim every row in result.rows {
     if row.status is :counted {
-      not is_interrupted(row.cycle, kept.junctions[approach.junction].priorities())
+      not kept.junctions[approach.junction].had_priority(row.cycle.start, row.cycle.end)
     }
   }
 
   junction = kept.junctions[approach.junction]
   now = junction.latest else return Survey { rows: [], usual: none, faults: [], unplaced: 0 }
   known = Period { from: period.from, to: min(period.to, now) }
-  conditions = Conditions {
-    period,
-    clock: junction.clock(),
-    priorities: junction.priorities(),
-    disturbances: disturbances(kept, layout, approach, period),
-    timing_since: timing_since(kept, layout, approach, period.to),
-  }
-
+  conditions = Conditions.new(kept, layout, approach, period)
   lead_ms = layout.junctions[approach.junction].detector_seconds * 1000
   (arrivals, faults) = read_detectors(kept.approach(approach), period, lead_ms, now)
   spec subject = Scope { kept, layout, approach, period }
@@ -105,14 +104,18 @@ pub fn of_approach(kept: Record, layout: Street, approach: Approach, period: Per
   }
 
   cycles = kept.approach(approach).lamp.cycles_between(known.from, known.to)
+  proof finds_candidates(cycles, subject, known)
   prove every at: Time {
-    if cycles.size > 0 and cycles[0].start <= at < cycles[cycles.size - 1].end {
+    if subject.includes(at)
+        and subject.lamp().reports.items().first() is some(first)
+        and first.0 <= at {
       cycles.count(each => each.start <= at < each.end) == 1
     }
   } by {
     is_in_one_cycle(cycles, at)
   }
 
+  prove cycles.filter(each => conditions.admit(each)) == subject.candidates()
   usual = usual_cycle(cycles, conditions)
   Survey {
     rows: place(cycles, arrivals, conditions, usual),
@@ -120,6 +123,63 @@ pub fn of_approach(kept: Record, layout: Street, approach: Approach, period: Per
     faults,
     unplaced: arrivals.count(arrival => cycles.is_empty() or arrival.at < cycles[0].start),
   }
+}
+
+// Every candidate ends within the part of the period that's known, so none lies outside its cycles.
+proof fn finds_candidates(cycles: [Cycle], subject: Scope, known: Period) {
+  require subject.junction().latest is some(now)
+    and known.from == subject.period.from
+    and known.to == min(subject.period.to, now)
+  require cycles.filter(each => known.from < each.end <= known.to)
+    == subject.lamp().finished().filter(each => known.from < each.end <= known.to)
+
+  claim cycles.filter(each => subject.admits(each)) == subject.candidates()
+
+  prove every each: Cycle {
+    if subject.admits(each) { known.from < each.end <= known.to }
+  }
+
+  filter_twice(cycles, each => known.from < each.end <= known.to, each => subject.admits(each))
+  filter_twice(
+    subject.lamp().finished(),
+    each => known.from < each.end <= known.to,
+    each => subject.admits(each),
+  )
+}
+
+proof fn filter_twice(cycles: [Cycle], wide: fn(Cycle) -> Bool, narrow: fn(Cycle) -> Bool) {
+  require every each in cycles {
+    if narrow(each) { wide(each) }
+  }
+
+  claim cycles.filter(wide).filter(narrow) == cycles.filter(narrow)
+}
+
+fn Conditions.new(kept: Record, layout: Street, approach: Approach, period: Period) -> Conditions {
+  proved require approach.junction < layout.junctions.size,
+    kept.junctions.size == layout.junctions.size
+
+  claim every each: Cycle {
+    result.admit(each) == Scope { kept, layout, approach, period }.admits(each)
+  }
+
+  junction = kept.junctions[approach.junction]
+  Conditions {
+    period,
+    clock: junction.clock(),
+    priorities: junction.priorities(),
+    disturbances: disturbances(kept, layout, approach, period),
+    timing_since: timing_since(kept, layout, approach, period),
+  }
+}
+
+spec fn Conditions.admit(self, subject: Cycle) -> Bool {
+  @period.from <= subject.start < subject.green_at < subject.amber_at
+    and subject.end <= @period.to
+    and (@clock is some(now) and now >= subject.end + 5_000)
+    and not is_covered(@priorities, subject.start, subject.end)
+    and not is_covered(@disturbances, subject.start, subject.end)
+    and not (@timing_since is some(since) and subject.start < since)
 }
 
 pub fn Survey.samples(self) -> List<Sample> {
@@ -146,9 +206,22 @@ fn place(cycles: [Cycle], arrivals: [Arrival], conditions: Conditions, usual: Cy
   // Each cycle has a row, with just the arrivals that fall in it. By `is_in_one_cycle`, that puts
   // each arrival in one row.
   claim result.size == cycles.size
-  claim every row in result {
-    if row.status is :counted { not is_interrupted(row.cycle, conditions.priorities) }
+  claim every at: Time {
+    result.count(row => row.cycle.start <= at < row.cycle.end)
+      == cycles.count(each => each.start <= at < each.end)
   }
+
+  claim every row in result {
+    (row.status is :counted)
+      == (conditions.admit(row.cycle) and usual is some(typical) and is_close(row.cycle, typical))
+  }
+
+  claim counted_cycles(result)
+    == if usual is some(typical) {
+      cycles.filter(each => conditions.admit(each)).filter(each => is_close(each, typical))
+    } else {
+      []
+    }
 
   claim every i, row in result {
     row.cycle == cycles[i]
@@ -265,16 +338,10 @@ spec fn are_from(
     )
 }
 
-// Priority was on at some instant of the cycle.
-spec fn is_interrupted(subject: Cycle, priorities: [Priority]) -> Bool {
-  any spell in priorities {
-    not (spell.from >= subject.end or spell.to is some(to) and to < subject.start)
-  }
-}
-
 // Returns what keeps a cycle from counting, apart from its length.
 fn obstacle(subject: Cycle, conditions: Conditions) -> Status? {
-  claim (result == :priority) == is_interrupted(subject, conditions.priorities)
+  claim (result == :priority) == is_covered(conditions.priorities, subject.start, subject.end)
+  claim (result is none) == conditions.admit(subject)
   claim result != :counted
 
   if conditions.priorities.any(spell => spell.overlaps(subject)) {
@@ -301,6 +368,13 @@ fn is_settled(subject: Cycle, period: Period, clock: Time?) -> Bool {
 
 // Returns the median by length. Cycles that can't count have no say in it.
 fn usual_cycle(cycles: [Cycle], conditions: Conditions) -> Cycle? {
+  spec candidates = cycles.filter(each => conditions.admit(each))
+  claim if result is some(usual) {
+    candidates.has(usual) and is_median(usual.end - usual.start, candidates)
+  } else {
+    candidates.is_empty()
+  }
+
   cycle.median(cycles.filter(each => obstacle(each, conditions) is none))
 }
 
@@ -318,31 +392,48 @@ fn disturbances(
   approach: Approach,
   period: Period,
 ) -> List<Priority> {
-  source = layout.before(approach) else return []
-  travel_ms = layout.travel_ms(source.junction, approach.junction)
-  spells = kept.junctions[source.junction].priorities()
-  lamp = kept.approach(source).lamp
-  var interrupted = lamp.cycles_between(period.from - travel_ms, period.to)
-    .filter(each => spells.any(spell => spell.overlaps(each)))
-    .map(each => Priority { from: each.start, to: each.end - 1 })
+  proved require approach.junction < layout.junctions.size,
+    kept.junctions.size == layout.junctions.size
 
-  // The running cycle has no end yet, so priority may have come to it after the period's.
-  if lamp.cycles.last() is some(running) and spells.any(spell => spell.lasts_until(running.start)) {
-    interrupted.push(Priority { from: running.start, to: none })
+  claim every each: Cycle {
+    if period.from <= each.start < each.end <= period.to {
+      is_covered(result, each.start, each.end)
+        == Scope { kept, layout, approach, period }.is_disturbed(each)
+    }
   }
 
-  (spells + interrupted).map(spell => Priority { ..spell, to: spell.to.map(to => to + travel_ms) })
+  source = layout.before(approach) else return []
+  travel_ms = layout.travel_ms(source.junction, approach.junction)
+  spells = kept.junctions[source.junction].interruptions(
+    kept.approach(source).lamp,
+    period.from - travel_ms,
+    period.to,
+  )
+  prolonged = spells.map(spell => Priority { ..spell, to: spell.to.map(to => to + travel_ms) })
+  prove every each: Cycle {
+    is_covered(prolonged, each.start, each.end)
+      == is_covered(spells, each.start - travel_ms, each.end)
+  }
+
+  prolonged
 }
 
 // Returns when the timing last changed, here or for the traffic that comes from the junction
 // before.
-fn timing_since(kept: Record, layout: Street, approach: Approach, until: Time) -> Time? {
-  var changes = kept.junctions[approach.junction].timing_changes.filter(at => at <= until)
+fn timing_since(kept: Record, layout: Street, approach: Approach, period: Period) -> Time? {
+  proved require approach.junction < layout.junctions.size,
+    kept.junctions.size == layout.junctions.size
+
+  claim every start: Time {
+    (result is some(since) and start < since)
+      == Scope { kept, layout, approach, period }.is_retimed_after(start)
+  }
+
+  var changes = kept.junctions[approach.junction].timing_changes.filter(at => at <= period.to)
   if layout.before(approach) is some(source) {
     travel_ms = layout.travel_ms(source.junction, approach.junction)
-    for at in kept.junctions[source.junction].timing_changes {
-      if at <= until { changes.push(at + travel_ms) }
-    }
+    theirs = kept.junctions[source.junction].timing_changes.filter(at => at <= period.to)
+    if theirs.max() is some(at) { changes.push(at + travel_ms) }
   }
 
   changes.max()
