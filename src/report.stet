@@ -1,6 +1,7 @@
 // The whole street over one period: each approach's survey, and each junction's advice.
 import ./advice { Advice, Leg, Shift, Trial, are_trials_of }
 import ./record { Record }
+import ./scope { Scope }
 import ./street { Approach, Direction, Street }
 import ./survey { Period, Survey }
 
@@ -34,10 +35,19 @@ spec fn Assessment.is_for(self, junction: Size, junctions: Int) -> Bool {
 }
 
 pub fn Report.new(kept: Record, layout: Street, period: Period) -> Report {
+  require kept.junctions.size == layout.junctions.size
+
   claim result.period == period and result.assessments.size == layout.junctions.size
+  claim every approach: Approach {
+    if approach.junction < layout.junctions.size {
+      result.survey(approach).is_of(Scope { kept, layout, approach, period })
+    }
+  }
+
   claim every junction, assessment in result.assessments {
-    assessment.is_for(junction, layout.junctions.size)
-      and every leg in assessment.legs { leg.samples == result.survey(leg.approach).samples() }
+    assessment.is_for(junction, layout.junctions.size) and every leg in assessment.legs {
+      Scope { kept, layout, approach: leg.approach, period }.yields(leg.samples)
+    }
   }
 
   surveys = List.filled_by(layout.junctions.size, junction => Direction.all.map(direction => {

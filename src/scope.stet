@@ -4,7 +4,7 @@ import ./cycle { Cycle, Lamp, Time, is_median }
 import ./detector { Detector, is_stuck }
 import ./record { JunctionRecord, Record }
 import ./street { Approach, Street }
-import ./survey { Period }
+import ./survey { Period, Sample }
 
 // One approach over one period.
 pub spec data Scope { kept: Record, layout: Street, approach: Approach, period: Period }
@@ -95,4 +95,15 @@ pub spec fn is_close(subject: Cycle, usual: Cycle) -> Bool {
   9 * (usual.end - usual.start)
     <= 10 * (subject.end - subject.start)
     <= 11 * (usual.end - usual.start)
+}
+
+// The samples are the cycles that count, with their reported colors. Each has every sound vehicle
+// that came in it, once, and no other.
+pub spec fn Scope.yields(self, samples: [Sample]) -> Bool {
+  @counts_just(samples.map(sample => sample.cycle)) and every sample in samples {
+    sample.cycle.agrees_with(@lamp().reports.items()) and every at: Time {
+      sample.times.count(each => each == at)
+        == if sample.cycle.start <= at < sample.cycle.end { @sound_vehicles_at(at) } else { 0 }
+    }
+  }
 }

@@ -40,7 +40,7 @@ data Conditions {
 }
 
 // Each row has every vehicle that came in its cycle, once, and knows the color that it met.
-pub spec fn Survey.has_arrivals_of(self, subject: Scope) -> Bool {
+spec fn Survey.has_arrivals_of(self, subject: Scope) -> Bool {
   every row in @rows {
     row.cycle.agrees_with(subject.lamp().reports.items()) and every at: Time {
       is_here = row.cycle.start <= at < row.cycle.end and subject.includes(at)
@@ -52,7 +52,7 @@ pub spec fn Survey.has_arrivals_of(self, subject: Scope) -> Bool {
 }
 
 // Each instant of the period since the lamp's first report is in exactly one row.
-pub spec fn Survey.covers(self, subject: Scope) -> Bool {
+spec fn Survey.covers(self, subject: Scope) -> Bool {
   every at: Time {
     if subject.includes(at)
         and subject.lamp().reports.items().first() is some(first)
@@ -62,17 +62,18 @@ pub spec fn Survey.covers(self, subject: Scope) -> Bool {
   }
 }
 
-pub spec fn counted_cycles(rows: [Row]) -> [Cycle] {
+spec fn counted_cycles(rows: [Row]) -> [Cycle] {
   rows.filter(row => row.status is :counted).map(row => row.cycle)
+}
+
+pub spec fn Survey.is_of(self, subject: Scope) -> Bool {
+  @covers(subject) and @has_arrivals_of(subject) and subject.counts_just(counted_cycles(@rows))
 }
 
 pub fn of_approach(kept: Record, layout: Street, approach: Approach, period: Period) -> Survey {
   require approach.junction < layout.junctions.size, kept.junctions.size == layout.junctions.size
 
-  claim result.covers(Scope { kept, layout, approach, period })
-  claim result.has_arrivals_of(Scope { kept, layout, approach, period })
-
-  claim Scope { kept, layout, approach, period }.counts_just(counted_cycles(result.rows))
+  claim result.is_of(Scope { kept, layout, approach, period })
 
   // An arrival is within its row's cycle, and no other row's cycle overlaps that.
   claim every row in result.rows {
@@ -192,12 +193,36 @@ pub fn Survey.samples(self) -> List<Sample> {
     }
   }
 
+  claim every subject: Scope {
+    if @is_of(subject) { subject.yields(result) }
+  }
+
   claim result.size == @rows.count(row => row.status is :counted)
 
-  @rows.filter(row => row.status is :counted).map(row => Sample {
-    cycle: row.cycle,
-    times: row.arrivals.filter(arrival => arrival.trust is :sound).map(arrival => arrival.at),
-  })
+  counted = @rows.filter(row => row.status is :counted)
+  samples = counted.map(row => Sample { cycle: row.cycle, times: sound_times(row.arrivals) })
+  prove samples.map(sample => sample.cycle) == counted_cycles(@rows)
+  prove every subject: Scope {
+    if @is_of(subject) { subject.yields(samples) }
+  } by {
+    prove every i, sample in samples { subject.admits(sample.cycle) and @rows.has(counted[i]) }
+    prove every i, sample in samples {
+      every at: Time {
+        if sample.cycle.start <= at < sample.cycle.end { subject.includes(at) }
+      }
+    }
+  }
+
+  samples
+}
+
+fn sound_times(arrivals: [Arrival]) -> List<Time> {
+  claim every at in result { arrivals.has(Arrival { at, trust: :sound }) }
+  claim every at: Time {
+    result.count(each => each == at) == count_sound_at(arrivals, at)
+  }
+
+  arrivals.filter(arrival => arrival.trust is :sound).map(arrival => arrival.at)
 }
 
 fn place(cycles: [Cycle], arrivals: [Arrival], conditions: Conditions, usual: Cycle?) -> List<Row> {
