@@ -103,15 +103,20 @@ pub spec fn Detector.fails_during(self, from: Int, to: Int, now: Time) -> Bool {
     }
 }
 
+// No fault is missed for being at the period's edge.
+pub proof fn fault_is_near(sensor: Detector, from: Int, to: Int, now: Time) {
+  claim if sensor.fails_during(from, to, now) { is_stuck(sensor.near(from, to), now) }
+
+  end = sensor.readings.partition_point(each => each.on <= to + 5_000)
+  first =
+    sensor.readings[..end].partition_point(each => each.off is some(off) and off < from - 5_000)
+  prove sensor.near(from, to) == sensor.readings[first..end]
+}
+
 // Returns the readings that touch this period, and enough on each side to recognize chatter that
 // crosses its edge.
 pub fn Detector.readings_near(self, from: Int, to: Int) -> [Reading] {
   claim result == @near(from, to)
-
-  // No fault is missed for being at the period's edge.
-  claim every now: Time {
-    if @fails_during(from, to, now) { is_stuck(result, now) }
-  }
 
   end = @readings.partition_point(reading => reading.on <= to + chatter_ms)
   first = @readings[..end].partition_point(reading => {

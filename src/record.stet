@@ -3,6 +3,7 @@ import time
 import ./cycle { Color, Cycle, Lamp, Time }
 import ./detector { Detector }
 import ./entry { Entry, Problem }
+import ./harm { is_clear_of_priority }
 import ./history { History }
 import ./street { Approach, Direction, Street }
 
@@ -189,15 +190,10 @@ pub spec fn JunctionRecord.had_priority(self, start: Int, end: Int) -> Bool {
 
 // Whatever order the log's lines came in, a priority line is never overlooked, and an on lasts at
 // least until there's an off.
-pub proof fn priority_is_noticed(junction: JunctionRecord, line: Entry, start: Int, end: Int) {
-  require junction.entries.items().has(line), line.event is :priority(_), start <= end
+pub proof fn priority_is_noticed(junction: JunctionRecord, start: Int, end: Int) {
+  require start <= end, not junction.had_priority(start, end)
 
-  claim if start <= line.at < end { junction.had_priority(start, end) }
-  claim if line.event is :priority(true) and line.at < start {
-    junction.had_priority(start, end) or any off in junction.entries.items() {
-      off.event is :priority(false) and line.at <= off.at < start
-    }
-  }
+  claim is_clear_of_priority(junction.entries.items(), start, end)
 
   switches = priority_lines(junction.entries.items())
   if switches.find_last_where(switch => switch.0 < start) is some(i) {

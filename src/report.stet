@@ -1,5 +1,6 @@
 // The whole street over one period: each approach's survey, and each junction's advice.
 import ./advice { Advice, Leg, Shift, Trial, are_trials_of }
+import ./harm { does_no_harm, is_harmless }
 import ./record { Record }
 import ./scope { Scope }
 import ./street { Approach, Direction, Street }
@@ -50,11 +51,22 @@ pub fn Report.new(kept: Record, layout: Street, period: Period) -> Report {
     }
   }
 
+  // Nothing that the advice rests on was interrupted, or came from a stuck detector.
+  claim every assessment in result.assessments {
+    every leg in assessment.legs { is_harmless(leg, kept, layout, period) }
+  }
+
   surveys = List.filled_by(layout.junctions.size, junction => Direction.all.map(direction => {
     survey.of_approach(kept, layout, Approach { junction, direction }, period)
   }))
 
   assessments = List.filled_by(layout.junctions.size, junction => assess(junction, layout, surveys))
+  prove every assessment in assessments {
+    every leg in assessment.legs { is_harmless(leg, kept, layout, period) }
+  } by {
+    does_no_harm(Scope { kept, layout, approach: leg.approach, period }, leg)
+  }
+
   Report { period, surveys, assessments }
 }
 

@@ -14,11 +14,11 @@ pub spec fn Scope.junction(self) -> JunctionRecord { @kept.junctions[@approach.j
 
 pub spec fn Scope.lamp(self) -> Lamp { @junction().approaches[Int(@approach.direction)].lamp }
 
-spec fn Scope.detectors(self) -> [Detector] {
+pub spec fn Scope.detectors(self) -> [Detector] {
   @junction().approaches[Int(@approach.direction)].detectors.values()
 }
 
-spec fn Scope.lead_ms(self) -> Int {
+pub spec fn Scope.lead_ms(self) -> Int {
   @layout.junctions[@approach.junction].detector_seconds * 1000
 }
 
@@ -100,6 +100,8 @@ pub spec fn is_close(subject: Cycle, usual: Cycle) -> Bool {
 // The samples are the cycles that count, with their reported colors. Each has every sound vehicle
 // that came in it, once, and no other.
 pub spec fn Scope.yields(self, samples: [Sample]) -> Bool {
+  opaque
+
   @counts_just(samples.map(sample => sample.cycle)) and every sample in samples {
     sample.cycle.agrees_with(@lamp().reports.items()) and every at: Time {
       sample.times.count(each => each == at)

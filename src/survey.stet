@@ -67,6 +67,8 @@ spec fn counted_cycles(rows: [Row]) -> [Cycle] {
 }
 
 pub spec fn Survey.is_of(self, subject: Scope) -> Bool {
+  opaque
+
   @covers(subject) and @has_arrivals_of(subject) and subject.counts_just(counted_cycles(@rows))
 }
 

@@ -1,0 +1,108 @@
+// What must never reach the advice. These say less than scope.stet does, but don't use its terms,
+// so they'd catch a mistake there. Only claims use this module.
+import ./advice { Leg }
+import ./cycle { Time }
+import ./detector { fault_is_near, is_stuck }
+import ./entry { Entry }
+import ./record { Record, priority_is_noticed }
+import ./scope { Scope, sound_readings_at }
+import ./street { Approach, Street }
+import ./survey { Period, Sample }
+
+pub spec fn is_harmless(leg: Leg, kept: Record, layout: Street, period: Period) -> Bool {
+  opaque
+
+  junction = kept.junctions.get(leg.approach.junction) else return false
+  every sample in leg.samples {
+    is_clear_of_priority(junction.entries.items(), sample.cycle.start, sample.cycle.end)
+      and every at in sample.times { has_sound_source(kept, layout, leg.approach, period, at) }
+  }
+}
+
+// No priority line falls in the cycle, and each earlier on has an off before the cycle starts.
+pub spec fn is_clear_of_priority(entries: [Entry], start: Int, end: Int) -> Bool {
+  every line in entries {
+    if line.event is :priority(is_on) and line.at < end {
+      line.at < start
+        and if is_on {
+          any off in entries { off.event is :priority(false) and line.at <= off.at < start }
+        }
+    }
+  }
+}
+
+// A detector that had no fault during the period saw this vehicle come, and saw it go.
+spec fn has_sound_source(
+  kept: Record,
+  layout: Street,
+  approach: Approach,
+  period: Period,
+  at: Time,
+) -> Bool {
+  junction = kept.junctions.get(approach.junction) else return false
+  place = layout.junctions.get(approach.junction) else return false
+  now = junction.latest else return false
+  any sensor in junction.approaches[Int(approach.direction)].detectors.values() {
+    not sensor.fails_during(period.from, period.to, now) and any each in sensor.readings {
+      each.on + place.detector_seconds * 1000 == at and each.off is not none
+    }
+  }
+}
+
+pub proof fn does_no_harm(subject: Scope, leg: Leg) {
+  require subject.approach == leg.approach, subject.yields(leg.samples)
+
+  claim is_harmless(leg, subject.kept, subject.layout, subject.period)
+
+  prove every sample in leg.samples {
+    is_clear_of_priority(subject.junction().entries.items(), sample.cycle.start, sample.cycle.end)
+      and every at in sample.times {
+        has_sound_source(subject.kept, subject.layout, subject.approach, subject.period, at)
+      }
+  } by {
+    sample_does_no_harm(subject, leg.samples, sample)
+  }
+}
+
+proof fn sample_does_no_harm(subject: Scope, samples: [Sample], sample: Sample) {
+  require subject.yields(samples), samples.has(sample)
+
+  claim is_clear_of_priority(
+    subject.junction().entries.items(),
+    sample.cycle.start,
+    sample.cycle.end,
+  )
+  claim every at in sample.times {
+    has_sound_source(subject.kept, subject.layout, subject.approach, subject.period, at)
+  }
+
+  prove subject.admits(sample.cycle)
+  prove is_clear_of_priority(
+    subject.junction().entries.items(),
+    sample.cycle.start,
+    sample.cycle.end,
+  ) by {
+    priority_is_noticed(subject.junction(), sample.cycle.start, sample.cycle.end)
+  }
+
+  prove every at in sample.times {
+    has_sound_source(subject.kept, subject.layout, subject.approach, subject.period, at)
+  } by {
+    prove sample.times.count(each => each == at) > 0
+    prove subject.sound_vehicles_at(at) > 0
+    if subject.junction().latest is some(now) {
+      from = subject.period.from - subject.lead_ms()
+      prove any sensor in subject.detectors() {
+        sound_readings_at(sensor, at - subject.lead_ms(), from, subject.period.to, now) > 0
+      }
+
+      prove every sensor in subject.detectors() {
+        if sensor.fails_during(subject.period.from, subject.period.to, now) {
+          is_stuck(sensor.near(from, subject.period.to), now)
+        }
+      } by {
+        fault_is_near(sensor, from, subject.period.to, now)
+      }
+    }
+  }
+}
