@@ -32,7 +32,28 @@ pub fn Feed.push(edit self, bytes: [u8], layout: Street) {
   @unfinished_line.extend(rest)
 }
 
+// Counts the lines that have been kept or reported, or that wait for the next.
+spec fn Feed.accounted(self) -> Int {
+  @kept.junctions.sum(junction => junction.entries.items().size) + @skipped + Int(@leap is not none)
+}
+
+spec fn Feed.holds(self, new: Entry) -> Bool {
+  @kept.junctions.get(new.junction) is some(junction) and junction.entries.items().has(new)
+}
+
 fn Feed.read_line(edit self, line: [u8], layout: Street) {
+  // Only a blank line or a comment is passed over in silence.
+  claim @accounted()
+    == (old self).accounted() + if entry.parse(line, layout) returns none { 0 } else { 1 }
+
+  // An entry is kept, or waits for the next, unless it's out of order. Priority never is.
+  claim if entry.parse(line, layout) returns some(new) {
+    @holds(new)
+      or @leap == (@line_count, new)
+      or new.event is not :priority(_)
+        and @last_skip == Skip { line_number: @line_count, problem: :out_of_order }
+  }
+
   @line_count += 1
   parsed = entry.parse(line, layout) catch problem { return @skip(@line_count, problem) }
   new = parsed else return
@@ -52,6 +73,10 @@ fn Feed.read_line(edit self, line: [u8], layout: Street) {
 }
 
 fn Feed.keep(edit self, line_number: Size, new: Entry) {
+  claim @accounted() == (old self).accounted() + 1
+  claim @holds(new)
+    or new.event is not :priority(_) and @last_skip == Skip { line_number, problem: :out_of_order }
+
   @kept.add(new) catch problem { @skip(line_number, problem) }
 }
 
