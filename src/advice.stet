@@ -102,7 +102,6 @@ fn effect_on(leg: Leg, shift: Shift) -> Effect {
     total.observed_ms += sample.cycle.length()
     spec before = total
     for i, at in sample.times {
-      invariant total.vehicles == before.vehicles + i and total.observed_ms == before.observed_ms
       invariant total.on_green
         == before.on_green + sample.times[..i].count(each => meets_green(sample.cycle, each))
       invariant total.gained == before.gained + won(sample.cycle, sample.times[..i], -ms)

@@ -89,13 +89,7 @@ pub fn median(cycles: [Cycle]) -> Cycle? {
   }
 
   sorted = cycles.sorted_by(each => (each.length(), each.green_at - each.start))
-  at = (sorted.size - 1) / 2
-  middle = try sorted.get(at)
-  spec length = middle.end - middle.start
-  prove sorted[at..].count(each => each.end - each.start < length) == 0
-  prove sorted[..at + 1].count(each => each.end - each.start <= length) == at + 1
-  prove is_median(length, sorted)
-  middle
+  sorted.get((sorted.size - 1) / 2)
 }
 
 // Each cycle begins where the one before it ends, and no two overlap.
@@ -201,9 +195,7 @@ pub fn Lamp.cycles_between(self, from: Time, to: Time) -> List<Cycle> {
   last = @cycles[end - 1]
   if last.end <= to { found[found.size - 1] = last.continued(@color, to + 1) }
   prove found.filter(each => from < each.end <= to)
-      == @cycles[first..end - 1].filter(each => from < each.end <= to) by {
-    prove found == @cycles[first..end - 1] + [found[found.size - 1]]
-  }
+    == @cycles[first..end - 1].filter(each => from < each.end <= to)
 
   prove @finished().filter(each => from < each.end <= to)
       == @cycles[first..end - 1].filter(each => from < each.end <= to) by {

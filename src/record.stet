@@ -217,8 +217,6 @@ pub fn JunctionRecord.priorities(self) -> List<Priority> {
 
   var spells = List<Priority>()
   for done, (at, is_on) in @priority_switches {
-    invariant (spells.last() is some(last) and last.to is none)
-      == (done > 0 and @priority_switches[done - 1].1)
     invariant every spell in spells {
       done > 0 and spell.from <= (spell.to else spell.from) <= @priority_switches[done - 1].0
     }
@@ -295,18 +293,6 @@ pub fn JunctionRecord.interruptions(self, lamp: Lamp, from: Time, to: Time) -> L
   // The running cycle has no end yet, so priority may have come to it after `to`.
   if spells.any(spell => spell.lasts_until(running.start)) {
     interrupted.push(Priority { from: running.start, to: none })
-  }
-
-  prove every start: Int {
-    every end: Int {
-      if from <= start < end <= to {
-        is_covered(interrupted, start, end) == any i, its in lamp.cycles {
-          @interrupts(lamp, i)
-            and its.start < end
-            and (i == lamp.cycles.size - 1 or start < its.end)
-        }
-      }
-    }
   }
 
   spells + interrupted

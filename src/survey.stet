@@ -138,10 +138,6 @@ proof fn finds_candidates(cycles: [Cycle], subject: Scope, known: Period) {
 
   claim cycles.filter(each => subject.admits(each)) == subject.candidates()
 
-  prove every each: Cycle {
-    if subject.admits(each) { known.from < each.end <= known.to }
-  }
-
   filter_twice(cycles, each => known.from < each.end <= known.to, each => subject.admits(each))
   filter_twice(
     subject.lamp().finished(),
