@@ -24,7 +24,7 @@
 - A detection from before the lamp's first report has no known color. It isn't an arrival, and the screen says how many there were.
 - A cycle counts once it's wholly inside the period and its junction's clock is 5 s past its end.
 - A cycle doesn't count if it has no red or no green, or if its length is over 10% from the median of those that could count.
-- Priority takes out every cycle that it touches, in both directions, and the cycles that their traffic reaches at the next junctions. It lasts until its `priority-off`. An off with no on takes out its own cycle.
+- Priority takes out every cycle that it touches, in both directions, and at the next junctions, those from such a cycle's start until its last traffic arrives. It lasts until its `priority-off`. An off with no on takes out its own cycle.
 - A `timing-change` takes out the earlier cycles at its junction, and those that its earlier traffic reaches at the next ones.
 
 ### Detectors
@@ -37,11 +37,11 @@
 - Nor is there any if the median cycle lengths of those approaches differ by more than a second.
 
 ### The log
-- A junction's clock is its newest lamp change outside a cycle that priority interrupted, and the present is the latest of those clocks. No detector's line moves it.
+- A junction's clock is its newest lamp change outside a cycle that priority interrupted, and the present is the latest of those clocks. No detector's line moves it. While no junction has a clock, no cycle counts, and the present is the newest line.
 - A live period starts 15, 30 or 60 minutes before the present, and runs on to the newest line. A pause ends it at the present.
 - Times are shown with the newest line's offset from UTC.
 - A line is read once its line break has been written. Fields can't be quoted.
-- Each lamp and each detector has to report in order, or the line is skipped. Priority and timing changes are accepted however late they come.
+- A line is skipped if it's older than its lamp's last line, or its detector's last change. Priority and timing changes are accepted however late they come.
 - The first line, and any that leaps more than 10 minutes ahead, waits for the next. It's skipped if that one is more than 10 minutes behind it.
 - The log has to be a regular file. If it's rotated or rewritten, the screen starts over from the new one. All of its readings are kept in memory until then.
 
