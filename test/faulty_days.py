@@ -68,9 +68,20 @@ with open("street.json", "w") as file:
     junctions = [{"name": name, "travel_seconds": 30} for name in NAMES]
     json.dump({"name": "High Street", "onward": "East", "back": "West", "junctions": junctions}, file)
 
-faults = {
-    "priority that flaps": lamps(NAMES) + each_second("Mill,priority-on", "Mill,priority-off"),
+# Each kind of line floods the log.
+floods = {
+    "priority that flaps": each_second("Mill,priority-on", "Mill,priority-off"),
+    "priority that flaps everywhere": each_second(
+        "Mill,priority-on", "Church,priority-on", "Mill,priority-off", "Church,priority-off"
+    ),
+    "priority that never ends": each_second("Mill,priority-on", "Church,priority-on"),
+    "priority that never begins": each_second("Mill,priority-off", "Church,priority-off"),
+    "changes of timing": each_second("Mill,timing-change"),
+    "a detector that stays on": each_second("Mill,on,East,1"),
 }
+
+faults = {fault: lamps(NAMES) + flood for fault, flood in floods.items()}
+faults["a flashing lamp"] = lamps(["Church"]) + each_second("Mill,red,East", "Mill,amber,East")
 
 usual = processor_time(lamps(NAMES) + each_second("Mill,on,East,1", "Mill,off,East,1"))
 times = {fault: processor_time(events) for fault, events in faults.items()}
