@@ -1,20 +1,11 @@
 // Everything that the street's junctions have reported.
 import time
-import ./cycle { Color, Cycle, Lamp, Time }
+import ./cycle { Color, Lamp, Time }
 import ./detector { Detector }
 import ./entry { Entry, Problem }
 import ./harm { is_clear_of_priority }
 import ./history { History }
 import ./street { Approach, Direction, Street }
-
-// A spell of emergency priority. It includes both ends, and `to` is none while it lasts.
-pub data Priority { from: Time, to: Time? }
-
-pub fn Priority.overlaps(self, subject: Cycle) -> Bool {
-  @from < subject.end and @lasts_until(subject.start)
-}
-
-fn Priority.lasts_until(self, at: Time) -> Bool { (@to else at) >= at }
 
 pub data ApproachRecord { lamp: Lamp = Lamp.new(), detectors: Map<Text, Detector> = Map() }
 
@@ -201,49 +192,28 @@ pub proof fn priority_is_noticed(junction: JunctionRecord, start: Int, end: Int)
   }
 }
 
-pub spec fn is_covered(spells: [Priority], start: Int, end: Int) -> Bool {
-  any spell in spells {
-    spell.from < end and not (spell.to is some(to) and to < start)
-  }
-}
+// This searches, since it's asked about every cycle, and a faulty input may switch all day.
+pub fn JunctionRecord.finds_priority(self, start: Int, end: Int) -> Bool {
+  claim result == @had_priority(start, end)
 
-// An off that has no on is a spell of one instant, so that at least its own cycle is left out.
-pub fn JunctionRecord.priorities(self) -> List<Priority> {
-  claim every start: Int {
-    every end: Int {
-      if start <= end { is_covered(result, start, end) == @had_priority(start, end) }
-    }
-  }
-
-  var spells = List<Priority>()
-  for done, (at, is_on) in @priority_switches {
-    invariant every spell in spells {
-      done > 0 and spell.from <= (spell.to else spell.from) <= @priority_switches[done - 1].0
-    }
-
-    invariant every i in 0..spells.size - 1 { spells[i].to is not none }
-    invariant every start: Int {
-      every end: Int {
-        if start <= end {
-          is_covered(spells, start, end) == is_on_during(@priority_switches[..done], start, end)
-        }
-      }
-    }
-
-    if edit spells.last() is some(last) and last.to is none {
-      if not is_on { last.to = at }
-    } else {
-      spells.push(Priority { from: at, to: if is_on { none } else { at } })
-    }
-  }
-
-  spells
+  earlier = @priority_switches.partition_point(switch => switch.0 < start)
+  (@priority_switches[..earlier].last() is some((_, is_on)) and is_on)
+    or @priority_switches.get(earlier) is some((at, _)) and at < end
 }
 
 // Priority touched this one of the lamp's cycles. The running cycle has no end yet.
 pub spec fn JunctionRecord.interrupts(self, lamp: Lamp, i: Int) -> Bool {
   lamp.cycles.get(i) is some(its)
     and @had_priority(its.start, if i == lamp.cycles.size - 1 { 1 << 51 } else { its.end })
+}
+
+fn JunctionRecord.finds_priority_in(self, lamp: Lamp, i: Size) -> Bool {
+  require i < lamp.cycles.size
+
+  claim result == @interrupts(lamp, i)
+
+  its = lamp.cycles[i]
+  @finds_priority(its.start, if i == lamp.cycles.size - 1 { Int.max_value() } else { its.end })
 }
 
 // Some instant from `start` up to `end` had priority, or is in a cycle that it interrupted.
@@ -253,49 +223,16 @@ pub spec fn JunctionRecord.had_interruption(self, lamp: Lamp, start: Int, end: I
   }
 }
 
-// Returns each spell of priority, and each cycle between these times that it interrupted.
-pub fn JunctionRecord.interruptions(self, lamp: Lamp, from: Time, to: Time) -> List<Priority> {
-  claim every start: Int {
-    every end: Int {
-      if from <= start < end <= to {
-        is_covered(result, start, end) == @had_interruption(lamp, start, end)
-      }
-    }
+pub fn JunctionRecord.finds_interruption(self, lamp: Lamp, start: Int, end: Int) -> Bool {
+  claim result == @had_interruption(lamp, start, end)
+
+  begun = lamp.cycles.partition_point(each => each.start < end)
+  finished = lamp.cycles[..max(lamp.cycles.size - 1, 0)]
+  for i in finished.partition_point(each => each.end <= start)..begun {
+    if @finds_priority_in(lamp, i) { return true }
   }
 
-  spells = @priorities()
-  running = lamp.cycles.last() else return spells
-  touched = lamp.cycles_between(from, to).filter(each => spells.any(spell => spell.overlaps(each)))
-  prove every i, its in lamp.finished() {
-    is_covered(spells, its.start, its.end) == @interrupts(lamp, i)
-  }
-
-  prove is_covered(spells, running.start, 1 << 51) == @interrupts(lamp, lamp.cycles.size - 1)
-  prove every i, its in lamp.finished() {
-    if from <= to and its.start <= to and from < its.end and @interrupts(lamp, i) {
-      touched.has(its)
-    }
-  }
-
-  prove every each in touched {
-    (each.start == running.start and @interrupts(lamp, lamp.cycles.size - 1))
-      or any i, its in lamp.finished() { its == each and @interrupts(lamp, i) }
-  }
-
-  var interrupted = touched.map(each => Priority { from: each.start, to: each.end - 1 })
-  prove every start: Int {
-    every end: Int {
-      is_covered(interrupted, start, end)
-        == any each in touched { each.start < end and start < each.end }
-    }
-  }
-
-  // The running cycle has no end yet, so priority may have come to it after `to`.
-  if spells.any(spell => spell.lasts_until(running.start)) {
-    interrupted.push(Priority { from: running.start, to: none })
-  }
-
-  spells + interrupted
+  @finds_priority(start, end)
 }
 
 // The lamp has changed at this time or later, in or at the end of an uninterrupted cycle.
@@ -328,15 +265,9 @@ fn JunctionRecord.last_steady_change(self, lamp: Lamp) -> Time? {
     (result is some(now) and now >= at) == @lamp_has_reached(lamp, at)
   }
 
-  spells = @priorities()
-  running = try lamp.cycles.last()
-  prove is_covered(spells, running.start, 1 << 51) == @interrupts(lamp, lamp.cycles.size - 1)
-  if not spells.any(spell => spell.lasts_until(running.start)) { return running.end }
-
-  finished = lamp.cycles[..lamp.cycles.size - 1]
-  prove every i, each in finished {
-    is_covered(spells, each.start, each.end) == @interrupts(lamp, i)
+  for i in reverse 0..lamp.cycles.size {
+    if not @finds_priority_in(lamp, i) { return lamp.cycles[i].end }
   }
 
-  finished.last_where(each => not spells.any(spell => spell.overlaps(each)))?.end
+  none
 }

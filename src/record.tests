@@ -7,9 +7,20 @@ fn record_of(events: [(Time, Event)]) -> Record {
   kept
 }
 
-fn priorities_of(switches: [(Time, Bool)]) -> List<(Time, Time?)> {
+// Returns the spells of priority among the instants from 0 to 100. Each includes both of its ends.
+fn priorities_of(switches: [(Time, Bool)]) -> List<(Int, Int)> {
   kept = record_of(switches.map(((at, is_on)) => (at, Event.priority(is_on))))
-  kept.junctions[0].priorities().map(spell => (spell.from, spell.to))
+  var spells = List<(Int, Int)>()
+  for at in 0..=100 {
+    if not kept.junctions[0].finds_priority(at, at + 1) { continue }
+    if edit spells.last() is some(last) and last.1 == at - 1 {
+      last.1 = at
+    } else {
+      spells.push((at, at))
+    }
+  }
+
+  spells
 }
 
 test "different lamps and detectors needn't be in order with each other" {
@@ -32,13 +43,13 @@ test "a lamp or a detector that goes back in time is refused" {
 }
 
 test "priority lasts from its first on to its off" {
-  expect priorities_of([(10, true), (20, true), (30, false), (40, true)]) == [(10, 30), (40, none)]
+  expect priorities_of([(10, true), (20, true), (30, false), (40, true)]) == [(10, 30), (40, 100)]
 }
 
 test "priority that's late or unpaired is still kept" {
   expect priorities_of([(30, false)]) == [(30, 30)]
   expect priorities_of([(30, false), (10, true)]) == [(10, 30)]
-  expect priorities_of([(90, true), (10, true), (20, false)]) == [(10, 20), (90, none)]
+  expect priorities_of([(90, true), (10, true), (20, false)]) == [(10, 20), (90, 100)]
 }
 
 test "only a lamp change outside an interrupted cycle moves the clock" {

@@ -1,7 +1,7 @@
 // Places an approach's arrivals in its cycles, and decides which of them may count toward advice.
-import ./cycle { Cycle, Time, is_chain, is_in_one_cycle, is_median }
+import ./cycle { Cycle, Lamp, Time, is_chain, is_in_one_cycle, is_median }
 import ./detector { Arrival, Detector, Fault, count_at, count_sound_at }
-import ./record { ApproachRecord, Priority, Record, is_covered }
+import ./record { ApproachRecord, JunctionRecord, Record }
 import ./scope { Scope, is_close, readings_at, sound_readings_at }
 import ./street { Approach, Street }
 
@@ -33,11 +33,13 @@ data Conditions {
   period: Period,
   // This has to be far enough past a cycle's end for its readings to have been checked for chatter.
   clock: Time?,
-  priorities: List<Priority>,
-  // When traffic may be arriving from a cycle that priority interrupted at the junction before.
-  disturbances: List<Priority>,
+  junction: read JunctionRecord,
+  upstream: Upstream?,
   timing_since: Time?,
 }
+
+// The junction that the traffic comes from, the lamp that releases it, and the drive from there.
+data Upstream { junction: read JunctionRecord, lamp: read Lamp, travel_ms: Size }
 
 // Each row has every vehicle that came in its cycle, once, and knows the color that it met.
 spec fn Survey.has_arrivals_of(self, subject: Scope) -> Bool {
@@ -166,8 +168,8 @@ fn Conditions.new(kept: Record, layout: Street, approach: Approach, period: Peri
   Conditions {
     period,
     clock: junction.clock(),
-    priorities: junction.priorities(),
-    disturbances: disturbances(kept, layout, approach, period),
+    junction,
+    upstream: upstream(kept, layout, approach),
     timing_since: timing_since(kept, layout, approach, period),
   }
 }
@@ -176,8 +178,13 @@ spec fn Conditions.admit(self, subject: Cycle) -> Bool {
   @period.from <= subject.start < subject.green_at < subject.amber_at
     and subject.end <= @period.to
     and (@clock is some(now) and now >= subject.end + 5_000)
-    and not is_covered(@priorities, subject.start, subject.end)
-    and not is_covered(@disturbances, subject.start, subject.end)
+    and not @junction.had_priority(subject.start, subject.end)
+    and not (@upstream is some(source)
+      and source.junction.had_interruption(
+        source.lamp,
+        subject.start - source.travel_ms,
+        subject.end,
+      ))
     and not (@timing_since is some(since) and subject.start < since)
 }
 
@@ -363,13 +370,13 @@ spec fn are_from(
 
 // Returns what keeps a cycle from counting, apart from its length.
 fn obstacle(subject: Cycle, conditions: Conditions) -> Status? {
-  claim (result == :priority) == is_covered(conditions.priorities, subject.start, subject.end)
+  claim (result == :priority) == conditions.junction.had_priority(subject.start, subject.end)
   claim (result is none) == conditions.admit(subject)
   claim result != :counted
 
-  if conditions.priorities.any(spell => spell.overlaps(subject)) {
+  if conditions.junction.finds_priority(subject.start, subject.end) {
     :priority
-  } else if conditions.disturbances.any(spell => spell.overlaps(subject)) {
+  } else if conditions.upstream is some(source) and source.disturbs(subject) {
     :after_priority
   } else if not is_settled(subject, conditions.period, conditions.clock) {
     :unfinished
@@ -407,38 +414,18 @@ fn is_usual(subject: Cycle, usual: Cycle?) -> Bool {
     and (subject.length() - typical.length()).abs() * 100 <= typical.length() * tolerance_percent
 }
 
-// Returns each spell of priority at the junction before, and each cycle that it interrupted there,
-// prolonged by the drive from there.
-fn disturbances(
-  kept: Record,
-  layout: Street,
-  approach: Approach,
-  period: Period,
-) -> List<Priority> {
-  proved require approach.junction < layout.junctions.size,
-    kept.junctions.size == layout.junctions.size
-
-  claim every each: Cycle {
-    if period.from <= each.start < each.end <= period.to {
-      is_covered(result, each.start, each.end)
-        == Scope { kept, layout, approach, period }.is_disturbed(each)
-    }
+fn upstream(kept: Record, layout: Street, approach: Approach) -> Upstream? {
+  source = try layout.before(approach)
+  Upstream {
+    junction: kept.junctions[source.junction],
+    lamp: kept.approach(source).lamp,
+    travel_ms: layout.travel_ms(source.junction, approach.junction),
   }
+}
 
-  source = layout.before(approach) else return []
-  travel_ms = layout.travel_ms(source.junction, approach.junction)
-  spells = kept.junctions[source.junction].interruptions(
-    kept.approach(source).lamp,
-    period.from - travel_ms,
-    period.to,
-  )
-  prolonged = spells.map(spell => Priority { ..spell, to: spell.to.map(to => to + travel_ms) })
-  prove every each: Cycle {
-    is_covered(prolonged, each.start, each.end)
-      == is_covered(spells, each.start - travel_ms, each.end)
-  }
-
-  prolonged
+// Returns whether traffic from a cycle that priority interrupted there may arrive in this one.
+fn Upstream.disturbs(self, subject: Cycle) -> Bool {
+  @junction.finds_interruption(@lamp, subject.start - @travel_ms, subject.end)
 }
 
 // Returns when the timing last changed, here or for the traffic that comes from the junction
