@@ -60,6 +60,16 @@ test "priority takes out each cycle that it touches, in both directions" {
     == [480, 540, 600]
 }
 
+test "so does priority that began before the log did" {
+  rotated = (steady_lamps() + priority_at(1, 110, 310)).filter(line => line.at >= 120_000)
+  expect survey_of(rotated).starts(:counted) == [360, 420, 480, 540]
+}
+
+test "so does the longer of two priorities that overlap" {
+  found = survey_of(steady_lamps() + priority_at(1, 100, 110) + priority_at(1, 105, 310))
+  expect found.starts(:counted) == [0, 360, 420, 480, 540]
+}
+
 test "priority also takes out the cycles that its traffic reaches at the next junction" {
   entries = steady_lamps() + priority_at(0, 130, 135)
   expect survey_of(entries).starts(:after_priority) == [120, 180]
