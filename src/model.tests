@@ -89,6 +89,7 @@ fn had_priority(events: [Line], start: Int, end: Int) -> Bool {
   switches = events.filter(line => line.word != "timing-change").sorted_by(line => line.at)
   switches.any(line => start <= line.at < end)
     or switches.last_where(line => line.at < start)?.word == "priority-on"
+    or switches.first_where(line => line.at >= end)?.word == "priority-off"
 }
 
 fn Log.clock(self, junction: Int) -> Int? {

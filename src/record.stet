@@ -166,12 +166,13 @@ fn JunctionRecord.add(edit self, new: Entry) -> Bool {
   true
 }
 
-// Priority was switched at some instant from `start` up to `end`, or else the last switch before
-// that turned it on.
+// Priority was switched at some instant from `start` up to `end`, or the last switch before that
+// turned it on, or the first one after that turned it off.
 spec fn is_on_during(switches: [(Time, Bool)], start: Int, end: Int) -> Bool {
   any i, switch in switches {
     start <= switch.0 < end
       or switch.1 and switch.0 < start and (i == switches.size - 1 or switches[i + 1].0 >= start)
+      or not switch.1 and switch.0 >= end and (i == 0 or switches[i - 1].0 < end)
   }
 }
 
@@ -179,8 +180,8 @@ pub spec fn JunctionRecord.had_priority(self, start: Int, end: Int) -> Bool {
   is_on_during(priority_lines(@entries.items()), start, end)
 }
 
-// Whatever order the log's lines came in, a priority line is never overlooked, and an on lasts at
-// least until there's an off.
+// Whatever order the log's lines came in, a priority line is never overlooked. An on lasts at least
+// until there's an off, and an off goes back at least to an on.
 pub proof fn priority_is_noticed(junction: JunctionRecord, start: Int, end: Int) {
   require start <= end, not junction.had_priority(start, end)
 
@@ -190,15 +191,21 @@ pub proof fn priority_is_noticed(junction: JunctionRecord, start: Int, end: Int)
   if switches.find_last_where(switch => switch.0 < start) is some(i) {
     prove if switches[i].1 { is_on_during(switches, start, end) }
   }
+
+  if switches.find_where(switch => switch.0 >= end) is some(i) {
+    prove if not switches[i].1 { is_on_during(switches, start, end) }
+  }
 }
 
 // This searches, since it's asked about every cycle, and a faulty input may switch all day.
 pub fn JunctionRecord.finds_priority(self, start: Int, end: Int) -> Bool {
+  proved require start <= end
+
   claim result == @had_priority(start, end)
 
   earlier = @priority_switches.partition_point(switch => switch.0 < start)
   (@priority_switches[..earlier].last() is some((_, is_on)) and is_on)
-    or @priority_switches.get(earlier) is some((at, _)) and at < end
+    or @priority_switches.get(earlier) is some((at, is_on)) and (at < end or not is_on)
 }
 
 // Priority touched this one of the lamp's cycles. The running cycle has no end yet.
@@ -224,6 +231,8 @@ pub spec fn JunctionRecord.had_interruption(self, lamp: Lamp, start: Int, end: I
 }
 
 pub fn JunctionRecord.finds_interruption(self, lamp: Lamp, start: Int, end: Int) -> Bool {
+  proved require start <= end
+
   claim result == @had_interruption(lamp, start, end)
 
   begun = lamp.cycles.partition_point(each => each.start < end)

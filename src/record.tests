@@ -47,7 +47,8 @@ test "priority lasts from its first on to its off" {
 }
 
 test "priority that's late or unpaired is still kept" {
-  expect priorities_of([(30, false)]) == [(30, 30)]
+  expect priorities_of([(30, false)]) == [(0, 30)]
+  expect priorities_of([(10, true), (20, false), (30, false)]) == [(10, 30)]
   expect priorities_of([(30, false), (10, true)]) == [(10, 30)]
   expect priorities_of([(90, true), (10, true), (20, false)]) == [(10, 20), (90, 100)]
 }
