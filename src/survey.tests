@@ -70,6 +70,13 @@ test "so does the longer of two priorities that overlap" {
   expect found.starts(:counted) == [0, 360, 420, 480, 540]
 }
 
+test "so does priority that cuts a cycle short at the instant that it comes on" {
+  // The lamp was amber at 178 s, and priority turned it green again.
+  held = steady_lamps().filter(line => line.junction != 1 or not (178_000 < line.at < 230_000))
+  entries = held + priority_at(1, 178, 230) + [at_second(178, 1, :lamp(:onward, :green))]
+  expect survey_of(entries).starts(:priority) == [120, 178]
+}
+
 test "priority also takes out the cycles that its traffic reaches at the next junction" {
   entries = steady_lamps() + priority_at(0, 130, 135)
   expect survey_of(entries).starts(:after_priority) == [120, 180]
