@@ -19,8 +19,8 @@ pub spec fn is_harmless(leg: Leg, kept: Record, layout: Street, period: Period) 
   }
 }
 
-// No priority line falls in the cycle. Each earlier on has an off before the cycle starts, and each
-// later off has an on after the cycle ends.
+// No priority line falls in the cycle, or at its end, which priority may have forced. Each earlier
+// on has an off before the cycle starts, and each later off has an on after the cycle ends.
 pub spec fn is_clear_of_priority(entries: [Entry], start: Int, end: Int) -> Bool {
   every line in entries {
     if line.event is :priority(is_on) {
@@ -28,7 +28,7 @@ pub spec fn is_clear_of_priority(entries: [Entry], start: Int, end: Int) -> Bool
         not is_on
           or any off in entries { off.event is :priority(false) and line.at <= off.at < start }
       } else {
-        any on in entries { on.event is :priority(true) and end <= on.at <= line.at }
+        any on in entries { on.event is :priority(true) and end < on.at <= line.at }
       }
     }
   }
