@@ -24,7 +24,7 @@
 - A detection from before the lamp's first report has no known color. It isn't an arrival, and the screen says how many there were.
 - A cycle counts once it's wholly inside the period and its junction's clock is 5 s past its end.
 - A cycle doesn't count if it has no red or no green, or if its length is over 10% from the median of those that could count.
-- Priority takes out every cycle that it touches, in both directions, and at the next junctions, those from such a cycle's start until its last traffic arrives. It lasts until its `priority-off`. An off that doesn't follow an on goes back to the junction's last priority line, or to the start of the log.
+- Priority takes out every cycle that it touches, even just as it ends, in both directions, and at the next junctions, those from such a cycle's start until its last traffic arrives. It lasts until its `priority-off`. An off that doesn't follow an on goes back to the junction's last priority line, or to the start of the log.
 - A `timing-change` takes out the earlier cycles at its junction, and those that its earlier traffic reaches at the next ones.
 
 ### Detectors

@@ -87,9 +87,9 @@ fn Log.rounds(self, approach: Approach) -> List<Round> {
 // `events` are a junction's lines that have no source.
 fn had_priority(events: [Line], start: Int, end: Int) -> Bool {
   switches = events.filter(line => line.word != "timing-change").sorted_by(line => line.at)
-  switches.any(line => start <= line.at < end)
+  switches.any(line => start <= line.at <= end)
     or switches.last_where(line => line.at < start)?.word == "priority-on"
-    or switches.first_where(line => line.at >= end)?.word == "priority-off"
+    or switches.first_where(line => line.at > end)?.word == "priority-off"
 }
 
 fn Log.clock(self, junction: Int) -> Int? {

@@ -166,13 +166,14 @@ fn JunctionRecord.add(edit self, new: Entry) -> Bool {
   true
 }
 
-// Priority was switched at some instant from `start` up to `end`, or the last switch before that
-// turned it on, or the first one after that turned it off.
+// Priority was switched at some instant from `start` to `end`, or the last switch before that
+// turned it on, or the first one after that turned it off. The end is included, since a switch at
+// that instant may be what ended a cycle.
 spec fn is_on_during(switches: [(Time, Bool)], start: Int, end: Int) -> Bool {
   any i, switch in switches {
-    start <= switch.0 < end
+    start <= switch.0 <= end
       or switch.1 and switch.0 < start and (i == switches.size - 1 or switches[i + 1].0 >= start)
-      or not switch.1 and switch.0 >= end and (i == 0 or switches[i - 1].0 < end)
+      or not switch.1 and switch.0 > end and (i == 0 or switches[i - 1].0 <= end)
   }
 }
 
@@ -192,7 +193,7 @@ pub proof fn priority_is_noticed(junction: JunctionRecord, start: Int, end: Int)
     prove if switches[i].1 { is_on_during(switches, start, end) }
   }
 
-  if switches.find_where(switch => switch.0 >= end) is some(i) {
+  if switches.find_where(switch => switch.0 > end) is some(i) {
     prove if not switches[i].1 { is_on_during(switches, start, end) }
   }
 }
@@ -205,7 +206,7 @@ pub fn JunctionRecord.finds_priority(self, start: Int, end: Int) -> Bool {
 
   earlier = @priority_switches.partition_point(switch => switch.0 < start)
   (@priority_switches[..earlier].last() is some((_, is_on)) and is_on)
-    or @priority_switches.get(earlier) is some((at, is_on)) and (at < end or not is_on)
+    or @priority_switches.get(earlier) is some((at, is_on)) and (at <= end or not is_on)
 }
 
 // Priority touched this one of the lamp's cycles. The running cycle has no end yet.
@@ -223,7 +224,7 @@ fn JunctionRecord.finds_priority_in(self, lamp: Lamp, i: Size) -> Bool {
   @finds_priority(its.start, if i == lamp.cycles.size - 1 { Int.max_value() } else { its.end })
 }
 
-// Some instant from `start` up to `end` had priority, or is in a cycle that it interrupted.
+// There was priority from `start` to `end`, or that time overlaps a cycle that it interrupted.
 pub spec fn JunctionRecord.had_interruption(self, lamp: Lamp, start: Int, end: Int) -> Bool {
   @had_priority(start, end) or any i, its in lamp.cycles {
     @interrupts(lamp, i) and its.start < end and (i == lamp.cycles.size - 1 or start < its.end)

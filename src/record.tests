@@ -12,7 +12,7 @@ fn priorities_of(switches: [(Time, Bool)]) -> List<(Int, Int)> {
   kept = record_of(switches.map(((at, is_on)) => (at, Event.priority(is_on))))
   var spells = List<(Int, Int)>()
   for at in 0..=100 {
-    if not kept.junctions[0].finds_priority(at, at + 1) { continue }
+    if not kept.junctions[0].finds_priority(at, at) { continue }
     if edit spells.last() is some(last) and last.1 == at - 1 {
       last.1 = at
     } else {
