@@ -33,6 +33,15 @@ test "repeating that it's on doesn't hide a stuck detector" {
   expect trusts(detector, 240_000) == [:stuck]
 }
 
+test "nor does an off that reaches the log after the next on" {
+  var detector = Detector.new()
+  for (at, is_on) in [(0, true), (5000, true), (300, false), (400_000, false)] {
+    _ = detector.switch(at, is_on)
+  }
+
+  expect find_fault(detector.readings, 400_000) == :stuck_on
+}
+
 test "ten readings in five seconds are chatter, and dense traffic isn't" {
   expect find_fault(pulses(10, 555).readings, 9000) == :chattering
   expect find_fault(pulses(10, 556).readings, 9000) is none
