@@ -48,6 +48,13 @@ pub type Detector {
     every i in 0..j { @readings[i].off is some(off) and off <= @readings[j].on }
   }
 
+  // Whatever order the reports came in, it was in a reading whenever it said that it was on.
+  claim every report in @reports.items() {
+    if report.1 {
+      any reading in @readings { reading.on <= report.0 <= (reading.off else report.0) }
+    }
+  }
+
 spec fn is_left_on(reports: [(Time, Bool)]) -> Bool { reports.last() is some(last) and last.1 }
 
 // Returns the times of the reports that turned a detector on, or of those that turned it off.
