@@ -41,7 +41,7 @@
 - A live period starts 15, 30 or 60 minutes before the present, and runs on to the newest line. A pause ends it at the present.
 - Times are shown with the newest line's offset from UTC.
 - A line is read once its line break has been written. Fields can't be quoted.
-- A line is skipped if it's older than its lamp's last line, or its detector's last change. Priority and timing changes are accepted however late they come.
+- A line is skipped if it's older than the last from its own lamp or detector. Priority and timing changes are accepted however late they come.
 - The first line, and any that leaps more than 10 minutes ahead, waits for the next. It's skipped if that one is more than 10 minutes behind it.
 - The log has to be a regular file. If it's rotated or rewritten, the screen starts over from the new one. All of its readings are kept in memory until then.
 

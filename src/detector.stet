@@ -31,6 +31,8 @@ pub spec fn count_sound_at(arrivals: [Arrival], at: Int) -> Int {
 
 pub type Detector {
   pub readonly readings: List<Reading> = [],
+  // The time of its newest report, which may only have repeated its state.
+  pub readonly latest: Time? = none,
   // The switches that it has accepted, each with whether it said on.
   pub readonly reports: History<(Time, Bool)> = History.new(),
 }
@@ -47,6 +49,10 @@ pub type Detector {
   claim every j in 0..@readings.size {
     every i in 0..j { @readings[i].off is some(off) and off <= @readings[j].on }
   }
+
+  claim @latest == @reports.items().last()?.0
+  claim every report in @reports.items() { @latest is some(at) and report.0 <= at }
+  claim if @readings.last() is some(last) { @latest is some(at) and (last.off else last.on) <= at }
 
   // Whatever order the reports came in, it was in a reading whenever it said that it was on.
   claim every report in @reports.items() {
@@ -66,20 +72,19 @@ spec fn turns(reports: [(Time, Bool)], is_on: Bool) -> [Time] {
 
 pub fn Detector.new() -> Detector { Detector {} }
 
-// Returns false, and does nothing, if the detector has changed since that time. A report of the
+// Returns false, and does nothing, if the detector has reported since that time. A report of the
 // state that it's already in isn't another vehicle.
 pub fn Detector.switch(edit self, at: Time, is_on: Bool) -> Bool {
-  claim result == not ((old @readings).last() is some(last) and at < (last.off else last.on))
+  claim result == not ((old @reports).items().last() is some(last) and at < last.0)
   claim if result {
     @reports.items() == (old @reports).items() + [(at, is_on)]
   } else {
     identical(self, old self)
   }
 
-  claim if result and @readings.last() is some(last) { (last.off else last.on) <= at }
+  if at < (@latest else at) { return false }
 
-  if @readings.last() is some(last) and at < (last.off else last.on) { return false }
-
+  @latest = at
   @reports.add((at, is_on))
   if edit @readings.last() is some(last) and last.off is none {
     if not is_on { last.off = at }

@@ -17,20 +17,19 @@ pub fn read_log(text: Str, layout: Street) -> Log {
   parsed = text.lines().map(line => parse(line, layout))
   lines = parsed.filter_map(line => line)
   var log = Log { skipped: parsed.size - lines.size }, newest = -never_ends
-  var changes = Map<(Int, Text), Line>()
+  var latest = Map<(Int, Text), Int>()
   for i, line in lines {
     next = lines.get(i + 1)
     is_leap = line.at > newest + 600_000
     if is_leap and next is none { break }
 
-    last = changes.get((line.junction, line.source))
-    if is_leap and (next?.at else 0) < line.at - 600_000 or line.at < (last?.at else line.at) {
+    last = latest.get((line.junction, line.source)) else line.at
+    if is_leap and (next?.at else 0) < line.at - 600_000 or line.at < last {
       log.skipped += 1
       continue
     }
 
-    is_repeat = line.source.has(',') and line.word == (last?.word else "off")
-    if not line.source.is_empty() and not is_repeat { changes[(line.junction, line.source)] = line }
+    if not line.source.is_empty() { latest[(line.junction, line.source)] = line.at }
     newest = max(newest, line.at)
     log.lines.push(line)
   }

@@ -41,13 +41,11 @@ pub type JunctionRecord {
 
   claim every approach in @approaches { approach.is_up_to(@latest) }
 
-// None of its changes is later than this.
+// None of its reports is later than this.
 spec fn ApproachRecord.is_up_to(self, latest: Time?) -> Bool {
   (if @lamp.cycles.last() is some(running) { latest is some(at) and running.end <= at })
     and every _, sensor in @detectors {
-      if sensor.readings.last() is some(last) {
-        latest is some(at) and (last.off else last.on) <= at
-      }
+      if sensor.latest is some(last) { latest is some(at) and last <= at }
     }
 }
 
