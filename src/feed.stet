@@ -41,16 +41,20 @@ spec fn Feed.holds(self, new: Entry) -> Bool {
   @kept.junctions.get(new.junction) is some(junction) and junction.entries.items().has(new)
 }
 
+spec fn Feed.has_passed(self, new: Entry) -> Bool {
+  @kept.junctions.get(new.junction) is some(junction) and junction.has_passed(new)
+}
+
 fn Feed.read_line(edit self, line: [u8], layout: Street) {
   // Only a blank line or a comment is passed over in silence.
   claim @accounted()
     == (old self).accounted() + if entry.parse(line, layout) returns none { 0 } else { 1 }
 
-  // An entry is kept, or waits for the next, unless it's out of order. Priority never is.
+  // An entry is kept, or waits for the next, unless its own lamp or detector has passed its time.
   claim if entry.parse(line, layout) returns some(new) {
     @holds(new)
       or @leap == (@line_count, new)
-      or new.event is not :priority(_)
+      or @has_passed(new)
         and @last_skip == Skip { line_number: @line_count, problem: :out_of_order }
   }
 
@@ -75,7 +79,7 @@ fn Feed.read_line(edit self, line: [u8], layout: Street) {
 fn Feed.keep(edit self, line_number: Size, new: Entry) {
   claim @accounted() == (old self).accounted() + 1
   claim @holds(new)
-    or new.event is not :priority(_) and @last_skip == Skip { line_number, problem: :out_of_order }
+    or @has_passed(new) and @last_skip == Skip { line_number, problem: :out_of_order }
 
   @kept.add(new) catch problem { @skip(line_number, problem) }
 }

@@ -111,6 +111,17 @@ pub fn Record.approach(self, approach: Approach) -> read ApproachRecord {
   @junctions[approach.junction].approaches[Int(approach.direction)]
 }
 
+// The entry is older than the last from its own lamp or detector. No other line has a say.
+pub spec fn JunctionRecord.has_passed(self, new: Entry) -> Bool {
+  match new.event {
+    :lamp(direction, _) =>
+      lamp_lines(@entries.items(), direction).last() is some(last) and new.at < last.0
+    :detector(direction, name, _) =>
+      detector_lines(@entries.items(), direction, name).last() is some(last) and new.at < last.0
+    :priority(_) | :timing_change => false
+  }
+}
+
 // Each lamp and each detector has to report in order, but they needn't be in order with each other.
 pub fn Record.add(edit self, new: Entry) {
   claim @junctions.size == (old @junctions).size
@@ -120,12 +131,7 @@ pub fn Record.add(edit self, new: Entry) {
         + if succeeds and i == new.junction { [new] } else { [] }
   }
 
-  // Priority and timing changes are never refused, and nor is any entry that's in order.
-  claim if fails {
-    new.event is :lamp(_, _) | :detector(_, _, _)
-      and (old @junctions)[new.junction].latest is some(latest)
-      and new.at < latest
-  }
+  claim fails == (old @junctions)[new.junction].has_passed(new)
 
   if not @junctions[new.junction].add(new) { fail Problem.out_of_order }
 
@@ -136,10 +142,7 @@ pub fn Record.add(edit self, new: Entry) {
 
 fn JunctionRecord.add(edit self, new: Entry) -> Bool {
   claim @entries.items() == (old @entries).items() + if result { [new] } else { [] }
-  claim result
-    or new.event is :lamp(_, _) | :detector(_, _, _)
-      and old @latest is some(latest)
-      and new.at < latest
+  claim result == not (old self).has_passed(new)
 
   match new.event {
     :lamp(direction, color) => {
