@@ -48,6 +48,18 @@ test "a leg with fewer cycles weighs as much by the hour" {
   expect effect_on(leg_with([29], cycles: each(5, 20)), -1).hourly_gain() == 60
 }
 
+test "a loss that was seen for fewer cycles still puts a gain in doubt" {
+  // It's 180 an hour less 120, give or take 43.
+  legs = [leg_with([27, 28, 29], cycles: 29), leg_with([30, 30], is_next: true, cycles: 5)]
+  expect advice_for(legs) == :keep
+}
+
+test "a small loss that was seen for more cycles doesn't hide a clear gain" {
+  // It's 360 an hour less 60, give or take 67.
+  legs = [leg_with([30], cycles: 29), leg_with(List.filled(6, 29), is_next: true, cycles: 5)]
+  expect advice_for(legs) == :shift(1)
+}
+
 test "there's no advice if a leg can't be seen" {
   unseen = each(leg_with([40], is_next: true, cycles: 4), leg_with([], is_next: true))
   expect advice_for([leg_with([24, 26, 28]), unseen]) == :too_little_data(unseen.approach)
