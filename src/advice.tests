@@ -95,3 +95,32 @@ test "an estimate agrees with turning a dial of the cycle's seconds" (
   expect found.on_green == 2 * seconds.count(second => dial[second] == 'g')
   expect found.on_green + found.gained - found.lost == 2 * after
 }
+
+type Changes = Int where 0 <= it <= 200
+type Seconds = Int where 200 <= it <= 3600
+
+test "a gain is clear just when it's three of its own standard deviations" (
+  legs: [(Changes, Changes, Seconds); 4],
+) {
+  effects = legs.map(((gained, lost, seconds)) => Effect {
+    vehicles: gained + lost,
+    on_green: lost,
+    gained,
+    lost,
+    observed_ms: seconds * 1000,
+  })
+
+  // Each vehicle that changes is a coin toss, for a stake of so many vehicles an hour.
+  var gain = 0.0, variance = 0.0
+  for (gained, lost, seconds) in legs {
+    stake = 3600.0 / F64(seconds)
+    gain += F64(gained - lost) * stake
+    variance += F64(gained + lost) * stake * stake
+  }
+
+  // Rounding may decide a tie, and other tests have the exact ones.
+  margin = gain - 3.0 * variance.sqrt()
+  if margin.abs() > 0.01 {
+    expect Trial { shift: 1, effects }.is_clear_gain() == (margin > 0.0)
+  }
+}
