@@ -32,7 +32,7 @@
 - A reading doesn't count until its detector has turned off. A second `on` with no `off` between isn't another vehicle.
 
 ### Advice
-- The suggestion is the shift with the largest total gain per hour, among those whose gain is at least three standard deviations above chance. A tie goes to the smaller shift, and then to the earlier.
+- The suggestion is the shift with the largest total gain per hour, among those for which that total is at least three standard deviations above chance. So a direction with few cycles that count raises the bar. A tie goes to the smaller shift, and then to the earlier.
 - There's no advice, and no total, unless both directions here and at the next junctions each have five cycles that count and a vehicle in them. So one-way streets get none.
 - Nor is there any if the median cycle lengths of those approaches differ by more than a second.
 

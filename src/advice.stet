@@ -37,14 +37,21 @@ pub fn Trial.hourly_gain(self) -> Int {
   @effects.sum(effect => effect.hourly_gain())
 }
 
-// Returns whether the gain is more than chance would give. If the shift made no real difference,
-// each vehicle that changed would be a coin toss, so this asks for three standard deviations.
+// Returns what one vehicle on this leg adds to the hourly gain, in millionths.
+fn Effect.stake(self) -> i128 {
+  if @observed_ms == 0 { 0 } else { 3_600_000_000_000 / @observed_ms }
+}
+
+// Returns whether the hourly gain is more than chance would give. If the shift made no real
+// difference, each vehicle that changed would be a coin toss for its leg's stake, so this asks for
+// three standard deviations.
 pub fn Trial.is_clear_gain(self) -> Bool {
   claim result == @beats_chance()
 
-  net = @effects.sum(effect => effect.gained - effect.lost)
-  changed = @effects.sum(effect => effect.gained + effect.lost)
-  @hourly_gain() > 0 and net > 0 and net * net >= 9 * changed
+  net = @effects.sum(effect => i128(effect.gained - effect.lost) * effect.stake())
+  variance =
+    @effects.sum(effect => i128(effect.gained + effect.lost) * effect.stake() * effect.stake())
+  @hourly_gain() > 0 and net > 0 and net * net >= 9 * variance
 }
 
 // The instant is in the green of this cycle, had that run over and over.
@@ -157,9 +164,15 @@ pub spec fn Trial.total(self) -> Int {
   })
 }
 
+// One vehicle in the time that was observed is this many in a million hours.
+spec fn Effect.weight(self) -> Int {
+  if @observed_ms == 0 { 0 } else { 1_000_000 * 3_600_000 / @observed_ms }
+}
+
 spec fn Trial.beats_chance(self) -> Bool {
-  net = @effects.sum(effect => effect.gained - effect.lost)
-  @total() > 0 and net > 0 and net * net >= 9 * @effects.sum(effect => effect.gained + effect.lost)
+  net = @effects.sum(each => (each.gained - each.lost) * each.weight())
+  variance = @effects.sum(each => (each.gained + each.lost) * each.weight() * each.weight())
+  @total() > 0 and net > 0 and net * net >= 9 * variance
 }
 
 // A tie goes to the smaller shift, and then to the earlier.

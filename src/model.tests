@@ -223,18 +223,21 @@ pub fn advise(street: [Seen], junction: Int) -> (List<Int>, Advice) {
 
   var gains = List<Int>(), best: (Int, Int)? = none
   for shift in -15..=15 {
-    var gain = 0, net = 0, changed = 0
+    var gain = 0, net: i128 = 0, variance: i128 = 0
     for leg in legs {
       seconds = if leg.approach.junction == junction { -shift } else { shift }
       (won, lost) = leg.changes(seconds * 1000)
       ms = leg.rounds.sum(round => round.length())
-      if ms > 0 { gain += (won - lost) * 3_600_000 / ms }
-      net += won - lost
-      changed += won + lost
+      if ms == 0 { continue }
+
+      gain += (won - lost) * 3_600_000 / ms
+      millionths = i128(3_600_000_000_000 / ms)
+      net += millionths * (won - lost)
+      variance += millionths * millionths * (won + lost)
     }
 
     gains.push(gain)
-    is_clear = gain > 0 and F64(net) >= 3.0 * F64(changed).sqrt()
+    is_clear = gain > 0 and net * net.abs() >= 9 * variance
     (most, smallest) = best else (0, 0)
     if is_clear and (gain > most or gain == most and shift.abs() < smallest.abs()) {
       best = (gain, shift)
