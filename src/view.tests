@@ -197,6 +197,12 @@ test "a stuck detector's line doesn't move the advice, even if it's the log's ne
   expect estimates_after(full_period() + stuck, keys) == estimates_after(full_period(), keys)
 }
 
+test "nor if it's the oldest, and the period is moved back to the start and forward again" {
+  stuck = [at_second(-290, 1, :detector(:onward, "bad", true))]
+  expect estimates_after(full_period(), "\{]]").any(line => line.contains("(suggested)"))
+  expect estimates_after(full_period() + stuck, "\{]]") == estimates_after(full_period(), "\{]]")
+}
+
 test "nor does a line from a cycle that priority has interrupted" {
   base = full_period() + [at_second(1200, 1, :priority(true))]
   newest = each(
