@@ -97,7 +97,7 @@ pub fn Morning.lines(self) -> List<Text> {
 }
 
 // What the technician does after choosing a period of 15 minutes, which most mornings overfill.
-pub type Look = live | paused | five_minutes_back
+pub type Look = live | paused | five_minutes_back | ten_minutes_in
 
 pub fn app_for(layout: Street, lines: [Text], look: Look) -> App {
   var state = App.for_log(layout)
@@ -108,6 +108,10 @@ pub fn app_for(layout: Street, lines: [Text], look: Look) -> App {
     :live => {}
     :paused => state.toggle_pause()
     :five_minutes_back => state.move_period(-5)
+    :ten_minutes_in => {
+      state.move_period(-60)
+      state.move_period(10)
+    }
   }
 
   state

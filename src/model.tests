@@ -106,8 +106,15 @@ pub fn Log.period(self, layout: Street, look: Look) -> (Int, Int) {
   newest = times[times.size - 1]
   present =
     List.filled_by(layout.junctions.size, i => @clock(i)).filter_map(at => at).max() else newest
-  end = if look is :five_minutes_back { max(present - 300_000, times[0]) } else { present }
-  (end - 900_000, if look is :live { newest } else { end })
+  first = @lines.filter(line => colors.has(line.word)).map(line => line.at).min() else times[0]
+  end = match look {
+    :live | :paused => present
+    :five_minutes_back => max(present - 300_000, first)
+    :ten_minutes_in => min(max(present - 3_600_000, first) + 600_000, present)
+  }
+
+  is_live = look is :live or look is :ten_minutes_in and end == present
+  (end - 900_000, if is_live { newest } else { end })
 }
 
 // Returns when each vehicle that a sound detector saw reached the stop line.
