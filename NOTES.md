@@ -38,7 +38,7 @@
 
 ### The log
 - A junction's clock is its newest lamp change outside a cycle that priority interrupted, and the present is the latest of those clocks. No detector's line moves it. While no junction has a clock, no cycle counts, and the present is the newest line.
-- A live period starts 15, 30 or 60 minutes before the present, and runs on to the newest line. A pause ends it at the present.
+- A live period starts 15, 30 or 60 minutes before the present, and runs on to the newest line. A pause ends it at the present, and moving back stops at the first lamp change.
 - Times are shown with the newest line's offset from UTC.
 - A line is read once its line break has been written. Fields can't be quoted.
 - A line is skipped if it's older than the last from its own lamp or detector. Priority and timing changes are accepted however late they come.

@@ -110,9 +110,10 @@ pub fn App.apply_shift(edit self) {
 // Returns the time that periods are measured from. While the record has no clock, no cycle counts.
 fn App.present(self) -> Time? { @kept().clock() else @kept().span?.1 }
 
-// Moves the period through the record. It stops at the oldest entry, and goes live at the present.
+// Moves the period through the record. It stops at the first lamp change, so that no detector's
+// line can place it, and goes live at the present.
 pub fn App.move_period(edit self, minutes: Int) {
-  (earliest, _) = @kept().span else return
+  earliest = @kept().first_change() else @kept().span?.0 else return
   present = @present() else return
   end = (@paused_at else present) + minutes * minute_ms
   @paused_at = if end >= present { none } else { max(end, earliest) }

@@ -255,6 +255,15 @@ pub spec fn JunctionRecord.has_reached(self, at: Int) -> Bool {
   any approach in @approaches { @lamp_has_reached(approach.lamp, at) }
 }
 
+// Returns when the first of the street's lamps reported.
+pub fn Record.first_change(self) -> Time? {
+  @junctions
+    .flat_map(
+      junction => junction.approaches.filter_map(approach => approach.lamp.cycles.first()?.start)
+    )
+    .min()
+}
+
 // Returns the time by which advice goes: the newest lamp change outside an interrupted cycle. If
 // any line could move it, a stuck detector or an interrupted cycle would decide which cycles count.
 pub fn Record.clock(self) -> Time? {
