@@ -25,6 +25,11 @@ test "each arrival is a dot in its own cycle, and the total shows those that cou
   ]
 }
 
+test "the total keeps arrivals on amber if the median cycle's amber line was lost" {
+  lamps = steady_lamps().filter(line => line.at != 297_000)
+  expect plot_of(lamps + vehicle(58, 0, :onward), 6).has("all    ░░░░░░░░░░         █")
+}
+
 test "a stuck detector's readings aren't drawn as vehicles" {
   stuck = [at_second(400, 0, :detector(:onward, "1", true))]
   lines = plot_of(steady_lamps() + stuck, 8)
