@@ -3,12 +3,14 @@ import ./samples { at_second, high_street, record_of, steady_lamps, vehicle }
 import ./street { Approach }
 import ./survey { Period }
 
-fn plot_of(entries: [Entry], rows: Size) -> List<Text> {
+fn survey_of(entries: [Entry]) -> Survey {
   approach = Approach { junction: 0, direction: :onward }
-  found =
-    survey.of_approach(record_of(entries), high_street(), approach, Period { from: 0, to: 700_000 })
+  survey.of_approach(record_of(entries), high_street(), approach, Period { from: 0, to: 700_000 })
+}
+
+fn plot_of(entries: [Entry], rows: Size) -> List<Text> {
   var frame = Frame.new((27, rows))
-  draw(edit frame, found, -6, 0)
+  draw(edit frame, survey_of(entries), -6, 0)
   frame.text().lines().map(line => "{line.trim_end()}")
 }
 
@@ -38,4 +40,26 @@ test "a stuck detector's readings aren't drawn as vehicles" {
 
 test "an approach with no lamp changes says so" {
   expect plot_of([], 8)[0].starts_with("No lamp changes")
+}
+
+type Second = Int where 0 <= it < 600
+type Fate = kept | kept_late | lost
+
+test "the total shows a vehicle just if it counts, whichever lamp lines were lost" (
+  second: Second,
+  fates: [Fate; 10],
+  color: Color,
+) {
+  var entries = vehicle(second, 0, :onward)
+  for line in steady_lamps() {
+    is_chosen = line.event == :lamp(:onward, color) and line.at < 600_000
+    match if is_chosen { fates[line.at / 60_000] } else { Fate.kept } {
+      :kept => entries.push(line)
+      :kept_late => entries.push(Entry { ..line, at: line.at + 1000 })
+      :lost => {}
+    }
+  }
+
+  counts = survey_of(entries).samples().any(sample => not sample.times.is_empty())
+  expect plot_of(entries, 6).any(line => line.starts_with("all") and line.contains("█")) == counts
 }
