@@ -48,7 +48,7 @@ pub fn draw(edit frame: Frame, found: Survey, shift: Shift, zone: time.Offset) {
   span_ms = found.usual?.length() else shown.map(row => row.cycle.length()).max() else 0
   for i, row in shown { draw_cycle(edit frame, 1 + i, row, span_ms, zone) }
 
-  usual = found.usual else return
+  usual = typical_cycle(found) else return
   draw_timing(edit frame, 0, "now", usual, 0)
   draw_total(edit frame, 1 + shown.size, total_rows, found, usual)
   draw_timing(
@@ -58,6 +58,16 @@ pub fn draw(edit frame: Frame, found: Survey, shift: Shift, zone: time.Offset) {
     usual,
     shift * 1000,
   )
+}
+
+// Returns a cycle that has every color that a vehicle which counts can have met. The usual one may
+// have no amber, if that line was lost.
+fn typical_cycle(found: Survey) -> Cycle? {
+  usual = try found.usual
+  if usual.amber_at < usual.end { return usual }
+
+  counted = found.rows.filter(row => row.status is :counted).map(row => row.cycle)
+  cycle.median(counted.filter(each => each.amber_at < each.end)) else usual
 }
 
 // Red is hatched, so that it can be told from green without color.
@@ -119,11 +129,11 @@ fn draw_total(edit frame: Frame, top: Int, height: Size, found: Survey, usual: C
   var vehicles = List.filled(width, 0)
   for sample in found.samples() {
     for at in sample.times {
-      // The cycle's own phase is stretched over the usual one, so that the color stays true. If the
-      // usual cycle has no amber, there's nowhere to draw an arrival on amber.
+      // The cycle's own phase is stretched over the usual one, so that the color stays true.
       color = sample.cycle.color_at(at)
       (from, to) = sample.cycle.phase(color)
-      band = layout.first_where(each => each.color == color) else continue
+      band =
+        layout.first_where(each => each.color == color) else panic("a typical cycle has each color")
       vehicles[band.left + (at - from) * (band.right - band.left) / (to - from)] += 1
     }
   }
