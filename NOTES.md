@@ -3,10 +3,14 @@
 ## Open questions
 - SPEC.md names no source of readings. The program follows a log file in a format of its own, and has a simulated street for trying it out. A real controller's log has to be converted.
 - SPEC.md doesn't say how small a "small" shift is. It's up to 15 seconds either way, in whole seconds.
-- SPEC.md doesn't say when a detector is stuck. It's stuck if it stays on for more than 3 minutes, or turns on 10 times within 5 seconds. One that's stuck off gives no readings, and isn't noticed unless its approach has no others.
+- SPEC.md doesn't say when a detector is stuck. It's stuck if it stays on for more than 3 minutes, or turns on 10 times within 5 seconds. One that's stuck off gives no readings, and isn't noticed until its approach has had none for the whole period. Until then its cycles count as empty, so the advice may cost that direction more than it shows. How long a silence should make a detector stuck?
 - Rules 2 and 3 don't say whether a line that's left out may still tell the time. It can't move the period or make a cycle count. But any line can show that a detector at its junction has now been on for 3 minutes, since ignoring that would let a stuck detector count, and any line can confirm a leap in the log's time.
 - If every lamp falls silent, or every junction stays in priority, the present stands still. The last advice stays up, and the heading shows the period growing. Should it lapse instead?
-- When one of an approach's detectors is left out, the others aren't scaled up to make up for it, so that direction weighs less in the total. The screen names the detector. Should advice be withheld instead?
+- When one of an approach's detectors is left out, the others aren't scaled up to make up for it, so that direction weighs less in the total. That can turn "leave as it is" into a shift that loses vehicles. The screen names the detector. Should advice be withheld instead?
+- A `priority-off` that follows no on takes out every cycle back to the junction's last priority line, since rule 2 says never. If controllers send a spare off, as at a restart, that costs five cycles of advice and the history before it. Is there a longest priority that could limit this?
+- A rotated log starts with no priority, so one that's still running isn't known until its off. Should it be carried over? That would be wrong if the new file is another day's.
+- Two lines in a row with a wrong date, such as a red for each direction, are taken for a gap in the log. The whole street's present then stays at that date until they're removed from the file. Should the other junctions, or this computer's clock, overrule them?
+- Cycles that differ by one second still get advice, to allow for logs in whole seconds. But cycles of 60 s and 61 s undo an 8 s shift in 8 minutes. Should they have to match more closely?
 - The estimate for the next junction supposes that all of its arrivals move with the shift. That's right for a queue that a green releases, and overstates it for vehicles that never stopped. Side streets and queue lengths aren't modeled.
 
 ## Rules that must always hold
@@ -43,7 +47,7 @@
 - A line is read once its line break has been written. Fields can't be quoted.
 - A line is skipped if it's older than the last from its own lamp or detector. Priority and timing changes are accepted however late they come.
 - The first line, and any that leaps more than 10 minutes ahead, waits for the next. It's skipped if that one is more than 10 minutes behind it.
-- The log has to be a regular file. If it's rotated or rewritten, the screen starts over from the new one. All of its readings are kept in memory until then.
+- The log has to be a regular file. If it's rotated or rewritten, the screen starts over from the new one. That's told by the last 256 bytes that were read, so an earlier correction that keeps the file's length needs a restart. All of its readings are kept in memory until then.
 
 ### The demo
 - It starts with half an hour recorded, and runs at four times real speed.
