@@ -201,6 +201,8 @@ pub fn Lamp.cycles_between(self, from: Time, to: Time) -> List<Cycle> {
       == @cycles[first..end - 1].filter(each => from < each.end <= to) by {
     prove @finished() == @cycles[..first] + @cycles[first..end - 1] + @finished()[end - 1..]
     prove @cycles[..first].filter(each => from < each.end <= to).is_empty()
+
+    // Nor does any of the later ones end in that time.
     prove @finished()[end - 1..].filter(each => from < each.end <= to).is_empty()
   }
 

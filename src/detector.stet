@@ -32,7 +32,7 @@ pub spec fn count_sound_at(arrivals: [Arrival], at: Int) -> Int {
 pub type Detector {
   pub readonly readings: List<Reading> = [],
   // The time of its newest report, which may only have repeated its state.
-  pub readonly latest: Time? = none,
+  latest: Time? = none,
   // The switches that it has accepted, each with whether it said on.
   pub readonly reports: History<(Time, Bool)> = History.new(),
 }

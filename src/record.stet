@@ -39,15 +39,9 @@ pub type JunctionRecord {
     any line in @entries.items() { line.at == at }
   }
 
-  claim every approach in @approaches { approach.is_up_to(@latest) }
-
-// None of its reports is later than this.
-spec fn ApproachRecord.is_up_to(self, latest: Time?) -> Bool {
-  (if @lamp.cycles.last() is some(running) { latest is some(at) and running.end <= at })
-    and every _, sensor in @detectors {
-      if sensor.latest is some(last) { latest is some(at) and last <= at }
-    }
-}
+  claim every approach in @approaches {
+    if approach.lamp.cycles.last() is some(running) { @latest is some(at) and running.end <= at }
+  }
 
 spec fn ApproachRecord.reports_of(self, name: Text) -> [(Time, Bool)] {
   if @detectors.get(name) is some(sensor) { sensor.reports.items() } else { [] }
