@@ -7,6 +7,10 @@ pub type Direction = onward | back
 // The log's fields are separated by commas, and the spaces around them are dropped.
 pub type Name = Text where is_name(it), "can't be empty, hold a comma, or begin or end with a space"
 
+pub type DetectorName = Name where not it.has('\n'), "can't hold a line break"
+
+pub type DetectorNames = List<DetectorName> where Set.of(it).size == it.size, "can't repeat a name"
+
 pub type Seconds = Int where 0 <= it <= 3600
 
 pub data Junction {
@@ -15,6 +19,9 @@ pub data Junction {
   travel_seconds: Seconds? = none,
   // The drive from this junction's detectors to its stop lines.
   detector_seconds: Seconds = 0,
+  // The detectors that an estimate can't do without. Others may report too.
+  onward_detectors: DetectorNames = [],
+  back_detectors: DetectorNames = [],
 }
 
 pub data Street is Json { name: Text, onward: Name, back: Name, junctions: List<Junction> }
@@ -44,6 +51,14 @@ pub fn Street.direction_name(self, direction: Direction) -> Str {
   match direction {
     :onward => @onward
     :back => @back
+  }
+}
+
+pub fn Street.listed_detectors(self, approach: Approach) -> [DetectorName] {
+  junction = @junctions[approach.junction]
+  match approach.direction {
+    :onward => junction.onward_detectors
+    :back => junction.back_detectors
   }
 }
 

@@ -1,3 +1,4 @@
+import ./entry
 import ./samples { high_street, street_json }
 
 fn problem(text: Str) -> Text {
@@ -31,4 +32,32 @@ test "a street with something missing or misspelled is refused" {
   expect problem(street_json.replace(`, "travel_seconds": 30`, "")).contains("travel_seconds")
   expect problem(street_json.replace("detector_seconds", "detector")).contains("detector")
   expect problem(`{"name":"","onward":"E","back":"W","junctions":[]}`).contains("at least one")
+}
+
+// Returns the street's file, with this field added to Church.
+fn with_list(field: Str, names: Str) -> Text {
+  street_json.replace(`"Church"`, `"Church", "` + field + `": ` + names)
+}
+
+test "a junction may list each direction's detectors" {
+  high = Street.from_json(with_list("back_detectors", `["2", "lane 1"]`))
+  expect high.listed_detectors(Approach { junction: 1, direction: :back }) == ["2", "lane 1"]
+  expect high.listed_detectors(Approach { junction: 1, direction: :onward }).is_empty()
+  expect high.listed_detectors(Approach { junction: 0, direction: :back }).is_empty()
+}
+
+test "a list that repeats a name, or has one that no line could hold, is refused" {
+  field = each("onward_detectors", "back_detectors")
+  expect problem(with_list(field, `["1", "1"]`)).contains("repeat")
+  expect problem(with_list(field, `[""]`)).contains("empty")
+  expect problem(with_list(field, `["1\n2"]`)).contains("line break")
+}
+
+test "a detector can be listed just if a line of the log can name it" {
+  pieces = ["", "a", "é", " ", ",", "#", "\t", "\r", "\n", "\x0c", "\u{a0}"]
+  name = "{each(pieces)}{each(pieces)}{each(pieces)}"
+  (line, _) = "1970-01-01T00:00:00Z,Church,on,East,{name}".cut('\n')
+  read_back = entry.parse(line, high_street()) catch _ { none }
+  expect (problem(with_list("onward_detectors", json.encode([name]))) == "accepted")
+    == (read_back?.event == :detector(:onward, name, true))
 }
