@@ -2,7 +2,7 @@
 import ./cycle { Color }
 import ./entry { Entry, Event }
 import ./record { Record }
-import ./street { Direction, Street }
+import ./street { DetectorNames, Direction, Junction, Street }
 
 pub const street_json = `{"name": "High Street", "onward": "East", "back": "West", "junctions": [`
   + `{"name": "Mill"}, {"name": "Church", "travel_seconds": 30},`
@@ -62,6 +62,46 @@ pub fn early_at_church() -> List<Entry> {
   }
 
   entries
+}
+
+// Mill and Church alone. The list is for Church East.
+pub fn short_street(take listed: DetectorNames = []) -> Street {
+  church = Junction { name: "Church", travel_seconds: 20, onward_detectors: listed }
+  Street { ..high_street(), junctions: [Junction { name: "Mill" }, church] }
+}
+
+// Returns the entries, this many milliseconds later.
+pub fn delayed(entries: [Entry], ms: Int) -> List<Entry> {
+  entries.map(line => Entry { ..line, at: line.at + ms })
+}
+
+pub const eight_o_clock = 8 * 3600
+
+// The short street from 08:00 to 08:30. Going East, three vehicles a cycle are late in Church's
+// green, and going West, five are up to 10 s early for it.
+pub fn half_hour(church_cycle_ms: Int = 60_000) -> List<Entry> {
+  var entries = List<Entry>()
+  for junction, length_ms in [60_000, church_cycle_ms] {
+    for direction in Direction.all {
+      var one_cycle = List<Entry>()
+      for (second, color) in [(0, Color.red), (30, Color.green), (57, Color.amber)] {
+        one_cycle.push(at_second(second, junction, :lamp(direction, color)))
+      }
+
+      (first, last) = if junction == 0 {
+        (45, 45)
+      } else if direction is :onward {
+        (54, 56)
+      } else {
+        (20, 24)
+      }
+
+      for second in first..=last { one_cycle += vehicle(second, junction, direction) }
+      for start in 0..=1_800_000 by length_ms { entries += delayed(one_cycle, start) }
+    }
+  }
+
+  delayed(entries.filter(line => line.at <= 1_800_000), eight_o_clock * 1000)
 }
 
 // Writes entries out as a log.

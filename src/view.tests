@@ -1,15 +1,18 @@
 // A Session runs the view with no terminal.
 import ./cycle { Color }
 import ./entry { Entry, Event }
-import ./samples { at_second, early_at_church, high_street, log_of, vehicle }
+import ./samples {
+  at_second, early_at_church, eight_o_clock, half_hour, high_street, log_of, short_street, vehicle,
+}
+import ./street { Street }
 
 const up = "\x1b[A"
 const down = "\x1b[B"
 const right = "\x1b[C"
 const left = "\x1b[D"
 
-fn app_with(log: Str) -> App {
-  var state = App.for_log(high_street())
+fn app_with(log: Str, take layout: Street = high_street()) -> App {
+  var state = App.for_log(layout)
   state.receive(:added(copy log.bytes, false))
   state
 }
@@ -225,4 +228,35 @@ test "a vehicle is plotted without waiting for a lamp to change" {
   state = app_with(log_of(early_at_church() + vehicle(640, 0, :onward)))
   expect screen_after(state).contains("30 min to 1970-01-01 00:10:40 live")
   expect screen_after(state).count("⠂") == screen_after(sample_app()).count("⠂") + 1
+}
+
+// The screen has the advice that's right for `half_hour`.
+fn has_usual_advice(screen: Str) -> Bool {
+  screen.contains("Mill 60 s 100% 100% leave as it is")
+    and screen.contains("100% 0% 10 s earlier, +120/h on green")
+}
+
+test "with both of its lanes seen, a shift that would lose vehicles isn't suggested" {
+  second_lane =
+    List.filled_by(90, i => vehicle(eight_o_clock + i / 3 * 60 + 54 + i % 3, 1, :onward, "2"))
+  state = app_with(log_of(half_hour() + second_lane.join([])), short_street(["1", "2"]))
+  expect screen_after(state).count("leave as it is") == 2
+  expect screen_after(state, down + left.repeat(10)).contains("10 s earlier: -60/h in all")
+}
+
+test "a listed detector that's dead or stuck stops the advice that needs it" {
+  stuck: List<Entry> = [at_second(eight_o_clock + 5, 1, :detector(:onward, "2", true))]
+  log = log_of(half_hour() + stuck.first_items(each(0, 1)))
+  expect has_usual_advice(screen_after(app_with(log, short_street())))
+
+  screen = screen_after(app_with(log, short_street(["1", "2"])), each("", down))
+  expect screen.count("detector out: Church East 2") == 2
+  expect screen.contains("no shift: no estimate of the total") and not screen.contains("in all")
+}
+
+test "each approach keeps its plot and its own estimate while a detector is out" {
+  state = app_with(log_of(half_hour()), short_street(["1", "2"]))
+  screen = screen_after(state, down + left.repeat(10))
+  expect screen.contains("Here 100% → 0% -180/h Here 0% → 100% +300/h")
+  expect screen.contains("East 29 of 31 cycles count") and screen.contains("⠢")
 }
