@@ -52,6 +52,31 @@ spec fn has_sound_source(
   }
 }
 
+// Each detector that's listed for the leg had no fault during the period, and saw a vehicle come
+// and go in one of the leg's cycles.
+pub spec fn has_every_lane(leg: Leg, kept: Record, layout: Street, period: Period) -> Bool {
+  opaque
+
+  junction = kept.junctions.get(leg.approach.junction) else return false
+  place = layout.junctions.get(leg.approach.junction) else return false
+  now = junction.latest else return false
+  listed = if leg.approach.direction is :onward {
+    place.onward_detectors
+  } else {
+    place.back_detectors
+  }
+
+  every name in listed {
+    junction.approaches[Int(leg.approach.direction)].detectors.get(name) is some(sensor)
+      and not sensor.fails_during(period.from, period.to, now)
+      and any each in sensor.readings {
+        each.off is not none and any sample in leg.samples {
+          sample.cycle.start <= each.on + place.detector_seconds * 1000 < sample.cycle.end
+        }
+      }
+  }
+}
+
 pub proof fn does_no_harm(subject: Scope, leg: Leg) {
   require subject.approach == leg.approach, subject.yields(leg.samples)
 

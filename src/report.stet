@@ -1,6 +1,6 @@
 // The whole street over one period: each approach's survey, and each junction's advice.
 import ./advice { Advice, Leg, Shift, Trial, are_trials_of }
-import ./harm { does_no_harm, is_harmless }
+import ./harm { does_no_harm, has_every_lane, is_harmless }
 import ./record { Record }
 import ./scope { Scope }
 import ./street { Approach, Direction, Street }
@@ -54,6 +54,13 @@ pub fn Report.new(kept: Record, layout: Street, period: Period) -> Report {
   // Nothing that the advice rests on was interrupted, or came from a stuck detector.
   claim every assessment in result.assessments {
     every leg in assessment.legs { is_harmless(leg, kept, layout, period) }
+  }
+
+  // Neither a shift nor leaving things alone is advised on an estimate that lacks a listed lane.
+  claim every assessment in result.assessments {
+    if assessment.advice is :shift(_) | :keep {
+      every leg in assessment.legs { has_every_lane(leg, kept, layout, period) }
+    }
   }
 
   surveys = List.filled_by(layout.junctions.size, junction => Direction.all.map(direction => {
