@@ -6,7 +6,6 @@
 - SPEC.md doesn't say when a detector is stuck. It's stuck if it stays on for more than 3 minutes, or turns on 10 times within 5 seconds. One that's stuck off gives no readings, and isn't noticed until its approach has had none for the whole period. Until then its cycles count as empty, so the advice may cost that direction more than it shows. How long a silence should make a detector stuck?
 - Rules 2 and 3 don't say whether a line that's left out may still tell the time. It can't move the period or make a cycle count. But any line can show that a detector at its junction has now been on for 3 minutes, since ignoring that would let a stuck detector count, and any line can confirm a leap in the log's time.
 - If every lamp falls silent, or every junction stays in priority, the present stands still. The last advice stays up, and the heading shows the period growing. Should it lapse instead?
-- When one of an approach's detectors is left out, the others aren't scaled up to make up for it, so that direction weighs less in the total. That can turn "leave as it is" into a shift that loses vehicles. The screen names the detector. Should advice be withheld instead?
 - A `priority-off` that follows no on takes out every cycle back to the junction's last priority line, since rule 2 says never. If controllers send a spare off, as at a restart, that costs five cycles of advice and the history before it. Is there a longest priority that could limit this?
 - A rotated log starts with no priority, so one that's still running isn't known until its off. Should it be carried over? That would be wrong if the new file is another day's.
 - Two lines in a row with a wrong date, such as a red for each direction, are taken for a gap in the log. The whole street's present then stays at that date until they're removed from the file. Should the other junctions, or this computer's clock, overrule them?
@@ -20,6 +19,7 @@
 4. A suggested shift leaves the length and order of all signal phases unchanged.
 5. I'm never advised to make a shift that, by the estimate, loses more vehicles in the other direction or at the next junctions than it gains.
 6. A line of the log that can't be used is reported, and doesn't stop the screen.
+7. I'm never advised to make a shift whose estimate lacks a detector that I listed.
 
 ## Other rules
 ### Cycles
@@ -34,11 +34,14 @@
 ### Detectors
 - A detector that's stuck at any time in the period, or within 5 s of it, is left out for the whole period. For one that's set back, the period starts earlier by its drive to the stop line.
 - A reading doesn't count until its detector has turned off. A second `on` with no `off` between isn't another vehicle.
+- A list of detectors is refused if it repeats a name, or has one that's empty, holds a comma or a line break, or begins or ends with a space.
 
 ### Advice
 - The suggestion is the shift with the largest total gain per hour, among those for which that total is at least three standard deviations above chance. So a direction with few cycles that count raises the bar. A tie goes to the smaller shift, and then to the earlier.
 - There's no advice, and no total, unless both directions here and at the next junctions each have five cycles that count and a vehicle in them. So one-way streets get none.
+- Nor is there any if a listed detector of those approaches is out, as one in a lane with no traffic would be. Its plot and each approach's own estimate stay.
 - Nor is there any if the median cycle lengths of those approaches differ by more than a second.
+- The table gives the first of those three reasons that applies. It takes the approaches in the order onward, back, next onward and next back, and detectors in their list's order.
 
 ### The log
 - A junction's clock is its newest lamp change outside a cycle that priority interrupted, and the present is the latest of those clocks. No detector's line moves it. While no junction has a clock, no cycle counts, and the present is the newest line.

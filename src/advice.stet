@@ -15,7 +15,12 @@ pub const min_cycles = 5
 const max_drift_ms = 1000
 
 // An approach that a junction's timing affects: one of its own, or the next one along.
-pub data Leg { approach: Approach, is_next: Bool, samples: List<Sample> }
+pub data Leg {
+  approach: Approach,
+  is_next: Bool,
+  samples: List<Sample>,
+  detector_out: Text? = none,
+}
 
 // What a shift would have done on one leg. `gained` vehicles would have met green instead of
 // another color, and `lost` ones the reverse.
@@ -24,7 +29,12 @@ pub data Effect { vehicles: Size, on_green: Size, gained: Size, lost: Size, obse
 // It has an effect for each leg.
 pub data Trial { shift: Shift, effects: List<Effect> }
 
-pub type Advice = shift(Shift) | keep | too_little_data(Approach) | out_of_step
+pub type Advice =
+  | shift(Shift)
+  | keep
+  | too_little_data(Approach)
+  | detector_out(Approach, Text)
+  | out_of_step
 
 // Legs are compared by the hour, since they may not have the same number of cycles that count.
 pub fn Effect.hourly_gain(self) -> Int {
@@ -185,17 +195,22 @@ spec fn Trial.is_best_of(self, trials: [Trial]) -> Bool {
   }
 }
 
-// The conditions for the four kinds of advice never hold together, so a clear gain is never kept
+// The conditions for the five kinds of advice never hold together, so a clear gain is never kept
 // back.
 pub spec fn Advice.is_due(self, legs: [Leg], trials: [Trial]) -> Bool {
   are_seen = every leg in legs { leg.is_seen() }
-  are_in_step = are_seen and every one in legs {
+  are_whole = are_seen and every leg in legs { leg.detector_out is none }
+  are_in_step = are_whole and every one in legs {
     every other in legs { one.median_cycle_ms() - other.median_cycle_ms() <= 1000 }
   }
 
   match self {
     :too_little_data(approach) => any leg in legs { leg.approach == approach and not leg.is_seen() }
-    :out_of_step => are_seen and not are_in_step
+    :detector_out(approach, name) => are_seen
+      and legs.first_where(leg => leg.detector_out is not none) is some(first)
+      and first.approach == approach
+      and first.detector_out == name
+    :out_of_step => are_whole and not are_in_step
     :keep => are_in_step and every trial in trials { not trial.beats_chance() }
     :shift(shift) => are_in_step
       and any trial in trials { trial.shift == shift and trial.is_best_of(trials) }
@@ -215,6 +230,10 @@ pub fn advise(legs: [Leg], trials: [Trial]) -> Advice {
 
   if legs.first_where(leg => not leg.has_enough_data()) is some(unseen) {
     return :too_little_data(unseen.approach)
+  }
+
+  for leg in legs {
+    if leg.detector_out is some(name) { return :detector_out(leg.approach, name) }
   }
 
   lengths = legs.map(leg => leg.median_cycle_ms())

@@ -70,6 +70,14 @@ test "there's no advice between junctions whose cycles differ" {
   expect advice_for([leg_with([28]), leg_with([45], is_next: true, length: 61)]) == :shift(-2)
 }
 
+test "a detector that's out ranks after too little data, and before cycles that differ" {
+  here = Leg { ..leg_with([28]), detector_out: "b" }
+  next = Leg { ..leg_with([45], is_next: true, length: 62), detector_out: "a" }
+  expect advice_for([here, next]) == :detector_out(here.approach, "b")
+  expect advice_for([leg_with([28]), next]) == :detector_out(next.approach, "a")
+  expect advice_for([here, leg_with([], is_next: true)]) == :too_little_data(next.approach)
+}
+
 type Second = Int where 0 <= it < 60
 
 test "an estimate agrees with turning a dial of the cycle's seconds" (

@@ -67,6 +67,7 @@ test "the drawn logs lead to every kind of advice" {
   expect given.count(each => each is :shift(_)) >= 10
   expect given.has(:keep) and given.has(:out_of_step)
   expect given.any(each => each is :too_little_data(_))
+  expect given.any(each => each is :detector_out(_, _))
 }
 
 fn Morning.report(self, look: Look) -> Report {

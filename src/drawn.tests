@@ -4,7 +4,7 @@ import ./app { App }
 import ./cycle { Color }
 import ./entry { Entry }
 import ./samples { at_second, line_of, vehicle }
-import ./street { Approach, Direction, Junction, Street }
+import ./street { Approach, DetectorNames, Direction, Junction, Street }
 
 // Each junction's lines reach the log `lags_ms` late.
 pub data Morning { layout: Street, entries: List<Entry>, lags_ms: List<Int> }
@@ -16,6 +16,8 @@ pub fn draw_morning(edit rng: Rng) -> Morning {
     name: "J{number}",
     travel_seconds: rng.between(0, 70),
     detector_seconds: pick(edit rng, [0, 0, 4, 20, 70]),
+    onward_detectors: draw_list(edit rng),
+    back_detectors: draw_list(edit rng),
   })
 
   seconds = rng.between(600, 1500)
@@ -39,6 +41,16 @@ pub fn draw_morning(edit rng: Rng) -> Morning {
       line => not rng.chance(loss) and line.at + lags_ms[line.junction] <= seconds * 1000
     ),
     lags_ms,
+  }
+}
+
+// Detectors 1 and 2 see the traffic, 3 reports only in an incident, and 4 is dead.
+fn draw_list(edit rng: Rng) -> DetectorNames {
+  match rng.below(24) {
+    0 => ["1", "3"]
+    1 => ["4", "3", "2"]
+    2..=11 => ["2", "1"]
+    else => []
   }
 }
 

@@ -40,9 +40,9 @@ fn leg_line(leg: Leg, effect: Effect, layout: Street) {
 
 // Shows the total for this shift, beside a chart of the totals for all of them.
 pub fn summary(assessment: Assessment, shift: Shift) {
-  // A total that left out a leg could hide a loss, and one between drifting junctions wouldn't
-  // last.
-  if assessment.advice is :too_little_data(_) | :out_of_step {
+  // A total that left out a leg or a lane could hide a loss, and one between drifting junctions
+  // wouldn't last.
+  if assessment.advice is not :shift(_) | :keep {
     return ui.label("{words.for_shift(shift)}: no estimate of the total", muted)
   }
 

@@ -2,10 +2,10 @@
 // so they'd catch a mistake there. Only claims use this module.
 import ./advice { Leg }
 import ./cycle { Time }
-import ./detector { fault_is_near, is_stuck }
+import ./detector { Detector, fault_is_near, is_stuck }
 import ./entry { Entry }
 import ./record { Record, priority_is_noticed }
-import ./scope { Scope, sound_readings_at }
+import ./scope { Scope, is_heard_in, sound_readings_at }
 import ./street { Approach, Street }
 import ./survey { Period, Sample }
 
@@ -68,12 +68,22 @@ pub spec fn has_every_lane(leg: Leg, kept: Record, layout: Street, period: Perio
 
   every name in listed {
     junction.approaches[Int(leg.approach.direction)].detectors.get(name) is some(sensor)
-      and not sensor.fails_during(period.from, period.to, now)
-      and any each in sensor.readings {
-        each.off is not none and any sample in leg.samples {
-          sample.cycle.start <= each.on + place.detector_seconds * 1000 < sample.cycle.end
-        }
-      }
+      and contributes(sensor, leg.samples, period, place.detector_seconds * 1000, now)
+  }
+}
+
+spec fn contributes(
+  sensor: Detector,
+  samples: [Sample],
+  period: Period,
+  lead_ms: Int,
+  now: Time,
+) -> Bool {
+  opaque
+
+  not sensor.fails_during(period.from, period.to, now) and any each in sensor.readings {
+    each.off is not none
+      and any sample in samples { sample.cycle.start <= each.on + lead_ms < sample.cycle.end }
   }
 }
 
@@ -133,4 +143,45 @@ proof fn sample_does_no_harm(subject: Scope, samples: [Sample], sample: Sample) 
       }
     }
   }
+}
+
+pub proof fn lacks_no_lane(subject: Scope, leg: Leg) {
+  require subject.approach == leg.approach, leg.is_seen(), subject.yields(leg.samples)
+  require subject.first_out(leg.samples.map(sample => sample.cycle)) is none
+
+  claim has_every_lane(leg, subject.kept, subject.layout, subject.period)
+
+  prove subject.admits(leg.samples[0].cycle)
+
+  if subject.junction().latest is some(now) {
+    cycles = leg.samples.map(sample => sample.cycle)
+    prove every name: Text {
+      if subject.junction().approaches[Int(leg.approach.direction)].detectors.get(name)
+            is some(sensor)
+          and is_heard_in(sensor, cycles, subject.period, subject.lead_ms(), now) {
+        contributes(sensor, leg.samples, subject.period, subject.lead_ms(), now)
+      }
+    } by {
+      if subject.junction().approaches[Int(leg.approach.direction)].detectors.get(name)
+          is some(found) {
+        heard_contributes(found, leg.samples, subject.period, subject.lead_ms(), now)
+      }
+    }
+  }
+}
+
+proof fn heard_contributes(
+  sensor: Detector,
+  samples: [Sample],
+  period: Period,
+  lead_ms: Int,
+  now: Time,
+) {
+  require lead_ms >= 0
+
+  claim if is_heard_in(sensor, samples.map(sample => sample.cycle), period, lead_ms, now) {
+    contributes(sensor, samples, period, lead_ms, now)
+  }
+
+  fault_is_near(sensor, period.from - lead_ms, period.to, now)
 }

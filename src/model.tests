@@ -117,12 +117,12 @@ pub fn Log.period(self, layout: Street, look: Look) -> (Int, Int) {
   (end - 900_000, if is_live { newest } else { end })
 }
 
-// Returns when each vehicle that a sound detector saw reached the stop line.
-fn Log.vehicles(self, layout: Street, approach: Approach, period: (Int, Int)) -> List<Int> {
+// Returns when each vehicle that a sound detector saw reached the stop line, and the line's source.
+fn Log.vehicles(self, layout: Street, approach: Approach, period: (Int, Int)) -> List<(Int, Text)> {
   lead = layout.junctions[approach.junction].detector_seconds * 1000
   here = @lines.filter(line => line.junction == approach.junction)
   now = here.map(line => line.at).max() else 0
-  var vehicles = List<Int>()
+  var vehicles = List<(Int, Text)>()
   for source in Set.of(here.map(line => line.source)) {
     if not source.starts_with("{name_of(approach.direction)},") { continue }
 
@@ -142,7 +142,7 @@ fn Log.vehicles(self, layout: Street, approach: Approach, period: (Int, Int)) ->
     })
 
     if not is_stuck {
-      vehicles += near.filter(each => each.1 < never_ends).map(each => each.0 + lead)
+      vehicles += near.filter(each => each.1 < never_ends).map(each => (each.0 + lead, source))
     }
   }
 
@@ -188,15 +188,33 @@ fn median_length(rounds: [Round]) -> Int {
   rounds.map(round => round.length()).sorted().get((rounds.size - 1) / 2) else 0
 }
 
-// The cycles that count on one approach, each with its vehicles.
-pub data Seen { approach: Approach, rounds: List<Round>, vehicles: List<List<Int>> }
+// The cycles that count on one approach, each with its vehicles, and the listed detectors that saw
+// none of those.
+pub data Seen {
+  approach: Approach,
+  rounds: List<Round>,
+  vehicles: List<List<Int>>,
+  out: List<Text>,
+}
 
 pub fn Log.see(self, layout: Street, approach: Approach, period: (Int, Int)) -> Seen {
   rounds = @counted_rounds(layout, approach, period)
   all = @vehicles(layout, approach, period)
+  counted = rounds.map(round => all.filter(each => round.start <= each.0 < round.end))
+  sources = counted.join([]).map(each => each.1)
+  junction = layout.junctions[approach.junction]
+  listed = if approach.direction is :onward {
+    junction.onward_detectors
+  } else {
+    junction.back_detectors
+  }
+
   Seen {
     approach,
-    vehicles: rounds.map(round => all.filter(at => round.start <= at < round.end)),
+    vehicles: counted.map(vehicles => vehicles.map(each => each.0)),
+    out: listed
+      .map(name => "{name}")
+      .filter(name => not sources.has("{name_of(approach.direction)},{name}")),
     rounds,
   }
 }
@@ -255,6 +273,10 @@ pub fn advise(street: [Seen], junction: Int) -> (List<Int>, Advice) {
     if leg.rounds.size < 5 or leg.vehicles.join([]).is_empty() {
       return (gains, :too_little_data(leg.approach))
     }
+  }
+
+  for leg in legs {
+    if leg.out.first() is some(name) { return (gains, :detector_out(leg.approach, name)) }
   }
 
   lengths = legs.map(leg => median_length(leg.rounds)).sorted()

@@ -1,6 +1,6 @@
 // The whole street over one period: each approach's survey, and each junction's advice.
 import ./advice { Advice, Leg, Shift, Trial, are_trials_of }
-import ./harm { does_no_harm, has_every_lane, is_harmless }
+import ./harm { does_no_harm, has_every_lane, is_harmless, lacks_no_lane }
 import ./record { Record }
 import ./scope { Scope }
 import ./street { Approach, Direction, Street }
@@ -47,7 +47,9 @@ pub fn Report.new(kept: Record, layout: Street, period: Period) -> Report {
 
   claim every junction, assessment in result.assessments {
     assessment.is_for(junction, layout.junctions.size) and every leg in assessment.legs {
-      Scope { kept, layout, approach: leg.approach, period }.yields(leg.samples)
+      subject = Scope { kept, layout, approach: leg.approach, period }
+      subject.yields(leg.samples)
+        and leg.detector_out == subject.first_out(leg.samples.map(sample => sample.cycle))
     }
   }
 
@@ -74,6 +76,14 @@ pub fn Report.new(kept: Record, layout: Street, period: Period) -> Report {
     does_no_harm(Scope { kept, layout, approach: leg.approach, period }, leg)
   }
 
+  prove every assessment in assessments {
+    every leg in assessment.legs {
+      if leg.is_seen() and leg.detector_out is none { has_every_lane(leg, kept, layout, period) }
+    }
+  } by {
+    lacks_no_lane(Scope { kept, layout, approach: leg.approach, period }, leg)
+  }
+
   Report { period, surveys, assessments }
 }
 
@@ -88,14 +98,19 @@ fn assess(junction: Size, layout: Street, surveys: [List<Survey>]) -> Assessment
 
   claim result.is_for(junction, layout.junctions.size)
   claim every leg in result.legs {
-    leg.samples == surveys[leg.approach.junction][Int(leg.approach.direction)].samples()
+    found = surveys[leg.approach.junction][Int(leg.approach.direction)]
+    leg.samples == found.samples() and leg.detector_out == found.detector_out
   }
 
   own = Direction.all.map(direction => Approach { junction, direction })
-  legs = (own + own.filter_map(approach => layout.after(approach))).map(approach => Leg {
-    approach,
-    is_next: approach.junction != junction,
-    samples: surveys[approach.junction][Int(approach.direction)].samples(),
+  legs = (own + own.filter_map(approach => layout.after(approach))).map(approach => {
+    found = surveys[approach.junction][Int(approach.direction)]
+    Leg {
+      approach,
+      is_next: approach.junction != junction,
+      samples: found.samples(),
+      detector_out: found.detector_out,
+    }
   })
 
   trials = advice.try_shifts(legs)

@@ -49,6 +49,43 @@ pub spec fn sound_readings_at(sensor: Detector, on: Int, from: Int, to: Int, now
   sensor.readings.count(each => each.on == on and each.off is not none)
 }
 
+// The detector isn't stuck, and saw a vehicle come and go that arrives in one of these cycles.
+pub spec fn is_heard_in(
+  sensor: Detector,
+  cycles: [Cycle],
+  period: Period,
+  lead_ms: Int,
+  now: Time,
+) -> Bool {
+  opaque
+
+  not is_stuck(sensor.near(period.from - lead_ms, period.to), now)
+    and any reading in sensor.readings {
+      reading.off is not none
+        and any each in cycles { each.start <= reading.on + lead_ms < each.end }
+    }
+}
+
+pub spec fn Scope.hears(self, name: Text, cycles: [Cycle]) -> Bool {
+  @junction().latest is some(now)
+    and @junction().approaches[Int(@approach.direction)].detectors.get(name) is some(sensor)
+    and is_heard_in(sensor, cycles, @period, @lead_ms(), now)
+}
+
+// Returns the first of the approach's listed detectors that isn't heard in these cycles.
+pub spec fn Scope.first_out(self, cycles: [Cycle]) -> Text? {
+  opaque
+
+  place = @layout.junctions[@approach.junction]
+  listed = if @approach.direction is :onward {
+    place.onward_detectors
+  } else {
+    place.back_detectors
+  }
+
+  listed.first_where(name => not @hears(name, cycles))
+}
+
 // Returns the junction that the traffic comes from, and the drive from there.
 spec fn Scope.source(self) -> (JunctionRecord, Int)? {
   here = @approach.junction

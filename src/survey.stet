@@ -2,7 +2,7 @@
 import ./cycle { Cycle, Lamp, Time, is_chain, is_in_one_cycle, is_median }
 import ./detector { Arrival, Detector, Fault, count_at, count_sound_at }
 import ./record { ApproachRecord, JunctionRecord, Record }
-import ./scope { Scope, is_close, readings_at, sound_readings_at }
+import ./scope { Scope, is_close, is_heard_in, readings_at, sound_readings_at }
 import ./street { Approach, Street }
 
 // A cycle is irregular if its length is further than this from the usual one.
@@ -23,6 +23,8 @@ pub data Survey {
   faults: List<(Text, Fault)>,
   // Vehicles that came before the lamp's first report, and so met no known color.
   unplaced: Size,
+  // The first listed detector that has no sound reading in the cycles that count.
+  detector_out: Text?,
 }
 
 // A cycle that counts, and when its vehicles arrived. Advice is worked out from these alone.
@@ -71,7 +73,10 @@ spec fn counted_cycles(rows: [Row]) -> [Cycle] {
 pub spec fn Survey.is_of(self, subject: Scope) -> Bool {
   opaque
 
-  @covers(subject) and @has_arrivals_of(subject) and subject.counts_just(counted_cycles(@rows))
+  @covers(subject)
+    and @has_arrivals_of(subject)
+    and subject.counts_just(counted_cycles(@rows))
+    and @detector_out == subject.first_out(counted_cycles(@rows))
 }
 
 pub fn of_approach(kept: Record, layout: Street, approach: Approach, period: Period) -> Survey {
@@ -96,7 +101,11 @@ pub fn of_approach(kept: Record, layout: Street, approach: Approach, period: Per
   }
 
   junction = kept.junctions[approach.junction]
-  now = junction.latest else return Survey { rows: [], usual: none, faults: [], unplaced: 0 }
+  now = junction.latest else {
+    detector_out = find_detector_out(kept, layout, approach, period, [])
+    return Survey { rows: [], usual: none, faults: [], unplaced: 0, detector_out }
+  }
+
   known = Period { from: period.from, to: min(period.to, now) }
   conditions = Conditions.new(kept, layout, approach, period)
   lead_ms = layout.junctions[approach.junction].detector_seconds * 1000
@@ -122,11 +131,14 @@ pub fn of_approach(kept: Record, layout: Street, approach: Approach, period: Per
 
   prove cycles.filter(each => conditions.admit(each)) == subject.candidates()
   usual = usual_cycle(cycles, conditions)
+  rows = place(cycles, arrivals, conditions, usual)
+  counted = rows.filter(row => row.status is :counted).map(row => row.cycle)
   Survey {
-    rows: place(cycles, arrivals, conditions, usual),
+    rows,
     usual,
     faults,
     unplaced: arrivals.count(arrival => cycles.is_empty() or arrival.at < cycles[0].start),
+    detector_out: find_detector_out(kept, layout, approach, period, counted),
   }
 }
 
@@ -200,6 +212,12 @@ pub fn Survey.samples(self) -> List<Sample> {
 
   claim every subject: Scope {
     if @is_of(subject) { subject.yields(result) }
+  }
+
+  claim every subject: Scope {
+    if @is_of(subject) {
+      @detector_out == subject.first_out(result.map(sample => sample.cycle))
+    }
   }
 
   claim result.size == @rows.count(row => row.status is :counted)
@@ -366,6 +384,46 @@ spec fn are_from(
     and count_sound_at(arrivals, at) == sensors.sum(
       sensor => sound_readings_at(sensor, at - lead_ms, period.from - lead_ms, period.to, now)
     )
+}
+
+// Returns the first listed detector that has no sound reading in these cycles.
+fn find_detector_out(
+  kept: Record,
+  layout: Street,
+  approach: Approach,
+  period: Period,
+  cycles: [Cycle],
+) -> Text? {
+  proved require approach.junction < layout.junctions.size,
+    kept.junctions.size == layout.junctions.size,
+    every each in cycles { period.from <= each.start and each.end <= period.to }
+
+  claim result == Scope { kept, layout, approach, period }.first_out(cycles)
+
+  listed = layout.listed_detectors(approach)
+  lead_ms = layout.junctions[approach.junction].detector_seconds * 1000
+  now = kept.junctions[approach.junction].latest else return listed.first()
+  for i, name in listed {
+    invariant every earlier in listed[..i] {
+      Scope { kept, layout, approach, period }.hears(earlier, cycles)
+    }
+
+    sensor = kept.approach(approach).detectors.get(name) else return name
+    if not is_heard(sensor, cycles, period, lead_ms, now) { return name }
+  }
+
+  none
+}
+
+fn is_heard(sensor: Detector, cycles: [Cycle], period: Period, lead_ms: Size, now: Time) -> Bool {
+  proved require every each in cycles { period.from <= each.start and each.end <= period.to }
+
+  claim result == is_heard_in(sensor, cycles, period, lead_ms, now)
+
+  readings = sensor.readings_near(period.from - lead_ms, period.to)
+  detector.find_fault(readings, now) is none and readings.any(reading => {
+    reading.off is not none and cycles.any(each => each.start <= reading.on + lead_ms < each.end)
+  })
 }
 
 // Returns what keeps a cycle from counting, apart from its length.

@@ -1,6 +1,6 @@
 import ./entry { Entry, Event }
 import ./samples { at_second, high_street, record_of, steady_lamps, vehicle }
-import ./street { Direction }
+import ./street { Direction, Seconds }
 
 const whole = Period { from: 0, to: 700_000 }
 
@@ -125,6 +125,33 @@ test "a set-back detector is left out if it's stuck as the period ends" {
 test "a reading doesn't count while its detector is still on" {
   found = survey_of(steady_lamps() + [at_second(500, 1, :detector(:onward, "1", true))])
   expect found.counted_seconds().is_empty() and found.faults.is_empty()
+}
+
+// Returns which of Church East's detectors "b" and "a" is out first.
+fn first_out(entries: [Entry], lead: Seconds = 0) -> Text? {
+  var layout = high_street()
+  layout.junctions[1].onward_detectors = ["b", "a"]
+  layout.junctions[1].detector_seconds = lead
+  approach = Approach { junction: 1, direction: :onward }
+  of_approach(record_of(steady_lamps() + entries), layout, approach, whole).detector_out
+}
+
+test "a listed detector is out unless it has a sound reading in a cycle that counts" {
+  expect first_out([]) == "b"
+  with_b = vehicle(10, 1, :onward, "b")
+  expect first_out(with_b + vehicle(each(0, 599), 1, :onward, "a")) is none
+  expect first_out(with_b + vehicle(-4, 1, :onward, "a"), lead: 4) is none
+  expect first_out(with_b + vehicle(596, 1, :onward, "a"), lead: 4) == "a"
+
+  no_use = each(
+    vehicle(each(-1, 600), 1, :onward, "a"),
+    vehicle(10, 1, :back, "a"),
+    vehicle(130, 1, :onward, "a") + priority_at(1, 140, 150),
+    [at_second(500, 1, :detector(:onward, "a", true))],
+    vehicle(10, 1, :onward, "a") + [at_second(100, 1, :detector(:onward, "a", true))],
+  )
+
+  expect first_out(with_b + no_use) == "a"
 }
 
 type Second = Int where 0 <= it <= 625

@@ -46,6 +46,7 @@ pub fn for_advice(assessment: Assessment, layout: Street) -> Text {
     :keep => "leave as it is"
     :out_of_step => "cycle lengths don't match"
     :too_little_data(approach) => "too little data: {for_approach(approach, layout)}"
+    :detector_out(approach, name) => "detector out: {for_approach(approach, layout)} {name}"
   }
 }
 
