@@ -2,7 +2,8 @@
 import ./cycle { Color }
 import ./entry { Entry, Event }
 import ./samples {
-  at_second, early_at_church, eight_o_clock, half_hour, high_street, log_of, short_street, vehicle,
+  at_second, delayed, early_at_church, eight_o_clock, half_hour, high_street, log_of, short_street,
+  vehicle,
 }
 import ./street { Street }
 
@@ -259,4 +260,27 @@ test "each approach keeps its plot and its own estimate while a detector is out"
   screen = screen_after(state, down + left.repeat(10))
   expect screen.contains("Here 100% → 0% -180/h Here 0% → 100% +300/h")
   expect screen.contains("East 29 of 31 cycles count") and screen.contains("⠢")
+}
+
+const year_ms = 365 * 24 * 3_600_000
+
+test "two lines in a row with the wrong year are skipped, and change nothing" {
+  quarter_past = eight_o_clock + 900
+  reds = Direction.all.map(direction => at_second(quarter_past, 1, :lamp(direction, :red)))
+  wrong = delayed(each(reds, vehicle(quarter_past, 1, :onward)), year_ms)
+  log = log_of(half_hour().filter(line => line.at <= quarter_past * 1000))
+    + log_of(wrong)
+    + log_of(half_hour().filter(line => line.at > quarter_past * 1000))
+
+  screen = screen_after(app_with(log, short_street()))
+  expect screen.contains("1970-01-01 08:30:00 live") and has_usual_advice(screen)
+  expect screen.contains("2 lines skipped") and screen.contains("far ahead")
+}
+
+test "a log that resumes after a gap is believed once it has run for a minute" {
+  entries = half_hour() + delayed(half_hour(), 2 * 3_600_000)
+  (last_second, heading) = each((10 * 3600 + 57, "08:30:00 live"), (11 * 3600, "10:30:00 live"))
+  log = log_of(entries.filter(line => line.at <= last_second * 1000))
+  screen = screen_after(app_with(log, short_street()))
+  expect screen.contains(heading) and has_usual_advice(screen) and not screen.contains("skipped")
 }
