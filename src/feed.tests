@@ -1,4 +1,6 @@
-import ./samples { high_street }
+import random
+import ./drawn { draw_morning, pick }
+import ./samples { delayed, high_street, line_of }
 
 const good = """
   1970-01-01T00:00:00Z,Mill,red,East
@@ -37,6 +39,31 @@ test "one line from the far future is skipped, even if it's the first" {
   expect feed_of([good, far_ahead, green]).last_skip == Skip { line_number: 4, problem: :ahead }
   expect feed_of([good, far_ahead, green]).kept == feed_of([good, green]).kept
   expect feed_of([far_ahead, good]).kept == feed_of([good]).kept
+}
+
+test "no run of lines from under a minute of a later date leaves a trace in the record" (
+  seed: u64,
+) {
+  set_time_limit(120s)
+  var rng = random.new(seed)
+  morning = draw_morning(edit rng)
+  layout = morning.layout
+  lines = morning.lines()
+  start = pick(edit rng, morning.entries).at
+  run = morning.entries.filter(line => start <= line.at < start + 60_000).sorted_by(line => line.at)
+  hours = pick(edit rng, [1, 24, 365 * 24])
+  wrong = delayed(run.first_items(pick(edit rng, [1, 2, 3, run.size])), hours * 3_600_000)
+
+  var right = Feed.new(layout), misdated = Feed.new(layout)
+  position = rng.between(1, lines.size - 1)
+  right.push(lines.join(""), layout)
+  misdated.push(
+    lines[..position].join("")
+      + wrong.map(line => line_of(line, layout)).join("")
+      + lines[position..].join(""),
+    layout,
+  )
+  expect misdated.kept == right.kept and misdated.skipped == right.skipped + wrong.size
 }
 
 test "a log may resume after a long gap" {
