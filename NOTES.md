@@ -8,7 +8,6 @@
 - If every lamp falls silent, or every junction stays in priority, the present stands still. The last advice stays up, and the heading shows the period growing. Should it lapse instead?
 - A `priority-off` that follows no on takes out every cycle back to the junction's last priority line, since rule 2 says never. If controllers send a spare off, as at a restart, that costs five cycles of advice and the history before it. Is there a longest priority that could limit this?
 - A rotated log starts with no priority, so one that's still running isn't known until its off. Should it be carried over? That would be wrong if the new file is another day's.
-- Two lines in a row with a wrong date, such as a red for each direction, are taken for a gap in the log. The whole street's present then stays at that date until they're removed from the file. Should the other junctions, or this computer's clock, overrule them?
 - Cycles that differ by one second still get advice, to allow for logs in whole seconds. But cycles of 60 s and 61 s undo an 8 s shift in 8 minutes. Should they have to match more closely?
 - The estimate for the next junction supposes that all of its arrivals move with the shift. That's right for a queue that a green releases, and overstates it for vehicles that never stopped. Side streets and queue lengths aren't modeled.
 
@@ -18,7 +17,7 @@
 3. A reading from a stuck detector never influences advice.
 4. A suggested shift leaves the length and order of all signal phases unchanged.
 5. I'm never advised to make a shift that, by the estimate, loses more vehicles in the other direction or at the next junctions than it gains.
-6. A line of the log that can't be used is reported, and doesn't stop the screen.
+6. Every line that isn't blank or a comment is kept, reported as skipped, or still waiting. One that can't be used doesn't stop the screen.
 7. I'm never advised to make a shift whose estimate lacks a detector that I listed.
 
 ## Other rules
@@ -49,7 +48,8 @@
 - Times are shown with the newest line's offset from UTC.
 - A line is read once its line break has been written. Fields can't be quoted.
 - A line is skipped if it's older than the last from its own lamp or detector. Priority and timing changes are accepted however late they come.
-- The first line, and any that leaps more than 10 minutes ahead, waits for the next. It's skipped if that one is more than 10 minutes behind it.
+- A line leaps if it's more than 10 minutes ahead of the newest that's kept. It waits, with the lines after it, until one comes that's at least a minute later than it. They're then taken in the log's order, and that line is judged afresh. If a line comes first that doesn't leap, or is more than 10 minutes behind the first that waits, all that wait are skipped as far ahead.
+- Until a line has been kept, each waits only for the next, and is skipped if that one is more than 10 minutes behind it.
 - The log has to be a regular file. If it's rotated or rewritten, the screen starts over from the new one. That's told by the last 256 bytes that were read, so an earlier correction that keeps the file's length needs a restart. All of its readings are kept in memory until then.
 
 ### The demo

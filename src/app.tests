@@ -6,7 +6,7 @@ import ./entry { Entry }
 import ./model { Seen }
 import ./street { Approach, Direction }
 
-// Repeats some lines, delays some, cuts some short and gives some the wrong year.
+// Repeats some lines, delays some, cuts some short and gives some runs the wrong year.
 fn damage(edit rng: Rng, edit lines: List<Text>) {
   for _ in 0..pick(edit rng, [0, 3, 30]) {
     i = rng.below(lines.size)
@@ -16,7 +16,9 @@ fn damage(edit rng: Rng, edit lines: List<Text>) {
       0 => lines.insert(later, line)
       1 => lines.insert(later, lines.remove(i))
       2 => lines[i] = "{line.first_bytes(rng.between(1, 22)).trim()}\n"
-      else => lines[i] = line.replace("1970", "1971")
+      else => for edit wrong in lines[i..min(i + pick(edit rng, [1, 1, 2, 5]), lines.size)] {
+        wrong = wrong.replace("1970", "1971")
+      }
     }
   }
 }

@@ -1,11 +1,19 @@
 // Turns the bytes of a log, in whatever pieces they come, into a record.
+import ./cycle { Time }
 import ./entry { Entry, Problem }
 import ./record { Record }
 import ./street { Street }
 
 // One mistyped year would move the screen into the future, and make every later line from its
-// source look out of order. So a line that leaps further than this waits for the next to agree.
+// source look out of order. So a line that leaps further than this waits, with those after it.
 const max_leap_ms = 600_000
+
+// A wrong date may be on several lines in a row, so a leap is believed only once it lasts this
+// long.
+const confirming_ms = 60_000
+
+// What a new line says about the lines that wait.
+type Verdict = believed | mistaken | undecided
 
 pub data Skip { line_number: Size, problem: Problem }
 
@@ -15,7 +23,8 @@ pub type Feed {
   pub readonly last_skip: Skip? = none,
   unfinished_line: List<u8> = [],
   line_count: Size = 0,
-  leap: (Size, Entry)? = none,
+  // A line that leaps and those that have followed it, each with its number.
+  waiting: List<(Size, Entry)> = [],
 }
 
 pub fn Feed.new(layout: Street) -> Feed { Feed { kept: Record.new(layout) } }
@@ -32,9 +41,9 @@ pub fn Feed.push(edit self, bytes: [u8], layout: Street) {
   @unfinished_line.extend(rest)
 }
 
-// Counts the lines that have been kept or reported, or that wait for the next.
+// Counts the lines that have been kept or reported, or that still wait.
 spec fn Feed.accounted(self) -> Int {
-  @kept.junctions.sum(junction => junction.entries.items().size) + @skipped + Int(@leap is not none)
+  @kept.junctions.sum(junction => junction.entries.items().size) + @skipped + @waiting.size
 }
 
 spec fn Feed.holds(self, new: Entry) -> Bool {
@@ -50,10 +59,10 @@ fn Feed.read_line(edit self, line: [u8], layout: Street) {
   claim @accounted()
     == (old self).accounted() + if entry.parse(line, layout) returns none { 0 } else { 1 }
 
-  // An entry is kept, or waits for the next, unless its own lamp or detector has passed its time.
+  // An entry is kept, or waits, unless its own lamp or detector has passed its time.
   claim if entry.parse(line, layout) returns some(new) {
     @holds(new)
-      or @leap == (@line_count, new)
+      or @waiting.last() == (@line_count, new)
       or @has_passed(new)
         and @last_skip == Skip { line_number: @line_count, problem: :out_of_order }
   }
@@ -61,19 +70,44 @@ fn Feed.read_line(edit self, line: [u8], layout: Street) {
   @line_count += 1
   parsed = entry.parse(line, layout) catch problem { return @skip(@line_count, problem) }
   new = parsed else return
-  if @leap.take() is some((line_number, leap)) {
-    if new.at >= leap.at - max_leap_ms {
-      @keep(line_number, leap)
-    } else {
-      @skip(line_number, :ahead)
+  if @waiting.first() is some((_, leap)) {
+    match @judge_leap(leap.at, new.at) {
+      :believed => @keep_waiting()
+      :mistaken => @skip_waiting()
+      :undecided => {}
     }
   }
 
-  if @kept.span is some((_, latest)) and new.at <= latest + max_leap_ms {
-    @keep(@line_count, new)
+  if @is_leap(new.at) { @waiting.push((@line_count, new)) } else { @keep(@line_count, new) }
+}
+
+// Until a line has been kept, there's nothing to compare one with, so it's treated as a leap.
+fn Feed.is_leap(self, at: Time) -> Bool {
+  (_, latest) = @kept.span else return true
+  at > latest + max_leap_ms
+}
+
+// The log's first line waits only for the next.
+fn Feed.judge_leap(self, leap_at: Time, new_at: Time) -> Verdict {
+  if not @is_leap(new_at) or new_at < leap_at - max_leap_ms {
+    :mistaken
+  } else if new_at >= leap_at + confirming_ms or @kept.span is none {
+    :believed
   } else {
-    @leap = (@line_count, new)
+    :undecided
   }
+}
+
+fn Feed.keep_waiting(edit self) {
+  claim @accounted() == (old self).accounted()
+
+  for (line_number, line) in replace(edit @waiting, []) { @keep(line_number, line) }
+}
+
+fn Feed.skip_waiting(edit self) {
+  claim @accounted() == (old self).accounted()
+
+  for (line_number, _) in replace(edit @waiting, []) { @skip(line_number, :ahead) }
 }
 
 fn Feed.keep(edit self, line_number: Size, new: Entry) {

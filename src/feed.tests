@@ -1,5 +1,6 @@
 import random
 import ./drawn { draw_morning, pick }
+import ./model
 import ./samples { delayed, high_street, line_of }
 
 const good = """
@@ -67,8 +68,63 @@ test "no run of lines from under a minute of a later date leaves a trace in the 
 }
 
 test "a log may resume after a long gap" {
-  reader = feed_of([good, good.replace("T00", "T05")])
-  expect reader.skipped == 0 and reader.kept.span == (0, 18_011_000)
+  resumed = good + good.replace("T00", "T05")
+  expect feed_of([resumed, "1970-01-01T05:00:59.999Z,Mill,green,East\n"]).kept.span == (0, 11_000)
+
+  reader = feed_of([resumed, "1970-01-01T05:01:00Z,Mill,green,East\n"])
+  expect reader.skipped == 0 and reader.kept.span == (0, 18_060_000)
+}
+
+// Changes of timing are never out of order, so only a leap can keep one out.
+fn timing_log(times: [Int]) -> Text {
+  times.map(at => line_of(Entry { at, junction: 0, event: :timing_change }, high_street())).join("")
+}
+
+// Returns the seconds that are kept, and how many are skipped.
+fn fate_of(seconds: [Int]) -> (List<Int>, Int) {
+  reader = feed_of([timing_log(seconds.map(second => second * 1000))])
+  (reader.kept.junctions[0].timing_changes.map(at => at / 1000), reader.skipped)
+}
+
+test "the lines that wait are taken in the log's order, and the one that frees them may wait too" {
+  expect fate_of([0, 0, 5000, 5030, 4400, 5060]) == ([0, 0, 5000, 5030, 4400, 5060], 0)
+  expect fate_of([0, 0, 5000, 5030, 9000]) == ([0, 0, 5000, 5030], 0)
+  expect fate_of([0, 0, 5000, 5030, 9000, 5040]) == ([0, 0, 5000, 5030, 5040], 1)
+}
+
+test "they're all skipped at a line that doesn't leap, or is far behind the first of them" {
+  expect fate_of([0, 0, 601, 602, 600]) == ([0, 0, 600], 2)
+  expect fate_of([0, 0, 5000, 5030, 4399, 4459]) == ([0, 0, 4399, 4459], 2)
+}
+
+test "the log's first line waits only for the next" {
+  expect fate_of([9000]) == ([], 0)
+  expect fate_of([9000, 9000, 0]) == ([9000, 9000, 0], 0)
+  expect fate_of([9000, 0, 1]) == ([0, 1], 1)
+}
+
+table Step    | ms: Int {
+  same        | 0
+  instant     | 1
+  half_minute | 30_000
+  minute      | 60_000
+  ten_minutes | 600_000
+  hour        | 3_600_000
+}
+
+test "leaps are decided as in the plain model, however time jumps about" (
+  jumps: List<(Step, Step, Bool)>,
+) {
+  var times = List<Int>()
+  for (one, other, is_back) in jumps {
+    times.push((times.last() else 0) + one.ms + if is_back { -other.ms } else { other.ms })
+  }
+
+  reader = feed_of([timing_log(times)])
+  log = model.read_log(timing_log(times), high_street())
+  expect reader.kept.junctions[0].timing_changes.map(at => Int(at))
+    == log.lines.map(line => line.at)
+  expect reader.skipped == log.skipped
 }
 
 test "a line from the distant past is kept, and doesn't move the present" {

@@ -6,7 +6,7 @@ import ./drawn { Look }
 import ./street { Approach, Direction, Street }
 
 // `source` is "East" for a lamp, "East,1" for a detector, and otherwise empty.
-data Line { at: Int, junction: Int, word: Text, source: Text }
+pub data Line { at: Int, junction: Int, word: Text, source: Text }
 
 pub data Log { lines: List<Line> = [], skipped: Int = 0 }
 
@@ -18,20 +18,33 @@ pub fn read_log(text: Str, layout: Street) -> Log {
   lines = parsed.filter_map(line => line)
   var log = Log { skipped: parsed.size - lines.size }, newest = -never_ends
   var latest = Map<(Int, Text), Int>()
-  for i, line in lines {
-    next = lines.get(i + 1)
-    is_leap = line.at > newest + 600_000
-    if is_leap and next is none { break }
+  var first = 0
+  while first < lines.size {
+    // The lines from `first` up to `end` share one fate.
+    var end = first + 1, is_far_ahead = false
+    at = lines[first].at
+    if at > newest + 600_000 {
+      is_against = lines.map(line => line.at <= newest + 600_000 or line.at < at - 600_000)
+      while end < lines.size
+          and not (log.lines.is_empty() or is_against[end] or lines[end].at >= at + 60_000) {
+        end += 1
+      }
 
-    last = latest.get((line.junction, line.source)) else line.at
-    if is_leap and (next?.at else 0) < line.at - 600_000 or line.at < last {
-      log.skipped += 1
-      continue
+      is_far_ahead = is_against.get(end) else break
     }
 
-    if not line.source.is_empty() { latest[(line.junction, line.source)] = line.at }
-    newest = max(newest, line.at)
-    log.lines.push(line)
+    for line in lines[first..end] {
+      if is_far_ahead or line.at < (latest.get((line.junction, line.source)) else line.at) {
+        log.skipped += 1
+        continue
+      }
+
+      if not line.source.is_empty() { latest[(line.junction, line.source)] = line.at }
+      newest = max(newest, line.at)
+      log.lines.push(line)
+    }
+
+    first = end
   }
 
   log

@@ -171,7 +171,7 @@ test "no mixture of stray and late lines makes the screen fail" (
 
 test "a cycle that spans all of the years that can be written is drawn" {
   log = "0000-01-01T00:00:00Z,Mill,red,East\n".repeat(2)
-    + "9999-12-31T23:59:58Z,Mill,on,East,1\n9999-12-31T23:59:59Z,Mill,green,East\n"
+    + "9999-12-31T23:58:59Z,Mill,on,East,1\n9999-12-31T23:59:59Z,Mill,green,East\n"
   expect screen_after(app_with(log)).contains("East 0 of 1 cycles count")
 }
 
