@@ -284,3 +284,32 @@ test "a log that resumes after a gap is believed once it has run for a minute" {
   screen = screen_after(app_with(log, short_street()))
   expect screen.contains(heading) and has_usual_advice(screen) and not screen.contains("skipped")
 }
+
+// After 08:30 the lamps are silent, and one detector sees a vehicle in each of these minutes.
+fn with_silent_lamps(minutes: Size) -> App {
+  cars = List.filled_by(minutes, i => vehicle(eight_o_clock + 1845 + 60 * i, 0, :onward))
+  app_with(log_of(half_hour() + cars.join([])), short_street())
+}
+
+test "advice lapses when the lamps have been silent for over 10 minutes" {
+  before = screen_after(with_silent_lamps(10))
+  expect before.contains("08:39:45 live") and has_usual_advice(before)
+
+  screen = screen_after(with_silent_lamps(11), each("", down, down + "s", down + "[]"))
+  expect screen.contains("08:40:45 stale") and screen.count("out of date since 08:30") == 2
+  expect screen.contains("no shift: no estimate of the total")
+  expect not screen.contains("earlier") and not screen.contains("in all")
+}
+
+test "it does so when every junction stays in priority" {
+  priority = [0, 1].map(junction => at_second(eight_o_clock + 1810, junction, :priority(true)))
+  later = delayed(half_hour(), 1_800_000)
+  screen = screen_after(app_with(log_of(half_hour() + priority + later), short_street()))
+  expect screen.contains("09:00:00 stale") and screen.count("out of date since 08:30") == 2
+}
+
+test "a pause, or moving back, still shows the advice that has lapsed" {
+  (keys, heading) = each((" ", "08:30:00 paused"), ("[", "08:25:00 paused"))
+  screen = screen_after(with_silent_lamps(11), keys)
+  expect screen.contains(heading) and has_usual_advice(screen)
+}
