@@ -137,6 +137,18 @@ fn App.period(self) -> Period? {
   Period { from, to: @paused_at else latest }
 }
 
+// Some line that's been kept is over 10 minutes newer than the lamps' clock.
+spec fn has_outrun_lamps(kept: Record) -> Bool {
+  kept.clock() is some(now) and any junction in kept.junctions {
+    any line in junction.entries.items() { line.at > now + 600_000 }
+  }
+}
+
 fn App.refresh(edit self) {
+  // Only a paused screen gives advice that the log has left behind.
+  claim if @paused_at is none and has_outrun_lamps(@kept()) and @report is some(current) {
+    every assessment in current.assessments { assessment.advice is not :shift(_) | :keep }
+  }
+
   @report = @period().map(period => Report.new(@kept(), @street, period))
 }
