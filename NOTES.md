@@ -5,7 +5,6 @@
 - SPEC.md doesn't say how small a "small" shift is. It's up to 15 seconds either way, in whole seconds.
 - SPEC.md doesn't say when a detector is stuck. It's stuck if it stays on for more than 3 minutes, or turns on 10 times within 5 seconds. One that's stuck off gives no readings, and isn't noticed until its approach has had none for the whole period. Until then its cycles count as empty, so the advice may cost that direction more than it shows. How long a silence should make a detector stuck?
 - Rules 2 and 3 don't say whether a line that's left out may still tell the time. It can't move the period or make a cycle count. But any line can show that a detector at its junction has now been on for 3 minutes, since ignoring that would let a stuck detector count, and any line can confirm a leap in the log's time.
-- If every lamp falls silent, or every junction stays in priority, the present stands still. The last advice stays up, and the heading shows the period growing. Should it lapse instead?
 - A `priority-off` that follows no on takes out every cycle back to the junction's last priority line, since rule 2 says never. If controllers send a spare off, as at a restart, that costs five cycles of advice and the history before it. Is there a longest priority that could limit this?
 - A rotated log starts with no priority, so one that's still running isn't known until its off. Should it be carried over? That would be wrong if the new file is another day's.
 - Cycles that differ by one second still get advice, to allow for logs in whole seconds. But cycles of 60 s and 61 s undo an 8 s shift in 8 minutes. Should they have to match more closely?
@@ -45,6 +44,7 @@
 ### The log
 - A junction's clock is its newest lamp change outside a cycle that priority interrupted, and the present is the latest of those clocks. No detector's line moves it. While no junction has a clock, no cycle counts, and the present is the newest line.
 - A live period starts 15, 30 or 60 minutes before the present, and runs on to the newest line. A pause ends it at the present, and moving back stops at the first lamp change.
+- Unless it's paused, the screen is stale while the newest kept line is more than 10 minutes past the present. Every junction's advice is then out of date, whatever else applies, with no suggestion and no total. The plots and each approach's own estimate stay. The computer's clock plays no part.
 - Times are shown with the newest line's offset from UTC.
 - A line is read once its line break has been written. Fields can't be quoted.
 - A line is skipped if it's older than the last from its own lamp or detector. Priority and timing changes are accepted however late they come.

@@ -35,6 +35,7 @@ pub type Advice =
   | too_little_data(Approach)
   | detector_out(Approach, Text)
   | out_of_step
+  | out_of_date(since: Time)
 
 // Legs are compared by the hour, since they may not have the same number of cycles that count.
 pub fn Effect.hourly_gain(self) -> Int {
@@ -195,8 +196,8 @@ spec fn Trial.is_best_of(self, trials: [Trial]) -> Bool {
   }
 }
 
-// The conditions for the five kinds of advice never hold together, so a clear gain is never kept
-// back.
+// The conditions for these kinds of advice never hold together, so a clear gain is never kept back.
+// Whether it's out of date doesn't depend on the legs, and is decided afterward.
 pub spec fn Advice.is_due(self, legs: [Leg], trials: [Trial]) -> Bool {
   are_seen = every leg in legs { leg.is_seen() }
   are_whole = are_seen and every leg in legs { leg.detector_out is none }
@@ -211,6 +212,7 @@ pub spec fn Advice.is_due(self, legs: [Leg], trials: [Trial]) -> Bool {
       and first.approach == approach
       and first.detector_out == name
     :out_of_step => are_whole and not are_in_step
+    :out_of_date(_) => false
     :keep => are_in_step and every trial in trials { not trial.beats_chance() }
     :shift(shift) => are_in_step
       and any trial in trials { trial.shift == shift and trial.is_best_of(trials) }

@@ -11,6 +11,9 @@ import ./tail { News }
 
 const minute_ms = 60_000
 
+// Advice lapses once the log has run on for longer than this past the present.
+const max_age_ms = 10 * minute_ms
+
 // The lengths of period that can be chosen, in minutes.
 const period_lengths = [30, 60, 15]
 
@@ -137,6 +140,13 @@ fn App.period(self) -> Period? {
   Period { from, to: @paused_at else latest }
 }
 
+// Returns the present, if the screen isn't paused and the newest entry is too far past that.
+fn App.stale_since(self) -> Time? {
+  (_, latest) = try @kept().span
+  present = try @present()
+  if @paused_at is none and latest > present + max_age_ms { present } else { none }
+}
+
 // Some line that's been kept is over 10 minutes newer than the lamps' clock.
 spec fn has_outrun_lamps(kept: Record) -> Bool {
   kept.clock() is some(now) and any junction in kept.junctions {
@@ -145,10 +155,14 @@ spec fn has_outrun_lamps(kept: Record) -> Bool {
 }
 
 fn App.refresh(edit self) {
-  // Only a paused screen gives advice that the log has left behind.
-  claim if @paused_at is none and has_outrun_lamps(@kept()) and @report is some(current) {
-    every assessment in current.assessments { assessment.advice is not :shift(_) | :keep }
+  // Only a paused screen gives advice that the log has left behind, and no other advice lapses.
+  claim if @report is some(current) {
+    current.is_stale == (@paused_at is none and has_outrun_lamps(@kept()))
+      and every assessment in current.assessments {
+        (assessment.advice is :out_of_date(_)) == current.is_stale
+      }
   }
 
   @report = @period().map(period => Report.new(@kept(), @street, period))
+  if @stale_since() is some(present) and edit @report is some(current) { current.lapse(present) }
 }

@@ -34,9 +34,10 @@ fn check_against_model(seed: u64, look: Look) -> List<Advice> {
   state = app_for(layout, lines, look)
   found = state.report else panic("the log isn't empty")
   log = model.read_log(lines.join(""), layout)
-  period = log.period(layout, look)
+  (period, stale_since) = log.period(layout, look)
   expect state.source is :log(reader) and reader.skipped == log.skipped
   expect (found.period.from, found.period.to) == period
+  expect found.is_stale == (stale_since is not none)
 
   var seen = List<Seen>()
   for junction in 0..layout.junctions.size {
@@ -52,7 +53,9 @@ fn check_against_model(seed: u64, look: Look) -> List<Advice> {
 
   for junction, assessment in found.assessments {
     gains = assessment.trials.map(trial => trial.hourly_gain())
-    expect (gains, assessment.advice) == model.advise(seen, junction)
+    (model_gains, due) = model.advise(seen, junction)
+    expect gains == model_gains
+    expect assessment.advice == if stale_since is some(since) { :out_of_date(since) } else { due }
   }
 
   found.assessments.map(assessment => assessment.advice)
@@ -70,6 +73,7 @@ test "the drawn logs lead to every kind of advice" {
   expect given.has(:keep) and given.has(:out_of_step)
   expect given.any(each => each is :too_little_data(_))
   expect given.any(each => each is :detector_out(_, _))
+  expect given.any(each => each is :out_of_date(_))
 }
 
 fn Morning.report(self, look: Look) -> Report {
@@ -93,6 +97,13 @@ fn draw_quiet_morning(edit rng: Rng) -> Morning {
 
 fn draw_approach(edit rng: Rng, layout: Street) -> Approach {
   Approach { junction: rng.below(layout.junctions.size), direction: pick(edit rng, Direction.all) }
+}
+
+// A line that's left out may still tell the time, and so decide whether advice has lapsed.
+fn expect_same_estimates(before: Report, after: Report) {
+  expect after.assessments.map(each => (each.legs, each.trials))
+    == before.assessments.map(each => (each.legs, each.trials))
+  if after.is_stale == before.is_stale { expect after.assessments == before.assessments }
 }
 
 type Spot = first | middle | last
@@ -132,7 +143,7 @@ test "a stuck detector changes no estimate, wherever its fault touches the perio
   }
 
   after = morning.report(look)
-  expect after.assessments == before.assessments
+  expect_same_estimates(before, after)
 
   // If no cycle can count, the period goes by the log's ends, and may have moved off the fault.
   expect after.survey(approach).faults.any(fault => fault.0 == "bad")
@@ -185,5 +196,5 @@ test "an interrupted cycle changes no estimate, even as the period's first or it
     morning.entries += held_on(approach, "extra {lane}", arrival - lead_ms, 300)
   }
 
-  expect morning.report(look).assessments == before.assessments
+  expect_same_estimates(before, morning.report(look))
 }

@@ -32,6 +32,10 @@ pub fn draw_morning(edit rng: Rng) -> Morning {
 
   for _ in 0..rng.below(4) { entries += draw_incident(edit rng, junctions.size, seconds) }
 
+  // The lamps may all fall silent, while the detectors carry on.
+  silent_from = seconds - pick(edit rng, [0, 0, 0, 0, 0, 0, 590, 700])
+  entries.retain(line => line.event is not :lamp(_, _) or line.at <= silent_from * 1000)
+
   // Some lines are lost, and a late junction's newest ones haven't come yet.
   loss = pick(edit rng, [0.0, 0.005, 0.03])
   lags_ms = junctions.map(_ => pick(edit rng, [0, 0, 7_000, 200_000]))

@@ -40,8 +40,8 @@ fn leg_line(leg: Leg, effect: Effect, layout: Street) {
 
 // Shows the total for this shift, beside a chart of the totals for all of them.
 pub fn summary(assessment: Assessment, shift: Shift) {
-  // A total that left out a leg or a lane could hide a loss, and one between drifting junctions
-  // wouldn't last.
+  // A total that left out a leg or a lane could hide a loss, one between drifting junctions
+  // wouldn't last, and an old one may no longer hold.
   if assessment.advice is not :shift(_) | :keep {
     return ui.label("{words.for_shift(shift)}: no estimate of the total", muted)
   }

@@ -113,8 +113,8 @@ fn Log.clock(self, junction: Int) -> Int? {
     .max()
 }
 
-// Returns both ends of the period.
-pub fn Log.period(self, layout: Street, look: Look) -> (Int, Int) {
+// Returns both ends of the period, and the present if the screen is stale.
+pub fn Log.period(self, layout: Street, look: Look) -> ((Int, Int), Int?) {
   times = @lines.map(line => line.at).sorted()
   newest = times[times.size - 1]
   present =
@@ -127,7 +127,8 @@ pub fn Log.period(self, layout: Street, look: Look) -> (Int, Int) {
   }
 
   is_live = look is :live or look is :ten_minutes_in and end == present
-  (end - 900_000, if is_live { newest } else { end })
+  stale_since = if is_live and newest - present > 600_000 { present } else { none }
+  ((end - 900_000, if is_live { newest } else { end }), stale_since)
 }
 
 // Returns when each vehicle that a sound detector saw reached the stop line, and the line's source.

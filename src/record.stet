@@ -93,6 +93,15 @@ pub type Record {
   pub readonly span: (Time, Time)? = none,
   pub readonly zone: time.Offset = 0,
 }
+  claim every junction in @junctions {
+    every line in junction.entries.items() { @span is some((_, newest)) and line.at <= newest }
+  }
+
+  claim if @span is some((_, newest)) {
+    any junction in @junctions {
+      any line in junction.entries.items() { line.at == newest }
+    }
+  }
 
 pub fn Record.new(layout: Street) -> Record {
   claim result.junctions.size == layout.junctions.size

@@ -1,5 +1,6 @@
 // The whole street over one period: each approach's survey, and each junction's advice.
 import ./advice { Advice, Leg, Shift, Trial, are_trials_of }
+import ./cycle { Time }
 import ./harm { does_no_harm, has_every_lane, is_harmless, lacks_no_lane }
 import ./record { Record }
 import ./scope { Scope }
@@ -13,6 +14,7 @@ pub type Report {
   // For each junction, a survey of each direction.
   surveys: List<List<Survey>>,
   pub readonly assessments: List<Assessment>,
+  pub readonly is_stale: Bool = false,
 }
 
 // A shift affects both directions at its junction, and each of them at the next junction that it
@@ -38,7 +40,9 @@ spec fn Assessment.is_for(self, junction: Size, junctions: Int) -> Bool {
 pub fn Report.new(kept: Record, layout: Street, period: Period) -> Report {
   require kept.junctions.size == layout.junctions.size
 
-  claim result.period == period and result.assessments.size == layout.junctions.size
+  claim result.period == period
+    and not result.is_stale
+    and result.assessments.size == layout.junctions.size
   claim every approach: Approach {
     if approach.junction < layout.junctions.size {
       result.survey(approach).is_of(Scope { kept, layout, approach, period })
@@ -85,6 +89,17 @@ pub fn Report.new(kept: Record, layout: Street, period: Period) -> Report {
   }
 
   Report { period, surveys, assessments }
+}
+
+// Withdraws every junction's advice. The plots and each approach's estimate stay.
+pub fn Report.lapse(edit self, since: Time) {
+  claim @is_stale and @assessments.size == (old @assessments).size
+  claim every i, assessment in @assessments {
+    assessment == Assessment { ..(old @assessments)[i], advice: :out_of_date(since) }
+  }
+
+  @is_stale = true
+  for edit assessment in @assessments { assessment.advice = :out_of_date(since) }
 }
 
 pub fn Report.survey(self, approach: Approach) -> read Survey {

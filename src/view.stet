@@ -65,6 +65,8 @@ fn heading(state: App) {
 
     mode = if state.is_loading {
       "loading"
+    } else if state.report is some(current) and current.is_stale {
+      "stale"
     } else if state.paused_at is none {
       "live"
     } else {
@@ -102,7 +104,7 @@ fn junction_table(state: App, current: Report) -> Size {
           ui.label(words.share_on_green(assessment.trial(0).effects[column - 2]), align: :right)
         else => {
           style = Style { bold: assessment.advice is :shift(_) }
-          ui.label(" {words.for_advice(assessment, layout)}", style)
+          ui.label(" {words.for_advice(assessment, layout, state.kept().zone)}", style)
         }
       }
     },

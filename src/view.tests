@@ -313,3 +313,31 @@ test "a pause, or moving back, still shows the advice that has lapsed" {
   screen = screen_after(with_silent_lamps(11), keys)
   expect screen.contains(heading) and has_usual_advice(screen)
 }
+
+test "any kept line can make the screen stale, until a lamp changes again" {
+  (ms, mode) = each((0, "live"), (1, "stale"))
+  stuck = [
+    at_second(eight_o_clock + 2000, 1, :detector(:back, "bad", true)),
+    Entry {
+      at: (eight_o_clock + 2400) * 1000 + ms,
+      junction: 1,
+      event: :detector(:back, "bad", false),
+    },
+  ]
+  log = log_of(half_hour() + stuck)
+  screen = screen_after(app_with(log, short_street()))
+  expect screen.contains("08:40:00 {mode}") and screen.contains("Here 100% → 100% 0/h")
+
+  green = log_of([at_second(eight_o_clock + 2401, 0, :lamp(:back, :green))])
+  resumed = screen_after(app_with(log + green, short_street()))
+  expect resumed.contains("08:40:01 live") and has_usual_advice(resumed)
+}
+
+test "the time that advice lapsed is given in the log's own zone" {
+  log = log_of(
+    half_hour() + [2000, 2500].map(second => at_second(eight_o_clock + second, 0, :timing_change))
+  )
+  expect screen_after(app_with(log.replace("Z,", "-05:00,"), short_street()))
+      .count("out of date since 08:30")
+    == 2
+}

@@ -40,11 +40,12 @@ pub fn for_shift(shift: Shift) -> Text {
   if shift == 0 { "no shift" } else if shift < 0 { "{-shift} s earlier" } else { "{shift} s later" }
 }
 
-pub fn for_advice(assessment: Assessment, layout: Street) -> Text {
+pub fn for_advice(assessment: Assessment, layout: Street, zone: time.Offset) -> Text {
   match assessment.advice {
     :shift(shift) => "{for_shift(shift)}, {hourly(assessment.trial(shift).hourly_gain())} on green"
     :keep => "leave as it is"
     :out_of_step => "cycle lengths don't match"
+    :out_of_date(since) => "out of date since {hour_and_minute(since, zone)}"
     :too_little_data(approach) => "too little data: {for_approach(approach, layout)}"
     :detector_out(approach, name) => "detector out: {for_approach(approach, layout)} {name}"
   }
