@@ -341,3 +341,11 @@ test "the time that advice lapsed is given in the log's own zone" {
       .count("out of date since 08:30")
     == 2
 }
+
+test "cycle lengths match only within half a second" {
+  close = screen_after(app_with(log_of(half_hour(60_500)), short_street()))
+  expect close.contains("10 s earlier, +119/h on green")
+
+  apart = screen_after(app_with(log_of(half_hour(each(60_600, 61_000))), short_street()))
+  expect apart.count("cycle lengths don't match") == 2 and not apart.contains("in all")
+}
