@@ -202,7 +202,7 @@ pub spec fn Advice.is_due(self, legs: [Leg], trials: [Trial]) -> Bool {
   are_seen = every leg in legs { leg.is_seen() }
   are_whole = are_seen and every leg in legs { leg.detector_out is none }
   are_in_step = are_whole and every one in legs {
-    every other in legs { one.median_cycle_ms() - other.median_cycle_ms() <= 1000 }
+    every other in legs { one.median_cycle_ms() - other.median_cycle_ms() <= 500 }
   }
 
   match self {

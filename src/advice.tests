@@ -132,3 +132,22 @@ test "a gain is clear just when it's three of its own standard deviations" (
     expect Trial { shift: 1, effects }.is_clear_gain() == (margin > 0.0)
   }
 }
+
+type Excess = Int where 0 <= it <= 1200
+
+test "there's advice just if no two legs drift over 5 s apart in ten cycles" (
+  excesses: [Excess; 4],
+) {
+  legs = excesses.map(ms => {
+    var leg = leg_with([28])
+    for i, edit sample in leg.samples {
+      slid = sample.cycle.shifted(i * ms)
+      sample = Sample { cycle: Cycle { ..slid, end: slid.end + ms }, times: [slid.start + 28_000] }
+    }
+
+    leg
+  })
+
+  ends = legs.map(leg => leg.samples[9].cycle.end).sorted()
+  expect advice_for(legs) == if ends[3] - ends[0] > 5000 { :out_of_step } else { :shift(-2) }
+}
