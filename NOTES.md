@@ -7,7 +7,6 @@
 - Rules 2 and 3 don't say whether a line that's left out may still tell the time. It can't move the period or make a cycle count. But any line can show that a detector at its junction has now been on for 3 minutes, since ignoring that would let a stuck detector count, and any line can confirm a leap in the log's time.
 - A `priority-off` that follows no on takes out every cycle back to the junction's last priority line, since rule 2 says never. If controllers send a spare off, as at a restart, that costs five cycles of advice and the history before it. Is there a longest priority that could limit this?
 - A rotated log starts with no priority, so one that's still running isn't known until its off. Should it be carried over? That would be wrong if the new file is another day's.
-- Cycles that differ by one second still get advice, to allow for logs in whole seconds. But cycles of 60 s and 61 s undo an 8 s shift in 8 minutes. Should they have to match more closely?
 - The estimate for the next junction supposes that all of its arrivals move with the shift. That's right for a queue that a green releases, and overstates it for vehicles that never stopped. Side streets and queue lengths aren't modeled.
 
 ## Rules that must always hold
@@ -38,7 +37,7 @@
 - The suggestion is the shift with the largest total gain per hour, among those for which that total is at least three standard deviations above chance. So a direction with few cycles that count raises the bar. A tie goes to the smaller shift, and then to the earlier.
 - There's no advice, and no total, unless both directions here and at the next junctions each have five cycles that count and a vehicle in them. So one-way streets get none.
 - Nor is there any if a listed detector of those approaches is out, as one in a lane with no traffic would be. Its plot and each approach's own estimate stay.
-- Nor is there any if the median cycle lengths of those approaches differ by more than a second.
+- Nor is there any if the median cycle lengths of those approaches differ by more than half a second. So in a log of whole seconds, they have to be equal.
 - The table gives the first of those three reasons that applies. It takes the approaches in the order onward, back, next onward and next back, and detectors in their list's order.
 
 ### The log

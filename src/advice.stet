@@ -12,7 +12,7 @@ pub type Shift = Int where -max_shift <= it <= max_shift
 pub const min_cycles = 5
 
 // Junctions whose cycles differ by more than this drift apart, so that no shift would last.
-const max_drift_ms = 1000
+const max_drift_ms = 500
 
 // An approach that a junction's timing affects: one of its own, or the next one along.
 pub data Leg {

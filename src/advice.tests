@@ -67,7 +67,8 @@ test "there's no advice if a leg can't be seen" {
 
 test "there's no advice between junctions whose cycles differ" {
   expect advice_for([leg_with([28]), leg_with([45], is_next: true, length: 62)]) == :out_of_step
-  expect advice_for([leg_with([28]), leg_with([45], is_next: true, length: 61)]) == :shift(-2)
+  expect advice_for([leg_with([28]), leg_with([45], is_next: true, length: 61)]) == :out_of_step
+  expect advice_for([leg_with([28]), leg_with([45], is_next: true, length: 60)]) == :shift(-2)
 }
 
 test "a detector that's out ranks after too little data, and before cycles that differ" {

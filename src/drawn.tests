@@ -24,7 +24,7 @@ pub fn draw_morning(edit rng: Rng) -> Morning {
   length = rng.between(45, 70)
   var entries = List<Entry>()
   for junction in 0..junctions.size {
-    drift = pick(edit rng, [0, 0, 0, 0, 0, 0, 1, 2])
+    drift = pick(edit rng, [0, 0, 0, 0, 0, 0, 0, rng.between(1, 2)])
     for direction in Direction.all {
       entries += draw_cycles(edit rng, Approach { junction, direction }, length + drift, seconds)
     }
@@ -33,7 +33,7 @@ pub fn draw_morning(edit rng: Rng) -> Morning {
   for _ in 0..rng.below(4) { entries += draw_incident(edit rng, junctions.size, seconds) }
 
   // The lamps may all fall silent, while the detectors carry on.
-  silent_from = seconds - pick(edit rng, [0, 0, 0, 0, 0, 0, 590, 700])
+  silent_from = seconds - if rng.chance(0.125) { pick(edit rng, [590, 700]) } else { 0 }
   entries.retain(line => line.event is not :lamp(_, _) or line.at <= silent_from * 1000)
 
   // Some lines are lost, and a late junction's newest ones haven't come yet.
@@ -50,10 +50,10 @@ pub fn draw_morning(edit rng: Rng) -> Morning {
 
 // Detectors 1 and 2 see the traffic, 3 reports only in an incident, and 4 is dead.
 fn draw_list(edit rng: Rng) -> DetectorNames {
-  match rng.below(24) {
+  match rng.below(48) {
     0 => ["1", "3"]
     1 => ["4", "3", "2"]
-    2..=11 => ["2", "1"]
+    2..=23 => ["2", "1"]
     else => []
   }
 }

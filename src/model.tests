@@ -294,6 +294,6 @@ pub fn advise(street: [Seen], junction: Int) -> (List<Int>, Advice) {
   }
 
   lengths = legs.map(leg => median_length(leg.rounds)).sorted()
-  if lengths[lengths.size - 1] - lengths[0] > 1000 { return (gains, :out_of_step) }
+  if lengths[lengths.size - 1] - lengths[0] > 500 { return (gains, :out_of_step) }
   (gains, if best is some((_, shift)) { :shift(shift) } else { :keep })
 }
