@@ -349,3 +349,16 @@ test "cycle lengths match only within half a second" {
   apart = screen_after(app_with(log_of(half_hour(each(60_600, 61_000))), short_street()))
   expect apart.count("cycle lengths don't match") == 2 and not apart.contains("in all")
 }
+
+test "the characters alone show where each finished cycle's amber is" {
+  frame = frame_after(app_with(log_of(half_hour()), short_street()), each("", down))
+  rows = frame.text().lines().filter(line => line.starts_with("08:2"))
+  expect rows.size == 10
+
+  // In each pane, 27 s of green take the cells from 23 to 36, and 3 s of amber take the next two.
+  for row in rows {
+    for pane in row.char_list().chunks(41) {
+      expect pane.size >= 39 and pane[37] == pane[38] and not pane[7..37].has(pane[37])
+    }
+  }
+}
