@@ -63,3 +63,30 @@ test "the total shows a vehicle just if it counts, whichever lamp lines were los
   counts = survey_of(entries).samples().any(sample => not sample.times.is_empty())
   expect plot_of(entries, 6).any(line => line.starts_with("all") and line.contains("█")) == counts
 }
+
+type Columns = Int where 11 <= it <= 100
+
+test "without color, the three phases look different, and nothing on amber looks like another" (
+  seconds: List<Second>,
+  columns: Columns,
+) {
+  stuck = [at_second(58, 0, :detector(:onward, "bad", true))]
+  cars = Set.of(seconds).keys().flat_map(second => vehicle(second, 0, :onward))
+  var frame = Frame.new((columns, 14))
+  draw(edit frame, survey_of(steady_lamps() + stuck + cars), 0, 0)
+
+  // Each cell of the eleven cycles, as NO_COLOR leaves it.
+  var cells = List<(Color, (Char, Style))>()
+  for run in frame.runs()[1..12].join([]) {
+    color = Color.all.first_where(each => background(each) == run.style.background) else continue
+    plain = Style { ..run.style, color: :usual, background: :usual }
+    for character in run.text.chars { cells.push_unique((color, (character, plain))) }
+  }
+
+  for (color, look) in cells {
+    is_dot = look.0 is '\u{2800}'..='⣿' | '×'
+    if color is :amber or not is_dot { expect cells.count(other => other.1 == look) == 1 }
+  }
+
+  expect cells.any(cell => cell.0 is :amber)
+}
