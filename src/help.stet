@@ -27,7 +27,8 @@ pub fn show() -> Bool {
   var is_closed = false
   ui.dialog("help", "Help (Esc closes)", width: :fixed(72), () => {
     ui.text(
-      "Each row is a cycle and each dot is a vehicle. × is a reading from a stuck detector. "
+      "Each row is a cycle and each dot is a vehicle. ░ is red, a blank is green, and ▒ or an "
+        + "underline is amber. × is a reading from a stuck detector. "
         + "Gains are in vehicles an hour that meet green, if only this junction is shifted."
     )
     ui.separator()

@@ -21,6 +21,13 @@ table background(color: Color) -> tui.Color {
   :amber => :numbered(136)
 }
 
+// Red and amber are hatched, so that the three can be told apart without color.
+table hatching(color: Color) -> (Str, tui.Color) {
+  :red   => ("░", :numbered(88))
+  :green => (" ", :usual)
+  :amber => ("▒", :numbered(178))
+}
+
 pub table mark(status: Status) -> Str {
   :counted        => " "
   :priority       => "P"
@@ -70,19 +77,25 @@ fn typical_cycle(found: Survey) -> Cycle? {
   cycle.median(counted.filter(each => each.amber_at < each.end)) else usual
 }
 
-// Red is hatched, so that it can be told from green without color.
 fn paint(edit frame: Frame, y: Int, band: Band) {
-  filler = if band.color is :red { "░" } else { " " }
-  style = Style { color: :numbered(88), background: background(band.color) }
+  (filler, ink) = hatching(band.color)
+  style = Style { color: ink, background: background(band.color) }
   frame.put(margin + band.left, y, filler.repeat(band.right - band.left), style)
 }
 
-// Paints the bands, and then each cell's glyph that isn't a space.
+// Paints the bands, and then each cell's glyph that isn't a space. Amber is so short that glyphs
+// can hide all of its hatching, so they're underlined there.
 fn paint_with(edit frame: Frame, y: Int, layout: [Band], ink: tui.Color, glyph: fn(Int) -> Str) {
   for band in layout {
     paint(edit frame, y, band)
     for cell in band.left..band.right {
-      style = Style { color: ink, background: background(band.color), bold: true }
+      style = Style {
+        color: ink,
+        background: background(band.color),
+        bold: true,
+        underline: band.color is :amber,
+      }
+
       if glyph(cell) != " " { frame.put(margin + cell, y, glyph(cell), style) }
     }
   }

@@ -18,12 +18,12 @@ test "each arrival is a dot in its own cycle, and the total shows those that cou
   cars = [1, 481, 510, 545, 569, 570, 571, 572].flat_map(second => vehicle(second, 0, :onward))
   priority = [at_second(490, 0, :priority(true)), at_second(495, 0, :priority(false))]
   expect plot_of(steady_lamps() + cars + priority, 6) == [
-    "now    ░red 30 s░",
-    "00:08P ⠂░░░░░░░░░⠂",
-    "00:09  ░⠂░░░░░░░⠂⠲",
+    "now    ░red 30 s░         ▒",
+    "00:08P ⠂░░░░░░░░░⠂        ▒",
+    "00:09  ░⠂░░░░░░░⠂⠲        ▒",
     "00:10~ ░░░░░░░░░",  // Its green has just begun, and takes the last of its ten cells.
-    "all    ▃▃░░░░░░░▃█",
-    "-6 s   red 30 s          ░░",
+    "all    ▃▃░░░░░░░▃█        ▒",
+    "-6 s   red 30 s         ▒░░",
   ]
 }
 
@@ -35,7 +35,7 @@ test "the total keeps arrivals on amber if the median cycle's amber line was los
 test "a stuck detector's readings aren't drawn as vehicles" {
   stuck = [at_second(400, 0, :detector(:onward, "1", true))]
   lines = plot_of(steady_lamps() + stuck, 8)
-  expect lines.has("00:06  ░░░░░░░░░░   ×") and lines.has("all    ░░░░░░░░░░")
+  expect lines.has("00:06  ░░░░░░░░░░   ×     ▒") and lines.has("all    ░░░░░░░░░░         ▒")
 }
 
 test "an approach with no lamp changes says so" {
