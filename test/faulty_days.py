@@ -32,7 +32,7 @@ def each_second(*events):
     return [(second, events[second % len(events)]) for second in range(SECONDS)]
 
 
-def processor_time(events):
+def processor_time(events, mode=b"live"):
     """Returns the seconds that it takes to load a log, choose a few periods and quit."""
     with open("log.csv", "w") as file:
         for second, event in sorted(events, key=lambda each: each[0]):
@@ -49,7 +49,7 @@ def processor_time(events):
         return os.read(keyboard, 1 << 16) if select.select([keyboard], [], [], 0.02)[0] else b""
 
     try:
-        while b"live" not in read():
+        while mode not in read():
             os.write(keyboard, b"\x0c")  # Ctrl-L redraws all of the screen.
 
         before = os.times()
@@ -65,7 +65,7 @@ def processor_time(events):
 
 
 with open("street.json", "w") as file:
-    junctions = [{"name": name, "travel_seconds": 30} for name in NAMES]
+    junctions = [{"name": name, "travel_seconds": 30, "onward_detectors": ["1"]} for name in NAMES]
     json.dump({"name": "High Street", "onward": "East", "back": "West", "junctions": junctions}, file)
 
 # Each kind of line floods the log.
@@ -82,8 +82,12 @@ floods = {
 
 faults = {fault: lamps(NAMES) + flood for fault, flood in floods.items()}
 faults["a flashing lamp"] = lamps(["Church"]) + each_second("Mill,red,East", "Mill,amber,East")
+faults["a clock that leaps and stops"] = lamps(NAMES) + [(2 * SECONDS, "Mill,red,East")] * SECONDS
 
-usual = processor_time(lamps(NAMES) + each_second("Mill,on,East,1", "Mill,off,East,1"))
+traffic = each_second("Mill,on,East,1", "Mill,off,East,1")
+usual = processor_time(lamps(NAMES) + traffic)
 times = {fault: processor_time(events) for fault, events in faults.items()}
+first_hour = [each for each in lamps(NAMES) if each[0] < 3600]
+times["lamps that fall silent"] = processor_time(first_hour + traffic, b"stale")
 slow = {fault: round(seconds, 1) for fault, seconds in times.items() if seconds > 10 * usual + 0.5}
 assert not slow, f"ordinary traffic takes {usual:.1f} s, but these take: {slow}"

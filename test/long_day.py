@@ -48,7 +48,8 @@ def wait_for(*texts):
 
 
 with open("street.json", "w") as file:
-    junctions = [{"name": name, "travel_seconds": 30} for name in NAMES]
+    lanes = {"onward_detectors": ["0", "1"], "back_detectors": ["0", "1"]}
+    junctions = [{"name": name, "travel_seconds": 30, **lanes} for name in NAMES]
     json.dump({"name": "Long Road", "onward": "East", "back": "West", "junctions": junctions}, file)
 
 with open("log.csv", "w") as file:
