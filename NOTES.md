@@ -1,13 +1,7 @@
 # Notes
 
 ## Open questions
-- SPEC.md names no source of readings. The program follows a log file in a format of its own, and has a simulated street for trying it out. A real controller's log has to be converted.
-- SPEC.md doesn't say how small a "small" shift is. It's up to 15 seconds either way, in whole seconds.
-- SPEC.md doesn't say when a detector is stuck. It's stuck if it stays on for more than 3 minutes, or turns on 10 times within 5 seconds. One that's stuck off gives no readings, and isn't noticed until its approach has had none for the whole period. Until then its cycles count as empty, so the advice may cost that direction more than it shows. How long a silence should make a detector stuck?
-- Rules 2 and 3 don't say whether a line that's left out may still tell the time. It can't move the period or make a cycle count. But any line can show that a detector at its junction has now been on for 3 minutes, since ignoring that would let a stuck detector count, and any line can confirm a leap in the log's time.
-- A `priority-off` that follows no on takes out every cycle back to the junction's last priority line, since rule 2 says never. If controllers send a spare off, as at a restart, that costs five cycles of advice and the history before it. Is there a longest priority that could limit this?
-- A rotated log starts with no priority, so one that's still running isn't known until its off. Should it be carried over? That would be wrong if the new file is another day's.
-- The estimate for the next junction supposes that all of its arrivals move with the shift. That's right for a queue that a green releases, and overstates it for vehicles that never stopped. Side streets and queue lengths aren't modeled.
+None.
 
 ## Rules that must always hold
 1. Every arrival belongs to exactly one cycle and one lamp color.
@@ -25,29 +19,35 @@
 - A detection from before the lamp's first report has no known color. It isn't an arrival, and the screen says how many there were.
 - A cycle counts once it's wholly inside the period and its junction's clock is 5 s past its end.
 - A cycle doesn't count if it has no red or no green, or if its length is over 10% from the median of those that could count.
-- Priority takes out every cycle that it touches, even just as it ends, in both directions, and at the next junctions, those from such a cycle's start until its last traffic arrives. It lasts until its `priority-off`. An off that doesn't follow an on goes back to the junction's last priority line, or to the start of the log.
+- Priority takes out every cycle that it touches, even just as it ends, in both directions, and at the next junctions, those from such a cycle's start until its last traffic arrives. It lasts until its `priority-off`. An off that doesn't follow an on goes back to the junction's last priority line, or to the start of the log. So a spare off, as at a controller's restart, costs five cycles of advice and the history before it.
+- A rotated log starts with no priority. Priority that's still running then, or whose on was skipped, isn't known until its off.
 - A `timing-change` takes out the earlier cycles at its junction, and those that its earlier traffic reaches at the next ones.
 
 ### Detectors
+- A detector is stuck if it stays on for more than 3 minutes, or turns on 10 times within 5 seconds. One that's stuck off just gives no readings.
 - A detector that's stuck at any time in the period, or within 5 s of it, is left out for the whole period. For one that's set back, the period starts earlier by its drive to the stop line.
 - A reading doesn't count until its detector has turned off. A second `on` with no `off` between isn't another vehicle.
 - A list of detectors is refused if it repeats a name, or has one that's empty, holds a comma or a line break, or begins or ends with a space.
 
 ### Advice
+- A small shift is up to 15 seconds either way, in whole seconds.
+- The estimate for the next junction supposes that all of its arrivals move with the shift. That's right for a queue that a green releases, and overstates it for vehicles that never stopped. Side streets and queue lengths aren't modeled.
 - The suggestion is the shift with the largest total gain per hour, among those for which that total is at least three standard deviations above chance. So a direction with few cycles that count raises the bar. A tie goes to the smaller shift, and then to the earlier.
 - There's no advice, and no total, unless both directions here and at the next junctions each have five cycles that count and a vehicle in them. So one-way streets get none.
-- Nor is there any if a listed detector of those approaches is out, as one in a lane with no traffic would be. Its plot and each approach's own estimate stay.
+- Nor is there any if a listed detector of those approaches is out, as one in a lane with no traffic would be. The plots and each approach's own estimate stay.
 - Nor is there any if the median cycle lengths of those approaches differ by more than half a second. So in a log of whole seconds, they have to be equal.
 - The table gives the first of those three reasons that applies. It takes the approaches in the order onward, back, next onward and next back, and detectors in their list's order.
 
 ### The log
+- The log is in the program's own format, which README.md gives. A real controller's log has to be converted.
 - A junction's clock is its newest lamp change outside a cycle that priority interrupted, and the present is the latest of those clocks. No detector's line moves it. While no junction has a clock, no cycle counts, and the present is the newest line.
 - A live period starts 15, 30 or 60 minutes before the present, and runs on to the newest line. A pause ends it at the present, and moving back stops at the first lamp change.
 - Unless it's paused, the screen is stale while the newest kept line is more than 10 minutes past the present. Every junction's advice is then out of date, whatever else applies, with no suggestion and no total. The plots and each approach's own estimate stay. The computer's clock plays no part.
+- A line that rule 2 or 3 leaves out can't move the period or make a cycle count, but it still tells the time. It can show that a detector at its junction has now been on for 3 minutes, make the screen stale, and confirm or cancel a leap.
 - Times are shown with the newest line's offset from UTC.
 - A line is read once its line break has been written. Fields can't be quoted.
 - A line is skipped if it's older than the last from its own lamp or detector. Priority and timing changes are accepted however late they come.
-- A line leaps if it's more than 10 minutes ahead of the newest that's kept. It waits, with the lines after it, until one comes that's at least a minute later than it. They're then taken in the log's order, and that line is judged afresh. If a line comes first that doesn't leap, or is more than 10 minutes behind the first that waits, all that wait are skipped as far ahead.
+- A line leaps if it's more than 10 minutes ahead of the newest that's kept. It waits, with the lines after it, until one comes that's at least a minute later than it. They're then taken in the log's order, and that line is judged afresh. If a line comes first that doesn't leap, or is more than 10 minutes behind the first that waits, all that wait are skipped as far ahead. So after a real gap, a late line from before it costs up to a minute of good lines, which may include priority.
 - Until a line has been kept, each waits only for the next, and is skipped if that one is more than 10 minutes behind it.
 - The log has to be a regular file. If it's rotated or rewritten, the screen starts over from the new one. That's told by the last 256 bytes that were read, so an earlier correction that keeps the file's length needs a restart. All of its readings are kept in memory until then.
 
