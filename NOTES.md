@@ -8,9 +8,11 @@ None.
 2. A cycle that emergency priority interrupted never influences advice.
 3. A reading from a stuck detector never influences advice.
 4. A suggested shift leaves the length and order of all signal phases unchanged.
-5. I'm never advised to make a shift that, by the estimate, loses more vehicles in the other direction or at the next junctions than it gains.
+5. I'm never advised to make a shift that, by the estimate, loses more vehicles in the other direction or at the next junctions than it gains. For a plan, that goes for the whole of it, and a stage on the way may lose vehicles.
 6. Every line that isn't blank or a comment is kept, reported as skipped, or still waiting. One that can't be used doesn't stop the screen.
 7. I'm never advised to make a shift whose estimate lacks a detector that I listed.
+8. A plan never moves a junction that's held or has no advice.
+9. A plan that moves anything gains vehicles by the estimate, and no fewer than the table's suggestion for any junction that may move.
 
 ## Other rules
 ### Cycles
@@ -37,6 +39,16 @@ None.
 - Nor is there any if a listed detector of those approaches is out, as one in a lane with no traffic would be. The plots and each approach's own estimate stay.
 - Nor is there any if the median cycle lengths of those approaches differ by more than half a second. So in a log of whole seconds, they have to be equal.
 - The table gives the first of those three reasons that applies. It takes the approaches in the order onward, back, next onward and next back, and detectors in their list's order.
+
+### The plan
+- A junction may move if it isn't held, and its advice is a shift or "leave as it is". A plan gives each of those a small shift, or none.
+- An approach's lamps slide against its traffic by its own junction's shift, less that of the junction which the traffic comes from, if there is one. That may reach 30 s. The total adds every approach's hourly gain once, from the same cycles and readings as the table's, rounded the same way.
+- A plan's score is its total less 60 for each junction that it moves, and is never shown. The highest score of all wins, counting the plan that moves nothing. A tie goes to fewer junctions moved, then fewer seconds in all, then the earlier shift at the first junction where they differ.
+- That plan is offered if its total is at least three standard deviations above chance, over all of the approaches. Otherwise the plan is the table's suggestion with the largest gain among the junctions that may move, the first listed in a tie. Failing that, nothing moves.
+- Each step is the remaining move that gives the largest total together with the steps before it, the first listed in a tie.
+- A junction's row gives the first that applies of `held`, the table's reason for giving no advice, its step and `stays`.
+- Holds change only the plan. They last until I quit, even if the log is rotated or the demo is rerun. Until the log has a line, the page has no rows, so it says `no plan` and `h` does nothing.
+- The plan's page keeps every warning, including what the chosen junction's approaches leave out.
 
 ### The log
 - The log is in the program's own format, which README.md gives. A real controller's log has to be converted.
