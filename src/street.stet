@@ -22,6 +22,8 @@ pub data Junction {
   // The detectors that an estimate can't do without. Others may report too.
   onward_detectors: DetectorNames = [],
   back_detectors: DetectorNames = [],
+  // Whether it starts out as one that the plan mustn't move.
+  held: Bool = false,
 }
 
 pub data Street is Json { name: Text, onward: Name, back: Name, junctions: List<Junction> }

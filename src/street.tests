@@ -35,12 +35,12 @@ test "a street with something missing or misspelled is refused" {
 }
 
 // Returns the street's file, with this field added to Church.
-fn with_list(field: Str, names: Str) -> Text {
-  street_json.replace(`"Church"`, `"Church", "` + field + `": ` + names)
+fn with_field(field: Str, value: Str) -> Text {
+  street_json.replace(`"Church"`, `"Church", "` + field + `": ` + value)
 }
 
 test "a junction may list each direction's detectors" {
-  high = Street.from_json(with_list("back_detectors", `["2", "lane 1"]`))
+  high = Street.from_json(with_field("back_detectors", `["2", "lane 1"]`))
   expect high.listed_detectors(Approach { junction: 1, direction: :back }) == ["2", "lane 1"]
   expect high.listed_detectors(Approach { junction: 1, direction: :onward }).is_empty()
   expect high.listed_detectors(Approach { junction: 0, direction: :back }).is_empty()
@@ -48,9 +48,9 @@ test "a junction may list each direction's detectors" {
 
 test "a list that repeats a name, or has one that no line could hold, is refused" {
   field = each("onward_detectors", "back_detectors")
-  expect problem(with_list(field, `["1", "1"]`)).contains("repeat")
-  expect problem(with_list(field, `[""]`)).contains("empty")
-  expect problem(with_list(field, `["1\n2"]`)).contains("line break")
+  expect problem(with_field(field, `["1", "1"]`)).contains("repeat")
+  expect problem(with_field(field, `[""]`)).contains("empty")
+  expect problem(with_field(field, `["1\n2"]`)).contains("line break")
 }
 
 test "a detector can be listed just if a line of the log can name it" {
@@ -58,6 +58,13 @@ test "a detector can be listed just if a line of the log can name it" {
   name = "{each(pieces)}{each(pieces)}{each(pieces)}"
   (line, _) = "1970-01-01T00:00:00Z,Church,on,East,{name}".cut('\n')
   read_back = entry.parse(line, high_street()) catch _ { none }
-  expect (problem(with_list("onward_detectors", json.encode([name]))) == "accepted")
+  expect (problem(with_field("onward_detectors", json.encode([name]))) == "accepted")
     == (read_back?.event == :detector(:onward, name, true))
+}
+
+test "a junction is held only if its file says true" {
+  expect Street.from_json(with_field("held", "true")).junctions.map(each => each.held)
+    == [false, true, false]
+  expect Street.from_json(with_field("held", "false")) == high_street()
+  expect problem(with_field("held", each(`"yes"`, `"true"`, "1", "null"))).contains("held")
 }
