@@ -8,6 +8,11 @@ pub const max_shift = 15
 // Seconds by which all of a junction's lamp changes come later, or earlier if it's negative.
 pub type Shift = Int where -max_shift <= it <= max_shift
 
+// Seconds by which an approach's lamps change later, against its traffic. They may be shifted one
+// way, and the junction that the traffic comes from the other.
+pub const max_slide = 2 * max_shift
+pub type Slide = Int where -max_slide <= it <= max_slide
+
 // With fewer cycles than this, a bunch of traffic can't be told from chance.
 pub const min_cycles = 5
 
@@ -82,7 +87,7 @@ spec fn lost(subject: Cycle, times: [Time], delay_ms: Int) -> Int {
   times.count(at => meets_green(subject, at) and not meets_green(subject, at + delay_ms))
 }
 
-spec fn Effect.is_of(self, samples: [Sample], delay_ms: Int) -> Bool {
+pub spec fn Effect.is_of(self, samples: [Sample], delay_ms: Int) -> Bool {
   @vehicles == samples.sum(each => each.times.size)
     and @on_green == samples.sum(each => each.times.count(at => meets_green(each.cycle, at)))
     and @gained == samples.sum(each => won(each.cycle, each.times, delay_ms))
@@ -105,16 +110,22 @@ pub spec fn Trial.is_of(self, legs: [Leg]) -> Bool {
     and every i, leg in legs { @effects[i].is_of(leg.samples, leg.delay_ms(@shift)) }
 }
 
-// Each cycle is slid by itself, and wraps around, so that nothing outside the samples is consulted.
 fn effect_on(leg: Leg, shift: Shift) -> Effect {
   claim result.is_of(leg.samples, leg.delay_ms(shift))
 
   // At the next junction the lamps stay put, and it's the traffic that comes later. That's the same
   // as its lamps changing earlier.
-  ms = 1000 * if leg.is_next { -shift } else { shift }
+  slide_lamps(leg.samples, if leg.is_next { -shift } else { shift })
+}
+
+// Each cycle is slid by itself, and wraps around, so that nothing outside the samples is consulted.
+pub fn slide_lamps(samples: [Sample], slide: Slide) -> Effect {
+  claim result.is_of(samples, -1000 * slide)
+
+  ms = 1000 * slide
   var total = Effect { vehicles: 0, on_green: 0, gained: 0, lost: 0, observed_ms: 0 }
-  for done, sample in leg.samples {
-    invariant total.is_of(leg.samples[..done], -ms)
+  for done, sample in samples {
+    invariant total.is_of(samples[..done], -ms)
 
     slid = sample.cycle.shifted(ms)
     total.observed_ms += sample.cycle.length()

@@ -2,7 +2,9 @@
 import ./cycle { Color }
 import ./entry { Entry, Event }
 import ./record { Record }
+import ./report { Report }
 import ./street { DetectorNames, Direction, Junction, Street }
+import ./survey { Period }
 
 pub const street_json = `{"name": "High Street", "onward": "East", "back": "West", "junctions": [`
   + `{"name": "Mill"}, {"name": "Church", "travel_seconds": 30},`
@@ -102,6 +104,52 @@ pub fn half_hour(church_cycle_ms: Int = 60_000) -> List<Entry> {
   }
 
   delayed(entries.filter(line => line.at <= 1_800_000), eight_o_clock * 1000)
+}
+
+// Mill, Church and Park, 20 s apart.
+pub fn even_street() -> Street {
+  others = ["Church", "Park"].map(name => Junction { name, travel_seconds: 20 })
+  Street { ..high_street(), junctions: [Junction { name: "Mill" }] + others }
+}
+
+// The seconds of each minute at which vehicles come. The other approaches have one at :43.
+pub data Traffic {
+  church_east: List<Int> = [20, 21, 22, 23, 24],
+  park_east: List<Int> = [30, 31, 32],
+  mill_west: List<Int> = [43],
+}
+
+// The even street from 08:00 to 08:30. Each minute, every lamp turns red at :00, green at :30 and
+// amber at :57.
+pub fn even_half_hour(traffic: Traffic = Traffic {}) -> List<Entry> {
+  var one_cycle = List<Entry>()
+  for junction in 0..3 {
+    for direction in Direction.all {
+      for (second, color) in [(0, Color.red), (30, Color.green), (57, Color.amber)] {
+        one_cycle.push(at_second(second, junction, :lamp(direction, color)))
+      }
+
+      seconds: List<Int> = match (junction, direction) {
+        (1, :onward) => traffic.church_east
+        (2, :onward) => traffic.park_east
+        (0, :back) => traffic.mill_west
+        else => [43]
+      }
+
+      for second in seconds { one_cycle += vehicle(second, junction, direction) }
+    }
+  }
+
+  entries = List.filled_by(31, minute => delayed(one_cycle, minute * 60_000)).join([])
+  delayed(entries.filter(line => line.at <= 1_800_000), eight_o_clock * 1000)
+}
+
+pub fn even_report(traffic: Traffic = Traffic {}) -> Report {
+  from = eight_o_clock * 1000
+  Report.new(record_of(even_half_hour(traffic)), even_street(), Period {
+    from,
+    to: from + 1_800_000,
+  })
 }
 
 // Writes entries out as a log.
