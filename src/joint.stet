@@ -7,7 +7,7 @@ import ./survey { Sample }
 // The road that leads onward to a junction, or on from the last one. What its traffic gains, in
 // both directions, depends only on the shifts at its two ends. That's listed for each difference
 // between them.
-pub type Stretch { gains: List<Int> } where gains.size == 2 * max_slide + 1
+pub data Stretch { gains: List<Int> } where gains.size == 2 * max_slide + 1
 
 // Beyond the ends of the street, nothing is shifted.
 pub fn shift_at(shifts: [Shift], junction: Int) -> Shift { shifts.get(junction) else 0 }
