@@ -50,7 +50,13 @@ pub fn Effect.hourly_gain(self) -> Int {
 pub fn Trial.hourly_gain(self) -> Int {
   claim result == @total()
 
-  @effects.sum(effect => effect.hourly_gain())
+  total_gain(@effects)
+}
+
+pub fn total_gain(effects: [Effect]) -> Int {
+  claim result == total_of(effects)
+
+  effects.sum(effect => effect.hourly_gain())
 }
 
 // Returns what one vehicle on this leg adds to the hourly gain, in millionths.
@@ -58,16 +64,22 @@ fn Effect.stake(self) -> i128 {
   if @observed_ms == 0 { 0 } else { 3_600_000_000_000 / @observed_ms }
 }
 
-// Returns whether the hourly gain is more than chance would give. If the shift made no real
-// difference, each vehicle that changed would be a coin toss for its leg's stake, so this asks for
-// three standard deviations.
 pub fn Trial.is_clear_gain(self) -> Bool {
   claim result == @beats_chance()
 
-  net = @effects.sum(effect => i128(effect.gained - effect.lost) * effect.stake())
+  is_clear_gain(@effects)
+}
+
+// Returns whether the hourly gain is more than chance would give. If the shift made no real
+// difference, each vehicle that changed would be a coin toss for its leg's stake, so this asks for
+// three standard deviations.
+pub fn is_clear_gain(effects: [Effect]) -> Bool {
+  claim result == beats_chance(effects)
+
+  net = effects.sum(effect => i128(effect.gained - effect.lost) * effect.stake())
   variance =
-    @effects.sum(effect => i128(effect.gained + effect.lost) * effect.stake() * effect.stake())
-  @hourly_gain() > 0 and net > 0 and net * net >= 9 * variance
+    effects.sum(effect => i128(effect.gained + effect.lost) * effect.stake() * effect.stake())
+  total_gain(effects) > 0 and net > 0 and net * net >= 9 * variance
 }
 
 // The instant is in the green of this cycle, had that run over and over.
@@ -180,22 +192,26 @@ pub spec fn Leg.is_seen(self) -> Bool {
 }
 
 // The vehicles an hour that are gained on all of the legs together, less those that are lost.
-pub spec fn Trial.total(self) -> Int {
-  @effects.sum(each => {
+pub spec fn total_of(effects: [Effect]) -> Int {
+  effects.sum(each => {
     if each.observed_ms == 0 { 0 } else { (each.gained - each.lost) * 3_600_000 / each.observed_ms }
   })
 }
+
+pub spec fn Trial.total(self) -> Int { total_of(@effects) }
 
 // One vehicle in the time that was observed is this many in a million hours.
 spec fn Effect.weight(self) -> Int {
   if @observed_ms == 0 { 0 } else { 1_000_000 * 3_600_000 / @observed_ms }
 }
 
-spec fn Trial.beats_chance(self) -> Bool {
-  net = @effects.sum(each => (each.gained - each.lost) * each.weight())
-  variance = @effects.sum(each => (each.gained + each.lost) * each.weight() * each.weight())
-  @total() > 0 and net > 0 and net * net >= 9 * variance
+pub spec fn beats_chance(effects: [Effect]) -> Bool {
+  net = effects.sum(each => (each.gained - each.lost) * each.weight())
+  variance = effects.sum(each => (each.gained + each.lost) * each.weight() * each.weight())
+  total_of(effects) > 0 and net > 0 and net * net >= 9 * variance
 }
+
+spec fn Trial.beats_chance(self) -> Bool { beats_chance(@effects) }
 
 // A tie goes to the smaller shift, and then to the earlier.
 spec fn Trial.is_best_of(self, trials: [Trial]) -> Bool {
