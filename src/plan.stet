@@ -3,14 +3,16 @@ import ./advice { Effect, Shift }
 import ./joint { Stretch }
 import ./report { Assessment, Report }
 import ./search
+import ./steps { Step }
 
-// Each list has an item for each junction.
+// Apart from the steps, each list has an item for each junction.
 pub data Plan {
   may_move: List<Bool>,
   shifts: List<Shift>,
   // What the whole plan does to each direction.
   onward: List<Effect>,
   back: List<Effect>,
+  steps: List<Step>,
 }
 
 pub fn Plan.new(current: Report, held: [Bool]) -> Plan {
@@ -20,10 +22,12 @@ pub fn Plan.new(current: Report, held: [Bool]) -> Plan {
     not held[junction] and current.assessments[junction].advice is :shift(_) | :keep
   })
 
-  shifts = choose_shifts(current, joint.stretches(current), may_move)
+  stretches = joint.stretches(current)
+  shifts = choose_shifts(current, stretches, may_move)
   Plan {
     onward: joint.effects(current, shifts, :onward),
     back: joint.effects(current, shifts, :back),
+    steps: steps.in_order(stretches, shifts),
     may_move,
     shifts,
   }

@@ -51,3 +51,10 @@ test "nothing moves once the advice has lapsed" {
   found = Plan.new(current, nothing_held)
   expect found.shifts == [0, 0, 0] and not found.may_move.has(true)
 }
+
+test "two moves may gain where neither does alone, and the first step may lose" {
+  traffic = Traffic { church_east: [12, 13, 14, 15, 16], park_east: [43], mill_west: [30, 56] }
+  expect outcome(traffic, nothing_held) == ([5, -13, 0], 240)
+  expect Plan.new(even_report(traffic), nothing_held).steps
+    == [Step { junction: 0, so_far: -60 }, Step { junction: 1, so_far: 240 }]
+}
