@@ -3,6 +3,7 @@ import ./advice { Shift }
 import ./cycle { Time }
 import ./demo { Demo }
 import ./feed { Feed }
+import ./plan { Plan }
 import ./record { Record }
 import ./report { Report }
 import ./street { Street }
@@ -24,6 +25,11 @@ pub type App {
   pub readonly source: Source,
   // It's none until something has been recorded.
   pub readonly report: Report? = none,
+  pub readonly shows_plan: Bool = false,
+  // It's worked out only while it's shown, and there's a report.
+  pub readonly plan: Plan? = none,
+  // For each junction, whether the plan has to leave it alone.
+  pub readonly held: List<Bool>,
   pub readonly selected: Size = 0,
   // The shift that the technician has chosen to try, in place of the suggested one.
   own_shift: Shift? = none,
@@ -36,12 +42,14 @@ pub type App {
   pub readonly read_error: Text? = none,
 }
 
-pub fn App.for_log(take layout: Street) -> App {
-  App { source: :log(Feed.new(layout)), street: layout }
+fn App.new(take source: Source, take layout: Street) -> App {
+  App { source, held: layout.junctions.map(junction => junction.held), street: layout }
 }
 
+pub fn App.for_log(take layout: Street) -> App { App.new(:log(Feed.new(layout)), layout) }
+
 pub fn App.for_demo() -> App {
-  var state = App { source: :demo(Demo.new()), street: demo.layout }
+  var state = App.new(:demo(Demo.new()), demo.layout)
   state.refresh()
   state
 }
@@ -110,6 +118,15 @@ pub fn App.apply_shift(edit self) {
   @refresh()
 }
 
+pub fn App.toggle_plan(edit self) {
+  @shows_plan = not @shows_plan
+  @replan()
+}
+
+fn App.replan(edit self) {
+  @plan = if @shows_plan and @report is some(current) { Plan.new(current, @held) } else { none }
+}
+
 // Returns the time that periods are measured from. While the record has no clock, no cycle counts.
 fn App.present(self) -> Time? { @kept().clock() else @kept().span?.1 }
 
@@ -165,4 +182,5 @@ fn App.refresh(edit self) {
 
   @report = @period().map(period => Report.new(@kept(), @street, period))
   if @stale_since() is some(present) and edit @report is some(current) { current.lapse(present) }
+  @replan()
 }

@@ -33,7 +33,7 @@ fn leg_line(leg: Leg, effect: Effect, layout: Street) {
     ui.label(place, width: :fill)
     if not leg.has_enough_data() { return ui.label("too little data", muted) }
 
-    ui.label("{words.share_on_green(effect)} → {words.share_after_shift(effect)}")
+    ui.label(words.shares(effect))
     ui.label(words.hourly(effect.hourly_gain()).pad_start(7), gain_style(effect.hourly_gain()))
   })
 }

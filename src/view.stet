@@ -4,6 +4,7 @@ import extra/tui { Style }
 import ./app { App }
 import ./estimate
 import ./help
+import ./plan_page
 import ./plot
 import ./report { Report }
 import ./street { Approach, Direction }
@@ -17,7 +18,9 @@ const warning = Style { color: :yellow }
 // This runs again after every key or timer, so the state changes only inside a handler.
 pub fn show(edit state: App) {
   heading(state)
-  if state.report is some(current) {
+  if state.report is some(current) and state.plan is some(proposed) {
+    state.select(plan_page.show(state, current, proposed))
+  } else if state.report is some(current) {
     chosen = junction_table(state, current)
     ui.row(height: :fill, gap: 2, () => {
       for direction in Direction.all {
@@ -29,6 +32,7 @@ pub fn show(edit state: App) {
     state.select(chosen)
   } else {
     ui.label("Waiting for the log's first lines.")
+    if state.shows_plan { ui.label("no plan", bold) }
     ui.spacer()
   }
 
@@ -38,10 +42,16 @@ pub fn show(edit state: App) {
 }
 
 fn handle_keys(edit state: App) {
-  if ui.is_pressed(:left) { state.slide(-1) }
-  if ui.is_pressed(:right) { state.slide(1) }
-  if ui.is_pressed(:char('s')) { state.try_suggestion() }
-  if ui.is_pressed(:char('a')) { state.apply_shift() }
+  if state.shows_plan {
+    if ui.is_pressed(:escape) { state.toggle_plan() }
+  } else {
+    if ui.is_pressed(:left) { state.slide(-1) }
+    if ui.is_pressed(:right) { state.slide(1) }
+    if ui.is_pressed(:char('s')) { state.try_suggestion() }
+    if ui.is_pressed(:char('a')) { state.apply_shift() }
+  }
+
+  if ui.is_pressed(:char('p')) { state.toggle_plan() }
   if ui.is_pressed(:char('[')) { state.move_period(-5) }
   if ui.is_pressed(:char(']')) { state.move_period(5) }
   if ui.is_pressed(:char('{')) { state.move_period(-60) }
@@ -52,7 +62,8 @@ fn handle_keys(edit state: App) {
   if ui.is_pressed(:char('q')) { ui.quit() }
 
   applying = if state.source is :demo(_) { "  a apply" } else { "" }
-  ui.label("↑↓ junction  ←→ shift  s suggested{applying}  [ ] time  ? help  q quit", muted)
+  page_keys = if state.shows_plan { "p back" } else { "←→ shift  s suggested{applying}  p plan" }
+  ui.label("↑↓ junction  {page_keys}  [ ] time  ? help  q quit", muted)
 }
 
 fn heading(state: App) {

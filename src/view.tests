@@ -1,35 +1,12 @@
-// A Session runs the view with no terminal.
 import ./cycle { Color }
 import ./entry { Entry, Event }
 import ./samples {
   at_second, delayed, early_at_church, eight_o_clock, half_hour, high_street, log_of, short_street,
   vehicle,
 }
-import ./street { Street }
-
-const up = "\x1b[A"
-const down = "\x1b[B"
-const right = "\x1b[C"
-const left = "\x1b[D"
-
-fn app_with(log: Str, take layout: Street = high_street()) -> App {
-  var state = App.for_log(layout)
-  state.receive(:added(copy log.bytes, false))
-  state
-}
-
-fn frame_after(take start: App, keys: Str, size: (Int, Int) = (80, 24)) -> tui.Frame {
-  var state = start, session = ui.Session.new(size)
-  session.send_keys(keys)
-  session.render((edit provider) => with ui.View = edit provider { show(edit state) })
-}
+import ./screens { app_with, down, frame_after, left, right, screen_after, up }
 
 fn sample_app() -> App { app_with(log_of(early_at_church())) }
-
-// Returns the screen's text with each run of spaces made one, so that tests don't depend on layout.
-fn screen_after(take start: App, keys: Str = "") -> Text {
-  frame_after(start, keys).text().lines().map(line => line.words().list().join(" ")).join("\n")
-}
 
 test "each junction has its cycle, its shares on green and its advice" {
   screen = screen_after(sample_app())
@@ -167,6 +144,7 @@ test "no mixture of stray and late lines makes the screen fail" (
   }
 
   expect frame_after(app_with(log), down.repeat(junction) + left + "[") succeeds
+  expect frame_after(app_with(log), down.repeat(junction) + "p[") succeeds
 }
 
 test "a cycle that spans all of the years that can be written is drawn" {

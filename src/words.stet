@@ -2,6 +2,7 @@
 import time
 import ./advice { Advice, Effect, Shift }
 import ./cycle { Time }
+import ./plan { Plan }
 import ./report { Assessment }
 import ./street { Approach, Street }
 
@@ -26,8 +27,10 @@ fn percent(part: Int, whole: Size) -> Text {
 
 pub fn share_on_green(effect: Effect) -> Text { percent(effect.on_green, effect.vehicles) }
 
-pub fn share_after_shift(effect: Effect) -> Text {
-  percent(effect.on_green + effect.gained - effect.lost, effect.vehicles)
+// Returns the share on green before the shift and after it.
+pub fn shares(effect: Effect) -> Text {
+  after = percent(effect.on_green + effect.gained - effect.lost, effect.vehicles)
+  "{share_on_green(effect)} → {after}"
 }
 
 pub fn signed(number: Int) -> Text {
@@ -49,6 +52,19 @@ pub fn for_advice(assessment: Assessment, layout: Street, zone: time.Offset) -> 
     :too_little_data(approach) => "too little data: {for_approach(approach, layout)}"
     :detector_out(approach, name) => "detector out: {for_approach(approach, layout)} {name}"
   }
+}
+
+pub fn for_step(proposed: Plan, junction: Size) -> Text {
+  i = proposed.steps.find_where(step => step.junction == junction) else return "stays"
+  "step {i + 1}: {for_shift(proposed.shifts[junction])}, {hourly(proposed.steps[i].so_far)} so far"
+}
+
+pub fn for_plan(proposed: Plan) -> Text {
+  if not proposed.may_move.has(true) { return "no plan" }
+  if proposed.steps.is_empty() { return "plan: leave as it is" }
+
+  junctions = proposed.steps.size.with_noun("junction", "junctions")
+  "plan: {hourly(proposed.hourly_gain())} on green, moving {junctions}"
 }
 
 pub fn for_approach(approach: Approach, layout: Street) -> Text {

@@ -1,0 +1,163 @@
+import ./entry { Entry }
+import ./samples {
+  Traffic, at_second, eight_o_clock, even_half_hour, even_street, line_of, log_of, vehicle,
+}
+import ./screens { app_with, down, frame_after, left, right, screen_after, up }
+import ./street { Direction, Junction, Street }
+
+fn even_app(traffic: Traffic = Traffic {}, take layout: Street = even_street()) -> App {
+  app_with(log_of(even_half_hour(traffic)), layout)
+}
+
+fn mill_held() -> Street {
+  var layout = even_street()
+  layout.junctions[0].held = true
+  layout
+}
+
+// Returns the lines below the table's titles, as far as the first that's blank.
+fn page_after(take start: App, keys: Str) -> List<Text> {
+  lines = screen_after(start, keys).lines()[2..].map(line => "{line}")
+  lines.first_items(lines.find("") else lines.size)
+}
+
+const mill_moves: List<Text> = [
+  "Mill 100% → 100% 100% → 100% step 1: 10 s later, +300/h so far",
+  "Church 0% → 100% 100% → 100% stays",
+  "Park 100% → 100% 100% → 100% stays",
+  "plan: +300/h on green, moving 1 junction",
+]
+
+const the_others_move: List<Text> = [
+  "Mill 100% → 100% 100% → 100% held",
+  "Church 0% → 100% 100% → 100% step 1: 10 s earlier, +120/h so far",
+  "Park 100% → 100% 100% → 100% step 2: 10 s earlier, +300/h so far",
+  "plan: +300/h on green, moving 2 junctions",
+]
+
+test "p opens the plan in place of the table and the plots, and p or Esc goes back" {
+  before = screen_after(even_app())
+  expect before.contains("Mill 60 s 100% 100% 10 s later, +300/h on green")
+  expect before.contains("Church 60 s 0% 100% 10 s earlier, +120/h on green")
+  expect before.contains("Park 60 s 100% 100% leave as it is") and before.contains("p plan")
+
+  expect page_after(even_app(), "p") == mill_moves
+  expect not screen_after(even_app(), "p").contains("cycles count")
+  expect screen_after(even_app(), each("pp", "p\x1b", "\x1b")) == before
+}
+
+test "Esc closes the help before it closes the plan" {
+  expect page_after(even_app(), "p?\x1b") == mill_moves
+}
+
+test "a junction that the street's file holds changes the plan, and not the table" {
+  expect page_after(even_app(layout: mill_held()), "p") == the_others_move
+  expect screen_after(even_app(layout: mill_held())) == screen_after(even_app())
+}
+
+test "a step that loses vehicles says so" {
+  state =
+    even_app(Traffic { church_east: [12, 13, 14, 15, 16], park_east: [43], mill_west: [30, 56] })
+  expect screen_after(state).count("leave as it is") == 3
+  expect page_after(state, "p") == [
+    "Mill 100% → 100% 100% → 50% step 1: 5 s later, -60/h so far",
+    "Church 0% → 100% 100% → 100% step 2: 13 s earlier, +240/h so far",
+    "Park 100% → 100% 100% → 100% stays",
+    "plan: +240/h on green, moving 2 junctions",
+  ]
+}
+
+test "a small gain is the table's own suggestion, or is left as it is" {
+  traffic = Traffic { church_east: [20] }
+  expect page_after(even_app(traffic), "p")[0].ends_with("step 1: 10 s later, +60/h so far")
+  expect page_after(even_app(traffic, mill_held()), "p")[3] == "plan: leave as it is"
+}
+
+test "a junction with no advice gives the table's reason, and doesn't move" {
+  (layout, mill, total) = each(
+    (even_street(), mill_moves[0], mill_moves[3]),
+    (mill_held(), the_others_move[0], "no plan"),
+  )
+  var listed = layout
+  listed.junctions[2].onward_detectors = ["1", "2"]
+  page = page_after(even_app(layout: listed), "p")
+  expect page[0] == mill and page[3] == total
+  expect page[1..3].all(row => row.ends_with("% detector out: Park East 2"))
+}
+
+test "a pause keeps the plan while the log moves on" {
+  var state = even_app(layout: mill_held())
+  state.toggle_plan()
+  state.toggle_pause()
+  retimed = log_of([at_second(eight_o_clock + 1810, 1, :timing_change)])
+  state.receive(:added(retimed.into_bytes(), false))
+  expect page_after(state, "") == the_others_move
+  expect page_after(state, " ")[3] == "no plan"
+}
+
+test "the open plan lapses with the table's advice, and a pause shows what it was" {
+  var state = even_app()
+  state.toggle_plan()
+  cars = List.filled_by(11, minute => vehicle(eight_o_clock + 1843 + 60 * minute, 0, :onward))
+  state.receive(:added(log_of(cars.join([])).into_bytes(), false))
+  page = page_after(state, "")
+  expect page[..3].all(row => row.ends_with("% out of date since 08:30")) and page[3] == "no plan"
+  expect page_after(state, " ") == mill_moves
+}
+
+test "the plan follows the period" {
+  expect page_after(even_app(), "p\{")[0] == "Mill - → - - → - too little data: Mill East"
+  expect page_after(even_app(), "p\{\}") == mill_moves
+}
+
+test "there's no plan until the log has a line" {
+  expect screen_after(app_with(""), "p").contains("Waiting for the log's first lines.\nno plan")
+}
+
+test "both pages choose the same junction" {
+  expect ui.highlighted_text(frame_after(even_app(), "{down}p")).contains("Church")
+  expect ui.highlighted_text(frame_after(even_app(), "{down}p{down}")).contains("Park")
+  expect screen_after(even_app(), "p{down}{down}p{up}") == screen_after(even_app(), down)
+}
+
+test "the keys that try a shift do nothing on the plan" {
+  key = each(left, right, "s")
+  expect page_after(even_app(), "p{key}") == mill_moves
+  expect screen_after(even_app(), "{left}p{key}p") == screen_after(even_app(), left)
+}
+
+// Forty junctions with long names. Going East, each has five vehicles that are up to 10 s early.
+fn long_street() -> App {
+  junctions =
+    List.filled_by(40, i => Junction { name: "No. {i + 1} Long Name Road", travel_seconds: 20 })
+  layout = Street { ..even_street(), junctions }
+  church =
+    even_half_hour().filter(line => line.junction == 1 and line.at <= (eight_o_clock + 630) * 1000)
+  lines = church
+    .sorted_by(line => line.at)
+    .flat_map(line => List.filled_by(40, junction => line_of(Entry { ..line, junction }, layout)))
+  app_with(lines.join("") + "nonsense\n", layout)
+}
+
+test "a long street scrolls between the heading and the total, with no step cut short" {
+  (keys, chosen) =
+    each(("p", "No. 1 "), ("p" + down.repeat(39), "No. 40 "), (down.repeat(39) + "p", "No. 40 "))
+  frame = frame_after(long_street(), keys)
+  lines = frame.text().lines()
+  expect ui.highlighted_text(frame).contains(chosen)
+  expect lines[0].ends_with("30 min to 1970-01-01 08:10:30  live")
+  expect lines[2..21].all(row => row.contains("/h so far") or row.contains("stays"))
+  expect lines[21].starts_with("plan: +11340/h on green")
+    and lines[22].starts_with("1 line skipped")
+}
+
+test "the table comes back with the junction that was chosen on the plan in view" {
+  frame = frame_after(long_street(), "p{down.repeat(39)}p")
+  expect ui.highlighted_text(frame).contains("No. 40 ")
+}
+
+type Cells = Int where 0 <= it <= 130
+
+test "the plan can be drawn on a screen of any size" (columns: Cells, rows: Cells) {
+  expect frame_after(even_app(), "p{down}", (columns, rows)) succeeds
+}
