@@ -123,6 +123,12 @@ pub fn App.toggle_plan(edit self) {
   @replan()
 }
 
+// Holds the selected junction, or frees it.
+pub fn App.toggle_hold(edit self) {
+  @held[@selected] = not @held[@selected]
+  @replan()
+}
+
 fn App.replan(edit self) {
   @plan = if @shows_plan and @report is some(current) { Plan.new(current, @held) } else { none }
 }

@@ -3,6 +3,7 @@ import ./samples {
   Traffic, at_second, eight_o_clock, even_half_hour, even_street, line_of, log_of, vehicle,
 }
 import ./screens { app_with, down, frame_after, left, right, screen_after, up }
+import ./view
 import ./street { Direction, Junction, Street }
 
 fn even_app(traffic: Traffic = Traffic {}, take layout: Street = even_street()) -> App {
@@ -53,6 +54,47 @@ test "Esc closes the help before it closes the plan" {
 test "a junction that the street's file holds changes the plan, and not the table" {
   expect page_after(even_app(layout: mill_held()), "p") == the_others_move
   expect screen_after(even_app(layout: mill_held())) == screen_after(even_app())
+}
+
+test "h holds the chosen junction, or frees it" {
+  expect page_after(even_app(), "ph") == the_others_move
+  expect page_after(even_app(), "ph{down}{down}h") == [
+    "Mill 100% → 100% 100% → 100% held",
+    "Church 0% → 100% 100% → 100% step 1: 10 s earlier, +120/h so far",
+    "Park 100% → 0% 100% → 100% held",
+    "plan: +120/h on green, moving 1 junction",
+  ]
+
+  hold_all = "ph{down}h{down}h"
+  expect page_after(even_app(), hold_all)[3] == "no plan"
+  expect page_after(even_app(), "{hold_all}h{up}h{up}h") == mill_moves
+  expect page_after(even_app(layout: mill_held()), "ph") == mill_moves
+}
+
+test "holds change only the plan, and h works only on its rows" {
+  expect screen_after(even_app(), "ph{down}h{down}h{up}{up}p") == screen_after(even_app())
+  expect page_after(even_app(), "hp") == mill_moves
+
+  var state = app_with("", even_street()), session = ui.Session.new((80, 24))
+  session.send_keys("ph")
+  _ = session.render((edit provider) => with ui.View = edit provider { view.show(edit state) })
+  expect state.shows_plan and not state.held.has(true)
+}
+
+test "a held junction says so, even if it has no advice" {
+  expect page_after(even_app(), "ph\{")[0] == "Mill - → - - → - held"
+}
+
+test "a hold outlasts the page, the period and the log" {
+  expect page_after(even_app(), "phpw[p") == the_others_move
+
+  var state = even_app()
+  state.toggle_plan()
+  state.toggle_hold()
+  state.receive(:replaced)
+  expect screen_after(state).contains("no plan")
+  state.receive(:added(log_of(even_half_hour()).into_bytes(), false))
+  expect page_after(state, "") == the_others_move
 }
 
 test "a step that loses vehicles says so" {

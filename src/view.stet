@@ -44,6 +44,7 @@ pub fn show(edit state: App) {
 fn handle_keys(edit state: App) {
   if state.shows_plan {
     if ui.is_pressed(:escape) { state.toggle_plan() }
+    if state.plan is not none and ui.is_pressed(:char('h')) { state.toggle_hold() }
   } else {
     if ui.is_pressed(:left) { state.slide(-1) }
     if ui.is_pressed(:right) { state.slide(1) }
@@ -62,7 +63,12 @@ fn handle_keys(edit state: App) {
   if ui.is_pressed(:char('q')) { ui.quit() }
 
   applying = if state.source is :demo(_) { "  a apply" } else { "" }
-  page_keys = if state.shows_plan { "p back" } else { "←→ shift  s suggested{applying}  p plan" }
+  page_keys = if state.shows_plan {
+    "h hold or free  p back"
+  } else {
+    "←→ shift  s suggested{applying}  p plan"
+  }
+
   ui.label("↑↓ junction  {page_keys}  [ ] time  ? help  q quit", muted)
 }
 
