@@ -110,10 +110,17 @@ pub fn App.slide(edit self, seconds: Int) {
 
 pub fn App.try_suggestion(edit self) { @own_shift = none }
 
-// Only the simulated street can be retimed from here.
-pub fn App.apply_shift(edit self) {
+// Makes the shifts that are on the screen. Only the simulated street can be retimed from here.
+pub fn App.apply_shifts(edit self) {
   :demo(simulation) = @source else return
-  @source = :demo(simulation.shifted(@selected, @tried_shift()))
+  @source = :demo(
+    if @plan is some(proposed) {
+      simulation.all_shifted(proposed.shifts)
+    } else {
+      simulation.shifted(@selected, @tried_shift())
+    }
+  )
+
   @own_shift = none
   @refresh()
 }

@@ -66,6 +66,15 @@ pub fn Demo.shifted(self, junction: Size, shift: Shift) -> Demo {
   simulated(offsets, @now - start)
 }
 
+// The same, with a shift for every junction.
+pub fn Demo.all_shifted(self, shifts: [Shift]) -> Demo {
+  require shifts.size == layout.junctions.size
+
+  var offsets = @offsets
+  for junction, shift in shifts { offsets[junction] += shift * 1000 }
+  simulated(offsets, @now - start)
+}
+
 pub fn Demo.advance(edit self, ms: Size) {
   for _ in 0..ms / tick_ms {
     @report_incidents()

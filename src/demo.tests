@@ -1,3 +1,4 @@
+import ./plan { Plan }
 import ./report { Report }
 import ./survey { Period }
 
@@ -23,6 +24,25 @@ test "following the advice gains about what was estimated" {
 
   // Park Gate has a small gain of its own, which doesn't depend on Church Road.
   expect after.assessments.map(each => each.advice) == [:keep, :keep, :keep, :shift(5)]
+}
+
+// The same, over the whole street.
+fn Report.hourly_on_green_in_all(self) -> Int {
+  @assessments.sum(each => {
+    each.trial(0).effects[..2].sum(leg => leg.on_green * hour_ms / leg.observed_ms)
+  })
+}
+
+test "following the plan gains about what was estimated" {
+  before = Demo.new().latest_report()
+  proposed = Plan.new(before, [false; 4])
+  after = Demo.new().all_shifted(proposed.shifts).latest_report()
+  :shift(shift) = before.assessments[1].advice else panic("Church Road needs a shift")
+  estimate = proposed.hourly_gain()
+  expect estimate >= before.assessments[1].trial(shift).hourly_gain()
+
+  gain = after.hourly_on_green_in_all() - before.hourly_on_green_in_all()
+  expect estimate > 300 and estimate * 3 / 4 <= gain <= estimate * 5 / 4
 }
 
 test "a shift leaves the length and order of the phases unchanged" {

@@ -168,6 +168,26 @@ test "the keys that try a shift do nothing on the plan" {
   expect screen_after(even_app(), "{left}p{key}p") == screen_after(even_app(), left)
 }
 
+test "a makes all of the plan's shifts in the demo, and does nothing to a real street" {
+  before = page_after(App.for_demo(), "p")
+  expect before[1].ends_with("step 1: 12 s earlier, +528/h so far")
+  expect before[3].ends_with("step 2: 5 s later, +623/h so far")
+  expect screen_after(App.for_demo(), "pap{down}")
+    == screen_after(App.for_demo(), "{down}a{down}{down}a{up}{up}")
+  expect page_after(App.for_demo(), "pa")[4] == "plan: leave as it is"
+  expect page_after(even_app(), "pa") == mill_moves
+}
+
+test "a leaves a held junction alone, and still held" {
+  hold_park = "p{down.repeat(3)}h"
+  expect page_after(App.for_demo(), hold_park)[2].ends_with("step 2: 3 s earlier, +621/h so far")
+  expect page_after(App.for_demo(), "{hold_park}a")[3].ends_with("held")
+
+  // The table's own shifts are Church Road's suggestion, and then 3 s earlier at Market Square.
+  expect screen_after(App.for_demo(), "{hold_park}ap")
+    == screen_after(App.for_demo(), "{down}a{down}{left.repeat(3)}a{down}")
+}
+
 // Forty junctions with long names. Going East, each has five vehicles that are up to 10 s early.
 fn long_street() -> App {
   junctions =

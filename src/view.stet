@@ -49,9 +49,9 @@ fn handle_keys(edit state: App) {
     if ui.is_pressed(:left) { state.slide(-1) }
     if ui.is_pressed(:right) { state.slide(1) }
     if ui.is_pressed(:char('s')) { state.try_suggestion() }
-    if ui.is_pressed(:char('a')) { state.apply_shift() }
   }
 
+  if ui.is_pressed(:char('a')) { state.apply_shifts() }
   if ui.is_pressed(:char('p')) { state.toggle_plan() }
   if ui.is_pressed(:char('[')) { state.move_period(-5) }
   if ui.is_pressed(:char(']')) { state.move_period(5) }
@@ -64,7 +64,7 @@ fn handle_keys(edit state: App) {
 
   applying = if state.source is :demo(_) { "  a apply" } else { "" }
   page_keys = if state.shows_plan {
-    "h hold or free  p back"
+    "h hold or free{applying}  p back"
   } else {
     "←→ shift  s suggested{applying}  p plan"
   }
