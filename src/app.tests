@@ -76,6 +76,47 @@ test "the drawn logs lead to every kind of advice" {
   expect given.any(each => each is :out_of_date(_))
 }
 
+// Compares the plan with the model's, and returns its steps.
+fn check_plan_against_model(seed: u64, look: Look) -> List<(Int, Int)> {
+  var rng = random.new(seed)
+  var morning = draw_morning(edit rng)
+  count = morning.layout.junctions.size
+  for edit junction in morning.layout.junctions { junction.held = rng.chance(0.15) }
+
+  // The model tries every plan, and four free junctions would have nearly a million.
+  if count == 4 { morning.layout.junctions[rng.below(4)].held = true }
+
+  layout = morning.layout
+  var state = app_for(layout, morning.lines(), look)
+  state.toggle_plan()
+  found = state.plan else panic("the log isn't empty")
+  log = model.read_log(morning.lines().join(""), layout)
+  (period, stale_since) = log.period(layout, look)
+  seen = List
+    .filled_by(count, junction => {
+      Direction.all.map(direction => log.see(layout, Approach { junction, direction }, period))
+    })
+    .join([])
+
+  held = layout.junctions.map(junction => junction.held)
+  (shifts, steps) = model.plan(seen, held, stale_since is not none)
+  expect found.shifts.map(shift => Int(shift)) == shifts
+  expect found.steps.map(step => (Int(step.junction), step.so_far)) == steps
+  expect found.hourly_gain() == (steps.last()?.1 else 0)
+  steps
+}
+
+test "the plan for a drawn log is the plain model's" (seed: u64, look: Look) {
+  set_time_limit(120s)
+  _ = check_plan_against_model(seed, look)
+}
+
+test "the drawn logs lead to plans of every size" {
+  set_time_limit(120s)
+  sizes = List.filled_by(60, seed => check_plan_against_model(u64(seed), :live).size)
+  expect Set.of(sizes) == Set.of([0, 1, 2, 3])
+}
+
 fn Morning.report(self, look: Look) -> Report {
   app_for(@layout, @lines(), look).report else panic("the log isn't empty")
 }

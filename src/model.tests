@@ -252,6 +252,24 @@ fn Seen.changes(self, ms: Int) -> (Int, Int) {
   (won, lost)
 }
 
+// Returns the hourly gain if each approach's lamps were so many seconds later, and whether it's
+// clear.
+fn judge(approaches: [Seen], slides: [Int]) -> (Int, Bool) {
+  var gain = 0, net: i128 = 0, variance: i128 = 0
+  for i, seen in approaches {
+    (won, lost) = seen.changes(-1000 * slides[i])
+    ms = seen.rounds.sum(round => round.length())
+    if ms == 0 { continue }
+
+    gain += (won - lost) * 3_600_000 / ms
+    millionths = i128(3_600_000_000_000 / ms)
+    net += millionths * (won - lost)
+    variance += millionths * millionths * (won + lost)
+  }
+
+  (gain, gain > 0 and net * net.abs() >= 9 * variance)
+}
+
 // Returns the hourly gain of each shift from -15 s to 15 s, and the advice.
 pub fn advise(street: [Seen], junction: Int) -> (List<Int>, Advice) {
   legs = [(0, Direction.onward), (0, :back), (1, :onward), (-1, :back)].filter_map(
@@ -262,21 +280,9 @@ pub fn advise(street: [Seen], junction: Int) -> (List<Int>, Advice) {
 
   var gains = List<Int>(), best: (Int, Int)? = none
   for shift in -15..=15 {
-    var gain = 0, net: i128 = 0, variance: i128 = 0
-    for leg in legs {
-      seconds = if leg.approach.junction == junction { -shift } else { shift }
-      (won, lost) = leg.changes(seconds * 1000)
-      ms = leg.rounds.sum(round => round.length())
-      if ms == 0 { continue }
-
-      gain += (won - lost) * 3_600_000 / ms
-      millionths = i128(3_600_000_000_000 / ms)
-      net += millionths * (won - lost)
-      variance += millionths * millionths * (won + lost)
-    }
-
+    slides = legs.map(leg => if leg.approach.junction == junction { shift } else { -shift })
+    (gain, is_clear) = judge(legs, slides)
     gains.push(gain)
-    is_clear = gain > 0 and net * net.abs() >= 9 * variance
     (most, smallest) = best else (0, 0)
     if is_clear and (gain > most or gain == most and shift.abs() < smallest.abs()) {
       best = (gain, shift)
@@ -296,4 +302,75 @@ pub fn advise(street: [Seen], junction: Int) -> (List<Int>, Advice) {
   lengths = legs.map(leg => median_length(leg.rounds)).sorted()
   if lengths[lengths.size - 1] - lengths[0] > 500 { return (gains, :out_of_step) }
   (gains, if best is some((_, shift)) { :shift(shift) } else { :keep })
+}
+
+fn Seen.slide(self, shifts: [Int]) -> Int {
+  Approach { junction, direction } = @approach
+  shifts[junction]
+    - (shifts.get(if direction is :onward { junction - 1 } else { junction + 1 }) else 0)
+}
+
+fn judge_plan(street: [Seen], shifts: [Int]) -> (Int, Bool) {
+  judge(street, street.map(seen => seen.slide(shifts)))
+}
+
+// Scores every plan there is.
+fn highest_scoring(street: [Seen], may_move: [Bool]) -> List<Int> {
+  gains = street.map(seen => List.filled_by(61, i => judge([seen], [i - 30]).0))
+  var shifts = may_move.map(is_free => if is_free { -15 } else { 0 })
+  var best = (never_ends, 0, 0), best_shifts = List<Int>()
+  loop {
+    var total = 0
+    for i, seen in street { total += gains[i][seen.slide(shifts) + 30] }
+
+    // The plans come with the earliest shifts first, so the first of a tie stands.
+    moves = shifts.count(shift => shift != 0)
+    rank = (60 * moves - total, moves, shifts.sum(shift => shift.abs()))
+    if rank < best { (best, best_shifts) = (rank, shifts) }
+
+    var wheel = shifts.size - 1
+    while wheel >= 0 and (not may_move[wheel] or shifts[wheel] == 15) {
+      if may_move[wheel] { shifts[wheel] = -15 }
+      wheel -= 1
+    }
+
+    if wheel < 0 { return best_shifts }
+    shifts[wheel] += 1
+  }
+}
+
+// Returns each junction's shift, and each step's junction and total.
+pub fn plan(street: [Seen], held: [Bool], is_stale: Bool) -> (List<Int>, List<(Int, Int)>) {
+  table_rows = List.filled_by(held.size, junction => advise(street, junction))
+  may_move = List.filled_by(held.size, junction => {
+    not held[junction] and not is_stale and table_rows[junction].1 is :shift(_) | :keep
+  })
+
+  var shifts = highest_scoring(street, may_move)
+  if not judge_plan(street, shifts).1 {
+    var most = 0
+    shifts = held.map(_ => 0)
+    for junction, (gains, due) in table_rows {
+      if may_move[junction] and due is :shift(shift) and gains[shift + 15] > most {
+        most = gains[shift + 15]
+        shifts = List.filled_by(held.size, each => if each == junction { shift } else { 0 })
+      }
+    }
+  }
+
+  var made = held.map(_ => 0), steps = List<(Int, Int)>()
+  while made != shifts {
+    var next = (0, -never_ends)
+    for junction, shift in shifts {
+      var stage = copy made
+      stage[junction] = shift
+      total = judge_plan(street, stage).0
+      if stage != made and total > next.1 { next = (junction, total) }
+    }
+
+    made[next.0] = shifts[next.0]
+    steps.push(next)
+  }
+
+  (shifts, steps)
 }
