@@ -38,6 +38,12 @@ pub fn Stretch.gain(self, before: Shift, after: Shift) -> Int { @gains[after - b
 // Beyond the ends of the street, there's no approach to gain anything.
 fn gain_at(current: Report, junction: Int, direction: Direction, slide: Slide) -> Int {
   if not (0 <= junction < current.assessments.size) { return 0 }
+
+  // The table has already tried the smaller half of the slides.
+  if Shift.of(slide) is some(shift) {
+    return current.assessments[junction].trial(shift).effects[Int(direction)].hourly_gain()
+  }
+
   slide_lamps(samples(current, junction, direction), slide).hourly_gain()
 }
 
