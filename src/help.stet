@@ -1,4 +1,4 @@
-// The page that explains the plot and the keys.
+// The page that explains the plot, the plan and the keys.
 import extra/term_ui as ui
 import ./plot
 import ./survey { Status }
@@ -16,7 +16,9 @@ const keys: [(Str, Str)] = [
   ("↑ ↓", "choose a junction"),
   ("← →", "try its timing a second earlier or later"),
   ("s", "go back to the suggested shift"),
-  ("a", "in the demo, rerun the morning with this shift"),
+  ("p", "open the plan, or go back, as Esc does"),
+  ("h", "in the plan, hold this junction as it is, or free it"),
+  ("a", "in the demo, rerun the morning with this shift or plan"),
   ("[ ] \{ }", "move back or forward by five minutes, or an hour"),
   ("space", "pause, or go live"),
   ("w", "look at 15, 30 or 60 minutes"),
@@ -29,7 +31,8 @@ pub fn show() -> Bool {
     ui.text(
       "Each row is a cycle and each dot is a vehicle. ░ is red, a blank is green, and ▒ or an "
         + "underline is amber. × is a reading from a stuck detector. "
-        + "Gains are in vehicles an hour that meet green, if only this junction is shifted."
+        + "Gains are in vehicles an hour that meet green, if only this junction is shifted. "
+        + "The plan chooses shifts together. Make its steps in order: the total so far may be a loss."
     )
     ui.separator()
     ui.label("A marked cycle is left out of advice:")

@@ -47,6 +47,18 @@ test "p opens the plan in place of the table and the plots, and p or Esc goes ba
   expect screen_after(even_app(), each("pp", "p\x1b", "\x1b")) == before
 }
 
+test "the key lines and the help explain the plan, and fit the screen" {
+  expect screen_after(App.for_demo()).contains("s suggested a apply p plan [ ] time ? help q quit")
+  expect screen_after(App.for_demo(), "p")
+    .contains("h hold or free a apply p back [ ] time ? help q quit")
+  expect screen_after(even_app(), "p").contains("↑↓ junction h hold or free p back")
+
+  help = screen_after(even_app(), each("?", "p?"))
+  expect help.contains("Each row is a cycle") and help.contains("a loss.")
+  expect help.contains("p open the plan") and help.contains("h in the plan, hold")
+  expect help.contains("w look at 15, 30 or 60 minutes")
+}
+
 test "Esc closes the help before it closes the plan" {
   expect page_after(even_app(), "p?\x1b") == mill_moves
 }
