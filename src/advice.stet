@@ -44,6 +44,8 @@ pub type Advice =
 
 // Legs are compared by the hour, since they may not have the same number of cycles that count.
 pub fn Effect.hourly_gain(self) -> Int {
+  claim result == @gain()
+
   if @observed_ms == 0 { 0 } else { (@gained - @lost) * 3_600_000 / @observed_ms }
 }
 
@@ -106,6 +108,24 @@ pub spec fn Effect.is_of(self, samples: [Sample], delay_ms: Int) -> Bool {
     and @lost == samples.sum(each => lost(each.cycle, each.times, delay_ms))
     and @observed_ms == samples.sum(each => each.cycle.end - each.cycle.start)
 }
+
+// The vehicles an hour that the delay would bring into green, less those that it would take out.
+pub spec fn gain_of(samples: [Sample], delay_ms: Int) -> Int {
+  opaque
+
+  observed_ms = samples.sum(each => each.cycle.end - each.cycle.start)
+  net = samples.sum(each => won(each.cycle, each.times, delay_ms))
+    - samples.sum(each => lost(each.cycle, each.times, delay_ms))
+  if observed_ms == 0 { 0 } else { net * 3_600_000 / observed_ms }
+}
+
+pub proof fn gain_is_of(effect: Effect, samples: [Sample], delay_ms: Int) {
+  require effect.is_of(samples, delay_ms)
+
+  claim effect.gain() == gain_of(samples, delay_ms)
+}
+
+pub proof fn no_delay_gains_nothing(samples: [Sample]) { claim gain_of(samples, 0) == 0 }
 
 // After a shift, vehicles come earlier in a cycle of that junction, and later in one of the next.
 spec fn Leg.delay_ms(self, shift: Int) -> Int {
@@ -191,12 +211,12 @@ pub spec fn Leg.is_seen(self) -> Bool {
   @samples.size >= 5 and any sample in @samples { sample.times.size > 0 }
 }
 
-// The vehicles an hour that are gained on all of the legs together, less those that are lost.
-pub spec fn total_of(effects: [Effect]) -> Int {
-  effects.sum(each => {
-    if each.observed_ms == 0 { 0 } else { (each.gained - each.lost) * 3_600_000 / each.observed_ms }
-  })
+pub spec fn Effect.gain(self) -> Int {
+  if @observed_ms == 0 { 0 } else { (@gained - @lost) * 3_600_000 / @observed_ms }
 }
+
+// The vehicles an hour that are gained on all of the legs together, less those that are lost.
+pub spec fn total_of(effects: [Effect]) -> Int { effects.sum(each => each.gain()) }
 
 pub spec fn Trial.total(self) -> Int { total_of(@effects) }
 

@@ -1,6 +1,9 @@
 // Estimates what shifting several junctions together would do.
-import ./advice { Effect, Shift, Slide, max_slide, slide_lamps }
-import ./report { Report }
+import ./advice {
+  Effect, Shift, Slide, gain_is_of, gain_of, max_slide, no_delay_gains_nothing, slide_lamps,
+  total_of,
+}
+import ./report { Report, fits_in, samples_at }
 import ./street { Direction }
 import ./survey { Sample }
 
@@ -12,9 +15,55 @@ pub data Stretch { gains: List<Int> } where gains.size == 2 * max_slide + 1
 // Beyond the ends of the street, nothing is shifted.
 pub fn shift_at(shifts: [Shift], junction: Int) -> Shift { shifts.get(junction) else 0 }
 
+// An approach's lamps slide by its own junction's shift, less that of the junction before it.
+pub spec fn slide_at(shifts: [Shift], junction: Int, direction: Direction) -> Int {
+  source = if direction is :onward { junction - 1 } else { junction + 1 }
+  (shifts.get(junction) else 0) - (shifts.get(source) else 0)
+}
+
+spec fn approach_gain(current: Report, junction: Int, direction: Direction, slide: Int) -> Int {
+  if not (0 <= junction < current.assessments.size) { return 0 }
+  gain_of(samples_at(current.assessments, junction, direction), -1000 * slide)
+}
+
+// Adds every approach's hourly gain, once.
+pub spec fn total(current: Report, shifts: [Shift]) -> Int { total_from(current, shifts, 0) }
+
+pub spec fn total_from(current: Report, shifts: [Shift], first: Int) -> Int {
+  decreases current.assessments.size - first
+
+  if first >= current.assessments.size { return 0 }
+  approach_gain(current, first, :onward, slide_at(shifts, first, :onward))
+    + approach_gain(current, first, :back, slide_at(shifts, first, :back))
+    + total_from(current, shifts, first + 1)
+}
+
+// The hourly gains of these stretches, where `before` is the shift at the start of the first.
+pub spec fn along(road: [Stretch], before: Shift, shifts: [Shift]) -> Int {
+  stretch = road.first() else return 0
+  shift = shifts.first() else return stretch.gains[30 - before]
+  stretch.gains[30 + shift - before] + along(road[1..], shift, shifts[1..])
+}
+
+pub spec fn are_effects_of(
+  found: [Effect],
+  current: Report,
+  shifts: [Shift],
+  direction: Direction,
+) -> Bool {
+  found.size == current.assessments.size and every junction, effect in found {
+    effect.is_of(
+      samples_at(current.assessments, junction, direction),
+      -1000 * slide_at(shifts, junction, direction),
+    )
+  }
+}
+
 // Returns the effect of these shifts on one direction, at each junction.
 pub fn effects(current: Report, shifts: [Shift], direction: Direction) -> List<Effect> {
   require shifts.size == current.assessments.size
+
+  claim are_effects_of(result, current, shifts, direction)
 
   List.filled_by(shifts.size, junction => {
     source = if direction is :onward { junction - 1 } else { junction + 1 }
@@ -24,6 +73,15 @@ pub fn effects(current: Report, shifts: [Shift], direction: Direction) -> List<E
 
 // Returns the stretch before each junction, and then the one after the last.
 pub fn stretches(current: Report) -> List<Stretch> {
+  claim result.size == current.assessments.size + 1
+  claim every shifts: [Shift] {
+    if shifts.size == current.assessments.size {
+      along(result, 0, shifts) == total(current, shifts)
+    }
+  } by {
+    stretches_add_up(result, current, shifts, 0)
+  }
+
   List.filled_by(current.assessments.size + 1, next => Stretch {
     gains: List.filled_by(2 * max_slide + 1, i => {
       gain_at(current, next, :onward, i - max_slide)
@@ -37,6 +95,8 @@ pub fn Stretch.gain(self, before: Shift, after: Shift) -> Int { @gains[after - b
 
 // Beyond the ends of the street, there's no approach to gain anything.
 fn gain_at(current: Report, junction: Int, direction: Direction, slide: Slide) -> Int {
+  claim result == approach_gain(current, junction, direction, slide)
+
   if not (0 <= junction < current.assessments.size) { return 0 }
 
   // The table has already tried the smaller half of the slides.
@@ -48,5 +108,57 @@ fn gain_at(current: Report, junction: Int, direction: Direction, slide: Slide) -
 }
 
 fn samples(current: Report, junction: Size, direction: Direction) -> [Sample] {
+  claim result == samples_at(current.assessments, junction, direction)
+
   current.assessments[junction].legs[Int(direction)].samples
+}
+
+proof fn stretches_add_up(road: [Stretch], current: Report, shifts: [Shift], first: Int) {
+  require shifts.size == current.assessments.size,
+    road.size == shifts.size + 1,
+    0 <= first <= shifts.size
+  require every next, stretch in road {
+    every i, gain in stretch.gains {
+      gain
+        == approach_gain(current, next, :onward, i - 30)
+          + approach_gain(current, next - 1, :back, 30 - i)
+    }
+  }
+
+  decreases shifts.size - first
+
+  claim along(road[first..], shifts.get(first - 1) else 0, shifts[first..])
+    == total_from(current, shifts, first)
+      + approach_gain(current, first - 1, :back, slide_at(shifts, first - 1, :back))
+
+  if first < shifts.size { stretches_add_up(road, current, shifts, first + 1) }
+}
+
+pub proof fn effects_add_up(
+  onward: [Effect],
+  back: [Effect],
+  current: Report,
+  shifts: [Shift],
+  first: Int,
+) {
+  require are_effects_of(onward, current, shifts, :onward),
+    are_effects_of(back, current, shifts, :back)
+  require 0 <= first <= onward.size
+  decreases onward.size - first
+
+  claim total_of(onward[first..]) + total_of(back[first..]) == total_from(current, shifts, first)
+
+  if first < onward.size {
+    effects_add_up(onward, back, current, shifts, first + 1)
+    gain_is_of(
+      onward[first],
+      samples_at(current.assessments, first, :onward),
+      -1000 * slide_at(shifts, first, :onward),
+    )
+    gain_is_of(
+      back[first],
+      samples_at(current.assessments, first, :back),
+      -1000 * slide_at(shifts, first, :back),
+    )
+  }
 }

@@ -5,7 +5,7 @@ import ./harm { does_no_harm, has_every_lane, is_harmless, lacks_no_lane }
 import ./record { Record }
 import ./scope { Scope }
 import ./street { Approach, Direction, Street }
-import ./survey { Period, Survey }
+import ./survey { Period, Sample, Survey }
 
 pub data Assessment { legs: List<Leg>, trials: List<Trial>, advice: Advice }
 
@@ -16,6 +16,7 @@ pub type Report {
   pub readonly assessments: List<Assessment>,
   pub readonly is_stale: Bool = false,
 }
+  claim every junction in 0..@assessments.size { fits_in(@assessments, junction) }
 
 // A shift affects both directions at its junction, and each of them at the next junction that it
 // reaches.
@@ -25,8 +26,8 @@ spec fn affected(junction: Size, junctions: Int) -> [(Int, Direction)] {
     + (if junction > 0 { [(junction - 1, Direction.back)] } else { [] })
 }
 
-// The advice follows from trying every shift on each approach that it affects, once each.
-spec fn Assessment.is_for(self, junction: Size, junctions: Int) -> Bool {
+// Every shift has been tried on each approach that it affects, once each.
+pub spec fn Assessment.has_trials_for(self, junction: Size, junctions: Int) -> Bool {
   @legs.size == affected(junction, junctions).size
     and (every i, leg in @legs {
       leg.approach.junction == affected(junction, junctions)[i].0
@@ -34,7 +35,30 @@ spec fn Assessment.is_for(self, junction: Size, junctions: Int) -> Bool {
         and leg.is_next == (i >= 2)
     })
     and are_trials_of(@trials, @legs)
-    and @advice.is_due(@legs, @trials)
+}
+
+spec fn Assessment.is_for(self, junction: Size, junctions: Int) -> Bool {
+  @has_trials_for(junction, junctions) and @advice.is_due(@legs, @trials)
+}
+
+// Returns the cycles that count on an approach, as its own junction's assessment has them.
+pub spec fn samples_at(assessments: [Assessment], junction: Int, direction: Direction) -> [Sample] {
+  assessment = assessments.get(junction) else return []
+  leg = assessment.legs.get(Int(direction)) else return []
+  leg.samples
+}
+
+// What a plan relies on: a junction's trials saw each approach just as its neighbors' did, and its
+// suggestion is a gain.
+pub spec fn fits_in(assessments: [Assessment], junction: Int) -> Bool {
+  opaque
+
+  assessment = assessments.get(junction) else return false
+  assessment.has_trials_for(junction, assessments.size)
+    and (every leg in assessment.legs {
+      leg.samples == samples_at(assessments, leg.approach.junction, leg.approach.direction)
+    })
+    and if assessment.advice is :shift(shift) { assessment.trials[shift + 15].total() > 0 }
 }
 
 pub fn Report.new(kept: Record, layout: Street, period: Period) -> Report {
