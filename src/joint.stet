@@ -59,6 +59,12 @@ pub spec fn are_effects_of(
   }
 }
 
+pub spec fn are_stretches_of(road: [Stretch], current: Report) -> Bool {
+  road.size == current.assessments.size + 1 and every shifts: [Shift] {
+    if shifts.size == current.assessments.size { along(road, 0, shifts) == total(current, shifts) }
+  }
+}
+
 // Returns the effect of these shifts on one direction, at each junction.
 pub fn effects(current: Report, shifts: [Shift], direction: Direction) -> List<Effect> {
   require shifts.size == current.assessments.size
@@ -73,13 +79,14 @@ pub fn effects(current: Report, shifts: [Shift], direction: Direction) -> List<E
 
 // Returns the stretch before each junction, and then the one after the last.
 pub fn stretches(current: Report) -> List<Stretch> {
-  claim result.size == current.assessments.size + 1
-  claim every shifts: [Shift] {
-    if shifts.size == current.assessments.size {
-      along(result, 0, shifts) == total(current, shifts)
+  claim are_stretches_of(result, current) by {
+    prove every shifts: [Shift] {
+      if shifts.size == current.assessments.size {
+        along(result, 0, shifts) == total(current, shifts)
+      }
+    } by {
+      stretches_add_up(result, current, shifts, 0)
     }
-  } by {
-    stretches_add_up(result, current, shifts, 0)
   }
 
   List.filled_by(current.assessments.size + 1, next => Stretch {
@@ -160,5 +167,80 @@ pub proof fn effects_add_up(
       samples_at(current.assessments, first, :back),
       -1000 * slide_at(shifts, first, :back),
     )
+  }
+}
+
+pub spec fn moves_only(shifts: [Shift], junction: Int) -> Bool {
+  every other, shift in shifts { other == junction or shift == 0 }
+}
+
+// A plan that moves one junction has the total that the table gives for that shift.
+pub proof fn agrees_with_table(current: Report, shifts: [Shift], junction: Size) {
+  require shifts.size == current.assessments.size,
+    junction < shifts.size,
+    moves_only(shifts, junction)
+
+  claim total(current, shifts)
+    == current.assessments[junction].trials[shifts[junction] + 15].total()
+
+  shift = shifts[junction]
+  assessment = current.assessments[junction]
+  unfold fits_in(current.assessments, junction)
+  effects = assessment.trials[shift + 15].effects
+  only_four_slide(current, shifts, junction, 0)
+  prove assessment.trials[shift + 15].is_of(assessment.legs)
+  prove every i, leg in assessment.legs {
+    effects[i].gain() == approach_gain(
+      current,
+      leg.approach.junction,
+      leg.approach.direction,
+      if i < 2 { shift } else { -shift },
+    )
+  } by {
+    gain_is_of(effects[i], leg.samples, if i < 2 { -1000 * shift } else { 1000 * shift })
+  }
+
+  cases junction > 0, junction + 1 < shifts.size
+}
+
+proof fn only_four_slide(current: Report, shifts: [Shift], junction: Size, first: Int) {
+  require shifts.size == current.assessments.size,
+    junction < shifts.size,
+    moves_only(shifts, junction)
+  require first >= 0
+  decreases shifts.size - first
+
+  spec shift = shifts[junction]
+  claim total_from(current, shifts, first)
+    == (if first < junction { approach_gain(current, junction - 1, :back, -shift) } else { 0 })
+      + (if first <= junction {
+        approach_gain(current, junction, :onward, shift)
+          + approach_gain(current, junction, :back, shift)
+      } else {
+        0
+      })
+      + if first <= junction + 1 {
+        approach_gain(current, junction + 1, :onward, -shift)
+      } else {
+        0
+      }
+
+  if first < shifts.size {
+    only_four_slide(current, shifts, junction, first + 1)
+    no_delay_gains_nothing(samples_at(current.assessments, first, :onward))
+    no_delay_gains_nothing(samples_at(current.assessments, first, :back))
+  }
+}
+
+pub proof fn nothing_gains_nothing(current: Report, shifts: [Shift], first: Int) {
+  require every shift in shifts { shift == 0 }
+  decreases current.assessments.size - first
+
+  claim total_from(current, shifts, first) == 0
+
+  if first < current.assessments.size {
+    nothing_gains_nothing(current, shifts, first + 1)
+    no_delay_gains_nothing(samples_at(current.assessments, first, :onward))
+    no_delay_gains_nothing(samples_at(current.assessments, first, :back))
   }
 }
