@@ -6,7 +6,7 @@ import ./joint {
 }
 import ./report { Assessment, Report, fits_in }
 import ./search { is_allowed, moves_in, wins }
-import ./steps { Step }
+import ./steps { Step, are_steps_to }
 
 // Apart from the steps, each list has an item for each junction.
 pub data Plan {
@@ -83,6 +83,9 @@ pub spec fn Plan.is_for(self, current: Report, held: [Bool]) -> Bool {
     and are_due(@shifts, current, @may_move)
     and are_effects_of(@onward, current, @shifts, :onward)
     and are_effects_of(@back, current, @shifts, :back)
+    and any road: [Stretch] {
+      are_stretches_of(road, current) and are_steps_to(@steps, road, @shifts)
+    }
 }
 
 // What the technician relies on, whatever the rule for choosing is. Nothing moves that's held or
@@ -105,6 +108,11 @@ pub fn Plan.new(current: Report, held: [Bool]) -> Plan {
   require held.size == current.assessments.size
 
   claim result.is_for(current, held)
+  claim result.steps.size == moves_in(result.shifts)
+  claim (result.steps.last()?.so_far else 0) == total_of(result.onward + result.back) by {
+    effects_add_up(result.onward, result.back, current, result.shifts, 0)
+  }
+
   claim result.does_no_harm(current, held) by {
     effects_add_up(result.onward, result.back, current, result.shifts, 0)
     prove every junction, assessment in current.assessments { assessment.trials.size == 31 } by {
@@ -118,6 +126,7 @@ pub fn Plan.new(current: Report, held: [Bool]) -> Plan {
 
   stretches = joint.stretches(current)
   shifts = choose_shifts(current, stretches, may_move)
+  proof nothing_gains_nothing(current, shifts.map(_ => Shift(0)), 0)
   Plan {
     onward: joint.effects(current, shifts, :onward),
     back: joint.effects(current, shifts, :back),
