@@ -125,13 +125,28 @@ pub fn App.apply_shifts(edit self) {
   @refresh()
 }
 
+// The plan isn't left over from another report, or from other holds.
+spec fn App.has_its_plan(self) -> Bool {
+  if @shows_plan and @report is some(current) {
+    @plan is some(proposed)
+      and proposed.is_for(current, @held)
+      and proposed.does_no_harm(current, @held)
+  } else {
+    @plan is none
+  }
+}
+
 pub fn App.toggle_plan(edit self) {
+  claim @has_its_plan()
+
   @shows_plan = not @shows_plan
   @replan()
 }
 
 // Holds the selected junction, or frees it.
 pub fn App.toggle_hold(edit self) {
+  claim @has_its_plan()
+
   @held[@selected] = not @held[@selected]
   @replan()
 }
@@ -185,6 +200,8 @@ spec fn has_outrun_lamps(kept: Record) -> Bool {
 }
 
 fn App.refresh(edit self) {
+  claim @has_its_plan()
+
   // Only a paused screen gives advice that the log has left behind, and no other advice lapses.
   claim if @report is some(current) {
     current.is_stale == (@paused_at is none and has_outrun_lamps(@kept()))
