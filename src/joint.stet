@@ -162,6 +162,8 @@ pub proof fn effects_add_up(
       samples_at(current.assessments, first, :onward),
       -1000 * slide_at(shifts, first, :onward),
     )
+
+    // The other direction goes the same way.
     gain_is_of(
       back[first],
       samples_at(current.assessments, first, :back),

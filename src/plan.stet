@@ -174,10 +174,8 @@ fn choose_shifts(current: Report, stretches: [Stretch], may_move: [Bool]) -> Lis
   if best_suggestion(current.assessments, may_move) is some((junction, shift)) {
     shifts[junction] = shift
     proof agrees_with_table(current, shifts, junction)
-    proof unfold fits_in(current.assessments, junction)
   }
 
-  prove is_fallback(shifts, current.assessments, may_move)
   shifts
 }
 
@@ -211,10 +209,6 @@ fn best_suggestion(assessments: [Assessment], may_move: [Bool]) -> (Size, Shift)
     }
   }
 
-  prove every junction, assessment in assessments { assessment.trials.size == 31 } by {
-    unfold fits_in(assessments, junction)
-  }
-
   suggestions.max_by(
     ((junction, shift)) => (assessments[junction].trial(shift).hourly_gain(), -junction)
   )
@@ -230,12 +224,9 @@ proof fn beats_suggestion(best: [Shift], current: Report, may_move: [Bool], junc
   }
 
   if current.assessments[junction].advice is :shift(shift) and may_move[junction] {
-    unfold fits_in(current.assessments, junction)
     still = best.map(_ => Shift(0))
     alone = still.with_item_at(junction, shift)
     agrees_with_table(current, alone, junction)
-    prove is_allowed(alone, may_move)
-    prove moves_in(alone) <= 1
     if moves_in(best) == 0 { nothing_gains_nothing(current, best, 0) }
   }
 }

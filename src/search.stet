@@ -111,13 +111,11 @@ fn best_ending(before: Shift, road: [Stretch], may_move: [Bool], rest: [Ending])
       wins(shifts, along(road, before, shifts), other, along(road, before, other))
     }
   } by {
+    // The other's first shift was among the choices, and its rest is no better than the best.
     prove choices[if may_move[0] { other[0] + 15 } else { 0 }] == other[0]
-    prove is_allowed(other[1..], may_move[1..])
     prove rest[other[0] + 15].is_best(other[0], road[1..], may_move[1..])
     prove rest[shift + 15].is_best(shift, road[1..], may_move[1..])
-    splits_at_first(road, before, shifts)
     splits_at_first(road, before, other)
-    prove shifts[1..] == rest[shift + 15].shifts
   }
 
   Ending { shifts, rank: rank_with(before, shift, stretch, rest) }

@@ -63,7 +63,6 @@ pub fn in_order(stretches: [Stretch], shifts: [Shift]) -> List<Step> {
     invariant made == stage(shifts, steps) and so_far == along(stretches, 0, made)
     invariant so_far == (steps.last()?.so_far else 0)
     invariant steps.size == made.count(shift => shift != 0)
-    invariant every i, step in steps { step.is_next(stretches, shifts, stage(shifts, steps[..i])) }
     invariant every each, shift in made {
       (shift == 0 or shift == shifts[each])
         and steps.count(step => step.junction == each) == if shift == 0 { 0 } else { 1 }
@@ -137,8 +136,5 @@ proof fn changes_two_stretches(
 
   if junction > 0 {
     changes_two_stretches(road[1..], made[0], made[1..], junction - 1, shift)
-    prove made.with_item_at(junction, shift)[1..] == made[1..].with_item_at(junction - 1, shift)
-  } else {
-    prove made.with_item_at(0, shift)[1..] == made[1..]
   }
 }
