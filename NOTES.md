@@ -1,7 +1,7 @@
 # Notes
 
 ## Open questions
-None.
+- Should `b` count a stuck detector's readings, and the arrivals in a cycle that priority interrupted? Its ticket says "the most arrivals", with no exceptions. But the period decides the advice, so a chattering detector could then choose what I'm advised, against rules 2 and 3. For now they're left out. The cost is that a rush with an ambulance or a stuck lane in it looks lighter than it was.
 
 ## Rules that must always hold
 1. Every arrival belongs to exactly one cycle and one lamp color.
@@ -13,6 +13,8 @@ None.
 7. I'm never advised to make a shift whose estimate lacks a detector that I listed.
 8. A plan never moves a junction that's held or has no advice.
 9. A plan that moves anything gains vehicles by the estimate, and no fewer than the table's suggestion for any junction that may move.
+10. After `b`, the plots, the advice and the plan are just those of a screen that's paused at that time.
+11. For the same log and length of period, `b` picks the same period wherever I was, and whichever junctions are chosen or held.
 
 ## Other rules
 ### Cycles
@@ -49,6 +51,12 @@ None.
 - A junction's row gives the first that applies of `held`, the table's reason for giving no advice, its step and `stays`.
 - Holds change only the plan. They last until I quit, even if the log is rotated or the demo is rerun. Until the log has a line, the page has no rows, so it says `no plan` and `h` does nothing.
 - The plan's page keeps every warning, including what the chosen junction's approaches leave out.
+
+### The busiest period
+- `b` looks at the periods of the chosen length that end on a whole five minutes, as times are shown. They start no earlier than the first lamp change, and end no later than the present.
+- The busiest has the most arrivals, over every junction and both directions, and a tie goes to the later. An arrival at a period's very start is in it, and one at its very end isn't. If no period fits, or none has an arrival that counts, `b` does nothing.
+- It doesn't count a reading that hasn't ended, a detector that's left out of that period as stuck, or an arrival in a cycle that priority interrupted. Every other arrival counts, even in a cycle that advice leaves out, or at a junction whose lines haven't yet reached its time.
+- Pressed while the log is loading, it waits for the rest, and uses the length that was chosen at the press. Pausing or moving the period calls that off, as does a log that's rotated or can't be read.
 
 ### The log
 - The log is in the program's own format, which README.md gives. A real controller's log has to be converted.
