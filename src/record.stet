@@ -228,6 +228,12 @@ fn JunctionRecord.finds_priority_in(self, lamp: Lamp, i: Size) -> Bool {
   @finds_priority(its.start, if i == lamp.cycles.size - 1 { Int.max_value() } else { its.end })
 }
 
+// Returns whether this instant is in one of the lamp's cycles, and priority didn't interrupt that.
+pub fn JunctionRecord.finds_steady_cycle(self, lamp: Lamp, at: Int) -> Bool {
+  begun = lamp.cycles.partition_point(each => each.start <= at)
+  begun > 0 and not @finds_priority_in(lamp, begun - 1)
+}
+
 // There was priority from `start` to `end`, or that time overlaps a cycle that it interrupted.
 pub spec fn JunctionRecord.had_interruption(self, lamp: Lamp, start: Int, end: Int) -> Bool {
   @had_priority(start, end) or any i, its in lamp.cycles {

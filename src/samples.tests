@@ -152,6 +152,46 @@ pub fn even_report(traffic: Traffic = Traffic {}) -> Report {
   })
 }
 
+// Returns this time of day on 2027-01-08, in seconds.
+pub fn time_at(hour: Int, minute: Int, second: Int = 0) -> Int {
+  1_799_366_400 + hour * 3600 + minute * 60 + second
+}
+
+// The short street, from one whole minute to the reds of another. Each minute, every lamp turns red
+// at :00, green at :30 and amber at :57, and every approach has a vehicle at :43.
+pub fn even_traffic(from: Int = time_at(7, 0), to: Int = time_at(9, 0)) -> List<Entry> {
+  var entries = List<Entry>()
+  for start in from..=to by 60 {
+    for junction in 0..2 {
+      for direction in Direction.all {
+        entries += vehicle(start + 43, junction, direction)
+        for (second, color) in [(0, Color.red), (30, Color.green), (57, Color.amber)] {
+          entries.push(at_second(start + second, junction, :lamp(direction, color)))
+        }
+      }
+    }
+  }
+
+  entries.filter(line => line.at <= to * 1000)
+}
+
+// More vehicles on one approach, at these seconds of each minute for half an hour.
+pub fn rush(
+  from: Int,
+  junction: Size = 1,
+  direction: Direction = :onward,
+  seconds: [Int] = [20, 21, 22, 23, 24],
+) -> List<Entry> {
+  var entries = List<Entry>()
+  for minute in 0..30 {
+    for second in seconds {
+      entries += vehicle(from + minute * 60 + second, junction, direction)
+    }
+  }
+
+  entries
+}
+
 // Writes entries out as a log.
 pub fn log_of(entries: [Entry]) -> Text {
   layout = high_street()
