@@ -1,5 +1,6 @@
 // What the technician is looking at. This module knows nothing about the terminal.
 import ./advice { Shift }
+import ./busiest
 import ./cycle { Time }
 import ./demo { Demo }
 import ./feed { Feed }
@@ -173,6 +174,14 @@ pub fn App.toggle_pause(edit self) {
   @refresh()
 }
 
+pub fn App.jump_to_busiest(edit self) {
+  end = busiest.find(@kept(), @street, @length_ms()) else return
+  @paused_at = end
+  @refresh()
+}
+
+fn App.length_ms(self) -> Size { period_lengths[@length_choice] * minute_ms }
+
 pub fn App.choose_next_length(edit self) {
   @length_choice = (@length_choice + 1) % period_lengths.size
   @refresh()
@@ -181,7 +190,7 @@ pub fn App.choose_next_length(edit self) {
 // A live period runs on past the present to the newest entry, so that each dot appears at once.
 fn App.period(self) -> Period? {
   (_, latest) = try @kept().span
-  from = (@paused_at else try @present()) - period_lengths[@length_choice] * minute_ms
+  from = (@paused_at else try @present()) - @length_ms()
   Period { from, to: @paused_at else latest }
 }
 

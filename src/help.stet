@@ -1,5 +1,6 @@
 // The page that explains the plot, the plan and the keys.
 import extra/term_ui as ui
+import extra/tui { Style }
 import ./plot
 import ./survey { Status }
 
@@ -21,6 +22,7 @@ const keys: [(Str, Str)] = [
   ("a", "in the demo, rerun the morning with this shift or plan"),
   ("[ ] \{ }", "move back or forward by five minutes, or an hour"),
   ("space", "pause, or go live"),
+  ("b", "pause on the log's busiest period"),
   ("w", "look at 15, 30 or 60 minutes"),
 ]
 
@@ -34,8 +36,7 @@ pub fn show() -> Bool {
         + "Gains are in vehicles an hour that meet green, if only this junction is shifted. "
         + "The plan chooses shifts together. Make its steps in order: the total so far may be a loss."
     )
-    ui.separator()
-    ui.label("A marked cycle is left out of advice:")
+    ui.label("A marked cycle is left out of advice:", Style { bold: true })
     for status in Status.all {
       if status is not :counted { line(plot.mark(status), meaning(status)) }
     }

@@ -58,6 +58,7 @@ fn handle_keys(edit state: App) {
   if ui.is_pressed(:char('{')) { state.move_period(-60) }
   if ui.is_pressed(:char('}')) { state.move_period(60) }
   if ui.is_pressed(:char(' ')) { state.toggle_pause() }
+  if ui.is_pressed(:char('b')) { state.jump_to_busiest() }
   if ui.is_pressed(:char('w')) { state.choose_next_length() }
   if ui.is_pressed(:char('?')) { state.shows_help = true }
   if ui.is_pressed(:char('q')) { ui.quit() }
