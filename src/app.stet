@@ -37,6 +37,8 @@ pub type App {
   // Where the period ends, unless it's keeping up with the newest entry.
   pub readonly paused_at: Time? = none,
   length_choice: Size = 0,
+  // The length of period that's to be searched for, once the rest of the log has loaded.
+  waiting_search_ms: Size? = none,
   pub shows_help: Bool = false,
   pub readonly is_loading: Bool = false,
   // Why the log couldn't be read at the last try.
@@ -68,12 +70,15 @@ pub fn App.receive(edit self, news: News) {
   match news {
     :added(bytes, has_more) => {
       @is_loading = has_more
-      if bytes.is_empty() { return }
+      if bytes.is_empty() and @waiting_search_ms is none { return }
       log.push(bytes, @street)
     }
-    :replaced => (log, @is_loading, @paused_at) = (Feed.new(@street), true, none)
+    :replaced => {
+      (log, @is_loading, @paused_at, @waiting_search_ms) = (Feed.new(@street), true, none, none)
+    }
   }
 
+  if not @is_loading and @waiting_search_ms.take() is some(ms) { @pause_on_busiest(ms) }
   @refresh()
 }
 
@@ -84,7 +89,7 @@ pub fn App.advance_demo(edit self, ms: Size) {
 }
 
 pub fn App.note_read_error(edit self, take message: Text) {
-  (@read_error, @is_loading) = (message, false)
+  (@read_error, @is_loading, @waiting_search_ms) = (message, false, none)
 }
 
 pub fn App.select(edit self, junction: Size) {
@@ -166,18 +171,24 @@ pub fn App.move_period(edit self, minutes: Int) {
   present = @present() else return
   end = (@paused_at else present) + minutes * minute_ms
   @paused_at = if end >= present { none } else { max(end, earliest) }
+  @waiting_search_ms = none
   @refresh()
 }
 
 pub fn App.toggle_pause(edit self) {
   @paused_at = if @paused_at is none { @present() } else { none }
+  @waiting_search_ms = none
   @refresh()
 }
 
+// Part of a log may have another busiest period than the whole, so this waits while it's loading.
 pub fn App.jump_to_busiest(edit self) {
-  end = busiest.find(@kept(), @street, @length_ms()) else return
-  @paused_at = end
+  if @is_loading { @waiting_search_ms = @length_ms() } else { @pause_on_busiest(@length_ms()) }
   @refresh()
+}
+
+fn App.pause_on_busiest(edit self, length_ms: Size) {
+  if busiest.find(@kept(), @street, length_ms) is some(end) { @paused_at = end }
 }
 
 fn App.length_ms(self) -> Size { period_lengths[@length_choice] * minute_ms }

@@ -94,6 +94,60 @@ test "b works on a stale screen, and doesn't look past the present" {
   expect screen_after(state, "b") == screen_after(state, " ")
 }
 
+// Presses b when only the log's first hour has loaded. Returns the rest of the log too.
+fn pressed_while_loading() -> (App, List<u8>) {
+  log = log_of(with_rush())
+  var state = App.for_log(short_street())
+  state.receive(:added(copy log.bytes[..log.size / 2], true))
+  state.jump_to_busiest()
+  (state, copy log.bytes[log.size / 2..])
+}
+
+test "while the log is loading, b waits for the whole of it, and acts once" {
+  (loading, rest) = pressed_while_loading()
+  var state = loading
+  expect state.paused_at is none
+
+  // The last read may find nothing more.
+  has_more = each(false, true)
+  state.receive(:added(rest, has_more))
+  if has_more { state.receive(:added([], false)) }
+  expect screen_after(state) == screen_after(app_of(with_rush()), "b")
+
+  later = even_traffic(time_at(9, 1), time_at(9, 35)) + rush(time_at(9, 5))
+  state.receive(:added(log_of(later).into_bytes(), false))
+  expect heading_after(state, "") == "30 min to 2027-01-08 08:10:00 paused"
+  expect heading_after(state, "b") == "30 min to 2027-01-08 09:35:00 paused"
+}
+
+test "a b that waits keeps the length that was chosen at the press" {
+  (loading, rest) = pressed_while_loading()
+  var state = loading
+  state.choose_next_length()
+  state.receive(:added(rest, false))
+  expect screen_after(state) == screen_after(app_of(with_rush()), "bw")
+}
+
+type Interruption = pause | move | rotation | read_error
+
+test "a b that waits is called off by a later choice of time, or by losing the log" {
+  (loading, rest) = pressed_while_loading()
+  var state = loading, unread = rest
+  match each(Interruption.all) {
+    :pause => state.toggle_pause()
+    :move => state.move_period(-5)
+    :rotation => {
+      state.receive(:replaced)
+      unread = log_of(with_rush()).into_bytes()
+    }
+    :read_error => state.note_read_error("gone")
+  }
+
+  before = state.paused_at
+  state.receive(:added(unread, false))
+  expect state.paused_at == before
+}
+
 test "b works in the demo" {
   var state = App.for_demo()
   state.advance_demo(60_000)
