@@ -122,8 +122,8 @@ fn Morning.report(self, look: Look) -> Report {
 }
 
 // Any later line could show that a detector which was left on is stuck, so this leaves none on.
-fn draw_quiet_morning(edit rng: Rng) -> Morning {
-  var morning = draw_morning(edit rng)
+fn draw_quiet_morning(edit rng: Rng, most_seconds: Int = 1500) -> Morning {
+  var morning = draw_morning(edit rng, most_seconds)
   for junction in 0..morning.layout.junctions.size {
     at = morning.entries.filter(line => line.junction == junction).map(line => line.at).max() else 0
     for direction in Direction.all {
@@ -238,4 +238,97 @@ test "an interrupted cycle changes no estimate, even as the period's first or it
   }
 
   expect_same_estimates(before, morning.report(look))
+}
+
+// Compares where b pauses with the model's busiest period, and returns that period's end.
+fn check_busiest_against_model(seed: u64, look: Look) -> Int? {
+  var rng = random.new(seed)
+  var morning = draw_morning(edit rng, 4500)
+  for edit junction in morning.layout.junctions { junction.held = rng.chance(0.3) }
+
+  // The log may have a gap that's longer than a period.
+  (gap_at, gap_ms) = (rng.below(4500) * 1000, pick(edit rng, [0, 0, 1_000_000, 4_000_000]))
+  for edit line in morning.entries {
+    if line.at >= gap_at { line.at += gap_ms }
+  }
+
+  layout = morning.layout
+  lines = morning.lines()
+  var state = app_for(layout, lines, look)
+  (presses, minutes) = pick(edit rng, [(0, 15), (0, 15), (1, 30), (2, 60)])
+  for _ in 0..presses { state.choose_next_length() }
+  state.select(rng.below(layout.junctions.size))
+  if rng.chance(0.5) { state.toggle_plan() }
+
+  before = state.paused_at
+  state.jump_to_busiest()
+  end = model.read_log(lines.join(""), layout).busiest(layout, minutes)
+  expect state.paused_at.map(at => Int(at)) == (end else before.map(at => Int(at)))
+  end
+}
+
+test "b pauses on the plain model's busiest period, wherever the screen was" (
+  seed: u64,
+  look: Look,
+) {
+  set_time_limit(120s)
+  _ = check_busiest_against_model(seed, look)
+}
+
+test "the drawn logs have their busiest periods at many times, or have none" {
+  set_time_limit(120s)
+  ends = List.filled_by(60, seed => check_busiest_against_model(u64(seed), :live))
+  expect ends.has(none) and Set.of(ends.filter_map(end => end)).size >= 10
+}
+
+fn Morning.busiest(self) -> Time? {
+  var state = app_for(@layout, @lines(), :live)
+  state.jump_to_busiest()
+  state.paused_at
+}
+
+test "a stuck detector doesn't change where b pauses" (seed: u64, is_chattering: Bool) {
+  set_time_limit(120s)
+  var rng = random.new(seed)
+  var morning = draw_quiet_morning(edit rng, 3000)
+  before = morning.busiest()
+  approach = draw_approach(edit rng, morning.layout)
+  start = pick(edit rng, morning.entries).at
+  for i in 0..30 {
+    morning.entries += if is_chattering {
+      chatter(approach, "bad {i}", start, 5000)
+    } else {
+      held_on(approach, "bad {i}", start, 180_001)
+    }
+  }
+
+  expect morning.busiest() == before
+}
+
+test "nor do the vehicles of an interrupted cycle" (seed: u64) {
+  set_time_limit(120s)
+  var rng = random.new(seed)
+  var morning = draw_quiet_morning(edit rng, 3000)
+  approach = draw_approach(edit rng, morning.layout)
+  cycles = app_for(morning.layout, morning.lines(), :live).kept().approach(approach).lamp.cycles
+  choices = cycles.filter(each => each.length() > 0)
+  if choices.is_empty() { return }
+
+  interrupted = pick(edit rng, choices)
+  for is_on in [true, false] {
+    morning.entries.push(Entry {
+      at: interrupted.end,
+      junction: approach.junction,
+      event: :priority(is_on),
+    })
+  }
+
+  before = morning.busiest()
+  lead_ms = morning.layout.junctions[approach.junction].detector_seconds * 1000
+  for i in 0..100 {
+    arrival = pick(edit rng, [interrupted.start, interrupted.end - 1])
+    morning.entries += held_on(approach, "extra {i}", arrival - lead_ms, 300)
+  }
+
+  expect morning.busiest() == before
 }

@@ -11,7 +11,7 @@ pub data Morning { layout: Street, entries: List<Entry>, lags_ms: List<Int> }
 
 pub fn pick<T: Copy>(edit rng: Rng, choices: [T]) -> T { choices[rng.below(choices.size)] }
 
-pub fn draw_morning(edit rng: Rng) -> Morning {
+pub fn draw_morning(edit rng: Rng, most_seconds: Int = 1500) -> Morning {
   junctions = List.filled_by(pick(edit rng, [1, 2, 3, 3, 4]), number => Junction {
     name: "J{number}",
     travel_seconds: rng.between(0, 70),
@@ -20,7 +20,7 @@ pub fn draw_morning(edit rng: Rng) -> Morning {
     back_detectors: draw_list(edit rng),
   })
 
-  seconds = rng.between(600, 1500)
+  seconds = rng.between(600, most_seconds)
   length = rng.between(45, 70)
   var entries = List<Entry>()
   for junction in 0..junctions.size {

@@ -163,6 +163,36 @@ fn Log.vehicles(self, layout: Street, approach: Approach, period: (Int, Int)) ->
   vehicles.sorted()
 }
 
+// Counts the arrivals of every period that fits, and returns the end of the busiest. The log has to
+// be in UTC.
+pub fn Log.busiest(self, layout: Street, minutes: Int) -> Int? {
+  first = try @lines.filter(line => colors.has(line.word)).map(line => line.at).min()
+  present = List.filled_by(layout.junctions.size, i => @clock(i)).filter_map(at => at).max()
+    else try @lines.map(line => line.at).max()
+
+  var totals = List<(Int, Int)>()
+  for end in first.floor_div(300_000) * 300_000..=present by 300_000 {
+    start = end - minutes * 60_000
+    if start < first { continue }
+
+    var total = 0
+    for junction in 0..layout.junctions.size {
+      events = @from(junction, "")
+      for direction in Direction.all {
+        approach = Approach { junction, direction }
+        rounds = @rounds(approach).filter(round => not had_priority(events, round.start, round.end))
+        total += @vehicles(layout, approach, (start, end)).count(
+          ((at, _)) => start <= at < end and rounds.any(round => round.start <= at < round.end)
+        )
+      }
+    }
+
+    if total > 0 { totals.push((total, end)) }
+  }
+
+  totals.max()?.1
+}
+
 fn Log.counted_rounds(self, layout: Street, approach: Approach, period: (Int, Int)) -> List<Round> {
   clock = @clock(approach.junction) else return []
   var rounds = @rounds(approach).filter(round => {
