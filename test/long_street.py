@@ -1,5 +1,5 @@
 #!/usr/bin/env python3
-"""Runs the built program, $PROGRAM, with a day's log of 40 junctions, and uses the plan.
+"""Runs the built program, $PROGRAM, with a day's log of 40 junctions, and uses the plan and b.
 
 The log has to load about as fast with the plan open as without, and its keys have to be quick.
 """
@@ -72,6 +72,8 @@ with open("log.csv", "w") as file:
     lines = one_cycle()
     for minute in range(1440):
         file.write(lines.replace("MINUTE", f"2027-01-08T{minute // 60:02}:{minute % 60:02}"))
+        if minute == 8 * 60:  # One more vehicle makes this the busiest time.
+            file.write("2027-01-08T08:00:58Z,J9,on,West,0\n2027-01-08T08:00:59Z,J9,off,West,0\n")
 
 LOADED = "23:59:57 live"
 closed = run(("", LOADED))
@@ -83,4 +85,14 @@ holds = "wp" + "\x1b[B" * 39 + "h" * 51
 with_holds = run(("", LOADED), (holds + " ", "paused"), ("", "plan: leave as it is"))
 each_hold = (with_holds - closed) / 51
 assert each_hold < 0.1, f"a hold takes {each_hold:.2f} s"
+
+# The longest period is the most work. It's searched for five times, with the plan open.
+with_searches = run(("", LOADED), ("wpbbbbb]", "60 min to 2027-01-08 09:05:00 paused"))
+each_search = (with_searches - closed) / 5
+assert each_search < 1, f"b takes {each_search:.2f} s"
+
+# Pressed as soon as the screen opens, b still searches the whole log.
+run(("b", "30 min to 2027-01-08 08:30:00 paused"))
+
 print(f"{closed:.2f} s to load, {opened:.2f} s with the plan open, and {each_hold:.3f} s for a hold")
+print(f"{each_search:.2f} s for b")
