@@ -228,8 +228,25 @@ fn JunctionRecord.finds_priority_in(self, lamp: Lamp, i: Size) -> Bool {
   @finds_priority(its.start, if i == lamp.cycles.size - 1 { Int.max_value() } else { its.end })
 }
 
-// Returns whether this instant is in one of the lamp's cycles, and priority didn't interrupt that.
+// This instant is in one of the lamp's cycles, and priority didn't interrupt that.
+pub spec fn JunctionRecord.is_steady_at(self, lamp: Lamp, at: Int) -> Bool {
+  any i, its in lamp.cycles {
+    its.start <= at and (i == lamp.cycles.size - 1 or at < its.end) and not @interrupts(lamp, i)
+  }
+}
+
 pub fn JunctionRecord.finds_steady_cycle(self, lamp: Lamp, at: Int) -> Bool {
+  claim result == @is_steady_at(lamp, at)
+
+  // Whatever order the lines came in, no priority touches the cycle of an instant that passes.
+  claim every its in lamp.cycles {
+    if result and its.start <= at < its.end {
+      is_clear_of_priority(@entries.items(), its.start, its.end)
+    }
+  } by {
+    if not @had_priority(its.start, its.end) { priority_is_noticed(self, its.start, its.end) }
+  }
+
   begun = lamp.cycles.partition_point(each => each.start <= at)
   begun > 0 and not @finds_priority_in(lamp, begun - 1)
 }
@@ -264,8 +281,19 @@ pub spec fn JunctionRecord.has_reached(self, at: Int) -> Bool {
   any approach in @approaches { @lamp_has_reached(approach.lamp, at) }
 }
 
+// Some lamp has reported by this time.
+pub spec fn Record.has_begun(self, at: Int) -> Bool {
+  any junction in @junctions {
+    any approach in junction.approaches {
+      approach.lamp.reports.items().first() is some(first) and first.0 <= at
+    }
+  }
+}
+
 // Returns when the first of the street's lamps reported.
 pub fn Record.first_change(self) -> Time? {
+  claim every at: Int { (result is some(first) and first <= at) == @has_begun(at) }
+
   @junctions
     .flat_map(
       junction => junction.approaches.filter_map(approach => approach.lamp.cycles.first()?.start)
