@@ -1,6 +1,6 @@
 // What the technician is looking at. This module knows nothing about the terminal.
 import ./advice { Shift }
-import ./busiest
+import ./busiest { has_no_traffic, is_busiest }
 import ./cycle { Time }
 import ./demo { Demo }
 import ./feed { Feed }
@@ -181,8 +181,24 @@ pub fn App.toggle_pause(edit self) {
   @refresh()
 }
 
+// It's paused on the busiest period, or there's none and it's where it was before.
+spec fn App.is_on_busiest(self, length_ms: Int, before: Time?) -> Bool {
+  @paused_at is some(end) and is_busiest(@kept(), @street, length_ms, end)
+    or @paused_at == before and has_no_traffic(@kept(), @street, length_ms)
+}
+
 // Part of a log may have another busiest period than the whole, so this waits while it's loading.
 pub fn App.jump_to_busiest(edit self) {
+  claim @has_its_plan() and @has_its_paused_report()
+  claim @is_loading or @is_on_busiest(@length_ms(), old @paused_at)
+  claim identical(self, App {
+    ..old self,
+    paused_at: @paused_at,
+    waiting_search_ms: @waiting_search_ms,
+    report: @report,
+    plan: @plan,
+  })
+
   if @is_loading { @waiting_search_ms = @length_ms() } else { @pause_on_busiest(@length_ms()) }
   @refresh()
 }
@@ -219,8 +235,19 @@ spec fn has_outrun_lamps(kept: Record) -> Bool {
   }
 }
 
+// However it came to be paused, the report is the one for the period that ends there.
+spec fn App.has_its_paused_report(self) -> Bool {
+  if @paused_at is some(end) and @kept().span is not none {
+    @report is some(current)
+      and current.period.to == end
+      and current.period.from == end - @length_ms()
+      and identical(current, Report.new(@kept(), @street, current.period))
+  }
+}
+
 fn App.refresh(edit self) {
   claim @has_its_plan()
+  claim @has_its_paused_report()
 
   // Only a paused screen gives advice that the log has left behind, and no other advice lapses.
   claim if @report is some(current) {
