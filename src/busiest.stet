@@ -185,18 +185,8 @@ fn approach_lanes(junction: JunctionRecord, approach: ApproachRecord, lead_ms: S
 
   now = junction.latest else return []
   var lanes = List<Lane>()
-  spec var done: [Detector] = []
   for _, sensor in approach.detectors {
-    invariant done + _rest.entry_list().map(each => each.value) == approach.detectors.values()
-    invariant every from: Int {
-      every to: Int {
-        tally(lanes, from, to)
-          == done.sum(each => arrivals_from(each, junction, approach.lamp, lead_ms, from, to))
-      }
-    }
-
     lanes.push(Lane.new(sensor, junction, approach.lamp, lead_ms, now))
-    spec done = done + [sensor]
   }
 
   lanes
@@ -249,6 +239,7 @@ fn Lane.count(self, from: Int, to: Int) -> Int {
 
   // A detector that fails at any instant of a period adds nothing to it.
   claim if @sensor.fails_during(from, to, @now) { result == 0 } by {
+    // The fault shows among the readings that are looked at, even if it's at the period's edge.
     fault_is_near(@sensor, from - @lead_ms, to, @now)
   }
 

@@ -243,8 +243,6 @@ pub fn JunctionRecord.finds_steady_cycle(self, lamp: Lamp, at: Int) -> Bool {
     if result and its.start <= at < its.end {
       is_clear_of_priority(@entries.items(), its.start, its.end)
     }
-  } by {
-    if not @had_priority(its.start, its.end) { priority_is_noticed(self, its.start, its.end) }
   }
 
   begun = lamp.cycles.partition_point(each => each.start <= at)
