@@ -33,7 +33,7 @@ def each_second(*events):
 
 
 def processor_time(events, mode=b"live"):
-    """Returns the seconds that it takes to load a log, choose a few periods and quit."""
+    """Returns the seconds that it takes to load a log, choose a few periods and the busiest, and quit."""
     with open("log.csv", "w") as file:
         for second, event in sorted(events, key=lambda each: each[0]):
             file.write(time.strftime(f"%Y-%m-%dT%H:%M:%SZ,{event}\n", time.gmtime(second)))
@@ -53,7 +53,7 @@ def processor_time(events, mode=b"live"):
             os.write(keyboard, b"\x0c")  # Ctrl-L redraws all of the screen.
 
         before = os.times()
-        os.write(keyboard, b"wwwq")
+        os.write(keyboard, b"wwwbq")
         while program.poll() is None:
             read()
 
