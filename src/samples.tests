@@ -192,6 +192,11 @@ pub fn rush(
   entries
 }
 
+// From 07:00 to the reds at 08:00, with a rush throughout.
+pub fn busy_hour() -> List<Entry> {
+  even_traffic(to: time_at(8, 0)) + rush(time_at(7, 0)) + rush(time_at(7, 30))
+}
+
 // Writes entries out as a log.
 pub fn log_of(entries: [Entry]) -> Text {
   layout = high_street()

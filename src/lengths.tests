@@ -1,0 +1,89 @@
+// These tests change the length of the street's cycles, with no `timing-change` line.
+import ./app { App }
+import ./cycle { Color }
+import ./entry { Entry }
+import ./samples { at_second, busy_hour, log_of, short_street, time_at, vehicle }
+import ./screens { app_with, down, left, screen_after }
+import ./street { Direction }
+
+// One cycle of all four lamps, after its red and up to the next. Each approach has one vehicle in
+// the green, and Church East has more at these seconds.
+fn one_cycle(start: Int, length: Int, green: Int, car: Int, more: [Int]) -> List<Entry> {
+  var entries = more.flat_map(second => vehicle(start + second, 1, :onward))
+  for junction in 0..2 {
+    for direction in Direction.all {
+      entries += vehicle(start + car, junction, direction)
+      for (second, color) in [
+        (green, Color.green),
+        (length - 3, Color.amber),
+        (length, Color.red),
+      ] {
+        entries.push(at_second(start + second, junction, :lamp(direction, color)))
+      }
+    }
+  }
+
+  entries
+}
+
+// The busy hour, and then cycles of 90 s until this time.
+fn slowed_until(end: Int) -> List<Entry> {
+  var entries = busy_hour()
+  for start in time_at(8, 0)..end by 90 {
+    entries += one_cycle(start, 90, 45, 60, [80, 81, 82, 83, 84, 85])
+  }
+
+  entries
+}
+
+fn app_of(entries: [Entry]) -> App { app_with(log_of(entries), short_street()) }
+
+const old_advice = "Church 60 s 17% 100% 10 s earlier, +300/h on green"
+
+test "two cycles of a new length don't stop the advice" {
+  expect screen_after(app_of(slowed_until(time_at(8, 4, 30)))).contains(old_advice)
+}
+
+test "three do, live or paused, and on both pages" {
+  state = app_of(slowed_until(time_at(8, each(6, 18))))
+  pause = each("", " ")
+  screen = screen_after(state, pause + down + left.repeat(10))
+  expect screen.count("cycle length varies") == 2
+  expect screen.contains("10 s earlier: no estimate of the total")
+  expect screen.contains("Here 17% → 100% +300/h") and screen.contains("⠂")
+
+  page = screen_after(state, pause + "p")
+  expect page.count("cycle length varies") == 2 and page.contains("no plan")
+}
+
+test "advice comes back once the new length is the period's usual one" {
+  (minute, keys) = each((30, ""), (18, "ww"))
+  screen = screen_after(app_of(slowed_until(time_at(8, minute))), keys)
+  expect screen.count("90 s 100% 100% leave as it is") == 2
+}
+
+test "interrupted cycles aren't among the newest six" {
+  priority = [0, 1].flat_map(junction => [
+    at_second(time_at(8, 0, 1), junction, :priority(true)),
+    at_second(time_at(8, 4, 20), junction, :priority(false)),
+  ])
+
+  expect screen_after(app_of(slowed_until(time_at(8, 6)) + priority)).contains(old_advice)
+}
+
+test "nor are cycles that have no green" {
+  entries = busy_hour()
+    .filter(line => line.at < time_at(7, 55) * 1000 or line.event is not :lamp(_, :green))
+
+  expect screen_after(app_of(entries)).contains(old_advice)
+}
+
+test "cycles of two lengths in turn get no advice" {
+  var entries = busy_hour().filter(line => line.at == time_at(7, 0) * 1000)
+  for start in time_at(7, 0)..time_at(8, 0) by 120 {
+    entries += one_cycle(start, 50, 30, 35, [20, 21, 22, 23, 24])
+    entries += one_cycle(start + 50, 70, 30, 35, List.filled_by(10, i => 57 + i))
+  }
+
+  expect screen_after(app_of(entries)).count("cycle length varies") == 2
+}
