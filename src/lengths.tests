@@ -2,7 +2,7 @@
 import ./app { App }
 import ./cycle { Color }
 import ./entry { Entry }
-import ./samples { at_second, busy_hour, log_of, short_street, time_at, vehicle }
+import ./samples { at_second, busy_hour, even_traffic, log_of, short_street, time_at, vehicle }
 import ./screens { app_with, down, left, screen_after }
 import ./street { Direction }
 
@@ -86,4 +86,35 @@ test "cycles of two lengths in turn get no advice" {
   }
 
   expect screen_after(app_of(entries)).count("cycle length varies") == 2
+}
+
+type Length = Int where 40 <= it <= 150
+type Minutes = Int where 1 <= it <= 40
+type Cycles = Int where 3 <= it <= 20
+
+test "after three cycles of any other length, no advice rests on the old ones alone" (
+  minutes: Minutes,
+  length: Length,
+  cycles: Cycles,
+  keys: u8,
+) {
+  if 54 <= length <= 66 { return }  // It's within 10% of the old length.
+
+  // The last of the new cycles is too new to count.
+  change = time_at(7, minutes)
+  var entries = even_traffic(to: change)
+  for i in 0..=cycles {
+    entries += one_cycle(change + i * length, length, 20, 15, [])
+  }
+
+  var state = app_of(entries)
+  for _ in 0..keys % 3 { state.choose_next_length() }
+  if keys % 2 == 1 { state.toggle_pause() }
+
+  for assessment in (state.report else panic("the log isn't empty")).assessments {
+    if assessment.advice is not :shift(_) | :keep { continue }
+    for leg in assessment.legs {
+      expect leg.samples.any(sample => sample.cycle.length() == length * 1000)
+    }
+  }
 }
