@@ -40,7 +40,8 @@
 - There's no advice, and no total, unless both directions here and at the next junctions each have five cycles that count and a vehicle in them. So one-way streets get none.
 - Nor is there any if a listed detector of those approaches is out, as one in a lane with no traffic would be. The plots and each approach's own estimate stay.
 - Nor is there any if the median cycle lengths of those approaches differ by more than half a second. So in a log of whole seconds, they have to be equal.
-- The table gives the first of those three reasons that applies. It takes the approaches in the order onward, back, next onward and next back, and detectors in their list's order.
+- Nor is there any if, on one of those approaches, three or more of the period's newest six cycles that could count but for their length are left out for it. A cycle with no red or no green isn't among the six.
+- The table gives the first of those four reasons that applies. It takes the approaches in the order onward, back, next onward and next back, and detectors in their list's order.
 
 ### The plan
 - A junction may move if it isn't held, and its advice is a shift or "leave as it is". A plan gives each of those a small shift, or none.

@@ -25,6 +25,7 @@ pub data Leg {
   is_next: Bool,
   samples: List<Sample>,
   detector_out: Text? = none,
+  length_varies: Bool = false,
 }
 
 // What a shift would have done on one leg. `gained` vehicles would have met green instead of
@@ -40,6 +41,7 @@ pub type Advice =
   | too_little_data(Approach)
   | detector_out(Approach, Text)
   | out_of_step
+  | length_varies
   | out_of_date(since: Time)
 
 // Legs are compared by the hour, since they may not have the same number of cycles that count.
@@ -252,6 +254,8 @@ pub spec fn Advice.is_due(self, legs: [Leg], trials: [Trial]) -> Bool {
     every other in legs { one.median_cycle_ms() - other.median_cycle_ms() <= 500 }
   }
 
+  are_steady = are_in_step and every leg in legs { not leg.length_varies }
+
   match self {
     :too_little_data(approach) => any leg in legs { leg.approach == approach and not leg.is_seen() }
     :detector_out(approach, name) => are_seen
@@ -259,9 +263,10 @@ pub spec fn Advice.is_due(self, legs: [Leg], trials: [Trial]) -> Bool {
       and first.approach == approach
       and first.detector_out == name
     :out_of_step => are_whole and not are_in_step
+    :length_varies => are_in_step and not are_steady
     :out_of_date(_) => false
-    :keep => are_in_step and every trial in trials { not trial.beats_chance() }
-    :shift(shift) => are_in_step
+    :keep => are_steady and every trial in trials { not trial.beats_chance() }
+    :shift(shift) => are_steady
       and any trial in trials { trial.shift == shift and trial.is_best_of(trials) }
   }
 }
@@ -287,6 +292,7 @@ pub fn advise(legs: [Leg], trials: [Trial]) -> Advice {
 
   lengths = legs.map(leg => leg.median_cycle_ms())
   if lengths.any(one => lengths.any(other => one - other > max_drift_ms)) { return :out_of_step }
+  if legs.any(leg => leg.length_varies) { return :length_varies }
 
   if best_trial(trials) is some(best) { :shift(best.shift) } else { :keep }
 }

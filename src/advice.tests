@@ -79,6 +79,15 @@ test "a detector that's out ranks after too little data, and before cycles that 
   expect advice_for([here, leg_with([], is_next: true)]) == :too_little_data(next.approach)
 }
 
+test "a length that varies on any leg stops the advice, and ranks after every other reason" {
+  here = leg_with([28])
+  next = Leg { ..leg_with([45], is_next: true), length_varies: true }
+  expect advice_for([here, next]) == :length_varies
+  expect advice_for([leg_with([28], length: 62), next]) == :out_of_step
+  expect advice_for([here, Leg { ..next, detector_out: "a" }]) == :detector_out(next.approach, "a")
+  expect advice_for([leg_with([]), next]) == :too_little_data(here.approach)
+}
+
 type Second = Int where 0 <= it < 60
 
 test "an estimate agrees with turning a dial of the cycle's seconds" (

@@ -70,7 +70,7 @@ test "the drawn logs lead to every kind of advice" {
   set_time_limit(120s)
   given = List.filled_by(60, seed => check_against_model(u64(seed), :live)).join([])
   expect given.count(each => each is :shift(_)) >= 30
-  expect given.has(:keep) and given.has(:out_of_step)
+  expect given.has(:keep) and given.has(:out_of_step) and given.has(:length_varies)
   expect given.any(each => each is :too_little_data(_))
   expect given.any(each => each is :detector_out(_, _))
   expect given.any(each => each is :out_of_date(_))

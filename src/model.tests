@@ -193,7 +193,13 @@ pub fn Log.busiest(self, layout: Street, minutes: Int) -> Int? {
   totals.max()?.1
 }
 
-fn Log.counted_rounds(self, layout: Street, approach: Approach, period: (Int, Int)) -> List<Round> {
+// Returns the rounds that could count but for their length.
+fn Log.possible_rounds(
+  self,
+  layout: Street,
+  approach: Approach,
+  period: (Int, Int),
+) -> List<Round> {
   clock = @clock(approach.junction) else return []
   var rounds = @rounds(approach).filter(round => {
     period.0 <= round.start
@@ -224,8 +230,18 @@ fn Log.counted_rounds(self, layout: Street, approach: Approach, period: (Int, In
     }
   }
 
+  rounds
+}
+
+fn of_usual_length(rounds: [Round]) -> List<Round> {
   usual = median_length(rounds)
   rounds.filter(round => 9 * usual <= 10 * round.length() <= 11 * usual)
+}
+
+fn varies(possible: [Round]) -> Bool {
+  usual = median_length(possible)
+  newest = possible.reversed().first_items(6).map(round => round.length())
+  newest.count(length => 10 * length < 9 * usual or 10 * length > 11 * usual) > 2
 }
 
 fn median_length(rounds: [Round]) -> Int {
@@ -239,10 +255,12 @@ pub data Seen {
   rounds: List<Round>,
   vehicles: List<List<Int>>,
   out: List<Text>,
+  possible: List<Round>,
 }
 
 pub fn Log.see(self, layout: Street, approach: Approach, period: (Int, Int)) -> Seen {
-  rounds = @counted_rounds(layout, approach, period)
+  possible = @possible_rounds(layout, approach, period)
+  rounds = of_usual_length(possible)
   all = @vehicles(layout, approach, period)
   counted = rounds.map(round => all.filter(each => round.start <= each.0 < round.end))
   sources = counted.join([]).map(each => each.1)
@@ -260,6 +278,7 @@ pub fn Log.see(self, layout: Street, approach: Approach, period: (Int, Int)) -> 
       .map(name => "{name}")
       .filter(name => not sources.has("{name_of(approach.direction)},{name}")),
     rounds,
+    possible,
   }
 }
 
@@ -331,6 +350,7 @@ pub fn advise(street: [Seen], junction: Int) -> (List<Int>, Advice) {
 
   lengths = legs.map(leg => median_length(leg.rounds)).sorted()
   if lengths[lengths.size - 1] - lengths[0] > 500 { return (gains, :out_of_step) }
+  if legs.any(leg => varies(leg.possible)) { return (gains, :length_varies) }
   (gains, if best is some((_, shift)) { :shift(shift) } else { :keep })
 }
 

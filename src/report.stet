@@ -78,6 +78,7 @@ pub fn Report.new(kept: Record, layout: Street, period: Period) -> Report {
       subject = Scope { kept, layout, approach: leg.approach, period }
       subject.yields(leg.samples)
         and leg.detector_out == subject.first_out(leg.samples.map(sample => sample.cycle))
+        and leg.length_varies == subject.length_varies(leg.samples.map(sample => sample.cycle))
     }
   }
 
@@ -138,7 +139,9 @@ fn assess(junction: Size, layout: Street, surveys: [List<Survey>]) -> Assessment
   claim result.is_for(junction, layout.junctions.size)
   claim every leg in result.legs {
     found = surveys[leg.approach.junction][Int(leg.approach.direction)]
-    leg.samples == found.samples() and leg.detector_out == found.detector_out
+    leg.samples == found.samples()
+      and leg.detector_out == found.detector_out
+      and leg.length_varies == found.length_varies
   }
 
   own = Direction.all.map(direction => Approach { junction, direction })
@@ -149,6 +152,7 @@ fn assess(junction: Size, layout: Street, surveys: [List<Survey>]) -> Assessment
       is_next: approach.junction != junction,
       samples: found.samples(),
       detector_out: found.detector_out,
+      length_varies: found.length_varies,
     }
   })
 

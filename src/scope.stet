@@ -128,6 +128,13 @@ pub spec fn Scope.counts_just(self, cycles: [Cycle]) -> Bool {
   }
 }
 
+// Three or more of the newest six candidates aren't among these cycles.
+pub spec fn Scope.length_varies(self, cycles: [Cycle]) -> Bool {
+  opaque
+
+  @candidates()[max(@candidates().size - 6, 0)..].count(each => not cycles.has(each)) >= 3
+}
+
 pub spec fn is_close(subject: Cycle, usual: Cycle) -> Bool {
   9 * (usual.end - usual.start)
     <= 10 * (subject.end - subject.start)

@@ -1,5 +1,5 @@
 // Places an approach's arrivals in its cycles, and decides which of them may count toward advice.
-import ./cycle { Cycle, Lamp, Time, is_chain, is_in_one_cycle, is_median }
+import ./cycle { Cycle, Lamp, Time, is_chain, is_in_one_cycle }
 import ./detector { Arrival, Detector, Fault, count_at, count_sound_at }
 import ./record { ApproachRecord, JunctionRecord, Record }
 import ./scope { Scope, is_close, is_heard_in, readings_at, sound_readings_at }
@@ -7,6 +7,10 @@ import ./street { Approach, Street }
 
 // A cycle is irregular if its length is further than this from the usual one.
 const tolerance_percent = 10
+
+// The length varies if this many of the newest cycles that could count are irregular.
+const newest_cycles = 6
+const too_many_irregular = 3
 
 // It includes both ends.
 pub data Period { from: Time, to: Time }
@@ -25,6 +29,8 @@ pub data Survey {
   unplaced: Size,
   // The first listed detector that has no sound reading in the cycles that count.
   detector_out: Text?,
+  // The cycles that count don't stand for the timing that the lamp is running at the period's end.
+  length_varies: Bool,
 }
 
 // A cycle that counts, and when its vehicles arrived. Advice is worked out from these alone.
@@ -77,6 +83,7 @@ pub spec fn Survey.is_of(self, subject: Scope) -> Bool {
     and @has_arrivals_of(subject)
     and subject.counts_just(counted_cycles(@rows))
     and @detector_out == subject.first_out(counted_cycles(@rows))
+    and @length_varies == subject.length_varies(counted_cycles(@rows))
 }
 
 pub fn of_approach(kept: Record, layout: Street, approach: Approach, period: Period) -> Survey {
@@ -103,7 +110,14 @@ pub fn of_approach(kept: Record, layout: Street, approach: Approach, period: Per
   junction = kept.junctions[approach.junction]
   now = junction.latest else {
     detector_out = find_detector_out(kept, layout, approach, period, [])
-    return Survey { rows: [], usual: none, faults: [], unplaced: 0, detector_out }
+    return Survey {
+      rows: [],
+      usual: none,
+      faults: [],
+      unplaced: 0,
+      detector_out,
+      length_varies: false,
+    }
   }
 
   known = Period { from: period.from, to: min(period.to, now) }
@@ -130,7 +144,8 @@ pub fn of_approach(kept: Record, layout: Street, approach: Approach, period: Per
   }
 
   prove cycles.filter(each => conditions.admit(each)) == subject.candidates()
-  usual = usual_cycle(cycles, conditions)
+  candidates = candidates_among(cycles, conditions)
+  usual = cycle.median(candidates)
   rows = place(cycles, arrivals, conditions, usual)
   counted = rows.filter(row => row.status is :counted).map(row => row.cycle)
   Survey {
@@ -139,6 +154,7 @@ pub fn of_approach(kept: Record, layout: Street, approach: Approach, period: Per
     faults,
     unplaced: arrivals.count(arrival => cycles.is_empty() or arrival.at < cycles[0].start),
     detector_out: find_detector_out(kept, layout, approach, period, counted),
+    length_varies: length_varies(candidates, counted),
   }
 }
 
@@ -217,6 +233,7 @@ pub fn Survey.samples(self) -> List<Sample> {
   claim every subject: Scope {
     if @is_of(subject) {
       @detector_out == subject.first_out(result.map(sample => sample.cycle))
+        and @length_varies == subject.length_varies(result.map(sample => sample.cycle))
     }
   }
 
@@ -454,16 +471,19 @@ fn is_settled(subject: Cycle, period: Period, clock: Time?) -> Bool {
     and subject.end <= now - detector.chatter_ms
 }
 
-// Returns the median by length. Cycles that can't count have no say in it.
-fn usual_cycle(cycles: [Cycle], conditions: Conditions) -> Cycle? {
-  spec candidates = cycles.filter(each => conditions.admit(each))
-  claim if result is some(usual) {
-    candidates.has(usual) and is_median(usual.end - usual.start, candidates)
-  } else {
-    candidates.is_empty()
+// Returns the cycles that could count but for their length. No other has a say in the usual one.
+fn candidates_among(cycles: [Cycle], conditions: Conditions) -> List<Cycle> {
+  claim result == cycles.filter(each => conditions.admit(each))
+
+  cycles.filter(each => obstacle(each, conditions) is none)
+}
+
+fn length_varies(candidates: [Cycle], counted: [Cycle]) -> Bool {
+  claim every subject: Scope {
+    if subject.candidates() == candidates { result == subject.length_varies(counted) }
   }
 
-  cycle.median(cycles.filter(each => obstacle(each, conditions) is none))
+  candidates.last_items(newest_cycles).count(each => not counted.has(each)) >= too_many_irregular
 }
 
 // This leaves out a controller's recovery from priority, and a cycle that spans a gap in the log.

@@ -48,6 +48,7 @@ pub fn for_advice(assessment: Assessment, layout: Street, zone: time.Offset) -> 
     :shift(shift) => "{for_shift(shift)}, {hourly(assessment.trial(shift).hourly_gain())} on green"
     :keep => "leave as it is"
     :out_of_step => "cycle lengths don't match"
+    :length_varies => "cycle length varies"
     :out_of_date(since) => "out of date since {hour_and_minute(since, zone)}"
     :too_little_data(approach) => "too little data: {for_approach(approach, layout)}"
     :detector_out(approach, name) => "detector out: {for_approach(approach, layout)} {name}"
