@@ -1,13 +1,8 @@
 // These tests press b, from a log's text to the screen.
 import extra/term_ui as ui
 import ./app { App }
-import ./entry { Entry }
-import ./samples { delayed, even_traffic, log_of, rush, short_street, time_at, vehicle }
-import ./screens { app_with, down, frame_after, left, screen_after }
-
-fn app_of(entries: [Entry]) -> App { app_with(log_of(entries), short_street()) }
-
-fn with_rush() -> List<Entry> { even_traffic() + rush(time_at(7, 40)) }
+import ./samples { delayed, even_traffic, log_of, rush, short_street, time_at, vehicle, with_rush }
+import ./screens { app_of, app_with, down, frame_after, left, screen_after }
 
 fn heading_after(take start: App, keys: Str) -> Text {
   screen_after(start, keys).lines()[0].trim_prefix("High Street ")

@@ -1,9 +1,8 @@
 // These tests change the length of the street's cycles, with no `timing-change` line.
-import ./app { App }
 import ./cycle { Color }
 import ./entry { Entry }
-import ./samples { at_second, busy_hour, even_traffic, log_of, short_street, time_at, vehicle }
-import ./screens { app_with, down, left, screen_after }
+import ./samples { at_second, busy_hour, even_traffic, time_at, vehicle }
+import ./screens { app_of, down, left, screen_after }
 import ./street { Direction }
 
 // One cycle of all four lamps, after its red and up to the next. Each approach has one vehicle in
@@ -35,8 +34,6 @@ fn slowed_until(end: Int) -> List<Entry> {
 
   entries
 }
-
-fn app_of(entries: [Entry]) -> App { app_with(log_of(entries), short_street()) }
 
 const old_advice = "Church 60 s 17% 100% 10 s earlier, +300/h on green"
 

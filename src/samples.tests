@@ -192,6 +192,9 @@ pub fn rush(
   entries
 }
 
+// From 07:00 to 09:00, with a rush from 07:40 to 08:10.
+pub fn with_rush() -> List<Entry> { even_traffic() + rush(time_at(7, 40)) }
+
 // From 07:00 to the reds at 08:00, with a rush throughout.
 pub fn busy_hour() -> List<Entry> {
   even_traffic(to: time_at(8, 0)) + rush(time_at(7, 0)) + rush(time_at(7, 30))

@@ -2,7 +2,8 @@
 import extra/term_ui as ui
 import extra/tui
 import ./app { App }
-import ./samples { high_street }
+import ./entry { Entry }
+import ./samples { high_street, log_of, short_street }
 import ./street { Street }
 import ./view
 
@@ -16,6 +17,8 @@ pub fn app_with(log: Str, take layout: Street = high_street()) -> App {
   state.receive(:added(copy log.bytes, false))
   state
 }
+
+pub fn app_of(entries: [Entry]) -> App { app_with(log_of(entries), short_street()) }
 
 pub fn frame_after(take start: App, keys: Str, size: (Int, Int) = (80, 24)) -> tui.Frame {
   var state = start, session = ui.Session.new(size)
