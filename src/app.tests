@@ -1,9 +1,11 @@
 // These tests go from a log's text to the advice, and let the log set the period.
 import random { Rng }
 import ./advice { Advice }
-import ./drawn { Look, Morning, app_for, chatter, draw_morning, held_on, pick }
+import ./drawn { Look, Morning, app_for, chatter, draw_incident, draw_morning, held_on, pick }
 import ./entry { Entry }
 import ./model { Seen }
+import ./samples { line_of }
+import ./screens { screen_after }
 import ./street { Approach, Direction }
 
 // Repeats some lines, delays some, cuts some short and gives some runs the wrong year.
@@ -92,12 +94,7 @@ fn check_plan_against_model(seed: u64, look: Look) -> List<(Int, Int)> {
   found = state.plan else panic("the log isn't empty")
   log = model.read_log(morning.lines().join(""), layout)
   (period, stale_since) = log.period(layout, look)
-  seen = List
-    .filled_by(count, junction => {
-      Direction.all.map(direction => log.see(layout, Approach { junction, direction }, period))
-    })
-    .join([])
-
+  seen = log.see_street(layout, period)
   held = layout.junctions.map(junction => junction.held)
   (shifts, steps) = model.plan(seen, held, stale_since is not none)
   expect found.shifts.map(shift => Int(shift)) == shifts
@@ -331,4 +328,62 @@ test "nor do the vehicles of an interrupted cycle" (seed: u64) {
   }
 
   expect morning.busiest() == before
+}
+
+// Pauses partway through a log, and adds the rest in pieces, some with a late incident. Returns
+// whether the figures had to be worked out again.
+fn check_pause_against_model(seed: u64, is_moved_back: Bool) -> Bool {
+  var rng = random.new(seed)
+  morning = draw_morning(edit rng)
+  layout = morning.layout
+  all = morning.lines()
+  cut = rng.between(all.size / 2, all.size)
+  var lines = copy all[..cut]
+  var state = app_for(layout, lines, if is_moved_back { :five_minutes_back } else { :paused })
+  state.toggle_plan()
+
+  end = state.paused_at else panic("it's paused")
+  period = (end - 900_000, Int(end))
+  var seen = model.read_log(lines.join(""), layout).see_street(layout, period)
+  var is_reworked = false
+  for piece in all[cut..].chunks((all.size - cut) / 3 + 1) {
+    incident: List<Entry> = match rng.below(6) {
+      0 | 1 => draw_incident(edit rng, layout.junctions.size, max(end / 1000, 0) + 60)
+      2 => held_on(draw_approach(edit rng, layout), "2", end + rng.below(9) * 1000, 181_000)
+      else => []
+    }
+
+    added = incident.map(line => line_of(line, layout)) + piece
+    before = (state.report, state.plan)
+    state.receive(:added(added.join("").into_bytes(), false))
+    lines += added
+
+    log = model.read_log(lines.join(""), layout)
+    if seen.any(each => log.overturns(layout, each, period)) {
+      (seen, is_reworked) = (log.see_street(layout, period), true)
+      fresh = Report.new(state.kept(), layout, Period { from: period.0, to: end })
+      expect state.report == fresh and state.plan == Plan.new(fresh, state.held)
+    } else {
+      expect (state.report, state.plan) == before
+    }
+
+    expect screen_after(state).contains("worked out again since the pause") == is_reworked
+  }
+
+  is_reworked
+}
+
+test "paused figures change just when the model rules some out, and then the screen says so" (
+  seed: u64,
+  is_moved_back: Bool,
+) {
+  set_time_limit(120s)
+  _ = check_pause_against_model(seed, is_moved_back)
+}
+
+test "the drawn pauses are often worked out again, and often not" {
+  set_time_limit(120s)
+  expect 15
+    <= List.filled_by(60, seed => check_pause_against_model(u64(seed), false)).count(each => each)
+    <= 45
 }

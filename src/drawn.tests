@@ -80,7 +80,7 @@ fn draw_cycles(edit rng: Rng, approach: Approach, length: Int, seconds: Int) -> 
 }
 
 // The faults are close to their limits, on either side.
-fn draw_incident(edit rng: Rng, junctions: Size, seconds: Int) -> List<Entry> {
+pub fn draw_incident(edit rng: Rng, junctions: Size, seconds: Int) -> List<Entry> {
   (junction, at) = (rng.below(junctions), rng.below(seconds))
   approach = Approach { junction, direction: pick(edit rng, Direction.all) }
   match rng.below(9) {

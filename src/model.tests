@@ -201,14 +201,19 @@ fn Log.possible_rounds(
   period: (Int, Int),
 ) -> List<Round> {
   clock = @clock(approach.junction) else return []
-  var rounds = @rounds(approach).filter(round => {
+  settled = @rounds(approach).filter(round => {
     period.0 <= round.start
       and round.end <= min(period.1, clock - 5000)
       and round.shows("red")
       and round.shows("green")
   })
 
-  // Takes out what priority or a change of timing reaches, from this far away.
+  @undisturbed(layout, approach, period, settled)
+}
+
+// Takes out the rounds that priority or a change of timing reaches.
+fn Log.undisturbed(self, layout: Street, approach: Approach, period: (Int, Int), take all: List<Round>) -> List<Round> {
+  var rounds = all
   before = approach.junction + if approach.direction is :onward { -1 } else { 1 }
   for junction in [approach.junction, before] {
     if not (0 <= junction < layout.junctions.size) { continue }
@@ -256,6 +261,7 @@ pub data Seen {
   vehicles: List<List<Int>>,
   out: List<Text>,
   possible: List<Round>,
+  sources: List<Text>,
 }
 
 pub fn Log.see(self, layout: Street, approach: Approach, period: (Int, Int)) -> Seen {
@@ -279,7 +285,23 @@ pub fn Log.see(self, layout: Street, approach: Approach, period: (Int, Int)) -> 
       .filter(name => not sources.has("{name_of(approach.direction)},{name}")),
     rounds,
     possible,
+    sources,
   }
+}
+
+// Returns whether this log rules out something that was counted when it was shorter.
+pub fn Log.overturns(self, layout: Street, seen: Seen, period: (Int, Int)) -> Bool {
+  left = @undisturbed(layout, seen.approach, period, seen.possible)
+  sound = @vehicles(layout, seen.approach, period).map(each => each.1)
+  of_usual_length(left) != seen.rounds
+    or varies(left) != varies(seen.possible)
+    or seen.sources.any(source => not sound.has(source))
+}
+
+pub fn Log.see_street(self, layout: Street, period: (Int, Int)) -> List<Seen> {
+  List.filled_by(layout.junctions.size, junction => {
+    Direction.all.map(direction => @see(layout, Approach { junction, direction }, period))
+  }).join([])
 }
 
 // Returns the time and the color of each vehicle, cycle by cycle.
