@@ -1,20 +1,21 @@
 # Notes
 
 ## Open questions
-- Should `b` count a stuck detector's readings, and the arrivals in a cycle that priority interrupted? Its ticket says "the most arrivals", with no exceptions. But the period decides the advice, so a chattering detector could then choose what I'm advised, against rules 2 and 3. For now they're left out. The cost is that a rush with an ambulance or a stuck lane in it looks lighter than it was.
+- Should a paused screen be worked out again for priority in the cycle that was still running at the pause? That sets the junction's clock back for a while, so a fresh look would wait before it counted the cycle before. For now the figures stay, since priority never touched that cycle.
 
 ## Rules that must always hold
 1. Every arrival belongs to exactly one cycle and one lamp color.
-2. A cycle that emergency priority interrupted never influences advice.
-3. A reading from a stuck detector never influences advice.
+2. Paused or not, a cycle that emergency priority interrupted never influences advice.
+3. Paused or not, a reading from a stuck detector never influences advice.
 4. A suggested shift leaves the length and order of all signal phases unchanged.
 5. I'm never advised to make a shift that, by the estimate, loses more vehicles in the other direction or at the next junctions than it gains. For a plan, that goes for the whole of it, and a stage on the way may lose vehicles.
 6. Every line that isn't blank or a comment is kept, reported as skipped, or still waiting. One that can't be used doesn't stop the screen.
 7. I'm never advised to make a shift whose estimate lacks a detector that I listed.
 8. A plan never moves a junction that's held or has no advice.
 9. A plan that moves anything gains vehicles by the estimate, and no fewer than the table's suggestion for any junction that may move.
-10. After `b`, the plots, the advice and the plan are just those of a screen that's paused at that time.
+10. Once `b` has found a period, the plots, the advice and the plan are just those of a screen that's moved to that time.
 11. For the same log and length of period, `b` picks the same period wherever I was, and whichever junctions are chosen or held.
+12. A paused screen's advice and plan never change as the log grows without telling me.
 
 ## Other rules
 ### Cycles
@@ -52,6 +53,13 @@
 - A junction's row gives the first that applies of `held`, the table's reason for giving no advice, its step and `stays`.
 - Holds change only the plan. They last until I quit, even if the log is rotated or the demo is rerun. Until the log has a line, the page has no rows, so it says `no plan` and `h` does nothing.
 - The plan's page keeps every warning, including what the chosen junction's approaches leave out.
+
+### A pause
+- A paused screen keeps the figures for the lines that had been read when its period was chosen, even if the log was still loading. Late lines don't add to them.
+- They're worked out again if priority or a timing change now takes out a cycle that counted, here or from the junction before, or if a detector that had a reading counted is now stuck in the period.
+- So they are if it takes out a cycle that was left out for its length, but only where that changes which cycles count, or whether the length varies. Otherwise such a cycle would go on influencing advice, against rule 2.
+- A stuck detector that had no reading counted is named, and changes nothing else.
+- A `b` that finds no period keeps the figures and the warning. `a` in the demo works them out afresh.
 
 ### The busiest period
 - `b` looks at the periods of the chosen length that end on a whole five minutes, as times are shown. They start no earlier than the first lamp change, and end no later than the present.

@@ -24,8 +24,10 @@ pub type Source = log(Feed) | demo(Demo)
 pub type App {
   pub readonly street: Street,
   pub readonly source: Source,
-  // It's none until something has been recorded.
+  // It's none until something has been recorded. During a pause, it may lack the newest lines.
   pub readonly report: Report? = none,
+  // Whether new lines have forced another report since this paused period was chosen.
+  pub readonly is_reworked: Bool = false,
   pub readonly shows_plan: Bool = false,
   // It's worked out only while it's shown, and there's a report.
   pub readonly plan: Plan? = none,
@@ -78,14 +80,24 @@ pub fn App.receive(edit self, news: News) {
     }
   }
 
+  @follow_record()
   if not @is_loading and @waiting_search_ms.take() is some(ms) { @pause_on_busiest(ms) }
-  @refresh()
 }
 
 pub fn App.advance_demo(edit self, ms: Size) {
   :demo(simulation) = edit @source else panic("only the demo can be advanced")
   simulation.advance(ms)
-  @refresh()
+  @follow_record()
+}
+
+// Takes in the record's new lines. A pause keeps its figures for as long as they stand.
+fn App.follow_record(edit self) {
+  if @paused_at is none {
+    @refresh()
+  } else if @report is some(current) and current.is_overturned(@kept(), @street) {
+    @refresh()
+    @is_reworked = true
+  }
 }
 
 pub fn App.note_read_error(edit self, take message: Text) {
@@ -129,6 +141,13 @@ pub fn App.apply_shifts(edit self) {
 
   @own_shift = none
   @refresh()
+}
+
+spec fn App.shows_same_as(self, before: App) -> Bool {
+  @paused_at == before.paused_at
+    and @is_reworked == before.is_reworked
+    and identical(@report, before.report)
+    and identical(@plan, before.plan)
 }
 
 // The plan isn't left over from another report, or from other holds.
@@ -189,22 +208,30 @@ spec fn App.is_on_busiest(self, length_ms: Int, before: Time?) -> Bool {
 
 // Part of a log may have another busiest period than the whole, so this waits while it's loading.
 pub fn App.jump_to_busiest(edit self) {
-  claim @has_its_plan() and @has_its_paused_report()
+  claim if @is_loading or has_no_traffic(@kept(), @street, @length_ms()) {
+    @shows_same_as(old self)
+  } else {
+    @has_its_plan() and @has_its_paused_report() and not @is_reworked
+  }
+
   claim @is_loading or @is_on_busiest(@length_ms(), old @paused_at)
   claim identical(self, App {
     ..old self,
     paused_at: @paused_at,
     waiting_search_ms: @waiting_search_ms,
     report: @report,
+    is_reworked: @is_reworked,
     plan: @plan,
   })
 
   if @is_loading { @waiting_search_ms = @length_ms() } else { @pause_on_busiest(@length_ms()) }
-  @refresh()
 }
 
 fn App.pause_on_busiest(edit self, length_ms: Size) {
-  if busiest.find(@kept(), @street, length_ms) is some(end) { @paused_at = end }
+  if busiest.find(@kept(), @street, length_ms) is some(end) {
+    @paused_at = end
+    @refresh()
+  }
 }
 
 fn App.length_ms(self) -> Size { period_lengths[@length_choice] * minute_ms }
@@ -245,6 +272,7 @@ spec fn App.has_its_paused_report(self) -> Bool {
   }
 }
 
+// Works the figures out afresh, from the whole record.
 fn App.refresh(edit self) {
   claim @has_its_plan()
   claim @has_its_paused_report()
@@ -257,6 +285,7 @@ fn App.refresh(edit self) {
       }
   }
 
+  @is_reworked = false
   @report = @period().map(period => Report.new(@kept(), @street, period))
   if @stale_since() is some(present) and edit @report is some(current) { current.lapse(present) }
   @replan()

@@ -212,7 +212,13 @@ fn Log.possible_rounds(
 }
 
 // Takes out the rounds that priority or a change of timing reaches.
-fn Log.undisturbed(self, layout: Street, approach: Approach, period: (Int, Int), take all: List<Round>) -> List<Round> {
+fn Log.undisturbed(
+  self,
+  layout: Street,
+  approach: Approach,
+  period: (Int, Int),
+  take all: List<Round>,
+) -> List<Round> {
   var rounds = all
   before = approach.junction + if approach.direction is :onward { -1 } else { 1 }
   for junction in [approach.junction, before] {
@@ -299,9 +305,11 @@ pub fn Log.overturns(self, layout: Street, seen: Seen, period: (Int, Int)) -> Bo
 }
 
 pub fn Log.see_street(self, layout: Street, period: (Int, Int)) -> List<Seen> {
-  List.filled_by(layout.junctions.size, junction => {
-    Direction.all.map(direction => @see(layout, Approach { junction, direction }, period))
-  }).join([])
+  List
+    .filled_by(layout.junctions.size, junction => {
+      Direction.all.map(direction => @see(layout, Approach { junction, direction }, period))
+    })
+    .join([])
 }
 
 // Returns the time and the color of each vehicle, cycle by cycle.

@@ -96,7 +96,7 @@ test "lines that rule out nothing that was counted change nothing" {
   lines = each(
     priority_at(1, time_at(7, 50, 30), time_at(7, 52)),
     vehicle(time_at(7, 30, 10), 1, :onward, "2"),
-    [at_second(time_at(7, 0), 1, :timing_change)],
+    [at_second(time_at(6, 59, 40), 1, :timing_change)],
   )
 
   expect screen_after(grown(paused_plan(), lines)) == screen_after(paused_plan())

@@ -116,6 +116,21 @@ pub fn Report.new(kept: Record, layout: Street, period: Period) -> Report {
   Report { period, surveys, assessments }
 }
 
+// Returns whether the record, which has grown since this report, rules out something that it
+// counted.
+pub fn Report.is_overturned(self, kept: Record, layout: Street) -> Bool {
+  require kept.junctions.size == layout.junctions.size
+
+  for junction in 0..layout.junctions.size {
+    for direction in Direction.all {
+      approach = Approach { junction, direction }
+      if @survey(approach).is_overturned(kept, layout, approach, @period) { return true }
+    }
+  }
+
+  false
+}
+
 // Withdraws every junction's advice. The plots and each approach's estimate stay.
 pub fn Report.lapse(edit self, since: Time) {
   claim @is_stale and @assessments.size == (old @assessments).size

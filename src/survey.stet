@@ -22,11 +22,15 @@ pub data Row { cycle: Cycle, status: Status, arrivals: List<Arrival> }
 
 pub data Survey {
   rows: List<Row>,
+  // The cycles that could count but for their length.
+  candidates: List<Cycle>,
   // A cycle of the usual length, if any cycle could count.
   usual: Cycle?,
   faults: List<(Text, Fault)>,
   // Vehicles that came before the lamp's first report, and so met no known color.
   unplaced: Size,
+  // The detectors that have a sound reading in the cycles that count.
+  heard: List<Text>,
   // The first listed detector that has no sound reading in the cycles that count.
   detector_out: Text?,
   // The cycles that count don't stand for the timing that the lamp is running at the period's end.
@@ -112,6 +116,8 @@ pub fn of_approach(kept: Record, layout: Street, approach: Approach, period: Per
     detector_out = find_detector_out(kept, layout, approach, period, [])
     return Survey {
       rows: [],
+      candidates: [],
+      heard: [],
       usual: none,
       faults: [],
       unplaced: 0,
@@ -123,7 +129,7 @@ pub fn of_approach(kept: Record, layout: Street, approach: Approach, period: Per
   known = Period { from: period.from, to: min(period.to, now) }
   conditions = Conditions.new(kept, layout, approach, period)
   lead_ms = layout.junctions[approach.junction].detector_seconds * 1000
-  (arrivals, faults) = read_detectors(kept.approach(approach), period, lead_ms, now)
+  arrivals = read_detectors(kept.approach(approach), period, lead_ms, now)
   spec subject = Scope { kept, layout, approach, period }
   prove every at: Time {
     count_at(arrivals, at) == (if subject.includes(at) { subject.vehicles_at(at) } else { 0 })
@@ -150,9 +156,11 @@ pub fn of_approach(kept: Record, layout: Street, approach: Approach, period: Per
   counted = rows.filter(row => row.status is :counted).map(row => row.cycle)
   Survey {
     rows,
+    candidates,
     usual,
-    faults,
+    faults: find_faults(kept, layout, approach, period),
     unplaced: arrivals.count(arrival => cycles.is_empty() or arrival.at < cycles[0].start),
+    heard: heard_detectors(kept.approach(approach), counted, period, lead_ms, now),
     detector_out: find_detector_out(kept, layout, approach, period, counted),
     length_varies: length_varies(candidates, counted),
   }
@@ -214,6 +222,55 @@ spec fn Conditions.admit(self, subject: Cycle) -> Bool {
         subject.end,
       ))
     and not (@timing_since is some(since) and subject.start < since)
+}
+
+// Returns whether the record, which has grown since this survey, now rules out something that it
+// counted. A cycle of an odd length isn't counted, but may have had a say in which are.
+pub fn Survey.is_overturned(
+  self,
+  kept: Record,
+  layout: Street,
+  approach: Approach,
+  period: Period,
+) -> Bool {
+  require approach.junction < layout.junctions.size, kept.junctions.size == layout.junctions.size
+
+  faults = find_faults(kept, layout, approach, period)
+  if faults.any(fault => @heard.has(fault.0)) { return true }
+
+  // Priority may have set the junction's clock back, but these cycles have settled already.
+  conditions = Conditions {
+    ..Conditions.new(kept, layout, approach, period),
+    clock: period.to + detector.chatter_ms,
+  }
+
+  left = candidates_among(@candidates, conditions)
+  if left == @candidates { return false }
+
+  usual = cycle.median(left)
+  counted = left.filter(each => is_usual(each, usual))
+  counted != @rows.filter(row => row.status is :counted).map(row => row.cycle)
+    or length_varies(left, counted) != @length_varies
+}
+
+// Returns the approach's detectors that are faulty in this period.
+pub fn find_faults(
+  kept: Record,
+  layout: Street,
+  approach: Approach,
+  period: Period,
+) -> List<(Text, Fault)> {
+  require approach.junction < layout.junctions.size, kept.junctions.size == layout.junctions.size
+
+  now = kept.junctions[approach.junction].latest else return []
+  lead_ms = layout.junctions[approach.junction].detector_seconds * 1000
+  var faults = List<(Text, Fault)>()
+  for name, sensor in kept.approach(approach).detectors {
+    readings = sensor.readings_near(period.from - lead_ms, period.to)
+    if detector.find_fault(readings, now) is some(kind) { faults.push((name, kind)) }
+  }
+
+  faults
 }
 
 pub fn Survey.samples(self) -> List<Sample> {
@@ -327,52 +384,44 @@ fn arrivals_in(subject: Cycle, arrivals: [Arrival]) -> [Arrival] {
   arrivals[first..end]
 }
 
-// Returns the arrivals in this period up to `now` in order of time, and the detectors that are
-// faulty in it.
+// Returns the arrivals in this period up to `now` in order of time.
 fn read_detectors(
   source: ApproachRecord,
   period: Period,
   lead_ms: Size,
   now: Time,
-) -> (List<Arrival>, List<(Text, Fault)>) {
-  claim is_in_order(result.0)
+) -> List<Arrival> {
+  claim is_in_order(result)
   claim every at: Time {
     if period.from <= at <= min(period.to, now) {
-      are_from(result.0, source.detectors.values(), at, period, lead_ms, now)
+      are_from(result, source.detectors.values(), at, period, lead_ms, now)
     } else {
-      count_at(result.0, at) == 0 and count_sound_at(result.0, at) == 0
+      count_at(result, at) == 0 and count_sound_at(result, at) == 0
     }
   }
 
-  var arrivals = List<Arrival>(), faults = List<(Text, Fault)>()
+  var arrivals = List<Arrival>()
   spec var done: [Detector] = []
-  for name, sensor in source.detectors {
+  for _, sensor in source.detectors {
     invariant done + _rest.entry_list().map(each => each.value) == source.detectors.values()
     invariant every at: Time {
       if period.from <= at <= period.to { are_from(arrivals, done, at, period, lead_ms, now) }
     }
 
-    (found, fault) = read_detector(sensor, period, lead_ms, now)
-    arrivals.append(found)
-    if fault is some(kind) { faults.push((name, kind)) }
+    arrivals.append(read_detector(sensor, period, lead_ms, now))
     spec done = done + [sensor]
   }
 
   arrivals.retain(arrival => period.from <= arrival.at <= min(period.to, now))
   arrivals.sort_by(arrival => arrival.at)
-  (arrivals, faults)
+  arrivals
 }
 
-fn read_detector(
-  sensor: Detector,
-  period: Period,
-  lead_ms: Size,
-  now: Time,
-) -> (List<Arrival>, Fault?) {
+fn read_detector(sensor: Detector, period: Period, lead_ms: Size, now: Time) -> List<Arrival> {
   claim every at: Time {
     if period.from <= at <= period.to {
-      count_at(result.0, at) == readings_at(sensor, at - lead_ms)
-        and count_sound_at(result.0, at)
+      count_at(result, at) == readings_at(sensor, at - lead_ms)
+        and count_sound_at(result, at)
           == sound_readings_at(sensor, at - lead_ms, period.from - lead_ms, period.to, now)
     }
   }
@@ -386,7 +435,7 @@ fn read_detector(
     }
   }
 
-  (detector.to_arrivals(readings, lead_ms, now), detector.find_fault(readings, now))
+  detector.to_arrivals(readings, lead_ms, now)
 }
 
 spec fn are_from(
@@ -430,6 +479,23 @@ fn find_detector_out(
   }
 
   none
+}
+
+fn heard_detectors(
+  source: ApproachRecord,
+  cycles: [Cycle],
+  period: Period,
+  lead_ms: Size,
+  now: Time,
+) -> List<Text> {
+  proved require every each in cycles { period.from <= each.start and each.end <= period.to }
+
+  var heard = List<Text>()
+  for name, sensor in source.detectors {
+    if is_heard(sensor, cycles, period, lead_ms, now) { heard.push(name) }
+  }
+
+  heard
 }
 
 fn is_heard(sensor: Detector, cycles: [Cycle], period: Period, lead_ms: Size, now: Time) -> Bool {

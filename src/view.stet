@@ -8,7 +8,7 @@ import ./plan_page
 import ./plot
 import ./report { Report }
 import ./street { Approach, Direction }
-import ./survey { Survey }
+import ./survey
 import ./words
 
 const bold = Style { bold: true }
@@ -158,8 +158,13 @@ fn approach_pane(state: App, current: Report, direction: Direction) {
 }
 
 // Returns what's been left out of an approach, other than cycles.
-fn omissions(found: Survey) -> List<Text> {
-  var said = found.faults.map(((name, fault)) => "detector {name} {fault.description}")
+fn omissions(state: App, current: Report, approach: Approach) -> List<Text> {
+  found = current.survey(approach)
+
+  // During a pause, a detector that had no reading counted may have stuck since.
+  newer = survey.find_faults(state.kept(), state.street, approach, current.period)
+    .filter(fault => found.faults.all(known => known.0 != fault.0))
+  var said = (found.faults + newer).map(((name, fault)) => "detector {name} {fault.description}")
   if found.unplaced > 0 {
     said.push("{found.unplaced.with_noun("vehicle", "vehicles")} before the first lamp change")
   }
@@ -170,12 +175,13 @@ fn omissions(found: Survey) -> List<Text> {
 fn notices(state: App) {
   if state.report is some(current) {
     for leg in current.assessments[state.selected].legs {
-      said = omissions(current.survey(leg.approach))
+      said = omissions(state, current, leg.approach)
       name = words.for_approach(leg.approach, state.street)
       if not said.is_empty() { ui.label("{name} leaves out: {said.join(", ")}", warning) }
     }
   }
 
+  if state.is_reworked { ui.label("worked out again since the pause", warning) }
   if state.read_error is some(message) { ui.label("Can't read the log: {message}", warning) }
   if state.source is :log(log) and log.last_skip is some(last) {
     lines = log.skipped.with_noun("line", "lines")
