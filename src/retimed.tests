@@ -1,0 +1,69 @@
+// These tests look at a period from before a junction was retimed.
+import ./app { App }
+import ./entry { Entry }
+import ./samples { at_second, line_of, log_of, short_street, time_at, with_rush }
+import ./screens { app_of, app_with, down, screen_after }
+import ./street { Junction, Street }
+
+fn change_at(second: Int, junction: Size) -> Entry { at_second(second, junction, :timing_change) }
+
+// Returns what the screen says after `retimed since this period: `.
+fn retimed_in(screen: Str) -> Text? {
+  screen.lines().filter_map(line => line.strip_prefix("retimed since this period: ")).first()
+}
+
+test "a pause keeps its advice for a junction that's been retimed since, and warns of it" {
+  state = app_of(with_rush() + [change_at(time_at(8, 30, 5), 1)])
+  expect retimed_in(screen_after(state, each("", "p", "b "))) is none
+
+  screen = screen_after(state, "b")
+  expect screen.contains("08:10:00 paused") and screen.contains("10 s earlier, +300/h on green")
+  expect retimed_in(screen_after(state, each("b", "bp", "b{down}", "bp{down}", "\{"))) == "Church"
+}
+
+test "the junctions are listed once each, in the street's order" {
+  changes =
+    [(30, 1), (35, 1), (40, 0)].map(((minute, junction)) => change_at(time_at(8, minute), junction))
+  expect retimed_in(screen_after(app_of(with_rush() + changes), each("b", "bp"))) == "Mill, Church"
+}
+
+test "a change at the period's very end is in it" {
+  screen = screen_after(app_of(with_rush() + [change_at(time_at(8, 10), 1)]), "b")
+  expect retimed_in(screen) is none and screen.count("too little data") >= 2
+}
+
+test "logging a paused plan's step adds the warning, and nothing else" {
+  var state = app_of(with_rush().filter(line => line.at <= time_at(7, 51) * 1000))
+  state.choose_next_length()
+  state.toggle_plan()
+  state.toggle_pause()
+  before = screen_after(state)
+  state.receive(:added(log_of([change_at(time_at(7, 52), 1)]).into_bytes(), false))
+  expect retimed_in(screen_after(state)) == "Church"
+  expect screen_after(state).replace("retimed since this period: Church", "") == before
+}
+
+// A street with these names, paused before all of them were retimed.
+fn all_retimed(names: [Text]) -> App {
+  layout = Street {
+    ..short_street(),
+    junctions: names.map(name => Junction { name, travel_seconds: 20 }),
+  }
+
+  entries =
+    [at_second(0, 0, :lamp(:onward, :red))] + List.filled_by(names.size, i => change_at(1, i))
+  var state = app_with(entries.map(line => line_of(line, layout)).join(""), layout)
+  state.toggle_pause()
+  state
+}
+
+test "a list that doesn't fit ends with how many more" {
+  names = List.filled_by(40, i => "Junction {i + 1}")
+  expect retimed_in(screen_after(all_retimed(names), each("", "p")))
+    == "Junction 1, Junction 2, Junction 3 and 37 more"
+
+  // There are 53 columns for the list.
+  expect retimed_in(screen_after(all_retimed(["a".repeat(50), "b"]))) == "{"a".repeat(50)}, b"
+  expect retimed_in(screen_after(all_retimed(["a".repeat(51), "b"])))
+    == "{"a".repeat(41)}… and 1 more"
+}
