@@ -1,5 +1,7 @@
 // These tests look at a period from before a junction was retimed.
+import random
 import ./app { App }
+import ./drawn { Look, app_for, draw_morning }
 import ./entry { Entry }
 import ./samples { at_second, line_of, log_of, short_street, time_at, with_rush }
 import ./screens { app_of, app_with, down, screen_after }
@@ -66,4 +68,36 @@ test "a list that doesn't fit ends with how many more" {
   expect retimed_in(screen_after(all_retimed(["a".repeat(50), "b"]))) == "{"a".repeat(50)}, b"
   expect retimed_in(screen_after(all_retimed(["a".repeat(51), "b"])))
     == "{"a".repeat(41)}… and 1 more"
+}
+
+test "no figure rests on a retimed junction's earlier cycles without a warning" (
+  seed: u64,
+  look: Look,
+  shows_plan: Bool,
+) {
+  set_time_limit(120s)
+  var rng = random.new(seed)
+  morning = draw_morning(edit rng)
+  layout = morning.layout
+  var state = app_for(layout, morning.lines(), look)
+
+  // Changes come in one by one, for any time from the log's start to after its end.
+  newest = (state.kept().span else panic("the log isn't empty")).1 / 1000
+  for _ in 0..3 {
+    change = change_at(rng.between(0, newest + 60), rng.below(layout.junctions.size))
+    state.receive(:added(line_of(change, layout).into_bytes(), false))
+
+    current = state.report else panic("the log isn't empty")
+    keys = down.repeat(rng.below(4)) + if shows_plan { "p" } else { "" }
+    warning = retimed_in(screen_after(state, keys)) else ""
+    for i, junction in layout.junctions {
+      last = state.kept().junctions[i].timing_changes.max() else continue
+      uses_earlier = current.assessments.any(assessment => assessment.legs.any(leg => {
+        leg.approach.junction == i and leg.samples.any(sample => sample.cycle.start < last)
+      }))
+
+      if uses_earlier { expect warning.contains(junction.name) }
+      expect warning.contains(junction.name) == (last > current.period.to)
+    }
+  }
 }
