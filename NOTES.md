@@ -16,6 +16,7 @@
 10. Once `b` has found a period, the plots, the advice and the plan are just those of a screen that's moved to that time.
 11. For the same log and length of period, `b` picks the same period wherever I was, and whichever junctions are chosen or held.
 12. A paused screen's advice and plan never change as the log grows without telling me.
+13. Advice never rests on a retimed junction's earlier cycles without a warning.
 
 ## Other rules
 ### Cycles
@@ -59,6 +60,7 @@
 - They're worked out again if priority or a timing change now takes out a cycle that counted, here or from the junction before, or if a detector that had a reading counted is now stuck in the period.
 - So they are if it takes out a cycle that was left out for its length, but only where that changes which cycles count, or whether the length varies. Otherwise such a cycle would go on influencing advice, against rule 2.
 - A stuck detector that had no reading counted is named, and changes nothing else.
+- A `timing-change` at the period's very end is in the period. The list of junctions retimed after it takes one line, and ends like `and 3 more` if it doesn't fit.
 - A `b` that finds no period keeps the figures and the warning. `a` in the demo works them out afresh.
 
 ### The busiest period

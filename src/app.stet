@@ -255,6 +255,24 @@ fn App.stale_since(self) -> Time? {
   if @paused_at is none and latest > present + max_age_ms { present } else { none }
 }
 
+// Returns the junctions that have a change of timing after the paused period, in the street's
+// order.
+pub fn App.retimed_junctions(self) -> List<Size> {
+  claim every i, junction in @kept().junctions {
+    result.has(i)
+      == (@paused_at is some(end)
+        and any line in junction.entries.items() { line.event is :timing_change and line.at > end })
+  }
+
+  end = @paused_at else return []
+  var retimed = List<Size>()
+  for i, junction in @kept().junctions {
+    if junction.timing_changes.any(at => at > end) { retimed.push(i) }
+  }
+
+  retimed
+}
+
 // Some line that's been kept is over 10 minutes newer than the lamps' clock.
 spec fn has_outrun_lamps(kept: Record) -> Bool {
   kept.clock() is some(now) and any junction in kept.junctions {

@@ -3,6 +3,7 @@ import extra/term_ui as ui
 import extra/tui { Style }
 import ./app { App }
 import ./estimate
+import ./fit
 import ./help
 import ./plan_page
 import ./plot
@@ -16,7 +17,9 @@ const muted = Style { dim: true }
 const warning = Style { color: :yellow }
 
 // This runs again after every key or timer, so the state changes only inside a handler.
-pub fn show(edit state: App) {
+pub fn show(edit state: App) { ui.with_size((columns, _) => screen(edit state, columns)) }
+
+fn screen(edit state: App, columns: Size) {
   heading(state)
   if state.report is some(current) and state.plan is some(proposed) {
     state.select(plan_page.show(state, current, proposed))
@@ -36,7 +39,7 @@ pub fn show(edit state: App) {
     ui.spacer()
   }
 
-  notices(state)
+  notices(state, columns)
   handle_keys(edit state)
   if state.shows_help and help.show() { state.shows_help = false }
 }
@@ -172,13 +175,19 @@ fn omissions(state: App, current: Report, approach: Approach) -> List<Text> {
   said
 }
 
-fn notices(state: App) {
+fn notices(state: App, columns: Size) {
   if state.report is some(current) {
     for leg in current.assessments[state.selected].legs {
       said = omissions(state, current, leg.approach)
       name = words.for_approach(leg.approach, state.street)
       if not said.is_empty() { ui.label("{name} leaves out: {said.join(", ")}", warning) }
     }
+  }
+
+  retimed = state.retimed_junctions().map(junction => state.street.junctions[junction].name[..])
+  if not retimed.is_empty() {
+    title = "retimed since this period: "
+    ui.label(title + fit.list(retimed, columns - title.size), warning)
   }
 
   if state.is_reworked { ui.label("worked out again since the pause", warning) }
