@@ -66,3 +66,10 @@ test "only a lamp change outside an interrupted cycle moves the clock" {
   expect record_of(interrupted + [(30, :lamp(:back, :red))]).clock() == 30
   expect record_of(lamps + [(5, :priority(true))]).clock() is none
 }
+
+test "a lamp's first report moves the clock, and a repeat doesn't, though it's kept" {
+  repeated: List<(Time, Event)> = [(10, :lamp(:back, :green)), (20, :lamp(:back, :green))]
+  expect record_of(repeated).clock() == 10 and record_of(repeated).span == (10, 20)
+  expect record_of(repeated + [(30, :lamp(:onward, :green))]).clock() == 30
+  expect record_of(repeated + [(19, :lamp(:back, :amber))]) fails :out_of_order
+}

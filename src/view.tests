@@ -1,10 +1,10 @@
 import ./cycle { Color }
 import ./entry { Entry, Event }
 import ./samples {
-  at_second, delayed, early_at_church, eight_o_clock, half_hour, high_street, log_of, short_street,
-  vehicle,
+  at_second, busy_hour, delayed, early_at_church, eight_o_clock, half_hour, high_street, log_of,
+  short_street, time_at, vehicle,
 }
-import ./screens { app_with, down, frame_after, left, right, screen_after, up }
+import ./screens { app_of, app_with, down, frame_after, left, right, screen_after, up }
 
 fn sample_app() -> App { app_with(log_of(early_at_church())) }
 
@@ -309,6 +309,17 @@ test "any kept line can make the screen stale, until a lamp changes again" {
   green = log_of([at_second(eight_o_clock + 2401, 0, :lamp(:back, :green))])
   resumed = screen_after(app_with(log + green, short_street()))
   expect resumed.contains("08:40:01 live") and has_usual_advice(resumed)
+}
+
+test "a lamp that only repeats its color doesn't keep advice live" {
+  (minutes, is_stale) = each((10, false), (11, true), (20, true))
+  repeats = List.filled_by(minutes, i => at_second(time_at(8, i + 1), 0, :lamp(:onward, :red)))
+  screen = screen_after(app_of(busy_hour() + repeats))
+  expect screen.contains("08:{minutes}:00 {if is_stale { "stale" } else { "live" }}")
+  expect screen.contains("10 s earlier, +300/h on green") == not is_stale
+  expect screen.count("out of date since 08:00") == if is_stale { 2 } else { 0 }
+  expect not screen.contains("skipped")
+  expect screen_after(app_of(busy_hour() + repeats), " ").contains("08:00:00 paused")
 }
 
 test "the time that advice lapsed is given in the log's own zone" {
