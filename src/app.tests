@@ -144,6 +144,29 @@ fn expect_same_estimates(before: Report, after: Report) {
   if after.is_stale == before.is_stale { expect after.assessments == before.assessments }
 }
 
+test "a lamp's repeats of its color do just what a detector's idle lines would" (
+  seed: u64,
+  look: Look,
+) {
+  set_time_limit(120s)
+  var rng = random.new(seed)
+  morning = draw_morning(edit rng)
+  var with_repeats = copy morning, with_idle = copy morning
+  for _ in 0..3 {
+    Approach { junction, direction } = draw_approach(edit rng, morning.layout)
+    lamp = morning.entries.filter(
+      line => line.junction == junction and line.event is :lamp(its, _) and its == direction
+    )
+    for at in rng.below(60_000)..rng.below(2_400_000) by 50_000 {
+      shown = lamp.last_where(line => line.at <= at) else continue
+      with_repeats.entries.push(Entry { ..shown, at })
+      with_idle.entries.push(Entry { at, junction, event: :detector(direction, "idle", false) })
+    }
+  }
+
+  expect with_repeats.report(look) == with_idle.report(look)
+}
+
 type Spot = first | middle | last
 
 test "a stuck detector changes no estimate, wherever its fault touches the period" (

@@ -114,6 +114,13 @@ pub spec fn Cycle.agrees_with(self, reports: [(Time, Color)]) -> Bool {
   }
 }
 
+// Returns the times of a lamp's first report, and of each that gave another color than the last.
+pub spec fn changes(reports: [(Time, Color)]) -> [Time] {
+  last = reports.last() else return []
+  before = reports[..reports.size - 1]
+  changes(before) + if before.last()?.1 == last.1 { [] } else { [last.0] }
+}
+
 // All that one lamp has shown. The last cycle is still running, and is filled in only as far as the
 // change to `color`.
 pub type Lamp {
@@ -124,6 +131,9 @@ pub type Lamp {
 }
   claim is_chain(@cycles)
   claim every cycle in @cycles { cycle.agrees_with(@reports.items()) }
+  // Clocks go by where cycles end, so each has to end where the lamp really changed.
+  claim every cycle in @cycles { changes(@reports.items()).has(cycle.end) }
+  claim @cycles.last()?.end == changes(@reports.items()).last()
   claim @cycles.is_empty() == @reports.items().is_empty()
   claim if @cycles.last() is some(running) {
     @cycles[0].start == @reports.items()[0].0
