@@ -267,6 +267,10 @@ pub fn App.retimed_junctions(self) -> List<Size> {
   end = @paused_at else return []
   var retimed = List<Size>()
   for i, junction in @kept().junctions {
+    invariant every j, other in @kept().junctions {
+      retimed.has(j) == (j < i and other.timing_changes.any(at => at > end))
+    }
+
     if junction.timing_changes.any(at => at > end) { retimed.push(i) }
   }
 
