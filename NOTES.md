@@ -71,7 +71,7 @@
 
 ### The log
 - The log is in the program's own format, which README.md gives. A real controller's log has to be converted.
-- A junction's clock is its newest lamp change outside a cycle that priority interrupted, and the present is the latest of those clocks. No detector's line moves it. While no junction has a clock, no cycle counts, and the present is the newest line.
+- A junction's clock is its newest lamp change outside a cycle that priority interrupted, and the present is the latest of those clocks. A lamp's first report is a change. No detector's line moves a clock, and nor does a line that repeats its lamp's color, though that's kept and tells the time as a detector's does. While no junction has a clock, no cycle counts, and the present is the newest line.
 - A live period starts 15, 30 or 60 minutes before the present, and runs on to the newest line. A pause ends it at the present, and moving back stops at the first lamp change.
 - Unless it's paused, the screen is stale while the newest kept line is more than 10 minutes past the present. Every junction's advice is then out of date, whatever else applies, with no suggestion and no total. The plots and each approach's own estimate stay. The computer's clock plays no part.
 - A line that rule 2 or 3 leaves out can't move the period or make a cycle count, but it still tells the time. It can show that a detector at its junction has now been on for 3 minutes, make the screen stale, and confirm or cancel a leap.

@@ -1,7 +1,9 @@
 // These tests go from a log's text to the advice, and let the log set the period.
 import random { Rng }
 import ./advice { Advice }
-import ./drawn { Look, Morning, app_for, chatter, draw_incident, draw_morning, held_on, pick }
+import ./drawn {
+  Look, Morning, app_for, chatter, draw_incident, draw_morning, draw_repeats, held_on, pick,
+}
 import ./entry { Entry }
 import ./model { Seen }
 import ./samples { line_of }
@@ -28,7 +30,10 @@ fn damage(edit rng: Rng, edit lines: List<Text>) {
 // Compares the program with the model, and returns each junction's advice.
 fn check_against_model(seed: u64, look: Look) -> List<Advice> {
   var rng = random.new(seed)
-  morning = draw_morning(edit rng)
+  var morning = draw_morning(edit rng)
+  var repeats_rng = random.stream(seed, 1)
+  newest = morning.entries.map(line => line.at).max() else 0
+  morning.entries += draw_repeats(edit repeats_rng, morning, newest)
   layout = morning.layout
   var lines = morning.lines()
   damage(edit rng, edit lines)
@@ -153,14 +158,11 @@ test "a lamp's repeats of its color do just what a detector's idle lines would" 
   morning = draw_morning(edit rng)
   var with_repeats = copy morning, with_idle = copy morning
   for _ in 0..3 {
-    Approach { junction, direction } = draw_approach(edit rng, morning.layout)
-    lamp = morning.entries.filter(
-      line => line.junction == junction and line.event is :lamp(its, _) and its == direction
-    )
-    for at in rng.below(60_000)..rng.below(2_400_000) by 50_000 {
-      shown = lamp.last_where(line => line.at <= at) else continue
-      with_repeats.entries.push(Entry { ..shown, at })
-      with_idle.entries.push(Entry { at, junction, event: :detector(direction, "idle", false) })
+    until = rng.below(2_400_000)
+    for line in draw_repeats(edit rng, morning, until) {
+      :lamp(direction, _) = line.event else panic("only lamps repeat")
+      with_repeats.entries.push(line)
+      with_idle.entries.push(Entry { ..line, event: :detector(direction, "idle", false) })
     }
   }
 

@@ -126,7 +126,9 @@ pub spec fn changes(reports: [(Time, Color)]) -> [Time] {
 pub type Lamp {
   pub readonly cycles: List<Cycle> = [],
   color: Color = :red,
-  // The changes that it has accepted.
+  // The time of its newest report, which may only have repeated its color.
+  latest: Time? = none,
+  // The reports that it has accepted.
   pub readonly reports: History<(Time, Color)> = History.new(),
 }
   claim is_chain(@cycles)
@@ -135,9 +137,13 @@ pub type Lamp {
   claim every cycle in @cycles { changes(@reports.items()).has(cycle.end) }
   claim @cycles.last()?.end == changes(@reports.items()).last()
   claim @cycles.is_empty() == @reports.items().is_empty()
+  claim @latest == @reports.items().last()?.0
   claim if @cycles.last() is some(running) {
     @cycles[0].start == @reports.items()[0].0
-      and @reports.items().last() == (running.end, @color)
+      and @reports.items().last() is some(last)
+      and last.1 == @color
+      and running.end <= last.0
+      and (every at in running.end..last.0 { reported_color(@reports.items(), at) == @color })
       and running.phase(@color).1 == running.end
   }
 
@@ -145,7 +151,8 @@ pub spec fn Lamp.finished(self) -> [Cycle] { @cycles[..max(@cycles.size - 1, 0)]
 
 pub fn Lamp.new() -> Lamp { Lamp {} }
 
-// Returns false, and does nothing, if the lamp has changed since that time.
+// Returns false, and does nothing, if the lamp has reported since that time. A report of the color
+// that it already shows isn't a change.
 pub fn Lamp.change(edit self, at: Time, color: Color) -> Bool {
   claim result == not ((old @reports).items().last() is some(last) and at < last.0)
   claim if result {
@@ -159,15 +166,18 @@ pub fn Lamp.change(edit self, at: Time, color: Color) -> Bool {
     @cycles.size == (old @cycles).size + if Int(color) < Int(last.1) { 1 } else { 0 }
   }
 
+  if at < (@latest else at) { return false }
+
+  @latest = at
+  @reports.add((at, color))
   if @cycles.last() is some(running) {
-    if at < running.end { return false }
+    if color == @color { return true }
     @cycles[@cycles.size - 1] = running.continued(@color, at)
   }
 
   // A cycle normally begins with red, but it begins with green if the log has missed the red.
   if @cycles.is_empty() or Int(color) < Int(@color) { @cycles.push(Cycle.empty(at)) }
   @color = color
-  @reports.add((at, color))
   true
 }
 

@@ -95,6 +95,21 @@ pub fn draw_incident(edit rng: Rng, junctions: Size, seconds: Int) -> List<Entry
   }
 }
 
+// One lamp reports its color again every 50 s, until this time.
+pub fn draw_repeats(edit rng: Rng, morning: Morning, until: Int) -> List<Entry> {
+  (junction, direction) = (rng.below(morning.layout.junctions.size), pick(edit rng, Direction.all))
+  lamp = morning.entries.filter(
+    line => line.junction == junction and line.event is :lamp(its, _) and its == direction
+  )
+
+  var repeats = List<Entry>()
+  for at in rng.below(60_000)..until by 50_000 {
+    if lamp.last_where(line => line.at <= at) is some(shown) { repeats.push(Entry { ..shown, at }) }
+  }
+
+  repeats
+}
+
 pub fn held_on(approach: Approach, lane: Str, at: Int, ms: Int) -> List<Entry> {
   Approach { junction, direction } = approach
   [

@@ -84,6 +84,7 @@ fn Log.rounds(self, approach: Approach) -> List<Round> {
   var rounds = List<Round>(), rank = colors.size
   for line in @from(approach.junction, name_of(approach.direction)) {
     new_rank = colors.find(line.word) else panic("a lamp has a color")
+    if new_rank == rank { continue }
     if new_rank < rank {
       if edit rounds.last() is some(last) { last.end = line.at }
       rounds.push(Round { start: line.at, end: never_ends, lines: [] })
