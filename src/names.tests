@@ -1,9 +1,12 @@
 // These tests look for whole names on both pages.
+import random { Rng }
 import ./app { App }
+import ./drawn { chatter, pick }
 import ./entry { Entry }
 import ./samples { at_second, even_traffic, line_of, short_street, time_at, with_rush }
 import ./screens { app_with, down, frame_after, screen_after }
-import ./street { Street }
+import ./street { Approach, Direction, Junction, Street }
+import ./words
 
 fn named(first: Str, second: Str, onward: Str = "Northbound", back: Str = "Southbound") -> Street {
   var layout = Street { ..short_street(), onward, back }
@@ -48,4 +51,86 @@ test "a wide terminal has whole names in the titles and the rows" {
   lines = frame_after(state, each("b", "bp"), (160, 24)).text().lines()
   expect lines[1].contains("Toward the station") and lines[1].contains("Toward the harbor")
   expect lines[2].starts_with(road) and lines[3].starts_with(lane)
+}
+
+// Returns a name that takes up to this many columns, and that only its end tells from the others.
+fn draw_name(edit rng: Rng, end: Str, columns: Size) -> Text {
+  spare = pick(edit rng, [columns - end.size, rng.below(columns - end.size + 1)])
+  (if rng.chance(0.2) { "駅".repeat(spare / 2) } else { "x".repeat(spare) }) + end
+}
+
+// A paused street with a rush, drawn names, up to four stuck detectors on each approach, and
+// perhaps every other warning. The sizes are those that README.md says will fit.
+fn draw_street(edit rng: Rng) -> App {
+  (name_columns, direction_columns) = pick(edit rng, [(30, 10), (20, 20)])
+  junctions = List.filled_by(pick(edit rng, [1, 2, 3, 5, 24]), i => Junction {
+    name: draw_name(edit rng, "J{i}.", name_columns),
+    travel_seconds: 20,
+    onward_detectors: if rng.chance(0.2) { [draw_name(edit rng, "D", 20)] } else { [] },
+    held: rng.chance(0.2),
+  })
+
+  layout = Street {
+    name: "Drawn",
+    onward: draw_name(edit rng, "E.", direction_columns),
+    back: draw_name(edit rng, "W.", direction_columns),
+    junctions,
+  }
+
+  church = with_rush().filter(
+    line => line.junction == 1 and time_at(7, 43) * 1000 <= line.at <= time_at(7, 50) * 1000
+  )
+  var entries = List<Entry>()
+  for junction in 0..junctions.size {
+    entries += church.map(line => Entry { ..line, junction })
+    for direction in Direction.all {
+      for i in 0..pick(edit rng, [0, 1, 4, 4]) {
+        name = draw_name(edit rng, "d{i}", 4)
+        entries += chatter(Approach { junction, direction }, name, time_at(7, 45) * 1000, 4000)
+      }
+    }
+  }
+
+  var state = app_on(layout, entries)
+  state.toggle_pause()
+  if rng.chance(0.5) {
+    changes = [time_at(7, 43, 1), time_at(7, 51)].map(at => at_second(at, 0, :timing_change))
+    late = changes.map(line => line_of(line, layout)).join("") + "nonsense\n"
+    state.receive(:added(late.into_bytes(), false))
+    state.note_read_error("gone")
+  }
+
+  state.select(rng.below(junctions.size))
+  if rng.chance(0.5) { state.toggle_plan() }
+  state
+}
+
+test "80 by 24 gives the chosen junction, its advice or step and its stuck detectors in full" (
+  seed: u64,
+) {
+  set_time_limit(120s)
+  var rng = random.new(seed)
+  state = draw_street(edit rng)
+  current = state.report else panic("the log isn't empty")
+  assessment = current.assessments[state.selected]
+  screen = screen_after(state)
+  expect screen.contains(state.street.junctions[state.selected].name) and screen.contains("q quit")
+
+  if state.plan is some(proposed) and assessment.advice is :shift(_) | :keep {
+    expect state.held[state.selected] or screen.contains(words.for_step(proposed, state.selected))
+  } else {
+    expect screen.contains(words.for_advice(assessment, state.street, 0))
+  }
+
+  for leg in assessment.legs {
+    said = current.survey(leg.approach).faults.map(fault => "detector {fault.0} chattering")
+    warning = "{words.for_approach(leg.approach, state.street)} leaves out: {said.join(", ")}"
+    expect said.is_empty() or screen.replace("\n", " ").contains(warning)
+  }
+}
+
+test "a terminal that's wide enough cuts nothing" (seed: u64) {
+  set_time_limit(120s)
+  var rng = random.new(seed)
+  expect not frame_after(draw_street(edit rng), "", (200, 30)).text().contains("…")
 }
