@@ -82,5 +82,9 @@
 - Until a line has been kept, each waits only for the next, and is skipped if that one is more than 10 minutes behind it.
 - The log has to be a regular file. If it's rotated or rewritten, the screen starts over from the new one. That's told by the last 256 bytes that were read, so an earlier correction that keeps the file's length needs a restart. All of its readings are kept in memory until then.
 
+### Names
+- Where a table is short of room, its suggestions and steps come first. A junction's name then gets up to 18 columns and a direction's 12, then the reasons for having no advice get theirs, and the names get the rest.
+- On the plan's page, the `chosen:` line also gives the reason for a junction whose row says `held`.
+
 ### The demo
 - It starts with half an hour recorded, and runs at four times real speed.

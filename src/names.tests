@@ -34,6 +34,16 @@ test "every stuck detector is named" {
   expect screen.contains("detector 3 stuck on") and screen.contains("detector 4 stuck on")
 }
 
+test "a list that's too long for the screen ends in an ellipsis, and hides no other warning" {
+  stuck = List.filled_by(60, i => at_second(time_at(8, 40), 1, :detector(:onward, "{i + 2}", true)))
+  var state = app_on(named("Mill", "Church"), even_traffic() + stuck)
+  state.note_read_error("gone")
+  keys = each("", "p")
+  screen = screen_after(state, keys)
+  expect screen.contains("detector 39 stuck on, …\nCan't read the log: gone\n↑↓ junction")
+  expect frame_after(state, keys, (80, 32)).text().contains("detector 61 stuck on")
+}
+
 const road = "High Street / Church Road"
 const lane = "High Street / Church Lane"
 

@@ -2,6 +2,7 @@
 import extra/term_ui as ui
 import extra/tui { Style }
 import ./app { App }
+import ./fit { Widths }
 import ./plan { Plan }
 import ./report { Report }
 import ./words
@@ -12,30 +13,34 @@ const share_width = 11
 // The gaps between the columns, the space before the last, and the scrollbar.
 const spacing = 5
 
-const longest_name = 18
-
 // Returns the junction that's selected.
 pub fn show(state: App, current: Report, proposed: Plan) -> Size {
+  layout = state.street
+  parts = List.filled_by(
+    layout.junctions.size,
+    junction => part_in_plan(state, current, proposed, junction),
+  )
+  steps = proposed.steps.map(step => parts[step.junction])
+  reason = words.for_reason(current.assessments[state.selected], layout, state.kept().zone)
   var chosen = state.selected
   ui.with_size((columns, rows) => {
-    chosen = junction_table(state, current, proposed, columns, max(rows - 1, 0))
+    widths = fit.widths(layout, columns - spacing, share_width, parts, steps)
+    name = layout.junctions[state.selected].name
+    in_full = fit.chosen(name, reason, parts[state.selected], widths, columns)
+    chosen = junction_table(state, proposed, parts, widths, max(rows - 1 - in_full.size, 0))
     ui.label(words.for_plan(proposed), Style { bold: true })
+    for line in in_full { ui.label(line) }
   })
 
   chosen
 }
 
-fn junction_table(state: App, current: Report, proposed: Plan, width: Size, height: Size) -> Size {
+fn junction_table(state: App, proposed: Plan, parts: [Text], widths: Widths, height: Size) -> Size {
   layout = state.street
-
-  // A long name gives way, so that no step is cut short.
-  longest_step =
-    proposed.steps.map(step => words.for_step(proposed, step.junction).size).max() else 0
-  name_width = (width - 2 * share_width - spacing - longest_step).clamp(0, longest_name)
   columns = [
-    ui.TableColumn { title: "Junction", width: :at_most(name_width) },
-    ui.TableColumn { title: layout.onward, width: :fixed(share_width), align: :right },
-    ui.TableColumn { title: layout.back, width: :fixed(share_width), align: :right },
+    ui.TableColumn { title: "Junction", width: :fixed(widths.junction) },
+    ui.TableColumn { title: layout.onward, width: :fixed(widths.onward), align: :right },
+    ui.TableColumn { title: layout.back, width: :fixed(widths.back), align: :right },
     ui.TableColumn { title: " Plan" },
   ]
 
@@ -50,10 +55,7 @@ fn junction_table(state: App, current: Report, proposed: Plan, width: Size, heig
       0 => ui.label(layout.junctions[junction].name)
       1 => ui.label(words.shares(proposed.onward[junction]), align: :right)
       2 => ui.label(words.shares(proposed.back[junction]), align: :right)
-      else => {
-        style = Style { bold: proposed.shifts[junction] != 0 }
-        ui.label(" {part_in_plan(state, current, proposed, junction)}", style)
-      }
+      else => ui.label(" {parts[junction]}", Style { bold: proposed.shifts[junction] != 0 })
     },
   )
 }

@@ -220,8 +220,9 @@ test "a long street scrolls between the heading and the total, with no step cut 
   lines = frame.text().lines()
   expect ui.highlighted_text(frame).contains(chosen)
   expect lines[0].ends_with("30 min to 1970-01-01 08:10:30  live")
-  expect lines[2..21].all(row => row.contains("/h so far") or row.contains("stays"))
-  expect lines[21].starts_with("plan: +11340/h on green")
+  expect lines[2..20].all(row => row.contains("/h so far") or row.contains("stays"))
+  expect lines[20].starts_with("plan: +11340/h on green")
+    and lines[21] == "chosen: {chosen}Long Name Road"
     and lines[22].starts_with("1 line skipped")
 }
 

@@ -16,15 +16,27 @@ const bold = Style { bold: true }
 const muted = Style { dim: true }
 const warning = Style { color: :yellow }
 
-// This runs again after every key or timer, so the state changes only inside a handler.
-pub fn show(edit state: App) { ui.with_size((columns, _) => screen(edit state, columns)) }
+// These fit `100 s` and `100%`.
+const cycle_width = 5
+const share_width = 4
 
-fn screen(edit state: App, columns: Size) {
+// The gaps between the table's columns, the space before the last, and the scrollbar.
+const spacing = 6
+
+// The warnings leave room for the heading, the table, the chosen junction, the total and the keys.
+const reserved_rows = 10
+
+// This runs again after every key or timer, so the state changes only inside a handler.
+pub fn show(edit state: App) {
+  ui.with_size((columns, rows) => screen(edit state, columns, rows))
+}
+
+fn screen(edit state: App, columns: Size, rows: Size) {
   heading(state)
   if state.report is some(current) and state.plan is some(proposed) {
     state.select(plan_page.show(state, current, proposed))
   } else if state.report is some(current) {
-    chosen = junction_table(state, current)
+    chosen = junction_table(state, current, columns)
     ui.row(height: :fill, gap: 2, () => {
       for direction in Direction.all {
         ui.column(width: :fill, () => approach_pane(state, current, direction))
@@ -39,7 +51,7 @@ fn screen(edit state: App, columns: Size) {
     ui.spacer()
   }
 
-  notices(state, columns)
+  notices(state, columns, rows)
   handle_keys(edit state)
   if state.shows_help and help.show() { state.shows_help = false }
 }
@@ -99,18 +111,23 @@ fn heading(state: App) {
 }
 
 // Returns the junction that's selected.
-fn junction_table(state: App, current: Report) -> Size {
+fn junction_table(state: App, current: Report, width: Size) -> Size {
   layout = state.street
+  count = layout.junctions.size
+  said = current.assessments.map(each => words.for_advice(each, layout, state.kept().zone))
+  suggestions = current.assessments
+    .filter(each => each.advice is :shift(_))
+    .map(each => words.for_advice(each, layout, state.kept().zone))
+  widths = fit.widths(layout, width - cycle_width - spacing, share_width, said, suggestions)
   columns = [
-    ui.TableColumn { title: "Junction", width: :at_most(18) },
-    ui.TableColumn { title: "Cycle", width: :fixed(5), align: :right },
-    ui.TableColumn { title: layout.onward, width: :at_most(12), align: :right },
-    ui.TableColumn { title: layout.back, width: :at_most(12), align: :right },
+    ui.TableColumn { title: "Junction", width: :fixed(widths.junction) },
+    ui.TableColumn { title: "Cycle", width: :fixed(cycle_width), align: :right },
+    ui.TableColumn { title: layout.onward, width: :fixed(widths.onward), align: :right },
+    ui.TableColumn { title: layout.back, width: :fixed(widths.back), align: :right },
     ui.TableColumn { title: " Advice" },
   ]
 
-  count = layout.junctions.size
-  ui.table_list(
+  chosen = ui.table_list(
     "junctions",
     columns,
     count,
@@ -123,13 +140,15 @@ fn junction_table(state: App, current: Report) -> Size {
         1 => ui.label(cycle_length(current, junction), align: :right)
         2 | 3 =>
           ui.label(words.share_on_green(assessment.trial(0).effects[column - 2]), align: :right)
-        else => {
-          style = Style { bold: assessment.advice is :shift(_) }
-          ui.label(" {words.for_advice(assessment, layout, state.kept().zone)}", style)
-        }
+        else => ui.label(" {said[junction]}", Style { bold: assessment.advice is :shift(_) })
       }
     },
   )
+
+  name = layout.junctions[state.selected].name
+  reason = words.for_reason(current.assessments[state.selected], layout, state.kept().zone)
+  for line in fit.chosen(name, reason, said[state.selected], widths, width) { ui.label(line) }
+  chosen
 }
 
 fn cycle_length(current: Report, junction: Size) -> Text {
@@ -175,25 +194,38 @@ fn omissions(state: App, current: Report, approach: Approach) -> List<Text> {
   said
 }
 
-fn notices(state: App, columns: Size) {
+fn notices(state: App, columns: Size, rows: Size) {
+  others = one_line_warnings(state, columns)
   if state.report is some(current) {
-    for leg in current.assessments[state.selected].legs {
-      said = omissions(state, current, leg.approach)
-      name = words.for_approach(leg.approach, state.street)
-      if not said.is_empty() { ui.label("{name} leaves out: {said.join(", ")}", warning) }
-    }
+    legs = current.assessments[state.selected].legs
+    ui.column(height: :at_most(max(rows - reserved_rows - others.size, legs.size)), () => {
+      for leg in legs {
+        said = omissions(state, current, leg.approach)
+        if said.is_empty() { continue }
+
+        title = "{words.for_approach(leg.approach, state.street)} leaves out:"
+        for line in fit.lines(title, said, columns) { ui.label(line, warning) }
+      }
+    })
   }
 
+  for line in others { ui.label(line, warning) }
+}
+
+fn one_line_warnings(state: App, columns: Size) -> List<Text> {
+  var said = List<Text>()
   retimed = state.retimed_junctions().map(junction => state.street.junctions[junction].name[..])
   if not retimed.is_empty() {
     title = "retimed since this period: "
-    ui.label(title + fit.list(retimed, columns - title.size), warning)
+    said.push(title + fit.list(retimed, columns - title.size))
   }
 
-  if state.is_reworked { ui.label("worked out again since the pause", warning) }
-  if state.read_error is some(message) { ui.label("Can't read the log: {message}", warning) }
+  if state.is_reworked { said.push("worked out again since the pause") }
+  if state.read_error is some(message) { said.push("Can't read the log: {message}") }
   if state.source is :log(log) and log.last_skip is some(last) {
     lines = log.skipped.with_noun("line", "lines")
-    ui.label("{lines} skipped. Line {last.line_number}: {last.problem.description}", warning)
+    said.push("{lines} skipped. Line {last.line_number}: {last.problem.description}")
   }
+
+  said
 }

@@ -55,6 +55,11 @@ pub fn for_advice(assessment: Assessment, layout: Street, zone: time.Offset) -> 
   }
 }
 
+// Returns why a junction has no advice, if it has none.
+pub fn for_reason(assessment: Assessment, layout: Street, zone: time.Offset) -> Text? {
+  if assessment.advice is :shift(_) | :keep { none } else { for_advice(assessment, layout, zone) }
+}
+
 pub fn for_step(proposed: Plan, junction: Size) -> Text {
   i = proposed.steps.find_where(step => step.junction == junction) else return "stays"
   "step {i + 1}: {for_shift(proposed.shifts[junction])}, {hourly(proposed.steps[i].so_far)} so far"
