@@ -66,7 +66,23 @@ pub fn App.kept(self) -> read Record {
   }
 }
 
+// It's paused where it was. Either its figures are unchanged and still stand, or they're those of
+// the whole record and it says so.
+spec fn App.has_kept_pause_of(self, before: App) -> Bool {
+  if before.paused_at is not none and before.report is some(earlier) {
+    @shows_same_as(before) and earlier.stands_in(@kept(), @street)
+      or @paused_at == before.paused_at
+        and @is_reworked
+        and @has_its_paused_report()
+        and @has_its_plan()
+  }
+}
+
 pub fn App.receive(edit self, news: News) {
+  claim if news is :added(bytes, _) and old @waiting_search_ms is none {
+    if bytes.is_empty() { @shows_same_as(old self) } else { @has_kept_pause_of(old self) }
+  }
+
   :log(log) = edit @source else panic("only a log has news")
   @read_error = none
   match news {
@@ -85,6 +101,8 @@ pub fn App.receive(edit self, news: News) {
 }
 
 pub fn App.advance_demo(edit self, ms: Size) {
+  claim @has_kept_pause_of(old self)
+
   :demo(simulation) = edit @source else panic("only the demo can be advanced")
   simulation.advance(ms)
   @follow_record()
@@ -162,7 +180,7 @@ spec fn App.has_its_plan(self) -> Bool {
 }
 
 pub fn App.toggle_plan(edit self) {
-  claim @has_its_plan()
+  claim @has_its_plan() and identical(@report, old @report)
 
   @shows_plan = not @shows_plan
   @replan()
@@ -170,7 +188,7 @@ pub fn App.toggle_plan(edit self) {
 
 // Holds the selected junction, or frees it.
 pub fn App.toggle_hold(edit self) {
-  claim @has_its_plan()
+  claim @has_its_plan() and identical(@report, old @report)
 
   @held[@selected] = not @held[@selected]
   @replan()

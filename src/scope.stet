@@ -72,6 +72,14 @@ pub spec fn Scope.hears(self, name: Text, cycles: [Cycle]) -> Bool {
     and is_heard_in(sensor, cycles, @period, @lead_ms(), now)
 }
 
+pub spec fn Scope.has_stuck(self, name: Text) -> Bool {
+  opaque
+
+  @junction().latest is some(now)
+    and @junction().approaches[Int(@approach.direction)].detectors.get(name) is some(sensor)
+    and is_stuck(sensor.near(@period.from - @lead_ms(), @period.to), now)
+}
+
 // Returns the first of the approach's listed detectors that isn't heard in these cycles.
 pub spec fn Scope.first_out(self, cycles: [Cycle]) -> Text? {
   opaque
@@ -106,6 +114,12 @@ pub spec fn Scope.is_retimed_after(self, start: Int) -> Bool {
   (any at in @junction().timing_changes { start < at <= @period.to })
     or @source() is some((source, drive_ms))
       and any at in source.timing_changes { start - drive_ms < at <= @period.to }
+}
+
+pub spec fn Scope.rules_out(self, subject: Cycle) -> Bool {
+  @junction().had_priority(subject.start, subject.end)
+    or @is_disturbed(subject)
+    or @is_retimed_after(subject.start)
 }
 
 // Nothing but its length could keep this cycle from counting.

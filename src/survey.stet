@@ -95,6 +95,11 @@ pub fn of_approach(kept: Record, layout: Street, approach: Approach, period: Per
 
   claim result.is_of(Scope { kept, layout, approach, period })
 
+  claim every name: Text {
+    result.heard.has(name)
+      == Scope { kept, layout, approach, period }.hears(name, counted_cycles(result.rows))
+  }
+
   // An arrival is within its row's cycle, and no other row's cycle overlaps that.
   claim every row in result.rows {
     every arrival in row.arrivals { row.cycle.start <= arrival.at < row.cycle.end }
@@ -224,6 +229,15 @@ spec fn Conditions.admit(self, subject: Cycle) -> Bool {
     and not (@timing_since is some(since) and subject.start < since)
 }
 
+// None of the cycles that it counted is ruled out, and none of the detectors that it heard is
+// stuck.
+pub spec fn Survey.stands_in(self, subject: Scope) -> Bool {
+  opaque
+
+  (every each in counted_cycles(@rows) { not subject.rules_out(each) })
+    and every name in @heard { not subject.has_stuck(name) }
+}
+
 // Returns whether the record, which has grown since this survey, now rules out something that it
 // counted. A cycle of an odd length isn't counted, but may have had a say in which are.
 pub fn Survey.is_overturned(
@@ -235,6 +249,8 @@ pub fn Survey.is_overturned(
 ) -> Bool {
   require approach.junction < layout.junctions.size, kept.junctions.size == layout.junctions.size
 
+  claim result or @stands_in(Scope { kept, layout, approach, period })
+
   faults = find_faults(kept, layout, approach, period)
   if faults.any(fault => @heard.has(fault.0)) { return true }
 
@@ -245,10 +261,12 @@ pub fn Survey.is_overturned(
   }
 
   left = candidates_among(@candidates, conditions)
-  if left == @candidates { return false }
-
   usual = cycle.median(left)
   counted = left.filter(each => is_usual(each, usual))
+  prove every each in counted { not Scope { kept, layout, approach, period }.rules_out(each) } by {
+    prove conditions.admit(each)
+  }
+
   counted != @rows.filter(row => row.status is :counted).map(row => row.cycle)
     or length_varies(left, counted) != @length_varies
 }
@@ -262,10 +280,20 @@ pub fn find_faults(
 ) -> List<(Text, Fault)> {
   require approach.junction < layout.junctions.size, kept.junctions.size == layout.junctions.size
 
+  claim every name: Text {
+    result.any(fault => fault.0 == name) == Scope { kept, layout, approach, period }.has_stuck(name)
+  }
+
   now = kept.junctions[approach.junction].latest else return []
   lead_ms = layout.junctions[approach.junction].detector_seconds * 1000
   var faults = List<(Text, Fault)>()
-  for name, sensor in kept.approach(approach).detectors {
+  source = kept.approach(approach)
+  for name, sensor in source.detectors {
+    invariant every other: Text {
+      faults.any(fault => fault.0 == other)
+        == (not _rest.has(other) and Scope { kept, layout, approach, period }.has_stuck(other))
+    }
+
     readings = sensor.readings_near(period.from - lead_ms, period.to)
     if detector.find_fault(readings, now) is some(kind) { faults.push((name, kind)) }
   }
@@ -489,6 +517,12 @@ fn heard_detectors(
   now: Time,
 ) -> List<Text> {
   proved require every each in cycles { period.from <= each.start and each.end <= period.to }
+
+  claim every name: Text {
+    result.has(name)
+      == (source.detectors.get(name) is some(sensor)
+        and is_heard_in(sensor, cycles, period, lead_ms, now))
+  }
 
   var heard = List<Text>()
   for name, sensor in source.detectors {
