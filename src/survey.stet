@@ -583,6 +583,11 @@ fn length_varies(candidates: [Cycle], counted: [Cycle]) -> Bool {
     if subject.candidates() == candidates { result == subject.length_varies(counted) }
   }
 
+  // Unless it says so, the lamp ran a cycle that counts no more than three cycles ago.
+  claim if not result and candidates.size >= 3 {
+    any each in candidates[candidates.size - 3..] { counted.has(each) }
+  }
+
   candidates.last_items(newest_cycles).count(each => not counted.has(each)) >= too_many_irregular
 }
 
