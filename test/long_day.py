@@ -73,6 +73,17 @@ try:
     os.write(keyboard, b"{" * 12)
     wait_for("11:59:57 paused", "29 of 31 cycles count")
 
+    # The pause outlasts a later change of timing, but not priority in one of its cycles.
+    with open("log.csv", "a") as file:
+        file.write("2027-01-08T12:30:00Z,J1,timing-change\n")
+
+    wait_for("retimed since this period: J1", "29 of 31 cycles count", "7 s earlier, +420/h on green")
+
+    with open("log.csv", "a") as file:
+        file.write("2027-01-08T11:50:10Z,J1,priority-on\n2027-01-08T11:50:20Z,J1,priority-off\n")
+
+    wait_for("worked out again since the pause", "28 of 31 cycles count")
+
     # It can't end while the terminal's buffer is full.
     os.write(keyboard, b"q")
     deadline = time.monotonic() + 10
