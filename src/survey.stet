@@ -88,17 +88,15 @@ pub spec fn Survey.is_of(self, subject: Scope) -> Bool {
     and subject.counts_just(counted_cycles(@rows))
     and @detector_out == subject.first_out(counted_cycles(@rows))
     and @length_varies == subject.length_varies(counted_cycles(@rows))
+    and every name: Text {
+      @heard.has(name) == subject.hears(name, counted_cycles(@rows))
+    }
 }
 
 pub fn of_approach(kept: Record, layout: Street, approach: Approach, period: Period) -> Survey {
   require approach.junction < layout.junctions.size, kept.junctions.size == layout.junctions.size
 
   claim result.is_of(Scope { kept, layout, approach, period })
-
-  claim every name: Text {
-    result.heard.has(name)
-      == Scope { kept, layout, approach, period }.hears(name, counted_cycles(result.rows))
-  }
 
   // An arrival is within its row's cycle, and no other row's cycle overlaps that.
   claim every row in result.rows {
