@@ -61,6 +61,7 @@
 - So they are if it takes out a cycle that was left out for its length, but only where that changes which cycles count, or whether the length varies. Otherwise such a cycle would go on influencing advice, against rule 2.
 - A stuck detector that had no reading counted is named, and changes nothing else.
 - A `timing-change` at the period's very end is in the period. The list of junctions retimed after it takes one line, and ends like `and 3 more` if it doesn't fit.
+- A line that's waiting as a leap isn't known yet, so even a `timing-change` brings no warning until it's kept.
 - A `b` that finds no period keeps the figures and the warning. `a` in the demo works them out afresh.
 
 ### The busiest period

@@ -56,6 +56,15 @@ test "the chosen junction's name is whole, and so are the advice and the step" {
   expect screen_after(state, keys + "p").contains("step 1: 10 s earlier, +300/h so far")
 }
 
+test "the longest name and reason that README.md allows each stay on one line" {
+  (name, detector) = ("n".repeat(70), "d".repeat(48))
+  var layout = named("Mill", name)
+  layout.junctions[0].back_detectors = [detector]
+  reason = "detector out: Mill Southbound {detector}"
+  screen = screen_after(app_on(layout, even_traffic()), each("", "p") + down)
+  expect reason.size == 78 and screen.contains("chosen: {name},\n{reason}\n")
+}
+
 test "a wide terminal has whole names in the titles and the rows" {
   state = app_on(named(road, lane, "Toward the station", "Toward the harbor"), with_rush())
   lines = frame_after(state, each("b", "bp"), (160, 24)).text().lines()
