@@ -219,6 +219,7 @@ pub fn Lamp.cycles_between(self, from: Time, to: Time) -> List<Cycle> {
 
   prove @finished().filter(each => from < each.end <= to)
       == @cycles[first..end - 1].filter(each => from < each.end <= to) by {
+    // The finished cycles are the earlier ones, those that were found and the later ones.
     prove @finished() == @cycles[..first] + @cycles[first..end - 1] + @finished()[end - 1..]
     prove @cycles[..first].filter(each => from < each.end <= to).is_empty()
 

@@ -157,6 +157,8 @@ pub proof fn effects_add_up(
 
   if first < onward.size {
     effects_add_up(onward, back, current, shifts, first + 1)
+
+    // This junction's onward effect is the gain that the total has for it.
     gain_is_of(
       onward[first],
       samples_at(current.assessments, first, :onward),
