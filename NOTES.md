@@ -1,8 +1,5 @@
 # Notes
 
-## Open questions
-- Should a paused screen be worked out again for priority in the cycle that was still running at the pause? That sets the junction's clock back for a while, so a fresh look would wait before it counted the cycle before. For now the figures stay, since priority never touched that cycle.
-
 ## Rules that must always hold
 1. Every arrival belongs to exactly one cycle and one lamp color.
 2. Paused or not, a cycle that emergency priority interrupted never influences advice.
@@ -59,6 +56,7 @@
 - A paused screen keeps the figures for the lines that had been read when its period was chosen, even if the log was still loading. Late lines don't add to them.
 - They're worked out again if priority or a timing change now takes out a cycle that counted, here or from the junction before, or if a detector that had a reading counted is now stuck in the period.
 - So they are if it takes out a cycle that was left out for its length, but only where that changes which cycles count, or whether the length varies. Otherwise such a cycle would go on influencing advice, against rule 2.
+- Priority that touches only the cycle that was running at the pause leaves the figures alone.
 - A stuck detector that had no reading counted is named, and changes nothing else.
 - A `timing-change` at the period's very end is in the period. The list of junctions retimed after it takes one line, and ends like `and 3 more` if it doesn't fit.
 - A line that's waiting as a leap isn't known yet, so even a `timing-change` brings no warning until it's kept.
