@@ -1,8 +1,10 @@
 // These tests press b, from a log's text to the screen.
 import extra/term_ui as ui
 import ./app { App }
+import ./drawn { chatter }
 import ./samples { delayed, even_traffic, log_of, rush, short_street, time_at, vehicle, with_rush }
-import ./screens { app_of, app_with, down, frame_after, left, screen_after }
+import ./screens { app_of, app_with, down, frame_after, left, row_of, screen_after, warnings_in }
+import ./street { Approach }
 
 fn heading_after(take start: App, keys: Str) -> Text {
   screen_after(start, keys).lines()[0].trim_prefix("High Street ")
@@ -46,6 +48,19 @@ test "b goes by the street's own drives to the stop line" {
   layout.junctions[1].detector_seconds = seconds
   state = app_with(log_of(even_traffic() + vehicle(time_at(7, 29, 57), 1, :onward)), layout)
   expect heading_after(state, "b") == "30 min to 2027-01-08 {end}:00 paused"
+}
+
+test "chatter just before the busiest period matters only if the detector is set back" {
+  (seconds, shift, is_left_out) = each((0, "10 s", false), (4, "6 s", true))
+  var layout = short_street()
+  layout.junctions[1].detector_seconds = seconds
+  start = time_at(7, 39, 51) * 1000 + 400
+  fault = chatter(Approach { junction: 1, direction: :onward }, "2", start, 3600)
+  screen = screen_after(app_with(log_of(with_rush() + fault), layout), "b")
+  expect screen.contains("08:10:00 paused")
+  expect row_of(screen, "Church").ends_with("% {shift} earlier, +300/h on green")
+  expect warnings_in(screen)
+    == if is_left_out { ["Church East leaves out: detector 2 chattering"] } else { [] }
 }
 
 test "b adds up the whole street, and leaves the page, the junction and the holds alone" {

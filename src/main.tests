@@ -44,6 +44,21 @@ test "a log that's rotated is read afresh" with scenarios {
   })
 }
 
+test "copying a log over the open one ends a pause, if the file is seen while it's empty"
+    with scenarios {
+  scenarios.run(main, autostart: false, () => {
+    log = log_of(early_at_church())
+    program = start_following(log)
+    expect soon_shows(program, "live")
+    program.type_text(" ")
+    expect soon_shows(program, "paused")
+    write_file("log.csv", "")
+    expect soon_shows(program, "Waiting for")
+    write_file("log.csv", log)
+    expect soon_shows(program, "00:10:30  live")
+  })
+}
+
 test "Ctrl-C isn't a success" with scenarios {
   scenarios.run(main, autostart: false, () => {
     program = start_following("")

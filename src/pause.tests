@@ -3,7 +3,7 @@ import ./app { App }
 import ./drawn { chatter }
 import ./entry { Entry }
 import ./samples { at_second, log_of, short_street, time_at, vehicle, with_rush }
-import ./screens { app_of, app_with, down, left, screen_after, up }
+import ./screens { app_of, app_with, down, left, screen_after, up, warnings_in }
 import ./street { Approach, Junction, Street }
 
 const reworked = "worked out again since the pause"
@@ -66,6 +66,21 @@ test "late priority has them worked out again, and then they're kept again" {
   page = each("", "p", "{down}h")
   expect screen_after(state, page).contains(reworked)
   expect screen_after(run_on(state), page) == screen_after(state, page)
+}
+
+test "both pages give every warning, in the same order" {
+  lines = [at_second(time_at(7, 30), 1, :detector(:onward, "2", true))]
+    + priority_at(1, time_at(7, 40, 5), time_at(7, 49, 30))
+    + [at_second(time_at(7, 52), 0, :timing_change)]
+  var state = paused_plan()
+  state.receive(:added((log_of(lines) + "nonsense\n").into_bytes(), false))
+  expect screen_after(state).contains("plan: leave as it is")
+  expect warnings_in(screen_after(state, each("", "p"))) == [
+    "Church East leaves out: detector 2 stuck on",
+    "retimed since this period: Mill",
+    reworked,
+    "1 line skipped. Line 1139: it needs a time, a junction and an event",
+  ]
 }
 
 test "the warning lasts until a period is chosen, the screen goes live or the log is rotated" {

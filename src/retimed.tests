@@ -4,7 +4,7 @@ import ./app { App }
 import ./drawn { Look, app_for, draw_morning }
 import ./entry { Entry }
 import ./samples { at_second, line_of, log_of, short_street, time_at, with_rush }
-import ./screens { app_of, app_with, down, screen_after }
+import ./screens { app_of, app_with, down, screen_after, warnings_in }
 import ./street { Junction, Street }
 
 fn change_at(second: Int, junction: Size) -> Entry { at_second(second, junction, :timing_change) }
@@ -43,6 +43,22 @@ test "logging a paused plan's step adds the warning, and nothing else" {
   state.receive(:added(log_of([change_at(time_at(7, 52), 1)]).into_bytes(), false))
   expect retimed_in(screen_after(state)) == "Church"
   expect screen_after(state).replace("retimed since this period: Church", "") == before
+}
+
+test "a change of timing that waits as a leap brings no warning until it's kept" {
+  var state = app_of(with_rush())
+  state.jump_to_busiest()
+  before = screen_after(state)
+  state.receive(:added(log_of([change_at(time_at(9, 20), 1)]).into_bytes(), false))
+  expect screen_after(state) == before
+
+  red = at_second(time_at(9, 21), 0, :lamp(:onward, :red))
+  state.receive(:added(log_of([red]).into_bytes(), false))
+  after = screen_after(state)
+  expect warnings_in(after) == ["retimed since this period: Church"]
+
+  // The plots give up their oldest row to the warning.
+  expect after.lines().count(line => not before.lines().has(line)) == 1
 }
 
 // A street with these names, paused before all of them were retimed.

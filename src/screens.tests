@@ -30,3 +30,18 @@ pub fn frame_after(take start: App, keys: Str, size: (Int, Int) = (80, 24)) -> t
 pub fn screen_after(take start: App, keys: Str = "") -> Text {
   frame_after(start, keys).text().lines().map(line => line.words().list().join(" ")).join("\n")
 }
+
+// Returns a junction's row of the table, on either page.
+pub fn row_of(screen: Str, junction: Str) -> Text {
+  screen.lines().first_where(line => line.starts_with("{junction} ")) else panic("it has no row")
+}
+
+// Returns the lines between the page's total and the keys.
+pub fn warnings_in(screen: Str) -> List<Text> {
+  lines = screen.lines().filter(line => not line.is_empty())
+  total = lines.find_last_where(line => {
+    ["plan: ", "no plan", " in all", "no estimate of the total"].any(text => line.contains(text))
+  }) else panic("each page has a total")
+
+  lines[total + 1..lines.size - 1].map(line => "{line}")
+}
