@@ -3,12 +3,12 @@ import ./advice { Shift }
 import ./busiest { has_no_traffic, is_busiest }
 import ./cycle { Time }
 import ./demo { Demo }
+import ./excerpt { Period }
 import ./feed { Feed }
 import ./plan { Plan }
 import ./record { Record }
 import ./report { Report }
 import ./street { Street }
-import ./survey { Period }
 import ./tail { News }
 
 const minute_ms = 60_000

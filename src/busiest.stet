@@ -167,7 +167,7 @@ fn lanes_of(kept: Record, layout: Street) -> List<Lane> {
       }
     }
 
-    lead_ms = layout.junctions[i].detector_seconds * 1000
+    lead_ms = layout.lead_ms(i)
     [onward, back] = junction.approaches
     lanes.append(approach_lanes(junction, onward, lead_ms))
     lanes.append(approach_lanes(junction, back, lead_ms))

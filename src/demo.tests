@@ -1,6 +1,6 @@
+import ./excerpt { Period }
 import ./plan { Plan }
 import ./report { Report }
-import ./survey { Period }
 
 fn Demo.latest_report(self) -> Report {
   Report.new(@kept, layout, Period { from: @now - 1_800_000, to: @now })

@@ -4,10 +4,11 @@ import ./advice { Leg }
 import ./cycle { Time }
 import ./detector { Detector, fault_is_near, is_stuck }
 import ./entry { Entry }
+import ./excerpt { Period }
 import ./record { Record, priority_is_noticed }
 import ./scope { Scope, is_heard_in, sound_readings_at }
 import ./street { Approach, Street }
-import ./survey { Period, Sample }
+import ./survey { Sample }
 
 pub spec fn is_harmless(leg: Leg, kept: Record, layout: Street, period: Period) -> Bool {
   opaque

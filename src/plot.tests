@@ -1,11 +1,12 @@
 import ./entry { Entry }
+import ./excerpt { Excerpt, Period }
 import ./samples { at_second, high_street, record_of, steady_lamps, vehicle }
 import ./street { Approach }
-import ./survey { Period }
 
 fn survey_of(entries: [Entry]) -> Survey {
   approach = Approach { junction: 0, direction: :onward }
-  survey.of_approach(record_of(entries), high_street(), approach, Period { from: 0, to: 700_000 })
+  (kept, layout) = (record_of(entries), high_street())
+  survey.of_approach(Excerpt { kept, layout, approach, period: Period { from: 0, to: 700_000 } })
 }
 
 fn plot_of(entries: [Entry], rows: Size) -> List<Text> {

@@ -1,11 +1,12 @@
 // The whole street over one period: each approach's survey, and each junction's advice.
 import ./advice { Advice, Leg, Shift, Trial, are_trials_of }
 import ./cycle { Time }
+import ./excerpt { Excerpt, Period }
 import ./harm { does_no_harm, has_every_lane, is_harmless, lacks_no_lane }
 import ./record { Record }
 import ./scope { Scope }
 import ./street { Approach, Direction, Street }
-import ./survey { Period, Sample, Survey }
+import ./survey { Sample, Survey }
 
 pub data Assessment { legs: List<Leg>, trials: List<Trial>, advice: Advice }
 
@@ -95,7 +96,7 @@ pub fn Report.new(kept: Record, layout: Street, period: Period) -> Report {
   }
 
   surveys = List.filled_by(layout.junctions.size, junction => Direction.all.map(direction => {
-    survey.of_approach(kept, layout, Approach { junction, direction }, period)
+    survey.of_approach(Excerpt { kept, layout, approach: Approach { junction, direction }, period })
   }))
 
   assessments = List.filled_by(layout.junctions.size, junction => assess(junction, layout, surveys))
@@ -138,7 +139,9 @@ pub fn Report.is_overturned(self, kept: Record, layout: Street) -> Bool {
   for junction in 0..layout.junctions.size {
     for direction in Direction.all {
       approach = Approach { junction, direction }
-      if @survey(approach).is_overturned(kept, layout, approach, @period) { return true }
+      if @survey(approach).is_overturned(Excerpt { kept, layout, approach, period: @period }) {
+        return true
+      }
     }
   }
 

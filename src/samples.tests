@@ -1,10 +1,10 @@
 // Inputs that the tests of several modules share.
 import ./cycle { Color }
 import ./entry { Entry, Event }
+import ./excerpt { Period }
 import ./record { Record }
 import ./report { Report }
 import ./street { DetectorNames, Direction, Junction, Street }
-import ./survey { Period }
 
 pub const street_json = `{"name": "High Street", "onward": "East", "back": "West", "junctions": [`
   + `{"name": "Mill"}, {"name": "Church", "travel_seconds": 30},`

@@ -2,9 +2,10 @@
 // has its own copy of each limit, so that one slip can't change both it and the code.
 import ./cycle { Cycle, Lamp, Time, is_median }
 import ./detector { Detector, is_stuck }
+import ./excerpt { Period }
 import ./record { JunctionRecord, Record }
 import ./street { Approach, Street }
-import ./survey { Period, Sample }
+import ./survey { Sample }
 
 // One approach over one period.
 pub spec data Scope { kept: Record, layout: Street, approach: Approach, period: Period }

@@ -86,3 +86,6 @@ pub fn Street.travel_ms(self, one: Size, other: Size) -> Int {
   seconds = @junctions[max(one, other)].travel_seconds else panic("only the first may have none")
   seconds * 1000
 }
+
+// Returns the drive from a junction's detectors to its stop lines, in milliseconds.
+pub fn Street.lead_ms(self, junction: Size) -> Size { @junctions[junction].detector_seconds * 1000 }

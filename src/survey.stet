@@ -1,6 +1,7 @@
 // Places an approach's arrivals in its cycles, and decides which of them may count toward advice.
 import ./cycle { Cycle, Lamp, Time, is_chain, is_in_one_cycle }
 import ./detector { Arrival, Detector, Fault, count_at, count_sound_at }
+import ./excerpt { Excerpt, Period }
 import ./record { ApproachRecord, JunctionRecord, Record }
 import ./scope { Scope, is_close, is_heard_in, readings_at, sound_readings_at }
 import ./street { Approach, Street }
@@ -11,9 +12,6 @@ const tolerance_percent = 10
 // The length varies if this many of the newest cycles that could count are irregular.
 const newest_cycles = 6
 const too_many_irregular = 3
-
-// It includes both ends.
-pub data Period { from: Time, to: Time }
 
 // Whether a cycle counts, or why it doesn't.
 pub type Status = counted | priority | after_priority | unfinished | old_timing | irregular
@@ -93,10 +91,8 @@ pub spec fn Survey.is_of(self, subject: Scope) -> Bool {
     }
 }
 
-pub fn of_approach(kept: Record, layout: Street, approach: Approach, period: Period) -> Survey {
-  require approach.junction < layout.junctions.size, kept.junctions.size == layout.junctions.size
-
-  claim result.is_of(Scope { kept, layout, approach, period })
+pub fn of_approach(excerpt: Excerpt) -> Survey {
+  claim result.is_of(excerpt.scope())
 
   // An arrival is within its row's cycle, and no other row's cycle overlaps that.
   claim every row in result.rows {
@@ -110,13 +106,13 @@ pub fn of_approach(kept: Record, layout: Street, approach: Approach, period: Per
   // No cycle that priority touched is counted.
   claim every row in result.rows {
     if row.status is :counted {
-      not kept.junctions[approach.junction].had_priority(row.cycle.start, row.cycle.end)
+      not excerpt.junction().had_priority(row.cycle.start, row.cycle.end)
     }
   }
 
-  junction = kept.junctions[approach.junction]
-  now = junction.latest else {
-    detector_out = find_detector_out(kept, layout, approach, period, [])
+  period = excerpt.period
+  now = excerpt.junction().latest else {
+    detector_out = find_detector_out(excerpt, [])
     return Survey {
       rows: [],
       candidates: [],
@@ -130,17 +126,16 @@ pub fn of_approach(kept: Record, layout: Street, approach: Approach, period: Per
   }
 
   known = Period { from: period.from, to: min(period.to, now) }
-  conditions = Conditions.new(kept, layout, approach, period)
-  lead_ms = layout.junctions[approach.junction].detector_seconds * 1000
-  arrivals = read_detectors(kept.approach(approach), period, lead_ms, now)
-  spec subject = Scope { kept, layout, approach, period }
+  conditions = Conditions.new(excerpt)
+  arrivals = read_detectors(excerpt.kept.approach(excerpt.approach), period, excerpt.lead_ms(), now)
+  spec subject = excerpt.scope()
   prove every at: Time {
     count_at(arrivals, at) == (if subject.includes(at) { subject.vehicles_at(at) } else { 0 })
       and count_sound_at(arrivals, at)
         == if subject.includes(at) { subject.sound_vehicles_at(at) } else { 0 }
   }
 
-  cycles = kept.approach(approach).lamp.cycles_between(known.from, known.to)
+  cycles = excerpt.lamp().cycles_between(known.from, known.to)
   proof finds_candidates(cycles, subject, known)
   prove every at: Time {
     if subject.includes(at)
@@ -161,10 +156,16 @@ pub fn of_approach(kept: Record, layout: Street, approach: Approach, period: Per
     rows,
     candidates,
     usual,
-    faults: find_faults(kept, layout, approach, period),
+    faults: find_faults(excerpt),
     unplaced: arrivals.count(arrival => cycles.is_empty() or arrival.at < cycles[0].start),
-    heard: heard_detectors(kept.approach(approach), counted, period, lead_ms, now),
-    detector_out: find_detector_out(kept, layout, approach, period, counted),
+    heard: heard_detectors(
+      excerpt.kept.approach(excerpt.approach),
+      counted,
+      period,
+      excerpt.lead_ms(),
+      now,
+    ),
+    detector_out: find_detector_out(excerpt, counted),
     length_varies: length_varies(candidates, counted),
   }
 }
@@ -195,21 +196,16 @@ proof fn filter_twice(cycles: [Cycle], wide: fn(Cycle) -> Bool, narrow: fn(Cycle
   claim cycles.filter(wide).filter(narrow) == cycles.filter(narrow)
 }
 
-fn Conditions.new(kept: Record, layout: Street, approach: Approach, period: Period) -> Conditions {
-  proved require approach.junction < layout.junctions.size,
-    kept.junctions.size == layout.junctions.size
+fn Conditions.new(excerpt: Excerpt) -> Conditions {
+  claim every each: Cycle { result.admit(each) == excerpt.scope().admits(each) }
 
-  claim every each: Cycle {
-    result.admit(each) == Scope { kept, layout, approach, period }.admits(each)
-  }
-
-  junction = kept.junctions[approach.junction]
+  junction = excerpt.junction()
   Conditions {
-    period,
+    period: excerpt.period,
     clock: junction.clock(),
     junction,
-    upstream: upstream(kept, layout, approach),
-    timing_since: timing_since(kept, layout, approach, period),
+    upstream: upstream(excerpt),
+    timing_since: timing_since(excerpt),
   }
 }
 
@@ -238,30 +234,22 @@ pub spec fn Survey.stands_in(self, subject: Scope) -> Bool {
 
 // Returns whether the record, which has grown since this survey, now rules out something that it
 // counted. A cycle of an odd length isn't counted, but may have had a say in which are.
-pub fn Survey.is_overturned(
-  self,
-  kept: Record,
-  layout: Street,
-  approach: Approach,
-  period: Period,
-) -> Bool {
-  require approach.junction < layout.junctions.size, kept.junctions.size == layout.junctions.size
+pub fn Survey.is_overturned(self, excerpt: Excerpt) -> Bool {
+  claim result or @stands_in(excerpt.scope())
 
-  claim result or @stands_in(Scope { kept, layout, approach, period })
-
-  faults = find_faults(kept, layout, approach, period)
+  faults = find_faults(excerpt)
   if faults.any(fault => @heard.has(fault.0)) { return true }
 
   // Priority may have set the junction's clock back, but these cycles have settled already.
   conditions = Conditions {
-    ..Conditions.new(kept, layout, approach, period),
-    clock: period.to + detector.chatter_ms,
+    ..Conditions.new(excerpt),
+    clock: excerpt.period.to + detector.chatter_ms,
   }
 
   left = candidates_among(@candidates, conditions)
   usual = cycle.median(left)
   counted = left.filter(each => is_usual(each, usual))
-  prove every each in counted { not Scope { kept, layout, approach, period }.rules_out(each) } by {
+  prove every each in counted { not excerpt.scope().rules_out(each) } by {
     prove conditions.admit(each)
   }
 
@@ -270,29 +258,21 @@ pub fn Survey.is_overturned(
 }
 
 // Returns the approach's detectors that are faulty in this period.
-pub fn find_faults(
-  kept: Record,
-  layout: Street,
-  approach: Approach,
-  period: Period,
-) -> List<(Text, Fault)> {
-  require approach.junction < layout.junctions.size, kept.junctions.size == layout.junctions.size
-
+pub fn find_faults(excerpt: Excerpt) -> List<(Text, Fault)> {
   claim every name: Text {
-    result.any(fault => fault.0 == name) == Scope { kept, layout, approach, period }.has_stuck(name)
+    result.any(fault => fault.0 == name) == excerpt.scope().has_stuck(name)
   }
 
-  now = kept.junctions[approach.junction].latest else return []
-  lead_ms = layout.junctions[approach.junction].detector_seconds * 1000
+  now = excerpt.junction().latest else return []
   var faults = List<(Text, Fault)>()
-  source = kept.approach(approach)
+  source = excerpt.kept.approach(excerpt.approach)
   for name, sensor in source.detectors {
     invariant every other: Text {
       faults.any(fault => fault.0 == other)
-        == (not _rest.has(other) and Scope { kept, layout, approach, period }.has_stuck(other))
+        == (not _rest.has(other) and excerpt.scope().has_stuck(other))
     }
 
-    readings = sensor.readings_near(period.from - lead_ms, period.to)
+    readings = sensor.readings_near(excerpt.period.from - excerpt.lead_ms(), excerpt.period.to)
     if detector.find_fault(readings, now) is some(kind) { faults.push((name, kind)) }
   }
 
@@ -479,29 +459,20 @@ spec fn are_from(
 }
 
 // Returns the first listed detector that has no sound reading in these cycles.
-fn find_detector_out(
-  kept: Record,
-  layout: Street,
-  approach: Approach,
-  period: Period,
-  cycles: [Cycle],
-) -> Text? {
-  proved require approach.junction < layout.junctions.size,
-    kept.junctions.size == layout.junctions.size,
-    every each in cycles { period.from <= each.start and each.end <= period.to }
+fn find_detector_out(excerpt: Excerpt, cycles: [Cycle]) -> Text? {
+  proved require every each in cycles {
+    excerpt.period.from <= each.start and each.end <= excerpt.period.to
+  }
 
-  claim result == Scope { kept, layout, approach, period }.first_out(cycles)
+  claim result == excerpt.scope().first_out(cycles)
 
-  listed = layout.listed_detectors(approach)
-  lead_ms = layout.junctions[approach.junction].detector_seconds * 1000
-  now = kept.junctions[approach.junction].latest else return listed.first()
+  listed = excerpt.layout.listed_detectors(excerpt.approach)
+  now = excerpt.junction().latest else return listed.first()
   for i, name in listed {
-    invariant every earlier in listed[..i] {
-      Scope { kept, layout, approach, period }.hears(earlier, cycles)
-    }
+    invariant every earlier in listed[..i] { excerpt.scope().hears(earlier, cycles) }
 
-    sensor = kept.approach(approach).detectors.get(name) else return name
-    if not is_heard(sensor, cycles, period, lead_ms, now) { return name }
+    sensor = excerpt.kept.approach(excerpt.approach).detectors.get(name) else return name
+    if not is_heard(sensor, cycles, excerpt.period, excerpt.lead_ms(), now) { return name }
   }
 
   none
@@ -595,7 +566,8 @@ fn is_usual(subject: Cycle, usual: Cycle?) -> Bool {
     and (subject.length() - typical.length()).abs() * 100 <= typical.length() * tolerance_percent
 }
 
-fn upstream(kept: Record, layout: Street, approach: Approach) -> Upstream? {
+fn upstream(excerpt: Excerpt) -> Upstream? {
+  Excerpt { kept, layout, approach, .. } = excerpt
   source = try layout.before(approach)
   Upstream {
     junction: kept.junctions[source.junction],
@@ -611,16 +583,13 @@ fn Upstream.disturbs(self, subject: Cycle) -> Bool {
 
 // Returns when the timing last changed, here or for the traffic that comes from the junction
 // before.
-fn timing_since(kept: Record, layout: Street, approach: Approach, period: Period) -> Time? {
-  proved require approach.junction < layout.junctions.size,
-    kept.junctions.size == layout.junctions.size
-
+fn timing_since(excerpt: Excerpt) -> Time? {
   claim every start: Time {
-    (result is some(since) and start < since)
-      == Scope { kept, layout, approach, period }.is_retimed_after(start)
+    (result is some(since) and start < since) == excerpt.scope().is_retimed_after(start)
   }
 
-  var changes = kept.junctions[approach.junction].timing_changes.filter(at => at <= period.to)
+  Excerpt { kept, layout, approach, period } = excerpt
+  var changes = excerpt.junction().timing_changes.filter(at => at <= period.to)
   if layout.before(approach) is some(source) {
     travel_ms = layout.travel_ms(source.junction, approach.junction)
     theirs = kept.junctions[source.junction].timing_changes.filter(at => at <= period.to)

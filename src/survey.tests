@@ -1,6 +1,6 @@
 import ./entry { Entry, Event }
 import ./samples { at_second, high_street, record_of, steady_lamps, vehicle }
-import ./street { Direction, Seconds }
+import ./street { Approach, Direction, Seconds }
 
 const whole = Period { from: 0, to: 700_000 }
 
@@ -10,7 +10,8 @@ fn survey_of(
   direction: Direction = :onward,
   period: Period = whole,
 ) -> Survey {
-  of_approach(record_of(entries), high_street(), Approach { junction, direction }, period)
+  (kept, layout) = (record_of(entries), high_street())
+  of_approach(Excerpt { kept, layout, approach: Approach { junction, direction }, period })
 }
 
 // Returns the second at which each cycle with this status starts.
@@ -133,7 +134,8 @@ fn first_out(entries: [Entry], lead: Seconds = 0) -> Text? {
   layout.junctions[1].onward_detectors = ["b", "a"]
   layout.junctions[1].detector_seconds = lead
   approach = Approach { junction: 1, direction: :onward }
-  of_approach(record_of(steady_lamps() + entries), layout, approach, whole).detector_out
+  kept = record_of(steady_lamps() + entries)
+  of_approach(Excerpt { kept, layout, approach, period: whole }).detector_out
 }
 
 test "a listed detector is out unless it has a sound reading in a cycle that counts" {

@@ -3,6 +3,7 @@ import extra/term_ui as ui
 import extra/tui { Style }
 import ./app { App }
 import ./estimate
+import ./excerpt { Excerpt }
 import ./fit
 import ./help
 import ./plan_page
@@ -184,8 +185,13 @@ fn omissions(state: App, current: Report, approach: Approach) -> List<Text> {
   found = current.survey(approach)
 
   // During a pause, a detector that had no reading counted may have stuck since.
-  newer = survey.find_faults(state.kept(), state.street, approach, current.period)
-    .filter(fault => found.faults.all(known => known.0 != fault.0))
+  newer = survey.find_faults(Excerpt {
+    kept: state.kept(),
+    layout: state.street,
+    approach,
+    period: current.period,
+  }).filter(fault => found.faults.all(known => known.0 != fault.0))
+
   var said = (found.faults + newer).map(((name, fault)) => "detector {name} {fault.description}")
   if found.unplaced > 0 {
     said.push("{found.unplaced.with_noun("vehicle", "vehicles")} before the first lamp change")
