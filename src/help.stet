@@ -1,8 +1,8 @@
 // The page that explains the plot, the plan and the keys.
 import extra/term_ui as ui
 import extra/tui { Style }
+import ./counting { Status }
 import ./plot
-import ./survey { Status }
 
 table meaning(status: Status) -> Str {
   :counted        => "counts toward advice"

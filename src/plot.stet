@@ -4,8 +4,9 @@ import time
 import extra/tui { Frame, Style }
 import ./advice { Shift }
 import ./bands { Band }
+import ./counting { Status }
 import ./cycle { Color, Cycle }
-import ./survey { Row, Status, Survey }
+import ./survey { Row, Survey }
 import ./words
 
 // A row begins with its time and its mark.
@@ -52,7 +53,7 @@ pub fn draw(edit frame: Frame, found: Survey, shift: Shift, zone: time.Offset) {
   // The total gets whatever the cycles don't need, up to eight rows.
   total_rows = (frame.rows - 2 - rows.size).clamp(1, 8)
   shown = rows.last_items(frame.rows - 2 - total_rows)
-  span_ms = found.usual?.length() else shown.map(row => row.cycle.length()).max() else 0
+  span_ms = found.selection.usual?.length() else shown.map(row => row.cycle.length()).max() else 0
   for i, row in shown { draw_cycle(edit frame, 1 + i, row, span_ms, zone) }
 
   usual = typical_cycle(found) else return
@@ -70,11 +71,10 @@ pub fn draw(edit frame: Frame, found: Survey, shift: Shift, zone: time.Offset) {
 // Returns a cycle that has every color that a vehicle which counts can have met. The usual one may
 // have no amber, if that line was lost.
 fn typical_cycle(found: Survey) -> Cycle? {
-  usual = try found.usual
+  usual = try found.selection.usual
   if usual.amber_at < usual.end { return usual }
 
-  counted = found.rows.filter(row => row.status is :counted).map(row => row.cycle)
-  cycle.median(counted.filter(each => each.amber_at < each.end)) else usual
+  cycle.median(found.selection.counted.filter(each => each.amber_at < each.end)) else usual
 }
 
 fn paint(edit frame: Frame, y: Int, band: Band) {

@@ -173,7 +173,7 @@ fn assess(junction: Size, layout: Street, surveys: [List<Survey>]) -> Assessment
     found = surveys[leg.approach.junction][Int(leg.approach.direction)]
     leg.samples == found.samples()
       and leg.detector_out == found.detector_out
-      and leg.length_varies == found.length_varies
+      and leg.length_varies == found.selection.length_varies
   }
 
   own = Direction.all.map(direction => Approach { junction, direction })
@@ -184,7 +184,7 @@ fn assess(junction: Size, layout: Street, surveys: [List<Survey>]) -> Assessment
       is_next: approach.junction != junction,
       samples: found.samples(),
       detector_out: found.detector_out,
-      length_varies: found.length_varies,
+      length_varies: found.selection.length_varies,
     }
   })
 

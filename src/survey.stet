@@ -1,29 +1,16 @@
 // Places an approach's arrivals in its cycles, and decides which of them may count toward advice.
-import ./cycle { Cycle, Lamp, Time, is_chain, is_in_one_cycle }
+import ./counting { Conditions, Selection, Status }
+import ./cycle { Cycle, Time, is_chain, is_in_one_cycle }
 import ./detector { Arrival, Detector, Fault, count_at, count_sound_at }
 import ./excerpt { Excerpt, Period }
-import ./record { ApproachRecord, JunctionRecord, Record }
+import ./record { ApproachRecord }
 import ./scope { Scope, is_close, is_heard_in, readings_at, sound_readings_at }
-import ./street { Approach, Street }
-
-// A cycle is irregular if its length is further than this from the usual one.
-const tolerance_percent = 10
-
-// The length varies if this many of the newest cycles that could count are irregular.
-const newest_cycles = 6
-const too_many_irregular = 3
-
-// Whether a cycle counts, or why it doesn't.
-pub type Status = counted | priority | after_priority | unfinished | old_timing | irregular
 
 pub data Row { cycle: Cycle, status: Status, arrivals: List<Arrival> }
 
 pub data Survey {
   rows: List<Row>,
-  // The cycles that could count but for their length.
-  candidates: List<Cycle>,
-  // A cycle of the usual length, if any cycle could count.
-  usual: Cycle?,
+  selection: Selection,
   faults: List<(Text, Fault)>,
   // Vehicles that came before the lamp's first report, and so met no known color.
   unplaced: Size,
@@ -31,25 +18,10 @@ pub data Survey {
   heard: List<Text>,
   // The first listed detector that has no sound reading in the cycles that count.
   detector_out: Text?,
-  // The cycles that count don't stand for the timing that the lamp is running at the period's end.
-  length_varies: Bool,
 }
 
 // A cycle that counts, and when its vehicles arrived. Advice is worked out from these alone.
 pub data Sample { cycle: Cycle, times: List<Time> }
-
-// What a cycle is judged by.
-data Conditions {
-  period: Period,
-  // This has to be far enough past a cycle's end for its readings to have been checked for chatter.
-  clock: Time?,
-  junction: read JunctionRecord,
-  upstream: Upstream?,
-  timing_since: Time?,
-}
-
-// The junction that the traffic comes from, the lamp that releases it, and the drive from there.
-data Upstream { junction: read JunctionRecord, lamp: read Lamp, travel_ms: Size }
 
 // Each row has every vehicle that came in its cycle, once, and knows the color that it met.
 spec fn Survey.has_arrivals_of(self, subject: Scope) -> Bool {
@@ -83,12 +55,11 @@ pub spec fn Survey.is_of(self, subject: Scope) -> Bool {
 
   @covers(subject)
     and @has_arrivals_of(subject)
-    and subject.counts_just(counted_cycles(@rows))
-    and @detector_out == subject.first_out(counted_cycles(@rows))
-    and @length_varies == subject.length_varies(counted_cycles(@rows))
-    and every name: Text {
-      @heard.has(name) == subject.hears(name, counted_cycles(@rows))
-    }
+    and @selection.counted == counted_cycles(@rows)
+    and subject.counts_just(@selection.counted)
+    and @detector_out == subject.first_out(@selection.counted)
+    and @selection.length_varies == subject.length_varies(@selection.counted)
+    and every name: Text { @heard.has(name) == subject.hears(name, @selection.counted) }
 }
 
 pub fn of_approach(excerpt: Excerpt) -> Survey {
@@ -115,13 +86,11 @@ pub fn of_approach(excerpt: Excerpt) -> Survey {
     detector_out = find_detector_out(excerpt, [])
     return Survey {
       rows: [],
-      candidates: [],
+      selection: Selection {},
       heard: [],
-      usual: none,
       faults: [],
       unplaced: 0,
       detector_out,
-      length_varies: false,
     }
   }
 
@@ -148,14 +117,10 @@ pub fn of_approach(excerpt: Excerpt) -> Survey {
   }
 
   prove cycles.filter(each => conditions.admit(each)) == subject.candidates()
-  candidates = candidates_among(cycles, conditions)
-  usual = cycle.median(candidates)
-  rows = place(cycles, arrivals, conditions, usual)
-  counted = rows.filter(row => row.status is :counted).map(row => row.cycle)
+  selection = conditions.select(cycles)
+  counted = selection.counted
   Survey {
-    rows,
-    candidates,
-    usual,
+    rows: place(cycles, arrivals, conditions, selection.usual),
     faults: find_faults(excerpt),
     unplaced: arrivals.count(arrival => cycles.is_empty() or arrival.at < cycles[0].start),
     heard: heard_detectors(
@@ -166,7 +131,7 @@ pub fn of_approach(excerpt: Excerpt) -> Survey {
       now,
     ),
     detector_out: find_detector_out(excerpt, counted),
-    length_varies: length_varies(candidates, counted),
+    selection,
   }
 }
 
@@ -196,39 +161,12 @@ proof fn filter_twice(cycles: [Cycle], wide: fn(Cycle) -> Bool, narrow: fn(Cycle
   claim cycles.filter(wide).filter(narrow) == cycles.filter(narrow)
 }
 
-fn Conditions.new(excerpt: Excerpt) -> Conditions {
-  claim every each: Cycle { result.admit(each) == excerpt.scope().admits(each) }
-
-  junction = excerpt.junction()
-  Conditions {
-    period: excerpt.period,
-    clock: junction.clock(),
-    junction,
-    upstream: upstream(excerpt),
-    timing_since: timing_since(excerpt),
-  }
-}
-
-spec fn Conditions.admit(self, subject: Cycle) -> Bool {
-  @period.from <= subject.start < subject.green_at < subject.amber_at
-    and subject.end <= @period.to
-    and (@clock is some(now) and now >= subject.end + 5_000)
-    and not @junction.had_priority(subject.start, subject.end)
-    and not (@upstream is some(source)
-      and source.junction.had_interruption(
-        source.lamp,
-        subject.start - source.travel_ms,
-        subject.end,
-      ))
-    and not (@timing_since is some(since) and subject.start < since)
-}
-
 // None of the cycles that it counted is ruled out, and none of the detectors that it heard is
 // stuck.
 pub spec fn Survey.stands_in(self, subject: Scope) -> Bool {
   opaque
 
-  (every each in counted_cycles(@rows) { not subject.rules_out(each) })
+  (every each in @selection.counted { not subject.rules_out(each) })
     and every name in @heard { not subject.has_stuck(name) }
 }
 
@@ -240,21 +178,13 @@ pub fn Survey.is_overturned(self, excerpt: Excerpt) -> Bool {
   faults = find_faults(excerpt)
   if faults.any(fault => @heard.has(fault.0)) { return true }
 
-  // Priority may have set the junction's clock back, but these cycles have settled already.
-  conditions = Conditions {
-    ..Conditions.new(excerpt),
-    clock: excerpt.period.to + detector.chatter_ms,
-  }
-
-  left = candidates_among(@candidates, conditions)
-  usual = cycle.median(left)
-  counted = left.filter(each => is_usual(each, usual))
-  prove every each in counted { not excerpt.scope().rules_out(each) } by {
+  conditions = Conditions.new(excerpt).ignoring_clock()
+  again = conditions.select(@selection.candidates)
+  prove every each in again.counted { not excerpt.scope().rules_out(each) } by {
     prove conditions.admit(each)
   }
 
-  counted != @rows.filter(row => row.status is :counted).map(row => row.cycle)
-    or length_varies(left, counted) != @length_varies
+  again.counted != @selection.counted or again.length_varies != @selection.length_varies
 }
 
 // Returns the approach's detectors that are faulty in this period.
@@ -296,7 +226,7 @@ pub fn Survey.samples(self) -> List<Sample> {
   claim every subject: Scope {
     if @is_of(subject) {
       @detector_out == subject.first_out(result.map(sample => sample.cycle))
-        and @length_varies == subject.length_varies(result.map(sample => sample.cycle))
+        and @selection.length_varies == subject.length_varies(result.map(sample => sample.cycle))
     }
   }
 
@@ -367,8 +297,7 @@ fn place(cycles: [Cycle], arrivals: [Arrival], conditions: Conditions, usual: Cy
 
   cycles.map(each => Row {
     cycle: each,
-    status: obstacle(each, conditions)
-      else (if is_usual(each, usual) { :counted } else { :irregular }),
+    status: conditions.status(each, usual),
     arrivals: arrivals_in(each, arrivals),
   })
 }
@@ -510,91 +439,4 @@ fn is_heard(sensor: Detector, cycles: [Cycle], period: Period, lead_ms: Size, no
   detector.find_fault(readings, now) is none and readings.any(reading => {
     reading.off is not none and cycles.any(each => each.start <= reading.on + lead_ms < each.end)
   })
-}
-
-// Returns what keeps a cycle from counting, apart from its length.
-fn obstacle(subject: Cycle, conditions: Conditions) -> Status? {
-  claim (result == :priority) == conditions.junction.had_priority(subject.start, subject.end)
-  claim (result is none) == conditions.admit(subject)
-  claim result != :counted
-
-  if conditions.junction.finds_priority(subject.start, subject.end) {
-    :priority
-  } else if conditions.upstream is some(source) and source.disturbs(subject) {
-    :after_priority
-  } else if not is_settled(subject, conditions.period, conditions.clock) {
-    :unfinished
-  } else if conditions.timing_since is some(since) and subject.start < since {
-    :old_timing
-  } else if not (subject.start < subject.green_at < subject.amber_at) {
-    :irregular
-  } else {
-    none
-  }
-}
-
-fn is_settled(subject: Cycle, period: Period, clock: Time?) -> Bool {
-  period.from <= subject.start
-    and subject.end <= period.to
-    and clock is some(now)
-    and subject.end <= now - detector.chatter_ms
-}
-
-// Returns the cycles that could count but for their length. No other has a say in the usual one.
-fn candidates_among(cycles: [Cycle], conditions: Conditions) -> List<Cycle> {
-  claim result == cycles.filter(each => conditions.admit(each))
-
-  cycles.filter(each => obstacle(each, conditions) is none)
-}
-
-fn length_varies(candidates: [Cycle], counted: [Cycle]) -> Bool {
-  claim every subject: Scope {
-    if subject.candidates() == candidates { result == subject.length_varies(counted) }
-  }
-
-  // Unless it says so, the lamp ran a cycle that counts no more than three cycles ago.
-  claim if not result and candidates.size >= 3 {
-    any each in candidates[candidates.size - 3..] { counted.has(each) }
-  }
-
-  candidates.last_items(newest_cycles).count(each => not counted.has(each)) >= too_many_irregular
-}
-
-// This leaves out a controller's recovery from priority, and a cycle that spans a gap in the log.
-fn is_usual(subject: Cycle, usual: Cycle?) -> Bool {
-  usual is some(typical)
-    and (subject.length() - typical.length()).abs() * 100 <= typical.length() * tolerance_percent
-}
-
-fn upstream(excerpt: Excerpt) -> Upstream? {
-  Excerpt { kept, layout, approach, .. } = excerpt
-  source = try layout.before(approach)
-  Upstream {
-    junction: kept.junctions[source.junction],
-    lamp: kept.approach(source).lamp,
-    travel_ms: layout.travel_ms(source.junction, approach.junction),
-  }
-}
-
-// Returns whether traffic from a cycle that priority interrupted there may arrive in this one.
-fn Upstream.disturbs(self, subject: Cycle) -> Bool {
-  @junction.finds_interruption(@lamp, subject.start - @travel_ms, subject.end)
-}
-
-// Returns when the timing last changed, here or for the traffic that comes from the junction
-// before.
-fn timing_since(excerpt: Excerpt) -> Time? {
-  claim every start: Time {
-    (result is some(since) and start < since) == excerpt.scope().is_retimed_after(start)
-  }
-
-  Excerpt { kept, layout, approach, period } = excerpt
-  var changes = excerpt.junction().timing_changes.filter(at => at <= period.to)
-  if layout.before(approach) is some(source) {
-    travel_ms = layout.travel_ms(source.junction, approach.junction)
-    theirs = kept.junctions[source.junction].timing_changes.filter(at => at <= period.to)
-    if theirs.max() is some(at) { changes.push(at + travel_ms) }
-  }
-
-  changes.max()
 }

@@ -153,8 +153,9 @@ fn junction_table(state: App, current: Report, width: Size) -> Size {
 }
 
 fn cycle_length(current: Report, junction: Size) -> Text {
-  usual =
-    Direction.all.filter_map(direction => current.survey(Approach { junction, direction }).usual)
+  usual = Direction.all.filter_map(
+    direction => current.survey(Approach { junction, direction }).selection.usual
+  )
   if usual.first() is some(cycle) { words.seconds(cycle.length()) } else { "-" }
 }
 
@@ -162,9 +163,8 @@ fn approach_pane(state: App, current: Report, direction: Direction) {
   found = current.survey(Approach { junction: state.selected, direction })
   ui.row(gap: 2, () => {
     ui.label(state.street.direction_name(direction), style: bold)
-    counted = found.rows.count(row => row.status is :counted)
     ui.label(
-      "{counted} of {found.rows.size} cycles count",
+      "{found.selection.counted.size} of {found.rows.size} cycles count",
       style: muted,
       align: :right,
       width: :fill,
