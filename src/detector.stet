@@ -162,26 +162,25 @@ pub fn find_fault(readings: [Reading], now: Time) -> Fault? {
 
 // Returns an arrival for each reading, `lead_ms` after the detector turned on. A fault spoils all
 // of the readings, since a failing detector often seems to recover between its spells.
-pub fn to_arrivals(readings: [Reading], lead_ms: Size, now: Time) -> List<Arrival> {
+pub fn to_arrivals(readings: [Reading], fault: Fault?, lead_ms: Size) -> List<Arrival> {
   claim result.size == readings.size
   claim every i, arrival in result {
     arrival.at == readings[i].on + lead_ms
-      and (arrival.trust is :sound) == (not is_stuck(readings, now) and readings[i].off is not none)
+      and (arrival.trust is :sound) == (fault is none and readings[i].off is not none)
   }
 
   claim every at: Time {
     count_at(result, at) == readings.count(each => each.on == at - lead_ms)
       and count_sound_at(result, at)
-        == if is_stuck(readings, now) {
+        == if fault is not none {
           0
         } else {
           readings.count(each => each.on == at - lead_ms and each.off is not none)
         }
   }
 
-  has_fault = find_fault(readings, now) is not none
   readings.map(reading => Arrival {
     at: reading.on + lead_ms,
-    trust: if has_fault { :stuck } else if reading.off is none { :pending } else { :sound },
+    trust: if fault is not none { :stuck } else if reading.off is none { :pending } else { :sound },
   })
 }

@@ -8,7 +8,8 @@ fn pulses(count: Size, period: Size) -> Detector {
 }
 
 fn trusts(detector: Detector, now: Time) -> List<Trust> {
-  to_arrivals(detector.readings, 0, now).map(arrival => arrival.trust)
+  to_arrivals(detector.readings, find_fault(detector.readings, now), 0)
+    .map(arrival => arrival.trust)
 }
 
 test "a reading is pending until the detector turns off" {

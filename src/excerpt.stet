@@ -1,5 +1,6 @@
 // The part of the record that a survey is about.
 import ./cycle { Lamp, Time }
+import ./detector { Detector }
 import ./record { JunctionRecord, Record }
 import ./scope { Scope }
 import ./street { Approach, Street }
@@ -14,6 +15,13 @@ pub data Excerpt { kept: read Record, layout: read Street, approach: Approach, p
 pub fn Excerpt.junction(self) -> read JunctionRecord { @kept.junctions[@approach.junction] }
 
 pub fn Excerpt.lamp(self) -> read Lamp { @kept.approach(@approach).lamp }
+
+pub fn Excerpt.detectors(self) -> read Map<Text, Detector> { @kept.approach(@approach).detectors }
+
+// Returns the period as far as the junction's newest line, or none if it has sent none.
+pub fn Excerpt.reported_period(self) -> Period? {
+  Period { from: @period.from, to: min(@period.to, try @junction().latest) }
+}
 
 pub fn Excerpt.lead_ms(self) -> Size { @layout.lead_ms(@approach.junction) }
 

@@ -1,10 +1,10 @@
 // Places an approach's arrivals in its cycles, and decides which of them may count toward advice.
 import ./counting { Conditions, Selection, Status }
 import ./cycle { Cycle, Time, is_chain, is_in_one_cycle }
-import ./detector { Arrival, Detector, Fault, count_at, count_sound_at }
+import ./detector { Arrival, Fault, count_at, count_sound_at }
 import ./excerpt { Excerpt, Period }
-import ./record { ApproachRecord }
-import ./scope { Scope, is_close, is_heard_in, readings_at, sound_readings_at }
+import ./readout { Readouts, is_in_order }
+import ./scope { Scope, is_close }
 
 pub data Row { cycle: Cycle, status: Status, arrivals: List<Arrival> }
 
@@ -81,58 +81,53 @@ pub fn of_approach(excerpt: Excerpt) -> Survey {
     }
   }
 
-  period = excerpt.period
-  now = excerpt.junction().latest else {
-    detector_out = find_detector_out(excerpt, [])
-    return Survey {
-      rows: [],
-      selection: Selection {},
-      heard: [],
-      faults: [],
-      unplaced: 0,
-      detector_out,
-    }
-  }
-
-  known = Period { from: period.from, to: min(period.to, now) }
   conditions = Conditions.new(excerpt)
-  arrivals = read_detectors(excerpt.kept.approach(excerpt.approach), period, excerpt.lead_ms(), now)
-  spec subject = excerpt.scope()
-  prove every at: Time {
-    count_at(arrivals, at) == (if subject.includes(at) { subject.vehicles_at(at) } else { 0 })
-      and count_sound_at(arrivals, at)
-        == if subject.includes(at) { subject.sound_vehicles_at(at) } else { 0 }
+  cycles = cycles_of(excerpt)
+  selection = conditions.select(cycles)
+  readouts = Readouts.new(excerpt)
+  arrivals = readouts.arrivals()
+  heard = readouts.heard_in(selection.counted)
+  Survey {
+    rows: place(cycles, arrivals, conditions, selection.usual),
+    selection,
+    faults: readouts.faults(),
+    unplaced: arrivals.count(arrival => cycles.is_empty() or arrival.at < cycles[0].start),
+    detector_out: first_out(excerpt, heard),
+    heard,
   }
+}
 
-  cycles = excerpt.lamp().cycles_between(known.from, known.to)
-  proof finds_candidates(cycles, subject, known)
-  prove every at: Time {
+// Returns the cycles that cover the period, as far as the junction has reported.
+fn cycles_of(excerpt: Excerpt) -> List<Cycle> {
+  spec subject = excerpt.scope()
+  claim is_chain(result)
+  claim every each in result { each.agrees_with(subject.lamp().reports.items()) }
+  claim result.filter(each => subject.admits(each)) == subject.candidates()
+  claim every at: Time {
     if subject.includes(at)
         and subject.lamp().reports.items().first() is some(first)
         and first.0 <= at {
-      cycles.count(each => each.start <= at < each.end) == 1
+      result.count(each => each.start <= at < each.end) == 1
     }
   } by {
-    is_in_one_cycle(cycles, at)
+    is_in_one_cycle(result, at)
   }
 
-  prove cycles.filter(each => conditions.admit(each)) == subject.candidates()
-  selection = conditions.select(cycles)
-  counted = selection.counted
-  Survey {
-    rows: place(cycles, arrivals, conditions, selection.usual),
-    faults: find_faults(excerpt),
-    unplaced: arrivals.count(arrival => cycles.is_empty() or arrival.at < cycles[0].start),
-    heard: heard_detectors(
-      excerpt.kept.approach(excerpt.approach),
-      counted,
-      period,
-      excerpt.lead_ms(),
-      now,
-    ),
-    detector_out: find_detector_out(excerpt, counted),
-    selection,
+  known = excerpt.reported_period() else return []
+  cycles = excerpt.lamp().cycles_between(known.from, known.to)
+  proof finds_candidates(cycles, subject, known)
+  cycles
+}
+
+// Returns the first of the approach's listed detectors that wasn't heard.
+fn first_out(excerpt: Excerpt, heard: [Text]) -> Text? {
+  claim every cycles: [Cycle] {
+    if every name: Text { heard.has(name) == excerpt.scope().hears(name, cycles) } {
+      result == excerpt.scope().first_out(cycles)
+    }
   }
+
+  excerpt.layout.listed_detectors(excerpt.approach).first_where(name => not heard.has(name))
 }
 
 // Every candidate ends within the part of the period that's known, so none lies outside its cycles.
@@ -175,7 +170,7 @@ pub spec fn Survey.stands_in(self, subject: Scope) -> Bool {
 pub fn Survey.is_overturned(self, excerpt: Excerpt) -> Bool {
   claim result or @stands_in(excerpt.scope())
 
-  faults = find_faults(excerpt)
+  faults = Readouts.new(excerpt).faults()
   if faults.any(fault => @heard.has(fault.0)) { return true }
 
   conditions = Conditions.new(excerpt).ignoring_clock()
@@ -185,28 +180,6 @@ pub fn Survey.is_overturned(self, excerpt: Excerpt) -> Bool {
   }
 
   again.counted != @selection.counted or again.length_varies != @selection.length_varies
-}
-
-// Returns the approach's detectors that are faulty in this period.
-pub fn find_faults(excerpt: Excerpt) -> List<(Text, Fault)> {
-  claim every name: Text {
-    result.any(fault => fault.0 == name) == excerpt.scope().has_stuck(name)
-  }
-
-  now = excerpt.junction().latest else return []
-  var faults = List<(Text, Fault)>()
-  source = excerpt.kept.approach(excerpt.approach)
-  for name, sensor in source.detectors {
-    invariant every other: Text {
-      faults.any(fault => fault.0 == other)
-        == (not _rest.has(other) and excerpt.scope().has_stuck(other))
-    }
-
-    readings = sensor.readings_near(excerpt.period.from - excerpt.lead_ms(), excerpt.period.to)
-    if detector.find_fault(readings, now) is some(kind) { faults.push((name, kind)) }
-  }
-
-  faults
 }
 
 pub fn Survey.samples(self) -> List<Sample> {
@@ -302,12 +275,6 @@ fn place(cycles: [Cycle], arrivals: [Arrival], conditions: Conditions, usual: Cy
   })
 }
 
-spec fn is_in_order(arrivals: [Arrival]) -> Bool {
-  every j in 0..arrivals.size {
-    every i in 0..j { arrivals[i].at <= arrivals[j].at }
-  }
-}
-
 // This searches, since a flashing lamp and a chattering detector make thousands of each.
 fn arrivals_in(subject: Cycle, arrivals: [Arrival]) -> [Arrival] {
   proved require is_in_order(arrivals)
@@ -317,126 +284,4 @@ fn arrivals_in(subject: Cycle, arrivals: [Arrival]) -> [Arrival] {
   first = arrivals.partition_point(each => each.at < subject.start)
   end = arrivals.partition_point(each => each.at < subject.end)
   arrivals[first..end]
-}
-
-// Returns the arrivals in this period up to `now` in order of time.
-fn read_detectors(
-  source: ApproachRecord,
-  period: Period,
-  lead_ms: Size,
-  now: Time,
-) -> List<Arrival> {
-  claim is_in_order(result)
-  claim every at: Time {
-    if period.from <= at <= min(period.to, now) {
-      are_from(result, source.detectors.values(), at, period, lead_ms, now)
-    } else {
-      count_at(result, at) == 0 and count_sound_at(result, at) == 0
-    }
-  }
-
-  var arrivals = List<Arrival>()
-  spec var done: [Detector] = []
-  for _, sensor in source.detectors {
-    invariant done + _rest.entry_list().map(each => each.value) == source.detectors.values()
-    invariant every at: Time {
-      if period.from <= at <= period.to { are_from(arrivals, done, at, period, lead_ms, now) }
-    }
-
-    arrivals.append(read_detector(sensor, period, lead_ms, now))
-    spec done = done + [sensor]
-  }
-
-  arrivals.retain(arrival => period.from <= arrival.at <= min(period.to, now))
-  arrivals.sort_by(arrival => arrival.at)
-  arrivals
-}
-
-fn read_detector(sensor: Detector, period: Period, lead_ms: Size, now: Time) -> List<Arrival> {
-  claim every at: Time {
-    if period.from <= at <= period.to {
-      count_at(result, at) == readings_at(sensor, at - lead_ms)
-        and count_sound_at(result, at)
-          == sound_readings_at(sensor, at - lead_ms, period.from - lead_ms, period.to, now)
-    }
-  }
-
-  readings = sensor.readings_near(period.from - lead_ms, period.to)
-  prove every at: Time {
-    if period.from <= at <= period.to {
-      readings.count(each => each.on == at - lead_ms) == readings_at(sensor, at - lead_ms)
-        and readings.count(each => each.on == at - lead_ms and each.off is not none)
-          == sensor.readings.count(each => each.on == at - lead_ms and each.off is not none)
-    }
-  }
-
-  detector.to_arrivals(readings, lead_ms, now)
-}
-
-spec fn are_from(
-  arrivals: [Arrival],
-  sensors: [Detector],
-  at: Int,
-  period: Period,
-  lead_ms: Int,
-  now: Time,
-) -> Bool {
-  count_at(arrivals, at) == sensors.sum(sensor => readings_at(sensor, at - lead_ms))
-    and count_sound_at(arrivals, at) == sensors.sum(
-      sensor => sound_readings_at(sensor, at - lead_ms, period.from - lead_ms, period.to, now)
-    )
-}
-
-// Returns the first listed detector that has no sound reading in these cycles.
-fn find_detector_out(excerpt: Excerpt, cycles: [Cycle]) -> Text? {
-  proved require every each in cycles {
-    excerpt.period.from <= each.start and each.end <= excerpt.period.to
-  }
-
-  claim result == excerpt.scope().first_out(cycles)
-
-  listed = excerpt.layout.listed_detectors(excerpt.approach)
-  now = excerpt.junction().latest else return listed.first()
-  for i, name in listed {
-    invariant every earlier in listed[..i] { excerpt.scope().hears(earlier, cycles) }
-
-    sensor = excerpt.kept.approach(excerpt.approach).detectors.get(name) else return name
-    if not is_heard(sensor, cycles, excerpt.period, excerpt.lead_ms(), now) { return name }
-  }
-
-  none
-}
-
-fn heard_detectors(
-  source: ApproachRecord,
-  cycles: [Cycle],
-  period: Period,
-  lead_ms: Size,
-  now: Time,
-) -> List<Text> {
-  proved require every each in cycles { period.from <= each.start and each.end <= period.to }
-
-  claim every name: Text {
-    result.has(name)
-      == (source.detectors.get(name) is some(sensor)
-        and is_heard_in(sensor, cycles, period, lead_ms, now))
-  }
-
-  var heard = List<Text>()
-  for name, sensor in source.detectors {
-    if is_heard(sensor, cycles, period, lead_ms, now) { heard.push(name) }
-  }
-
-  heard
-}
-
-fn is_heard(sensor: Detector, cycles: [Cycle], period: Period, lead_ms: Size, now: Time) -> Bool {
-  proved require every each in cycles { period.from <= each.start and each.end <= period.to }
-
-  claim result == is_heard_in(sensor, cycles, period, lead_ms, now)
-
-  readings = sensor.readings_near(period.from - lead_ms, period.to)
-  detector.find_fault(readings, now) is none and readings.any(reading => {
-    reading.off is not none and cycles.any(each => each.start <= reading.on + lead_ms < each.end)
-  })
 }

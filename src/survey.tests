@@ -129,7 +129,7 @@ test "a reading doesn't count while its detector is still on" {
 }
 
 // Returns which of Church East's detectors "b" and "a" is out first.
-fn first_out(entries: [Entry], lead: Seconds = 0) -> Text? {
+fn out_at_church(entries: [Entry], lead: Seconds = 0) -> Text? {
   var layout = high_street()
   layout.junctions[1].onward_detectors = ["b", "a"]
   layout.junctions[1].detector_seconds = lead
@@ -139,11 +139,11 @@ fn first_out(entries: [Entry], lead: Seconds = 0) -> Text? {
 }
 
 test "a listed detector is out unless it has a sound reading in a cycle that counts" {
-  expect first_out([]) == "b"
+  expect out_at_church([]) == "b"
   with_b = vehicle(10, 1, :onward, "b")
-  expect first_out(with_b + vehicle(each(0, 599), 1, :onward, "a")) is none
-  expect first_out(with_b + vehicle(-4, 1, :onward, "a"), lead: 4) is none
-  expect first_out(with_b + vehicle(596, 1, :onward, "a"), lead: 4) == "a"
+  expect out_at_church(with_b + vehicle(each(0, 599), 1, :onward, "a")) is none
+  expect out_at_church(with_b + vehicle(-4, 1, :onward, "a"), lead: 4) is none
+  expect out_at_church(with_b + vehicle(596, 1, :onward, "a"), lead: 4) == "a"
 
   no_use = each(
     vehicle(each(-1, 600), 1, :onward, "a"),
@@ -153,7 +153,7 @@ test "a listed detector is out unless it has a sound reading in a cycle that cou
     vehicle(10, 1, :onward, "a") + [at_second(100, 1, :detector(:onward, "a", true))],
   )
 
-  expect first_out(with_b + no_use) == "a"
+  expect out_at_church(with_b + no_use) == "a"
 }
 
 type Second = Int where 0 <= it <= 625

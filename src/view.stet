@@ -8,9 +8,9 @@ import ./fit
 import ./help
 import ./plan_page
 import ./plot
+import ./readout { Readouts }
 import ./report { Report }
 import ./street { Approach, Direction }
-import ./survey
 import ./words
 
 const bold = Style { bold: true }
@@ -185,12 +185,14 @@ fn omissions(state: App, current: Report, approach: Approach) -> List<Text> {
   found = current.survey(approach)
 
   // During a pause, a detector that had no reading counted may have stuck since.
-  newer = survey.find_faults(Excerpt {
+  newer = Readouts.new(Excerpt {
     kept: state.kept(),
     layout: state.street,
     approach,
     period: current.period,
-  }).filter(fault => found.faults.all(known => known.0 != fault.0))
+  })
+    .faults()
+    .filter(fault => found.faults.all(known => known.0 != fault.0))
 
   var said = (found.faults + newer).map(((name, fault)) => "detector {name} {fault.description}")
   if found.unplaced > 0 {
