@@ -6,6 +6,7 @@ import ./demo { Demo }
 import ./excerpt { Period }
 import ./feed { Feed }
 import ./plan { Plan }
+import ./recheck { still_stands }
 import ./record { Record }
 import ./report { Report }
 import ./street { Street }
@@ -70,7 +71,7 @@ pub fn App.kept(self) -> read Record {
 // the whole record and it says so.
 spec fn App.has_kept_pause_of(self, before: App) -> Bool {
   if before.paused_at is not none and before.report is some(earlier) {
-    @shows_same_as(before) and earlier.stands_in(@kept(), @street)
+    @shows_same_as(before) and still_stands(earlier, @kept(), @street)
       or @paused_at == before.paused_at
         and @is_reworked
         and @has_its_paused_report()
@@ -112,7 +113,7 @@ pub fn App.advance_demo(edit self, ms: Size) {
 fn App.follow_record(edit self) {
   if @paused_at is none {
     @refresh()
-  } else if @report is some(current) and current.is_overturned(@kept(), @street) {
+  } else if @report is some(current) and recheck.is_overturned(current, @kept(), @street) {
     @refresh()
     @is_reworked = true
   }

@@ -13,7 +13,7 @@ pub data Assessment { legs: List<Leg>, trials: List<Trial>, advice: Advice }
 pub type Report {
   pub readonly period: Period,
   // For each junction, a survey of each direction.
-  surveys: List<List<Survey>>,
+  pub readonly surveys: List<List<Survey>>,
   pub readonly assessments: List<Assessment>,
   pub readonly is_stale: Bool = false,
 }
@@ -115,37 +115,6 @@ pub fn Report.new(kept: Record, layout: Street, period: Period) -> Report {
   }
 
   Report { period, surveys, assessments }
-}
-
-pub spec fn Report.stands_in(self, kept: Record, layout: Street) -> Bool {
-  opaque
-
-  kept.junctions.size == layout.junctions.size and every approach: Approach {
-    if approach.junction < layout.junctions.size {
-      @surveys.get(approach.junction) is some(both)
-        and both.get(Int(approach.direction)) is some(found)
-        and found.stands_in(Scope { kept, layout, approach, period: @period })
-    }
-  }
-}
-
-// Returns whether the record, which has grown since this report, rules out something that it
-// counted.
-pub fn Report.is_overturned(self, kept: Record, layout: Street) -> Bool {
-  require kept.junctions.size == layout.junctions.size
-
-  claim result or @stands_in(kept, layout)
-
-  for junction in 0..layout.junctions.size {
-    for direction in Direction.all {
-      approach = Approach { junction, direction }
-      if @survey(approach).is_overturned(Excerpt { kept, layout, approach, period: @period }) {
-        return true
-      }
-    }
-  }
-
-  false
 }
 
 // Withdraws every junction's advice. The plots and each approach's estimate stay.

@@ -1,4 +1,5 @@
-// Places an approach's arrivals in its cycles, and decides which of them may count toward advice.
+// Places an approach's arrivals in its cycles. counting.stet says which of the cycles count, and
+// readout.stet which of the arrivals are sound.
 import ./counting { Conditions, Selection, Status }
 import ./cycle { Cycle, Time, is_chain, is_in_one_cycle }
 import ./detector { Arrival, Fault, count_at, count_sound_at }
@@ -154,32 +155,6 @@ proof fn filter_twice(cycles: [Cycle], wide: fn(Cycle) -> Bool, narrow: fn(Cycle
   }
 
   claim cycles.filter(wide).filter(narrow) == cycles.filter(narrow)
-}
-
-// None of the cycles that it counted is ruled out, and none of the detectors that it heard is
-// stuck.
-pub spec fn Survey.stands_in(self, subject: Scope) -> Bool {
-  opaque
-
-  (every each in @selection.counted { not subject.rules_out(each) })
-    and every name in @heard { not subject.has_stuck(name) }
-}
-
-// Returns whether the record, which has grown since this survey, now rules out something that it
-// counted. A cycle of an odd length isn't counted, but may have had a say in which are.
-pub fn Survey.is_overturned(self, excerpt: Excerpt) -> Bool {
-  claim result or @stands_in(excerpt.scope())
-
-  faults = Readouts.new(excerpt).faults()
-  if faults.any(fault => @heard.has(fault.0)) { return true }
-
-  conditions = Conditions.new(excerpt).ignoring_clock()
-  again = conditions.select(@selection.candidates)
-  prove every each in again.counted { not excerpt.scope().rules_out(each) } by {
-    prove conditions.admit(each)
-  }
-
-  again.counted != @selection.counted or again.length_varies != @selection.length_varies
 }
 
 pub fn Survey.samples(self) -> List<Sample> {
