@@ -31,7 +31,12 @@ pub fn Readouts.faults(self) -> List<(Text, Fault)> {
   }
 
   var faults = List<(Text, Fault)>()
-  for each in @all {
+  for i, each in @all {
+    invariant every name: Text {
+      faults.any(fault => fault.0 == name)
+        == @all[..i].any(done => done.name == name and done.fault is not none)
+    }
+
     if each.fault is some(kind) { faults.push((each.name, kind)) }
   }
 
@@ -47,7 +52,12 @@ pub fn Readouts.heard_in(self, cycles: [Cycle]) -> List<Text> {
   claim every name: Text { result.has(name) == @excerpt.scope().hears(name, cycles) }
 
   var heard = List<Text>()
-  for each in @all {
+  for i, each in @all {
+    invariant every name: Text {
+      heard.has(name)
+        == @all[..i].any(done => done.name == name and done.is_heard(cycles, @excerpt.lead_ms()))
+    }
+
     if each.is_heard(cycles, @excerpt.lead_ms()) { heard.push(each.name) }
   }
 
@@ -55,6 +65,12 @@ pub fn Readouts.heard_in(self, cycles: [Cycle]) -> List<Text> {
 }
 
 fn Readout.is_heard(self, cycles: [Cycle], lead_ms: Size) -> Bool {
+  claim result
+    == (@fault is none and any reading in @readings {
+      reading.off is not none
+        and any each in cycles { each.start <= reading.on + lead_ms < each.end }
+    })
+
   @fault is none and @readings.any(reading => {
     reading.off is not none and cycles.any(each => each.start <= reading.on + lead_ms < each.end)
   })
@@ -72,7 +88,13 @@ pub fn Readouts.arrivals(self) -> List<Arrival> {
 
   known = @excerpt.reported_period() else return []
   var arrivals = List<Arrival>()
-  for each in @all {
+  spec subject = @excerpt.scope()
+  for i, each in @all {
+    invariant every at: Time {
+      if subject.includes(at) { are_from(arrivals, subject.detectors()[..i], subject, at) }
+    }
+
+    proof has_every_reading(each, subject.detectors()[i], subject)
     arrivals.append(detector.to_arrivals(each.readings, each.fault, @excerpt.lead_ms()))
   }
 
@@ -87,15 +109,39 @@ pub spec fn is_in_order(arrivals: [Arrival]) -> Bool {
   }
 }
 
-spec fn Readout.is_of(self, sensor: Detector, subject: Scope, now: Time) -> Bool {
+spec fn Readout.is_of(self, sensor: Detector, subject: Scope) -> Bool {
+  now = subject.junction().latest else return false
   @readings == sensor.near(subject.period.from - subject.lead_ms(), subject.period.to)
     and (@fault is not none) == is_stuck(@readings, now)
 }
 
 spec fn are_readouts_of(all: [Readout], subject: Scope) -> Bool {
-  now = subject.junction().latest else return all.is_empty()
+  if subject.junction().latest is none { return all.is_empty() }
   sensors = subject.junction().approaches[Int(subject.approach.direction)].detectors.entry_list()
   all.size == sensors.size and every i, each in all {
-    each.name == sensors[i].key and each.is_of(sensors[i].value, subject, now)
+    each.name == sensors[i].key and each.is_of(sensors[i].value, subject)
+  }
+}
+
+// At this instant, the arrivals are just the vehicles that these detectors saw.
+spec fn are_from(arrivals: [Arrival], sensors: [Detector], subject: Scope, at: Int) -> Bool {
+  now = subject.junction().latest else return false
+  (on, from) = (at - subject.lead_ms(), subject.period.from - subject.lead_ms())
+  count_at(arrivals, at) == sensors.sum(sensor => readings_at(sensor, on))
+    and count_sound_at(arrivals, at)
+      == sensors.sum(sensor => sound_readings_at(sensor, on, from, subject.period.to, now))
+}
+
+// A readout has each of its detector's readings whose vehicle arrives in the period.
+proof fn has_every_reading(found: Readout, sensor: Detector, subject: Scope) {
+  require found.is_of(sensor, subject)
+
+  claim every at: Time {
+    on = at - subject.lead_ms()
+    if subject.includes(at) {
+      found.readings.count(each => each.on == on) == readings_at(sensor, on)
+        and found.readings.count(each => each.on == on and each.off is not none)
+          == sensor.readings.count(each => each.on == on and each.off is not none)
+    }
   }
 }

@@ -18,15 +18,18 @@ pub fn is_overturned(earlier: Report, kept: Record, layout: Street) -> Bool {
     for direction in Direction.all {
       approach = Approach { junction, direction }
       excerpt = Excerpt { kept, layout, approach, period: earlier.period }
-      found = earlier.survey(approach)
-      faults = Readouts.new(excerpt).faults()
-      if faults.any(fault => found.heard.has(fault.0)) or counts_other_cycles(found, excerpt) {
-        return true
-      }
+      if overturns(excerpt, earlier.survey(approach)) { return true }
     }
   }
 
   false
+}
+
+fn overturns(excerpt: Excerpt, found: Survey) -> Bool {
+  claim result or survey_stands(found, excerpt.scope())
+
+  faults = Readouts.new(excerpt).faults()
+  faults.any(fault => found.heard.has(fault.0)) or counts_other_cycles(found, excerpt)
 }
 
 // A cycle of an odd length isn't counted, but may have had a say in which are. So this picks from

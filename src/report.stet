@@ -99,6 +99,17 @@ pub fn Report.new(kept: Record, layout: Street, period: Period) -> Report {
     survey.of_approach(Excerpt { kept, layout, approach: Approach { junction, direction }, period })
   }))
 
+  prove every approach: Approach {
+    if approach.junction < layout.junctions.size {
+      surveys[approach.junction][Int(approach.direction)].is_of(Scope {
+        kept,
+        layout,
+        approach,
+        period,
+      })
+    }
+  }
+
   assessments = List.filled_by(layout.junctions.size, junction => assess(junction, layout, surveys))
   prove every assessment in assessments {
     every leg in assessment.legs { is_harmless(leg, kept, layout, period) }
