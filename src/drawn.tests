@@ -1,9 +1,8 @@
 // Untidy mornings, drawn from a seed. Most times are whole seconds, so that ties are common.
 import random { Rng }
 import ./app { App }
-import ./cycle { Color }
 import ./entry { Entry }
-import ./samples { at_second, line_of, vehicle }
+import ./samples { at_second, delayed, line_of, one_cycle, vehicle }
 import ./street { Approach, DetectorNames, Direction, Junction, Street }
 
 // Each junction's lines reach the log `lags_ms` late.
@@ -66,11 +65,8 @@ fn draw_cycles(edit rng: Rng, approach: Approach, length: Int, seconds: Int) -> 
   var entries = List<Entry>(), start = rng.below(length)
   while start < seconds {
     end = start + length + if rng.chance(0.25) { rng.between(-8, 8) } else { 0 }
-    green = start + red + rng.between(-2, 2)
-    for (second, color) in [(start, Color.red), (green, Color.green), (end - 3, Color.amber)] {
-      entries.push(at_second(second, junction, :lamp(direction, color)))
-    }
-
+    lamps = one_cycle(approach, [], red + rng.between(-2, 2), end - start - 3)
+    entries += delayed(lamps, start * 1000)
     for car in 0..rng.below(4) { entries += vehicle(start + bunch + car, junction, direction) }
     entries += vehicle(start + rng.between(-length, length), junction, direction, "2")
     start = end

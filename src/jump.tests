@@ -2,9 +2,10 @@
 import extra/term_ui as ui
 import ./app { App }
 import ./drawn { chatter }
-import ./samples { delayed, even_traffic, log_of, rush, short_street, time_at, vehicle, with_rush }
+import ./samples {
+  base_traffic, church_east, delayed, log_of, rush, short_street, time_at, vehicle, with_rush,
+}
 import ./screens { app_of, app_with, down, frame_after, left, row_of, screen_after, warnings_in }
-import ./street { Approach }
 
 fn heading_after(take start: App, keys: Str) -> Text {
   screen_after(start, keys).lines()[0].trim_prefix("High Street ")
@@ -31,11 +32,11 @@ test "b looks at periods of the length that w has chosen" {
 }
 
 test "it's a pause even at the present, and stays as the log grows until the next b" {
-  var state = app_of(even_traffic())
+  var state = app_of(base_traffic())
   state.jump_to_busiest()
   expect heading_after(state, "") == "30 min to 2027-01-08 09:00:00 paused"
 
-  later = even_traffic(time_at(9, 0), time_at(9, 30)) + rush(time_at(9, 0))
+  later = base_traffic(time_at(9, 0), time_at(9, 30)) + rush(time_at(9, 0))
   added = log_of(later.filter(line => line.at > time_at(9, 0) * 1000))
   state.receive(:added(added.into_bytes(), false))
   expect heading_after(state, "") == "30 min to 2027-01-08 09:00:00 paused"
@@ -46,7 +47,7 @@ test "b goes by the street's own drives to the stop line" {
   (seconds, end) = each((0, "07:55"), (4, "08:00"))
   var layout = short_street()
   layout.junctions[1].detector_seconds = seconds
-  state = app_with(log_of(even_traffic() + vehicle(time_at(7, 29, 57), 1, :onward)), layout)
+  state = app_with(log_of(base_traffic() + vehicle(time_at(7, 29, 57), 1, :onward)), layout)
   expect heading_after(state, "b") == "30 min to 2027-01-08 {end}:00 paused"
 }
 
@@ -55,7 +56,7 @@ test "chatter just before the busiest period matters only if the detector is set
   var layout = short_street()
   layout.junctions[1].detector_seconds = seconds
   start = time_at(7, 39, 51) * 1000 + 400
-  fault = chatter(Approach { junction: 1, direction: :onward }, "2", start, 3600)
+  fault = chatter(church_east, "2", start, 3600)
   screen = screen_after(app_with(log_of(with_rush() + fault), layout), "b")
   expect screen.contains("08:10:00 paused")
   expect row_of(screen, "Church").ends_with("% {shift} earlier, +300/h on green")
@@ -65,7 +66,7 @@ test "chatter just before the busiest period matters only if the detector is set
 
 test "b adds up the whole street, and leaves the page, the junction and the holds alone" {
   west = [0, 1].flat_map(junction => rush(time_at(8, 20), junction, :back, [35, 36, 37]))
-  state = app_of(even_traffic() + rush(time_at(7, 10)) + west)
+  state = app_of(base_traffic() + rush(time_at(7, 10)) + west)
   keys = each("", down, "\{\{", "ph", "ph{down}")
   expect heading_after(state, "{keys}b") == "30 min to 2027-01-08 08:50:00 paused"
   expect ui.highlighted_text(frame_after(state, "{keys}b"))
@@ -81,25 +82,25 @@ test "the screen after b is the one that moving back to that time gives" {
 }
 
 test "b does nothing if no period fits" {
-  state = app_of(even_traffic(time_at(7, 2), time_at(7, 34)))
+  state = app_of(base_traffic(time_at(7, 2), time_at(7, 34)))
   expect heading_after(state, "b") == "30 min to 2027-01-08 07:34:00 live"
   expect screen_after(state, "[b") == screen_after(state, "[")
   expect heading_after(state, "wwb") == "15 min to 2027-01-08 07:30:00 paused"
 }
 
 test "b does nothing without an arrival" {
-  state = each(app_of([]), app_of(even_traffic().filter(line => line.event is :lamp(_, _))))
+  state = each(app_of([]), app_of(base_traffic().filter(line => line.event is :lamp(_, _))))
   expect screen_after(state, "b") == screen_after(state)
 }
 
 test "b finds a rush from before a year's gap" {
-  state = app_of(with_rush() + delayed(even_traffic(), 365 * 24 * 3_600_000))
+  state = app_of(with_rush() + delayed(base_traffic(), 365 * 24 * 3_600_000))
   expect heading_after(state, "") == "30 min to 2028-01-08 09:00:00 live"
   expect heading_after(state, "b") == "30 min to 2027-01-08 08:10:00 paused"
 }
 
 test "b works on a stale screen, and doesn't look past the present" {
-  state = app_of(even_traffic() + rush(time_at(9, 0)))
+  state = app_of(base_traffic() + rush(time_at(9, 0)))
   expect heading_after(state, "").ends_with("stale")
   expect screen_after(state, "b") == screen_after(state, " ")
 }
@@ -124,7 +125,7 @@ test "while the log is loading, b waits for the whole of it, and acts once" {
   if has_more { state.receive(:added([], false)) }
   expect screen_after(state) == screen_after(app_of(with_rush()), "b")
 
-  later = even_traffic(time_at(9, 1), time_at(9, 35)) + rush(time_at(9, 5))
+  later = base_traffic(time_at(9, 1), time_at(9, 35)) + rush(time_at(9, 5))
   state.receive(:added(log_of(later).into_bytes(), false))
   expect heading_after(state, "") == "30 min to 2027-01-08 08:10:00 paused"
   expect heading_after(state, "b") == "30 min to 2027-01-08 09:35:00 paused"

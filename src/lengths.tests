@@ -1,38 +1,30 @@
 // These tests change the length of the street's cycles, with no `timing-change` line.
-import ./cycle { Color }
 import ./entry { Entry }
-import ./samples { at_second, busy_hour, even_traffic, time_at, vehicle }
+import ./samples {
+  at_second, base_traffic, between, busy_hour, everywhere, one_cycle, repeated, time_at, vehicle,
+}
 import ./screens { app_of, down, left, screen_after }
-import ./street { Direction }
 
-// One cycle of all four lamps, after its red and up to the next. Each approach has one vehicle in
-// the green, and Church East has more at these seconds.
-fn one_cycle(start: Int, length: Int, green: Int, car: Int, more: [Int]) -> List<Entry> {
-  var entries = more.flat_map(second => vehicle(start + second, 1, :onward))
-  for junction in 0..2 {
-    for direction in Direction.all {
-      entries += vehicle(start + car, junction, direction)
-      for (second, color) in [
-        (green, Color.green),
-        (length - 3, Color.amber),
-        (length, Color.red),
-      ] {
-        entries.push(at_second(start + second, junction, :lamp(direction, color)))
-      }
-    }
-  }
-
-  entries
+// Cycles of all four lamps, after the red at `start` and up to the one that ends the last. Each
+// approach has a vehicle at `car`, and Church East has more.
+fn cycles_after(
+  start: Int,
+  count: Int,
+  length: Int,
+  green: Int,
+  car: Int,
+  more: [Int],
+) -> List<Entry> {
+  cycle = everywhere(2, approach => one_cycle(approach, [car], green, length - 3))
+    + more.flat_map(second => vehicle(second, 1, :onward))
+  end = start + count * length
+  between(repeated(cycle, start, end, length * 1000), start, end)
 }
 
 // The busy hour, and then cycles of 90 s until this time.
 fn slowed_until(end: Int) -> List<Entry> {
-  var entries = busy_hour()
-  for start in time_at(8, 0)..end by 90 {
-    entries += one_cycle(start, 90, 45, 60, [80, 81, 82, 83, 84, 85])
-  }
-
-  entries
+  count = (end - time_at(8, 0)).ceil_div(90)
+  busy_hour() + cycles_after(time_at(8, 0), count, 90, 45, 60, [80, 81, 82, 83, 84, 85])
 }
 
 const old_advice = "Church 60 s 17% 100% 10 s earlier, +300/h on green"
@@ -78,8 +70,8 @@ test "nor are cycles that have no green" {
 test "cycles of two lengths in turn get no advice" {
   var entries = busy_hour().filter(line => line.at == time_at(7, 0) * 1000)
   for start in time_at(7, 0)..time_at(8, 0) by 120 {
-    entries += one_cycle(start, 50, 30, 35, [20, 21, 22, 23, 24])
-    entries += one_cycle(start + 50, 70, 30, 35, List.filled_by(10, i => 57 + i))
+    entries += cycles_after(start, 1, 50, 30, 35, [20, 21, 22, 23, 24])
+    entries += cycles_after(start + 50, 1, 70, 30, 35, List.filled_by(10, i => 57 + i))
   }
 
   expect screen_after(app_of(entries)).count("cycle length varies") == 2
@@ -99,11 +91,7 @@ test "after three cycles of any other length, no advice rests on the old ones al
 
   // The last of the new cycles is too new to count.
   change = time_at(7, minutes)
-  var entries = even_traffic(to: change)
-  for i in 0..=cycles {
-    entries += one_cycle(change + i * length, length, 20, 15, [])
-  }
-
+  entries = base_traffic(to: change) + cycles_after(change, cycles + 1, length, 20, 15, [])
   var state = app_of(entries)
   for _ in 0..keys % 3 { state.choose_next_length() }
   if keys % 2 == 1 { state.toggle_pause() }

@@ -1,12 +1,11 @@
 // These tests show the limits that README.md lists. Each follows from the rules, but may mislead.
 import ./drawn { held_on }
-import ./entry { Entry }
 import ./samples {
-  at_second, busy_hour, even_traffic, line_of, log_of, rush, short_street, time_at, vehicle,
-  with_rush,
+  at_second, base_traffic, busy_hour, church_east, line_of, log_of, rush, short_street, time_at,
+  vehicle, with_rush,
 }
 import ./screens { app_of, app_with, down, row_of, screen_after, warnings_in }
-import ./street { Approach, Junction, Street }
+import ./street { Junction, Street }
 
 test "a spare priority-off makes b miss the rush" {
   screen =
@@ -16,8 +15,7 @@ test "a spare priority-off makes b miss the rush" {
 }
 
 test "a lost priority-off, or a queue that stands on a detector, makes b miss the rush" {
-  queue =
-    held_on(Approach { junction: 1, direction: :onward }, "1", time_at(7, 55, 43) * 1000, 181_000)
+  queue = held_on(church_east, "1", time_at(7, 55, 43) * 1000, 181_000)
   others = with_rush().filter(line => {
     line.junction == 0
       or line.event is not :detector(:onward, _, _)
@@ -33,7 +31,7 @@ test "a lost priority-off, or a queue that stands on a detector, makes b miss th
 }
 
 test "a junction that falls silent keeps its advice until its cycles leave the period" {
-  mill = even_traffic(to: time_at(8, 50)).filter(line => line.junction == 0)
+  mill = base_traffic(to: time_at(8, 50)).filter(line => line.junction == 0)
   state = app_of(mill + busy_hour().filter(line => line.junction == 1))
   screen = screen_after(state)
   expect screen.contains("08:50:00 live") and screen.count("too little data: Church East") == 2
@@ -50,9 +48,7 @@ test "the plan warns only of stuck detectors that the chosen junction's estimate
     junctions: names.map(name => Junction { name, travel_seconds: 20 }),
   }
 
-  two = even_traffic(to: time_at(8, 0))
-  entries = two
-    + two.map(line => Entry { ..line, junction: line.junction + 2 })
+  entries = base_traffic(to: time_at(8, 0), junctions: 4)
     + rush(time_at(7, 0), 3)
     + rush(time_at(7, 30), 3)
     + [at_second(time_at(7, 40), 3, :detector(:back, "2", true))]
@@ -76,7 +72,7 @@ test "a detector that pulses once a second is taken for traffic" {
 }
 
 test "a first line with an old date is believed" {
-  log = "2026-01-08T07:02:00Z,Mill,red,East\n" + log_of(even_traffic(time_at(7, 2), time_at(7, 34)))
+  log = "2026-01-08T07:02:00Z,Mill,red,East\n" + log_of(base_traffic(time_at(7, 2), time_at(7, 34)))
   state = app_with(log, short_street())
   expect warnings_in(screen_after(state)).is_empty()
   expect screen_after(state, "b").contains("2027-01-08 07:30:00 paused")

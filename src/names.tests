@@ -3,7 +3,7 @@ import random { Rng }
 import ./app { App }
 import ./drawn { chatter, pick }
 import ./entry { Entry }
-import ./samples { at_second, even_traffic, line_of, short_street, time_at, with_rush }
+import ./samples { at_second, base_traffic, line_of, short_street, time_at, with_rush }
 import ./screens { app_with, down, frame_after, screen_after }
 import ./street { Approach, Direction, Junction, Street }
 import ./words
@@ -22,13 +22,13 @@ test "the detector that's out is named in full, even for a junction that's held"
   var layout = named("Mill Lane", "Station Approach")
   layout.junctions[1].onward_detectors = ["1", "2"]
   keys = each("", "p", "ph") + each("", down)
-  expect screen_after(app_on(layout, even_traffic()), keys)
+  expect screen_after(app_on(layout, base_traffic()), keys)
     .contains("detector out: Station Approach Northbound 2")
 }
 
 test "every stuck detector is named" {
   stuck = ["2", "3", "4"].map(name => at_second(time_at(8, 40), 1, :detector(:onward, name, true)))
-  state = app_on(named("Mill", "Church", "Eastbound", "Westbound"), even_traffic() + stuck)
+  state = app_on(named("Mill", "Church", "Eastbound", "Westbound"), base_traffic() + stuck)
   screen = screen_after(state, each("", "p") + each("", down))
   expect screen.contains("Church Eastbound leaves out: detector 2 stuck on")
   expect screen.contains("detector 3 stuck on") and screen.contains("detector 4 stuck on")
@@ -36,7 +36,7 @@ test "every stuck detector is named" {
 
 test "a list that's too long for the screen ends in an ellipsis, and hides no other warning" {
   stuck = List.filled_by(60, i => at_second(time_at(8, 40), 1, :detector(:onward, "{i + 2}", true)))
-  var state = app_on(named("Mill", "Church"), even_traffic() + stuck)
+  var state = app_on(named("Mill", "Church"), base_traffic() + stuck)
   state.note_read_error("gone")
   keys = each("", "p")
   screen = screen_after(state, keys)
@@ -61,7 +61,7 @@ test "the longest name and reason that README.md allows each stay on one line" {
   var layout = named("Mill", name)
   layout.junctions[0].back_detectors = [detector]
   reason = "detector out: Mill Southbound {detector}"
-  screen = screen_after(app_on(layout, even_traffic()), each("", "p") + down)
+  screen = screen_after(app_on(layout, base_traffic()), each("", "p") + down)
   expect reason.size == 78 and screen.contains("chosen: {name},\n{reason}\n")
 }
 

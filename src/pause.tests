@@ -2,16 +2,13 @@
 import ./app { App }
 import ./drawn { chatter }
 import ./entry { Entry }
-import ./samples { at_second, log_of, short_street, time_at, vehicle, with_rush }
+import ./samples {
+  at_second, between, church_east, log_of, short_street, time_at, vehicle, with_rush,
+}
 import ./screens { app_of, app_with, down, left, screen_after, up, warnings_in }
-import ./street { Approach, Junction, Street }
+import ./street { Junction, Street }
 
 const reworked = "worked out again since the pause"
-
-// Returns the rush log's lines after one time, up to and including another.
-fn rush_between(from: Int, to: Int) -> List<Entry> {
-  with_rush().filter(line => from * 1000 < line.at <= to * 1000)
-}
 
 fn grown(take start: App, entries: [Entry]) -> App {
   var state = start
@@ -20,7 +17,7 @@ fn grown(take start: App, entries: [Entry]) -> App {
 }
 
 // The plan for the last hour, paused when the log is these lines.
-fn paused_plan(entries: [Entry] = rush_between(0, time_at(7, 51))) -> App {
+fn paused_plan(entries: [Entry] = between(with_rush(), 0, time_at(7, 51))) -> App {
   var state = app_of(entries)
   state.choose_next_length()
   state.toggle_plan()
@@ -28,7 +25,9 @@ fn paused_plan(entries: [Entry] = rush_between(0, time_at(7, 51))) -> App {
   state
 }
 
-fn run_on(take start: App) -> App { grown(start, rush_between(time_at(7, 51), time_at(8, 0))) }
+fn run_on(take start: App) -> App {
+  grown(start, between(with_rush(), time_at(7, 51), time_at(8, 0)))
+}
 
 fn priority_at(junction: Size, from: Int, to: Int) -> List<Entry> {
   [at_second(from, junction, :priority(true)), at_second(to, junction, :priority(false))]
@@ -55,7 +54,7 @@ test "choosing a period again uses the whole log" {
 }
 
 test "a b that finds no period keeps the figures" {
-  state = grown(paused_plan(), rush_between(time_at(7, 51), time_at(7, 55)))
+  state = grown(paused_plan(), between(with_rush(), time_at(7, 51), time_at(7, 55)))
   expect screen_after(state, "b") == screen_after(paused_plan())
 }
 
@@ -93,7 +92,7 @@ test "the warning lasts until a period is chosen, the screen goes live or the lo
 }
 
 test "so does a counted detector that turns out to be stuck" {
-  later = rush_between(time_at(7, 51), time_at(7, 55))
+  later = between(with_rush(), time_at(7, 51), time_at(7, 55))
     .filter(line => line.junction == 0 or line.event is not :detector(:onward, _, _))
   stuck = at_second(time_at(7, 51, 2), 1, :detector(:onward, "1", true))
   screen = screen_after(grown(paused_plan(), later + [stuck]), each("", "p"))
@@ -118,13 +117,13 @@ test "lines that rule out nothing that was counted change nothing" {
 }
 
 test "nor does priority that only interrupts the running cycle" {
-  paused = paused_plan(rush_between(0, time_at(7, 51, 30)))
+  paused = paused_plan(between(with_rush(), 0, time_at(7, 51, 30)))
   expect screen_after(grown(paused, [at_second(time_at(7, 51, 40), 1, :priority(true))]))
     == screen_after(paused)
 }
 
 test "a detector that wasn't counted is named when it sticks, and the plan stays" {
-  lines = chatter(Approach { junction: 1, direction: :onward }, "2", time_at(7, 30) * 1000, 4000)
+  lines = chatter(church_east, "2", time_at(7, 30) * 1000, 4000)
   page = screen_after(run_on(grown(paused_plan(), lines)))
   expect page.contains("Church East leaves out: detector 2 chattering")
   expect page.contains("step 1: 10 s later, +60/h so far") and not page.contains(reworked)
@@ -133,7 +132,7 @@ test "a detector that wasn't counted is named when it sticks, and the plan stays
 test "an interrupted cycle that was left out for its length matters only if it had a say" {
   // From 07:44, one or three of Mill's cycles stay green for a minute more.
   (long_cycles, had_a_say) = each((1, false), (3, true))
-  var entries = rush_between(0, time_at(7, 51, 30)).filter(line => line.junction == 0)
+  var entries = between(with_rush(), 0, time_at(7, 51, 30)).filter(line => line.junction == 0)
   for i in 0..long_cycles {
     from = time_at(7, 44 + 2 * i, 57) * 1000
     entries.retain(line => line.event is not :lamp(_, _) or not (from <= line.at < from + 60_000))

@@ -1,6 +1,6 @@
 import ./entry { Entry }
 import ./samples {
-  Traffic, at_second, eight_o_clock, even_half_hour, even_street, line_of, log_of, vehicle,
+  Traffic, at_second, even_half_hour, even_street, line_of, log_of, time_at, vehicle,
 }
 import ./screens { app_with, down, frame_after, left, right, screen_after, up }
 import ./view
@@ -143,7 +143,7 @@ test "a pause keeps the plan while the log moves on" {
   var state = even_app(layout: mill_held())
   state.toggle_plan()
   state.toggle_pause()
-  retimed = log_of([at_second(eight_o_clock + 1810, 1, :timing_change)])
+  retimed = log_of([at_second(time_at(8, 30, 10), 1, :timing_change)])
   state.receive(:added(retimed.into_bytes(), false))
   expect page_after(state, "") == the_others_move
   expect page_after(state, " ")[3] == "no plan"
@@ -152,7 +152,7 @@ test "a pause keeps the plan while the log moves on" {
 test "the open plan lapses with the table's advice, and a pause shows what it was" {
   var state = even_app()
   state.toggle_plan()
-  cars = List.filled_by(11, minute => vehicle(eight_o_clock + 1843 + 60 * minute, 0, :onward))
+  cars = List.filled_by(11, minute => vehicle(time_at(8, 30, 43) + 60 * minute, 0, :onward))
   state.receive(:added(log_of(cars.join([])).into_bytes(), false))
   page = page_after(state, "")
   expect page[..3].all(row => row.ends_with("% out of date since 08:30")) and page[3] == "no plan"
@@ -206,7 +206,7 @@ fn long_street() -> App {
     List.filled_by(40, i => Junction { name: "No. {i + 1} Long Name Road", travel_seconds: 20 })
   layout = Street { ..even_street(), junctions }
   church =
-    even_half_hour().filter(line => line.junction == 1 and line.at <= (eight_o_clock + 630) * 1000)
+    even_half_hour().filter(line => line.junction == 1 and line.at <= time_at(8, 10, 30) * 1000)
   lines = church
     .sorted_by(line => line.at)
     .flat_map(line => List.filled_by(40, junction => line_of(Entry { ..line, junction }, layout)))
@@ -219,7 +219,7 @@ test "a long street scrolls between the heading and the total, with no step cut 
   frame = frame_after(long_street(), keys)
   lines = frame.text().lines()
   expect ui.highlighted_text(frame).contains(chosen)
-  expect lines[0].ends_with("30 min to 1970-01-01 08:10:30  live")
+  expect lines[0].ends_with("30 min to 2027-01-08 08:10:30  live")
   expect lines[2..20].all(row => row.contains("/h so far") or row.contains("stays"))
   expect lines[20].starts_with("plan: +11340/h on green")
     and lines[21] == "chosen: {chosen}Long Name Road"

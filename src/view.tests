@@ -1,8 +1,7 @@
 import ./cycle { Color }
 import ./entry { Entry, Event }
 import ./samples {
-  at_second, busy_hour, delayed, early_at_church, eight_o_clock, half_hour, high_street, log_of,
-  short_street, time_at, vehicle,
+  at_second, busy_hour, delayed, early_at_church, half_hour, log_of, short_street, time_at, vehicle,
 }
 import ./screens { app_of, app_with, down, frame_after, left, right, screen_after, up }
 
@@ -217,14 +216,14 @@ fn has_usual_advice(screen: Str) -> Bool {
 
 test "with both of its lanes seen, a shift that would lose vehicles isn't suggested" {
   second_lane =
-    List.filled_by(90, i => vehicle(eight_o_clock + i / 3 * 60 + 54 + i % 3, 1, :onward, "2"))
+    List.filled_by(90, i => vehicle(time_at(8, 0) + i / 3 * 60 + 54 + i % 3, 1, :onward, "2"))
   state = app_with(log_of(half_hour() + second_lane.join([])), short_street(["1", "2"]))
   expect screen_after(state).count("leave as it is") == 2
   expect screen_after(state, down + left.repeat(10)).contains("10 s earlier: -60/h in all")
 }
 
 test "a listed detector that's dead or stuck stops the advice that needs it" {
-  stuck: List<Entry> = [at_second(eight_o_clock + 5, 1, :detector(:onward, "2", true))]
+  stuck: List<Entry> = [at_second(time_at(8, 0, 5), 1, :detector(:onward, "2", true))]
   log = log_of(half_hour() + stuck.first_items(each(0, 1)))
   expect has_usual_advice(screen_after(app_with(log, short_street())))
 
@@ -243,7 +242,7 @@ test "each approach keeps its plot and its own estimate while a detector is out"
 const year_ms = 365 * 24 * 3_600_000
 
 test "two lines in a row with the wrong year are skipped, and change nothing" {
-  quarter_past = eight_o_clock + 900
+  quarter_past = time_at(8, 15)
   reds = Direction.all.map(direction => at_second(quarter_past, 1, :lamp(direction, :red)))
   wrong = delayed(each(reds, vehicle(quarter_past, 1, :onward)), year_ms)
   log = log_of(half_hour().filter(line => line.at <= quarter_past * 1000))
@@ -251,13 +250,14 @@ test "two lines in a row with the wrong year are skipped, and change nothing" {
     + log_of(half_hour().filter(line => line.at > quarter_past * 1000))
 
   screen = screen_after(app_with(log, short_street()))
-  expect screen.contains("1970-01-01 08:30:00 live") and has_usual_advice(screen)
+  expect screen.contains("2027-01-08 08:30:00 live") and has_usual_advice(screen)
   expect screen.contains("2 lines skipped") and screen.contains("far ahead")
 }
 
 test "a log that resumes after a gap is believed once it has run for a minute" {
   entries = half_hour() + delayed(half_hour(), 2 * 3_600_000)
-  (last_second, heading) = each((10 * 3600 + 57, "08:30:00 live"), (11 * 3600, "10:30:00 live"))
+  (last_second, heading) =
+    each((time_at(10, 0, 57), "08:30:00 live"), (time_at(11, 0), "10:30:00 live"))
   log = log_of(entries.filter(line => line.at <= last_second * 1000))
   screen = screen_after(app_with(log, short_street()))
   expect screen.contains(heading) and has_usual_advice(screen) and not screen.contains("skipped")
@@ -265,7 +265,7 @@ test "a log that resumes after a gap is believed once it has run for a minute" {
 
 // After 08:30 the lamps are silent, and one detector sees a vehicle in each of these minutes.
 fn with_silent_lamps(minutes: Size) -> App {
-  cars = List.filled_by(minutes, i => vehicle(eight_o_clock + 1845 + 60 * i, 0, :onward))
+  cars = List.filled_by(minutes, i => vehicle(time_at(8, 30, 45) + 60 * i, 0, :onward))
   app_with(log_of(half_hour() + cars.join([])), short_street())
 }
 
@@ -280,7 +280,7 @@ test "advice lapses when the lamps have been silent for over 10 minutes" {
 }
 
 test "it does so when every junction stays in priority" {
-  priority = [0, 1].map(junction => at_second(eight_o_clock + 1810, junction, :priority(true)))
+  priority = [0, 1].map(junction => at_second(time_at(8, 30, 10), junction, :priority(true)))
   later = delayed(half_hour(), 1_800_000)
   screen = screen_after(app_with(log_of(half_hour() + priority + later), short_street()))
   expect screen.contains("09:00:00 stale") and screen.count("out of date since 08:30") == 2
@@ -295,18 +295,14 @@ test "a pause, or moving back, still shows the advice that has lapsed" {
 test "any kept line can make the screen stale, until a lamp changes again" {
   (ms, mode) = each((0, "live"), (1, "stale"))
   stuck = [
-    at_second(eight_o_clock + 2000, 1, :detector(:back, "bad", true)),
-    Entry {
-      at: (eight_o_clock + 2400) * 1000 + ms,
-      junction: 1,
-      event: :detector(:back, "bad", false),
-    },
+    at_second(time_at(8, 33, 20), 1, :detector(:back, "bad", true)),
+    Entry { at: time_at(8, 40) * 1000 + ms, junction: 1, event: :detector(:back, "bad", false) },
   ]
   log = log_of(half_hour() + stuck)
   screen = screen_after(app_with(log, short_street()))
   expect screen.contains("08:40:00 {mode}") and screen.contains("Here 100% → 100% 0/h")
 
-  green = log_of([at_second(eight_o_clock + 2401, 0, :lamp(:back, :green))])
+  green = log_of([at_second(time_at(8, 40, 1), 0, :lamp(:back, :green))])
   resumed = screen_after(app_with(log + green, short_street()))
   expect resumed.contains("08:40:01 live") and has_usual_advice(resumed)
 }
@@ -324,7 +320,7 @@ test "a lamp that only repeats its color doesn't keep advice live" {
 
 test "the time that advice lapsed is given in the log's own zone" {
   log = log_of(
-    half_hour() + [2000, 2500].map(second => at_second(eight_o_clock + second, 0, :timing_change))
+    half_hour() + [2000, 2500].map(second => at_second(time_at(8, 0) + second, 0, :timing_change))
   )
   expect screen_after(app_with(log.replace("Z,", "-05:00,"), short_street()))
       .count("out of date since 08:30")
