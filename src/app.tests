@@ -1,13 +1,11 @@
 // These tests go from a log's text to the advice, and let the log set the period.
 import random { Rng }
 import ./advice { Advice }
-import ./drawn {
-  Look, Morning, app_for, chatter, draw_incident, draw_morning, draw_repeats, held_on, pick,
-}
+import ./drawn { Look, Morning, app_for, draw_incident, draw_morning, draw_repeats, pick }
 import ./entry { Entry }
 import ./model { Seen }
-import ./samples { line_of }
-import ./screens { screen_after }
+import ./samples { chatter, held_on, line_of }
+import ./screens { grown_by_text, screen_after }
 import ./street { Approach, Direction }
 
 // Repeats some lines, delays some, cuts some short and gives some runs the wrong year.
@@ -380,7 +378,7 @@ fn check_pause_against_model(seed: u64, is_moved_back: Bool) -> Bool {
 
     added = incident.map(line => line_of(line, layout)) + piece
     before = (state.report, state.plan)
-    state.receive(:added(added.join("").into_bytes(), false))
+    state = grown_by_text(state, added.join(""))
     lines += added
 
     log = model.read_log(lines.join(""), layout)

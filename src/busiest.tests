@@ -1,16 +1,14 @@
-import ./drawn { chatter, held_on }
 import ./entry { Entry }
 import ./samples {
-  at_second, base_traffic, church_east, delayed, rush, short_street, time_at, vehicle,
+  at_second, base_traffic, chatter, church_east, delayed, held_on, priority_at, record_of, repeated,
+  rush, short_street, time_at, vehicle,
 }
 
 // Returns the end of the busiest half hour, in seconds.
 fn busiest_in(entries: [Entry], detector_seconds: Int = 0) -> Int? {
   var layout = short_street()
   layout.junctions[1].detector_seconds = detector_seconds
-  var kept = Record.new(layout)
-  for line in entries.sorted_by(line => line.at) { kept.add(line) }
-  find(kept, layout, 1_800_000).map(end => end / 1000)
+  find(record_of(entries, layout), layout, 1_800_000).map(end => end / 1000)
 }
 
 fn car_at(second: Int) -> List<Entry> { vehicle(second, 1, :onward) }
@@ -85,15 +83,12 @@ test "a detector counts in the periods where it isn't stuck" {
   expect busiest_in(base_traffic() + rush(time_at(7, 40)) + fault) == time_at(8, 10)
 }
 
-fn priority_at(second: Int, junction: Size) -> List<Entry> {
-  [true, false].map(is_on => at_second(second, junction, :priority(is_on)))
-}
-
 test "an interrupted cycle doesn't draw the period to it" {
   bunch = List.filled_by(20, i => car_at(time_at(8, 30, i))).join([])
   entries = base_traffic() + car_at(time_at(7, 12)) + bunch
   expect busiest_in(entries) == time_at(9, 0)
-  expect busiest_in(entries + priority_at(time_at(8, 30, 50), 1)) == time_at(7, 40)
+  expect busiest_in(entries + priority_at(1, time_at(8, 30, 50), time_at(8, 30, 50)))
+    == time_at(7, 40)
 }
 
 test "a cycle that advice leaves out for any other reason still counts" {
@@ -101,7 +96,7 @@ test "a cycle that advice leaves out for any other reason still counts" {
   other = each(
     entries + [at_second(time_at(8, 30), 1, :timing_change)],
     entries.filter(line => line.event is not :lamp(_, :green)),
-    entries + List.filled_by(30, minute => priority_at(time_at(7, 40 + minute, 10), 0)).join([]),
+    entries + repeated(priority_at(0, 10, 10), time_at(7, 40), time_at(8, 10)),
   )
 
   expect busiest_in(other) == time_at(8, 10)

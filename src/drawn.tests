@@ -2,7 +2,8 @@
 import random { Rng }
 import ./app { App }
 import ./entry { Entry }
-import ./samples { at_second, delayed, line_of, one_cycle, vehicle }
+import ./samples { at_second, chatter, delayed, held_on, line_of, one_cycle, priority_at, vehicle }
+import ./screens { grown_by_text }
 import ./street { Approach, DetectorNames, Direction, Junction, Street }
 
 // Each junction's lines reach the log `lags_ms` late.
@@ -82,10 +83,7 @@ pub fn draw_incident(edit rng: Rng, junctions: Size, seconds: Int) -> List<Entry
   match rng.below(9) {
     0 => [at_second(at, junction, :timing_change)]
     1 => [at_second(at, junction, :priority(rng.chance(0.5)))]
-    2..=4 => [
-      at_second(at, junction, :priority(true)),
-      at_second(at + rng.below(90), junction, :priority(false)),
-    ]
+    2..=4 => priority_at(junction, at, at + rng.below(90))
     5..=6 => held_on(approach, "3", at * 1000, rng.between(179, 182) * 1000)
     else => chatter(approach, "3", at * 1000, rng.between(4999, 5001))
   }
@@ -106,19 +104,6 @@ pub fn draw_repeats(edit rng: Rng, morning: Morning, until: Int) -> List<Entry> 
   repeats
 }
 
-pub fn held_on(approach: Approach, lane: Str, at: Int, ms: Int) -> List<Entry> {
-  Approach { junction, direction } = approach
-  [
-    Entry { at, junction, event: :detector(direction, lane, true) },
-    Entry { at: at + ms, junction, event: :detector(direction, lane, false) },
-  ]
-}
-
-// Ten readings, of which the last begins `ms` after the first.
-pub fn chatter(approach: Approach, lane: Str, at: Int, ms: Int) -> List<Entry> {
-  List.filled_by(10, i => held_on(approach, lane, at + ms * i / 9, 100)).join([])
-}
-
 pub fn Morning.lines(self) -> List<Text> {
   @entries.sorted_by(line => line.at + @lags_ms[line.junction]).map(line => line_of(line, @layout))
 }
@@ -130,7 +115,7 @@ pub fn app_for(layout: Street, lines: [Text], look: Look) -> App {
   var state = App.for_log(layout)
   state.choose_next_length()
   state.choose_next_length()
-  state.receive(:added(lines.join("").into_bytes(), false))
+  state = grown_by_text(state, lines.join(""))
   match look {
     :live => {}
     :paused => state.toggle_pause()

@@ -1,7 +1,7 @@
 import random
 import ./drawn { draw_morning, pick }
 import ./model
-import ./samples { delayed, high_street, line_of }
+import ./samples { delayed, high_street, line_of, log_of }
 
 const good = """
   1970-01-01T00:00:00Z,Mill,red,East
@@ -59,9 +59,7 @@ test "no run of lines from under a minute of a later date leaves a trace in the 
   position = rng.between(1, lines.size - 1)
   right.push(lines.join(""), layout)
   misdated.push(
-    lines[..position].join("")
-      + wrong.map(line => line_of(line, layout)).join("")
-      + lines[position..].join(""),
+    lines[..position].join("") + log_of(wrong, layout) + lines[position..].join(""),
     layout,
   )
   expect misdated.kept == right.kept and misdated.skipped == right.skipped + wrong.size

@@ -1,11 +1,11 @@
 // These tests press b, from a log's text to the screen.
 import extra/term_ui as ui
 import ./app { App }
-import ./drawn { chatter }
 import ./samples {
-  base_traffic, church_east, delayed, log_of, rush, short_street, time_at, vehicle, with_rush,
+  base_traffic, between, chatter, church_east, delayed, log_of, rush, short_street, time_at,
+  vehicle, with_rush,
 }
-import ./screens { app_of, app_with, down, frame_after, left, row_of, screen_after, warnings_in }
+import ./screens { app_of, down, frame_after, grown, left, row_of, screen_after, warnings_in }
 
 fn heading_after(take start: App, keys: Str) -> Text {
   screen_after(start, keys).lines()[0].trim_prefix("High Street ")
@@ -37,8 +37,7 @@ test "it's a pause even at the present, and stays as the log grows until the nex
   expect heading_after(state, "") == "30 min to 2027-01-08 09:00:00 paused"
 
   later = base_traffic(time_at(9, 0), time_at(9, 30)) + rush(time_at(9, 0))
-  added = log_of(later.filter(line => line.at > time_at(9, 0) * 1000))
-  state.receive(:added(added.into_bytes(), false))
+  state = grown(state, between(later, time_at(9, 0), time_at(9, 30)))
   expect heading_after(state, "") == "30 min to 2027-01-08 09:00:00 paused"
   expect heading_after(state, "b") == "30 min to 2027-01-08 09:30:00 paused"
 }
@@ -47,7 +46,7 @@ test "b goes by the street's own drives to the stop line" {
   (seconds, end) = each((0, "07:55"), (4, "08:00"))
   var layout = short_street()
   layout.junctions[1].detector_seconds = seconds
-  state = app_with(log_of(base_traffic() + vehicle(time_at(7, 29, 57), 1, :onward)), layout)
+  state = app_of(base_traffic() + vehicle(time_at(7, 29, 57), 1, :onward), layout)
   expect heading_after(state, "b") == "30 min to 2027-01-08 {end}:00 paused"
 }
 
@@ -57,7 +56,7 @@ test "chatter just before the busiest period matters only if the detector is set
   layout.junctions[1].detector_seconds = seconds
   start = time_at(7, 39, 51) * 1000 + 400
   fault = chatter(church_east, "2", start, 3600)
-  screen = screen_after(app_with(log_of(with_rush() + fault), layout), "b")
+  screen = screen_after(app_of(with_rush() + fault, layout), "b")
   expect screen.contains("08:10:00 paused")
   expect row_of(screen, "Church").ends_with("% {shift} earlier, +300/h on green")
   expect warnings_in(screen)
@@ -126,7 +125,7 @@ test "while the log is loading, b waits for the whole of it, and acts once" {
   expect screen_after(state) == screen_after(app_of(with_rush()), "b")
 
   later = base_traffic(time_at(9, 1), time_at(9, 35)) + rush(time_at(9, 5))
-  state.receive(:added(log_of(later).into_bytes(), false))
+  state = grown(state, later)
   expect heading_after(state, "") == "30 min to 2027-01-08 08:10:00 paused"
   expect heading_after(state, "b") == "30 min to 2027-01-08 09:35:00 paused"
 }

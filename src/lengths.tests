@@ -1,7 +1,7 @@
 // These tests change the length of the street's cycles, with no `timing-change` line.
 import ./entry { Entry }
 import ./samples {
-  at_second, base_traffic, between, busy_hour, everywhere, one_cycle, repeated, time_at, vehicle,
+  base_traffic, between, busy_hour, everywhere, one_cycle, priority_at, repeated, time_at, vehicle,
 }
 import ./screens { app_of, down, left, screen_after }
 
@@ -52,11 +52,7 @@ test "advice comes back once the new length is the period's usual one" {
 }
 
 test "interrupted cycles aren't among the newest six" {
-  priority = [0, 1].flat_map(junction => [
-    at_second(time_at(8, 0, 1), junction, :priority(true)),
-    at_second(time_at(8, 4, 20), junction, :priority(false)),
-  ])
-
+  priority = [0, 1].flat_map(junction => priority_at(junction, time_at(8, 0, 1), time_at(8, 4, 20)))
   expect screen_after(app_of(slowed_until(time_at(8, 6)) + priority)).contains(old_advice)
 }
 

@@ -1,11 +1,9 @@
 // These tests show the limits that README.md lists. Each follows from the rules, but may mislead.
-import ./drawn { held_on }
 import ./samples {
-  at_second, base_traffic, busy_hour, church_east, line_of, log_of, rush, short_street, time_at,
-  vehicle, with_rush,
+  at_second, base_traffic, busy_hour, church_east, held_on, log_of, rush, short_street, street_of,
+  time_at, vehicle, with_rush,
 }
-import ./screens { app_of, app_with, down, row_of, screen_after, warnings_in }
-import ./street { Junction, Street }
+import ./screens { app_of, app_of_text, down, row_of, screen_after, warnings_in }
 
 test "a spare priority-off makes b miss the rush" {
   screen =
@@ -42,18 +40,12 @@ test "a junction that falls silent keeps its advice until its cycles leave the p
 }
 
 test "the plan warns only of stuck detectors that the chosen junction's estimate uses" {
-  names = ["Mill", "Church", "Park", "Quay"]
-  layout = Street {
-    ..short_street(),
-    junctions: names.map(name => Junction { name, travel_seconds: 20 }),
-  }
-
+  names: List<Text> = ["Mill", "Church", "Park", "Quay"]
   entries = base_traffic(to: time_at(8, 0), junctions: 4)
     + rush(time_at(7, 0), 3)
     + rush(time_at(7, 30), 3)
     + [at_second(time_at(7, 40), 3, :detector(:back, "2", true))]
-  log = entries.sorted_by(line => line.at).map(line => line_of(line, layout)).join("")
-  state = app_with(log, layout)
+  state = app_of(entries, street_of(names))
 
   page = screen_after(state, "p")
   expect row_of(page, "Quay").ends_with("% step 1: 10 s earlier, +300/h so far")
@@ -73,7 +65,7 @@ test "a detector that pulses once a second is taken for traffic" {
 
 test "a first line with an old date is believed" {
   log = "2026-01-08T07:02:00Z,Mill,red,East\n" + log_of(base_traffic(time_at(7, 2), time_at(7, 34)))
-  state = app_with(log, short_street())
+  state = app_of_text(log, short_street())
   expect warnings_in(screen_after(state)).is_empty()
   expect screen_after(state, "b").contains("2027-01-08 07:30:00 paused")
 }

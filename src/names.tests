@@ -1,34 +1,28 @@
 // These tests look for whole names on both pages.
 import random { Rng }
 import ./app { App }
-import ./drawn { chatter, pick }
+import ./drawn { pick }
 import ./entry { Entry }
-import ./samples { at_second, base_traffic, line_of, short_street, time_at, with_rush }
-import ./screens { app_with, down, frame_after, screen_after }
+import ./samples { at_second, base_traffic, chatter, log_of, street_of, time_at, with_rush }
+import ./screens { app_of, down, frame_after, grown_by_text, screen_after }
 import ./street { Approach, Direction, Junction, Street }
 import ./words
 
 fn named(first: Str, second: Str, onward: Str = "Northbound", back: Str = "Southbound") -> Street {
-  var layout = Street { ..short_street(), onward, back }
-  (layout.junctions[0].name, layout.junctions[1].name) = (first, second)
-  layout
-}
-
-fn app_on(layout: Street, entries: [Entry]) -> App {
-  app_with(entries.sorted_by(line => line.at).map(line => line_of(line, layout)).join(""), layout)
+  Street { ..street_of([first, second]), onward, back }
 }
 
 test "the detector that's out is named in full, even for a junction that's held" {
   var layout = named("Mill Lane", "Station Approach")
   layout.junctions[1].onward_detectors = ["1", "2"]
   keys = each("", "p", "ph") + each("", down)
-  expect screen_after(app_on(layout, base_traffic()), keys)
+  expect screen_after(app_of(base_traffic(), layout), keys)
     .contains("detector out: Station Approach Northbound 2")
 }
 
 test "every stuck detector is named" {
   stuck = ["2", "3", "4"].map(name => at_second(time_at(8, 40), 1, :detector(:onward, name, true)))
-  state = app_on(named("Mill", "Church", "Eastbound", "Westbound"), base_traffic() + stuck)
+  state = app_of(base_traffic() + stuck, named("Mill", "Church", "Eastbound", "Westbound"))
   screen = screen_after(state, each("", "p") + each("", down))
   expect screen.contains("Church Eastbound leaves out: detector 2 stuck on")
   expect screen.contains("detector 3 stuck on") and screen.contains("detector 4 stuck on")
@@ -36,7 +30,7 @@ test "every stuck detector is named" {
 
 test "a list that's too long for the screen ends in an ellipsis, and hides no other warning" {
   stuck = List.filled_by(60, i => at_second(time_at(8, 40), 1, :detector(:onward, "{i + 2}", true)))
-  var state = app_on(named("Mill", "Church"), base_traffic() + stuck)
+  var state = app_of(base_traffic() + stuck, named("Mill", "Church"))
   state.note_read_error("gone")
   keys = each("", "p")
   screen = screen_after(state, keys)
@@ -48,7 +42,7 @@ const road = "High Street / Church Road"
 const lane = "High Street / Church Lane"
 
 test "the chosen junction's name is whole, and so are the advice and the step" {
-  state = app_on(named(road, lane), with_rush())
+  state = app_of(with_rush(), named(road, lane))
   (keys, chosen) = each(("b", road), ("b{down}", lane))
   expect screen_after(state, keys).contains(chosen)
   expect screen_after(state, keys).contains("10 s earlier, +300/h on green")
@@ -61,12 +55,12 @@ test "the longest name and reason that README.md allows each stay on one line" {
   var layout = named("Mill", name)
   layout.junctions[0].back_detectors = [detector]
   reason = "detector out: Mill Southbound {detector}"
-  screen = screen_after(app_on(layout, base_traffic()), each("", "p") + down)
+  screen = screen_after(app_of(base_traffic(), layout), each("", "p") + down)
   expect reason.size == 78 and screen.contains("chosen: {name},\n{reason}\n")
 }
 
 test "a wide terminal has whole names in the titles and the rows" {
-  state = app_on(named(road, lane, "Toward the station", "Toward the harbor"), with_rush())
+  state = app_of(with_rush(), named(road, lane, "Toward the station", "Toward the harbor"))
   lines = frame_after(state, each("b", "bp"), (160, 24)).text().lines()
   expect lines[1].contains("Toward the station") and lines[1].contains("Toward the harbor")
   expect lines[2].starts_with(road) and lines[3].starts_with(lane)
@@ -110,12 +104,11 @@ fn draw_street(edit rng: Rng) -> App {
     }
   }
 
-  var state = app_on(layout, entries)
+  var state = app_of(entries, layout)
   state.toggle_pause()
   if rng.chance(0.5) {
     changes = [time_at(7, 43, 1), time_at(7, 51)].map(at => at_second(at, 0, :timing_change))
-    late = changes.map(line => line_of(line, layout)).join("") + "nonsense\n"
-    state.receive(:added(late.into_bytes(), false))
+    state = grown_by_text(state, log_of(changes, layout) + "nonsense\n")
     state.note_read_error("gone")
   }
 

@@ -1,20 +1,13 @@
 // These tests pause the screen, and then let the log grow.
 import ./app { App }
-import ./drawn { chatter }
 import ./entry { Entry }
 import ./samples {
-  at_second, between, church_east, log_of, short_street, time_at, vehicle, with_rush,
+  at_second, between, chatter, church_east, log_of, priority_at, street_of, time_at, vehicle,
+  with_rush,
 }
-import ./screens { app_of, app_with, down, left, screen_after, up, warnings_in }
-import ./street { Junction, Street }
+import ./screens { app_of, down, grown, grown_by_text, left, screen_after, up, warnings_in }
 
 const reworked = "worked out again since the pause"
-
-fn grown(take start: App, entries: [Entry]) -> App {
-  var state = start
-  state.receive(:added(log_of(entries).into_bytes(), false))
-  state
-}
 
 // The plan for the last hour, paused when the log is these lines.
 fn paused_plan(entries: [Entry] = between(with_rush(), 0, time_at(7, 51))) -> App {
@@ -27,10 +20,6 @@ fn paused_plan(entries: [Entry] = between(with_rush(), 0, time_at(7, 51))) -> Ap
 
 fn run_on(take start: App) -> App {
   grown(start, between(with_rush(), time_at(7, 51), time_at(8, 0)))
-}
-
-fn priority_at(junction: Size, from: Int, to: Int) -> List<Entry> {
-  [at_second(from, junction, :priority(true)), at_second(to, junction, :priority(false))]
 }
 
 fn with_late_priority() -> App {
@@ -71,8 +60,7 @@ test "both pages give every warning, in the same order" {
   lines = [at_second(time_at(7, 30), 1, :detector(:onward, "2", true))]
     + priority_at(1, time_at(7, 40, 5), time_at(7, 49, 30))
     + [at_second(time_at(7, 52), 0, :timing_change)]
-  var state = paused_plan()
-  state.receive(:added((log_of(lines) + "nonsense\n").into_bytes(), false))
+  state = grown_by_text(paused_plan(), log_of(lines) + "nonsense\n")
   expect screen_after(state).contains("plan: leave as it is")
   expect warnings_in(screen_after(state, each("", "p"))) == [
     "Church East leaves out: detector 2 stuck on",
@@ -138,8 +126,7 @@ test "an interrupted cycle that was left out for its length matters only if it h
     entries.retain(line => line.event is not :lamp(_, _) or not (from <= line.at < from + 60_000))
   }
 
-  var state =
-    app_with(log_of(entries), Street { ..short_street(), junctions: [Junction { name: "Mill" }] })
+  var state = app_of(entries, street_of(["Mill"]))
   state.toggle_pause()
   expect screen_after(state).contains("cycle length varies") == had_a_say
 

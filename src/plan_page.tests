@@ -1,13 +1,15 @@
 import ./entry { Entry }
 import ./samples {
-  Traffic, at_second, even_half_hour, even_street, line_of, log_of, time_at, vehicle,
+  Traffic, at_second, between, even_half_hour, even_street, street_of, time_at, vehicle,
 }
-import ./screens { app_with, down, frame_after, left, right, screen_after, up }
+import ./screens {
+  app_of, app_of_text, down, frame_after, grown, grown_by_text, left, right, screen_after, up,
+}
 import ./view
-import ./street { Direction, Junction, Street }
+import ./street { Direction, Street }
 
 fn even_app(traffic: Traffic = Traffic {}, take layout: Street = even_street()) -> App {
-  app_with(log_of(even_half_hour(traffic)), layout)
+  app_of(even_half_hour(traffic), layout)
 }
 
 fn mill_held() -> Street {
@@ -87,7 +89,7 @@ test "holds change only the plan, and h works only on its rows" {
   expect screen_after(even_app(), "ph{down}h{down}h{up}{up}p") == screen_after(even_app())
   expect page_after(even_app(), "hp") == mill_moves
 
-  var state = app_with("", even_street()), session = ui.Session.new((80, 24))
+  var state = app_of_text("", even_street()), session = ui.Session.new((80, 24))
   session.send_keys("ph")
   _ = session.render((edit provider) => with ui.View = edit provider { view.show(edit state) })
   expect state.shows_plan and not state.held.has(true)
@@ -105,7 +107,7 @@ test "a hold outlasts the page, the period and the log" {
   state.toggle_hold()
   state.receive(:replaced)
   expect screen_after(state).contains("no plan")
-  state.receive(:added(log_of(even_half_hour()).into_bytes(), false))
+  state = grown(state, even_half_hour())
   expect page_after(state, "") == the_others_move
 }
 
@@ -143,8 +145,7 @@ test "a pause keeps the plan while the log moves on" {
   var state = even_app(layout: mill_held())
   state.toggle_plan()
   state.toggle_pause()
-  retimed = log_of([at_second(time_at(8, 30, 10), 1, :timing_change)])
-  state.receive(:added(retimed.into_bytes(), false))
+  state = grown(state, [at_second(time_at(8, 30, 10), 1, :timing_change)])
   expect page_after(state, "") == the_others_move
   expect page_after(state, " ")[3] == "no plan"
 }
@@ -153,7 +154,7 @@ test "the open plan lapses with the table's advice, and a pause shows what it wa
   var state = even_app()
   state.toggle_plan()
   cars = List.filled_by(11, minute => vehicle(time_at(8, 30, 43) + 60 * minute, 0, :onward))
-  state.receive(:added(log_of(cars.join([])).into_bytes(), false))
+  state = grown(state, cars.join([]))
   page = page_after(state, "")
   expect page[..3].all(row => row.ends_with("% out of date since 08:30")) and page[3] == "no plan"
   expect page_after(state, " ") == mill_moves
@@ -165,7 +166,7 @@ test "the plan follows the period" {
 }
 
 test "there's no plan until the log has a line" {
-  expect screen_after(app_with(""), "p").contains("Waiting for the log's first lines.\nno plan")
+  expect screen_after(app_of_text(""), "p").contains("Waiting for the log's first lines.\nno plan")
 }
 
 test "both pages choose the same junction" {
@@ -202,15 +203,10 @@ test "a leaves a held junction alone, and still held" {
 
 // Forty junctions with long names. Going East, each has five vehicles that are up to 10 s early.
 fn long_street() -> App {
-  junctions =
-    List.filled_by(40, i => Junction { name: "No. {i + 1} Long Name Road", travel_seconds: 20 })
-  layout = Street { ..even_street(), junctions }
-  church =
-    even_half_hour().filter(line => line.junction == 1 and line.at <= time_at(8, 10, 30) * 1000)
-  lines = church
-    .sorted_by(line => line.at)
-    .flat_map(line => List.filled_by(40, junction => line_of(Entry { ..line, junction }, layout)))
-  app_with(lines.join("") + "nonsense\n", layout)
+  layout = street_of(List.filled_by(40, i => "No. {i + 1} Long Name Road"))
+  church = between(even_half_hour(), 0, time_at(8, 10, 30)).filter(line => line.junction == 1)
+  entries = church.flat_map(line => List.filled_by(40, junction => Entry { ..line, junction }))
+  grown_by_text(app_of(entries, layout), "nonsense\n")
 }
 
 test "a long street scrolls between the heading and the total, with no step cut short" {

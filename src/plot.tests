@@ -1,23 +1,15 @@
 import ./entry { Entry }
-import ./excerpt { Excerpt, Period }
-import ./samples { at_second, high_street, record_of, steady_lamps, vehicle }
-import ./street { Approach }
-
-fn survey_of(entries: [Entry]) -> Survey {
-  approach = Approach { junction: 0, direction: :onward }
-  (kept, layout) = (record_of(entries), high_street())
-  survey.of_approach(Excerpt { kept, layout, approach, period: Period { from: 0, to: 700_000 } })
-}
+import ./samples { at_second, priority_at, steady_lamps, survey_of, vehicle }
 
 fn plot_of(entries: [Entry], rows: Size) -> List<Text> {
   var frame = Frame.new((27, rows))
-  draw(edit frame, survey_of(entries), -6, 0)
+  draw(edit frame, survey_of(entries, 0), -6, 0)
   frame.text().lines().map(line => "{line.trim_end()}")
 }
 
 test "each arrival is a dot in its own cycle, and the total shows those that count" {
   cars = [1, 481, 510, 545, 569, 570, 571, 572].flat_map(second => vehicle(second, 0, :onward))
-  priority = [at_second(490, 0, :priority(true)), at_second(495, 0, :priority(false))]
+  priority = priority_at(0, 490, 495)
   expect plot_of(steady_lamps() + cars + priority, 6) == [
     "now    ░red 30 s░         ▒",
     "00:08P ⠂░░░░░░░░░⠂        ▒",
@@ -61,7 +53,7 @@ test "the total shows a vehicle just if it counts, whichever lamp lines were los
     }
   }
 
-  counts = survey_of(entries).samples().any(sample => not sample.times.is_empty())
+  counts = survey_of(entries, 0).samples().any(sample => not sample.times.is_empty())
   expect plot_of(entries, 6).any(line => line.starts_with("all") and line.contains("█")) == counts
 }
 
@@ -74,7 +66,7 @@ test "without color, the three phases look different, and nothing on amber looks
   stuck = [at_second(58, 0, :detector(:onward, "bad", true))]
   cars = Set.of(seconds).keys().flat_map(second => vehicle(second, 0, :onward))
   var frame = Frame.new((columns, 14))
-  draw(edit frame, survey_of(steady_lamps() + stuck + cars), 0, 0)
+  draw(edit frame, survey_of(steady_lamps() + stuck + cars, 0), 0, 0)
 
   // Each cell of the eleven cycles, as NO_COLOR leaves it.
   var cells = List<(Color, (Char, Style))>()

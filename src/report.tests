@@ -1,5 +1,5 @@
 import ./entry { Entry }
-import ./samples { at_second, early_at_church, high_street, record_of, vehicle }
+import ./samples { at_second, early_at_church, high_street, priority_at, record_of, vehicle }
 
 fn assessments_of(entries: [Entry]) -> List<Assessment> {
   Report.new(record_of(entries), high_street(), Period { from: 0, to: 630_000 }).assessments
@@ -27,8 +27,7 @@ test "nothing that happens in an interrupted cycle changes any estimate" (
   traffic: List<(Second, Direction)>,
   green_delay: Second,
 ) {
-  base = early_at_church()
-    + [at_second(130, junction, :priority(true)), at_second(135, junction, :priority(false))]
+  base = early_at_church() + priority_at(junction, 130, 135)
 
   var changed = copy base
   for edit line in changed {

@@ -3,9 +3,8 @@ import random
 import ./app { App }
 import ./drawn { Look, app_for, draw_morning }
 import ./entry { Entry }
-import ./samples { at_second, line_of, log_of, short_street, time_at, with_rush }
-import ./screens { app_of, app_with, down, screen_after, warnings_in }
-import ./street { Junction, Street }
+import ./samples { at_second, street_of, time_at, with_rush }
+import ./screens { app_of, down, grown, screen_after, warnings_in }
 
 fn change_at(second: Int, junction: Size) -> Entry { at_second(second, junction, :timing_change) }
 
@@ -40,7 +39,7 @@ test "logging a paused plan's step adds the warning, and nothing else" {
   state.toggle_plan()
   state.toggle_pause()
   before = screen_after(state)
-  state.receive(:added(log_of([change_at(time_at(7, 52), 1)]).into_bytes(), false))
+  state = grown(state, [change_at(time_at(7, 52), 1)])
   expect retimed_in(screen_after(state)) == "Church"
   expect screen_after(state).replace("retimed since this period: Church", "") == before
 }
@@ -49,11 +48,11 @@ test "a change of timing that waits as a leap brings no warning until it's kept"
   var state = app_of(with_rush())
   state.jump_to_busiest()
   before = screen_after(state)
-  state.receive(:added(log_of([change_at(time_at(9, 20), 1)]).into_bytes(), false))
+  state = grown(state, [change_at(time_at(9, 20), 1)])
   expect screen_after(state) == before
 
   red = at_second(time_at(9, 21), 0, :lamp(:onward, :red))
-  state.receive(:added(log_of([red]).into_bytes(), false))
+  state = grown(state, [red])
   after = screen_after(state)
   expect warnings_in(after) == ["retimed since this period: Church"]
 
@@ -63,14 +62,9 @@ test "a change of timing that waits as a leap brings no warning until it's kept"
 
 // A street with these names, paused before all of them were retimed.
 fn all_retimed(names: [Text]) -> App {
-  layout = Street {
-    ..short_street(),
-    junctions: names.map(name => Junction { name, travel_seconds: 20 }),
-  }
-
   entries =
     [at_second(0, 0, :lamp(:onward, :red))] + List.filled_by(names.size, i => change_at(1, i))
-  var state = app_with(entries.map(line => line_of(line, layout)).join(""), layout)
+  var state = app_of(entries, street_of(names))
   state.toggle_pause()
   state
 }
@@ -101,7 +95,7 @@ test "no figure rests on a retimed junction's earlier cycles without a warning" 
   newest = (state.kept().span else panic("the log isn't empty")).1 / 1000
   for _ in 0..3 {
     change = change_at(rng.between(0, newest + 60), rng.below(layout.junctions.size))
-    state.receive(:added(line_of(change, layout).into_bytes(), false))
+    state = grown(state, [change])
 
     current = state.report else panic("the log isn't empty")
     keys = down.repeat(rng.below(4)) + if shows_plan { "p" } else { "" }

@@ -1,10 +1,11 @@
 // The streets and logs that the tests of several modules share, and the pieces that they're made
 // of. Times are in seconds, unless a name says otherwise.
 import ./entry { Entry, Event }
-import ./excerpt { Period }
+import ./excerpt { Excerpt, Period }
 import ./record { Record }
 import ./report { Report }
 import ./street { Approach, DetectorNames, Direction, Junction, Street }
+import ./survey { Survey }
 
 // Returns this time of day on 2027-01-08.
 pub fn time_at(hour: Int, minute: Int, second: Int = 0) -> Int {
@@ -15,12 +16,28 @@ pub fn at_second(second: Int, junction: Size, event: Event) -> Entry {
   Entry { at: second * 1000, junction, event }
 }
 
+// One reading, which begins at `at_ms` and lasts for `ms`.
+pub fn held_on(approach: Approach, lane: Str, at_ms: Int, ms: Int) -> List<Entry> {
+  Approach { junction, direction } = approach
+  [
+    Entry { at: at_ms, junction, event: :detector(direction, lane, true) },
+    Entry { at: at_ms + ms, junction, event: :detector(direction, lane, false) },
+  ]
+}
+
 // A vehicle that crosses a detector at this second.
 pub fn vehicle(second: Int, junction: Size, direction: Direction, lane: Str = "1") -> List<Entry> {
-  [
-    Entry { at: second * 1000, junction, event: :detector(direction, lane, true) },
-    Entry { at: second * 1000 + 300, junction, event: :detector(direction, lane, false) },
-  ]
+  held_on(Approach { junction, direction }, lane, second * 1000, 300)
+}
+
+// Ten readings, of which the last begins `ms` after the first.
+pub fn chatter(approach: Approach, lane: Str, at_ms: Int, ms: Int) -> List<Entry> {
+  List.filled_by(10, i => held_on(approach, lane, at_ms + ms * i / 9, 100)).join([])
+}
+
+// Priority that comes on at one second, and goes off at another.
+pub fn priority_at(junction: Size, from: Int, to: Int) -> List<Entry> {
+  [at_second(from, junction, :priority(true)), at_second(to, junction, :priority(false))]
 }
 
 // Returns the entries, this many milliseconds later.
@@ -171,18 +188,29 @@ pub fn even_half_hour(traffic: Traffic = Traffic {}) -> List<Entry> {
 
 pub fn even_report(traffic: Traffic = Traffic {}) -> Report {
   period = Period { from: time_at(8, 0) * 1000, to: time_at(8, 30) * 1000 }
-  Report.new(record_of(even_half_hour(traffic)), even_street(), period)
+  Report.new(record_of(even_half_hour(traffic), even_street()), even_street(), period)
 }
 
-pub fn record_of(entries: [Entry]) -> Record {
-  var kept = Record.new(high_street())
+pub fn record_of(entries: [Entry], layout: Street = high_street()) -> Record {
+  var kept = Record.new(layout)
   for each in entries.sorted_by(each => each.at) { kept.add(each) }
   kept
 }
 
-// Writes entries out as a log.
-pub fn log_of(entries: [Entry]) -> Text {
-  layout = high_street()
+// Surveys one approach. By default, that's over all of the high street's log.
+pub fn survey_of(
+  entries: [Entry],
+  junction: Size = 1,
+  direction: Direction = :onward,
+  period: Period = Period { from: 0, to: 700_000 },
+  layout: Street = high_street(),
+) -> Survey {
+  kept = record_of(entries, layout)
+  survey.of_approach(Excerpt { kept, layout, approach: Approach { junction, direction }, period })
+}
+
+// Writes entries out as a log, in order of time.
+pub fn log_of(entries: [Entry], layout: Street = high_street()) -> Text {
   entries.sorted_by(each => each.at).map(line => line_of(line, layout)).join("")
 }
 

@@ -12,13 +12,25 @@ pub const down = "\x1b[B"
 pub const right = "\x1b[C"
 pub const left = "\x1b[D"
 
-pub fn app_with(log: Str, take layout: Street = high_street()) -> App {
-  var state = App.for_log(layout)
-  state.receive(:added(copy log.bytes, false))
+// Returns the state once this text has been added to its log.
+pub fn grown_by_text(take start: App, text: Str) -> App {
+  var state = start
+  state.receive(:added(copy text.bytes, false))
   state
 }
 
-pub fn app_of(entries: [Entry]) -> App { app_with(log_of(entries), short_street()) }
+pub fn grown(take start: App, entries: [Entry]) -> App {
+  text = log_of(entries, start.street)
+  grown_by_text(start, text)
+}
+
+pub fn app_of_text(log: Str, take layout: Street = high_street()) -> App {
+  grown_by_text(App.for_log(layout), log)
+}
+
+pub fn app_of(entries: [Entry], take layout: Street = short_street()) -> App {
+  grown(App.for_log(layout), entries)
+}
 
 pub fn frame_after(take start: App, keys: Str, size: (Int, Int) = (80, 24)) -> tui.Frame {
   var state = start, session = ui.Session.new(size)

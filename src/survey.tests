@@ -1,18 +1,6 @@
 import ./entry { Entry, Event }
-import ./samples { at_second, high_street, record_of, steady_lamps, vehicle }
-import ./street { Approach, Direction, Seconds }
-
-const whole = Period { from: 0, to: 700_000 }
-
-fn survey_of(
-  entries: [Entry],
-  junction: Size = 1,
-  direction: Direction = :onward,
-  period: Period = whole,
-) -> Survey {
-  (kept, layout) = (record_of(entries), high_street())
-  of_approach(Excerpt { kept, layout, approach: Approach { junction, direction }, period })
-}
+import ./samples { at_second, high_street, priority_at, steady_lamps, survey_of, vehicle }
+import ./street { Direction, Seconds }
 
 // Returns the second at which each cycle with this status starts.
 fn Survey.starts(self, status: Status) -> List<Int> {
@@ -21,10 +9,6 @@ fn Survey.starts(self, status: Status) -> List<Int> {
 
 fn Survey.counted_seconds(self) -> List<Int> {
   @samples().flat_map(sample => sample.times.map(at => at / 1000))
-}
-
-fn priority_at(junction: Size, from: Int, to: Int) -> List<Entry> {
-  [at_second(from, junction, :priority(true)), at_second(to, junction, :priority(false))]
 }
 
 test "an arrival at the instant of a change goes with the new cycle, whichever line is first" {
@@ -133,9 +117,7 @@ fn out_at_church(entries: [Entry], lead: Seconds = 0) -> Text? {
   var layout = high_street()
   layout.junctions[1].onward_detectors = ["b", "a"]
   layout.junctions[1].detector_seconds = lead
-  approach = Approach { junction: 1, direction: :onward }
-  kept = record_of(steady_lamps() + entries)
-  of_approach(Excerpt { kept, layout, approach, period: whole }).detector_out
+  survey_of(steady_lamps() + entries, layout: layout).detector_out
 }
 
 test "a listed detector is out unless it has a sound reading in a cycle that counts" {

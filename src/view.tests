@@ -1,11 +1,12 @@
 import ./cycle { Color }
 import ./entry { Entry, Event }
 import ./samples {
-  at_second, busy_hour, delayed, early_at_church, half_hour, log_of, short_street, time_at, vehicle,
+  at_second, busy_hour, delayed, early_at_church, half_hour, high_street, log_of, short_street,
+  time_at, vehicle,
 }
-import ./screens { app_of, app_with, down, frame_after, left, right, screen_after, up }
+import ./screens { app_of, app_of_text, down, frame_after, left, right, screen_after, up }
 
-fn sample_app() -> App { app_with(log_of(early_at_church())) }
+fn sample_app() -> App { app_of(early_at_church(), high_street()) }
 
 test "each junction has its cycle, its shares on green and its advice" {
   screen = screen_after(sample_app())
@@ -21,18 +22,19 @@ test "the arrows choose a junction, and stop at the ends of the street" {
 }
 
 test "times are shown in the log's own zone" {
-  screen = screen_after(app_with("2027-01-09T23:30:00-05:00,Mill,red,East\n".repeat(2)))
+  screen = screen_after(app_of_text("2027-01-09T23:30:00-05:00,Mill,red,East\n".repeat(2)))
   expect screen.contains("2027-01-09 23:30:00") and screen.contains("too little data: Mill East")
 }
 
 test "skipped lines are reported, even if no line could be used" {
-  screen = screen_after(app_with("# note\nnonsense\n1970-01-01T00:00:00Z,Moor,red,East\n"))
+  screen = screen_after(app_of_text("# note\nnonsense\n1970-01-01T00:00:00Z,Moor,red,East\n"))
   expect screen.contains("Waiting for")
   expect screen.contains("2 lines skipped. Line 3: the street has no such junction")
 }
 
 test "the plots are those of the selected junction, and a stuck detector there is named" {
-  state = app_with(log_of(early_at_church() + [at_second(9, 1, :detector(:back, "kerb", true))]))
+  state =
+    app_of(early_at_church() + [at_second(9, 1, :detector(:back, "kerb", true))], high_street())
   expect screen_after(state, down).contains("East 10 of 11 cycles count West 10 of 11 cycles count")
   expect screen_after(state, down).contains("Church West leaves out: detector kerb stuck on")
   expect not screen_after(state).contains("stuck")
@@ -64,7 +66,7 @@ test "another junction starts from its own suggestion" {
 
 test "an estimate from too little data isn't offered as a gain" {
   screen =
-    screen_after(app_with(log_of(early_at_church().filter(line => line.at < 200_000))), right)
+    screen_after(app_of(early_at_church().filter(line => line.at < 200_000), high_street()), right)
   expect screen.contains("Here too little data") and screen.contains("1 s later: no estimate")
 }
 
@@ -105,7 +107,7 @@ test "no keys make the screen fail, with or without a record" (
   choices: List<u8>,
   has_record: Bool,
 ) {
-  var state = if has_record { sample_app() } else { app_with("") }
+  var state = if has_record { sample_app() } else { app_of_text("") }
   var session = ui.Session.new((80, 24))
   for choice in choices.first_items(30) {
     _ = session.render((edit provider) => with ui.View = edit provider { show(edit state) })
@@ -142,20 +144,20 @@ test "no mixture of stray and late lines makes the screen fail" (
     log.add(log_of([at_second(second, place, event)]))
   }
 
-  expect frame_after(app_with(log), down.repeat(junction) + left + "[") succeeds
-  expect frame_after(app_with(log), down.repeat(junction) + "p[") succeeds
+  expect frame_after(app_of_text(log), down.repeat(junction) + left + "[") succeeds
+  expect frame_after(app_of_text(log), down.repeat(junction) + "p[") succeeds
 }
 
 test "a cycle that spans all of the years that can be written is drawn" {
   log = "0000-01-01T00:00:00Z,Mill,red,East\n".repeat(2)
     + "9999-12-31T23:58:59Z,Mill,on,East,1\n9999-12-31T23:59:59Z,Mill,green,East\n"
-  expect screen_after(app_with(log)).contains("East 0 of 1 cycles count")
+  expect screen_after(app_of_text(log)).contains("East 0 of 1 cycles count")
 }
 
 // A period of 15 minutes that's full, so that moving its start would drop a cycle. The lamps last
 // changed at 1,200 s, and only the oldest cycle in the period has a vehicle that's 9 s early.
 fn full_period() -> List<Entry> {
-  later = early_at_church().map(line => Entry { ..line, at: line.at + 600_000 })
+  later = delayed(early_at_church(), 600_000)
   early_at_church().filter(line => line.at < 600_000)
     + later.filter(line => line.at <= 1_200_000)
     + vehicle(321, 1, :onward)
@@ -163,7 +165,7 @@ fn full_period() -> List<Entry> {
 
 // Returns the advice and the estimates that are on the screen for Church, over 15 minutes.
 fn estimates_after(entries: [Entry], keys: Str) -> List<Text> {
-  screen = screen_after(app_with(log_of(entries)), down + "ww" + keys)
+  screen = screen_after(app_of(entries, high_street()), down + "ww" + keys)
   screen.lines().filter(line => line.contains("/h")).map(line => "{line}")
 }
 
@@ -198,12 +200,13 @@ test "nor does a line from a cycle that priority has interrupted" {
 
 test "the period follows the newest line if priority has been on from the start" {
   priority = List.filled_by(3, junction => at_second(0, junction, :priority(true)))
-  screen = screen_after(app_with(log_of(early_at_church() + priority + vehicle(900, 0, :back))))
+  screen =
+    screen_after(app_of(early_at_church() + priority + vehicle(900, 0, :back), high_street()))
   expect screen.contains("30 min to 1970-01-01 00:15:00") and screen.contains("0 of 11 cycles")
 }
 
 test "a vehicle is plotted without waiting for a lamp to change" {
-  state = app_with(log_of(early_at_church() + vehicle(640, 0, :onward)))
+  state = app_of(early_at_church() + vehicle(640, 0, :onward), high_street())
   expect screen_after(state).contains("30 min to 1970-01-01 00:10:40 live")
   expect screen_after(state).count("⠂") == screen_after(sample_app()).count("⠂") + 1
 }
@@ -217,7 +220,7 @@ fn has_usual_advice(screen: Str) -> Bool {
 test "with both of its lanes seen, a shift that would lose vehicles isn't suggested" {
   second_lane =
     List.filled_by(90, i => vehicle(time_at(8, 0) + i / 3 * 60 + 54 + i % 3, 1, :onward, "2"))
-  state = app_with(log_of(half_hour() + second_lane.join([])), short_street(["1", "2"]))
+  state = app_of(half_hour() + second_lane.join([]), short_street(["1", "2"]))
   expect screen_after(state).count("leave as it is") == 2
   expect screen_after(state, down + left.repeat(10)).contains("10 s earlier: -60/h in all")
 }
@@ -225,15 +228,15 @@ test "with both of its lanes seen, a shift that would lose vehicles isn't sugges
 test "a listed detector that's dead or stuck stops the advice that needs it" {
   stuck: List<Entry> = [at_second(time_at(8, 0, 5), 1, :detector(:onward, "2", true))]
   log = log_of(half_hour() + stuck.first_items(each(0, 1)))
-  expect has_usual_advice(screen_after(app_with(log, short_street())))
+  expect has_usual_advice(screen_after(app_of_text(log, short_street())))
 
-  screen = screen_after(app_with(log, short_street(["1", "2"])), each("", down))
+  screen = screen_after(app_of_text(log, short_street(["1", "2"])), each("", down))
   expect screen.count("detector out: Church East 2") == 2
   expect screen.contains("no shift: no estimate of the total") and not screen.contains("in all")
 }
 
 test "each approach keeps its plot and its own estimate while a detector is out" {
-  state = app_with(log_of(half_hour()), short_street(["1", "2"]))
+  state = app_of(half_hour(), short_street(["1", "2"]))
   screen = screen_after(state, down + left.repeat(10))
   expect screen.contains("Here 100% → 0% -180/h Here 0% → 100% +300/h")
   expect screen.contains("East 29 of 31 cycles count") and screen.contains("⠢")
@@ -249,7 +252,7 @@ test "two lines in a row with the wrong year are skipped, and change nothing" {
     + log_of(wrong)
     + log_of(half_hour().filter(line => line.at > quarter_past * 1000))
 
-  screen = screen_after(app_with(log, short_street()))
+  screen = screen_after(app_of_text(log, short_street()))
   expect screen.contains("2027-01-08 08:30:00 live") and has_usual_advice(screen)
   expect screen.contains("2 lines skipped") and screen.contains("far ahead")
 }
@@ -259,14 +262,14 @@ test "a log that resumes after a gap is believed once it has run for a minute" {
   (last_second, heading) =
     each((time_at(10, 0, 57), "08:30:00 live"), (time_at(11, 0), "10:30:00 live"))
   log = log_of(entries.filter(line => line.at <= last_second * 1000))
-  screen = screen_after(app_with(log, short_street()))
+  screen = screen_after(app_of_text(log, short_street()))
   expect screen.contains(heading) and has_usual_advice(screen) and not screen.contains("skipped")
 }
 
 // After 08:30 the lamps are silent, and one detector sees a vehicle in each of these minutes.
 fn with_silent_lamps(minutes: Size) -> App {
   cars = List.filled_by(minutes, i => vehicle(time_at(8, 30, 45) + 60 * i, 0, :onward))
-  app_with(log_of(half_hour() + cars.join([])), short_street())
+  app_of(half_hour() + cars.join([]))
 }
 
 test "advice lapses when the lamps have been silent for over 10 minutes" {
@@ -282,7 +285,7 @@ test "advice lapses when the lamps have been silent for over 10 minutes" {
 test "it does so when every junction stays in priority" {
   priority = [0, 1].map(junction => at_second(time_at(8, 30, 10), junction, :priority(true)))
   later = delayed(half_hour(), 1_800_000)
-  screen = screen_after(app_with(log_of(half_hour() + priority + later), short_street()))
+  screen = screen_after(app_of(half_hour() + priority + later))
   expect screen.contains("09:00:00 stale") and screen.count("out of date since 08:30") == 2
 }
 
@@ -299,11 +302,11 @@ test "any kept line can make the screen stale, until a lamp changes again" {
     Entry { at: time_at(8, 40) * 1000 + ms, junction: 1, event: :detector(:back, "bad", false) },
   ]
   log = log_of(half_hour() + stuck)
-  screen = screen_after(app_with(log, short_street()))
+  screen = screen_after(app_of_text(log, short_street()))
   expect screen.contains("08:40:00 {mode}") and screen.contains("Here 100% → 100% 0/h")
 
   green = log_of([at_second(time_at(8, 40, 1), 0, :lamp(:back, :green))])
-  resumed = screen_after(app_with(log + green, short_street()))
+  resumed = screen_after(app_of_text(log + green, short_street()))
   expect resumed.contains("08:40:01 live") and has_usual_advice(resumed)
 }
 
@@ -322,21 +325,21 @@ test "the time that advice lapsed is given in the log's own zone" {
   log = log_of(
     half_hour() + [2000, 2500].map(second => at_second(time_at(8, 0) + second, 0, :timing_change))
   )
-  expect screen_after(app_with(log.replace("Z,", "-05:00,"), short_street()))
+  expect screen_after(app_of_text(log.replace("Z,", "-05:00,"), short_street()))
       .count("out of date since 08:30")
     == 2
 }
 
 test "cycle lengths match only within half a second" {
-  close = screen_after(app_with(log_of(half_hour(60_500)), short_street()))
+  close = screen_after(app_of(half_hour(60_500)))
   expect close.contains("10 s earlier, +119/h on green")
 
-  apart = screen_after(app_with(log_of(half_hour(each(60_600, 61_000))), short_street()))
+  apart = screen_after(app_of(half_hour(each(60_600, 61_000))))
   expect apart.count("cycle lengths don't match") == 2 and not apart.contains("in all")
 }
 
 test "the characters alone show where each finished cycle's amber is" {
-  frame = frame_after(app_with(log_of(half_hour()), short_street()), each("", down))
+  frame = frame_after(app_of(half_hour()), each("", down))
   rows = frame.text().lines().filter(line => line.starts_with("08:2"))
   expect rows.size == 10
 
