@@ -325,7 +325,7 @@ test "a stuck detector doesn't change where b pauses" (seed: u64, is_chattering:
   expect morning.busiest() == before
 }
 
-test "nor do the vehicles of an interrupted cycle" (seed: u64) {
+test "the vehicles of an interrupted cycle don't change where b pauses" (seed: u64) {
   set_time_limit(120s)
   var rng = random.new(seed)
   var morning = draw_quiet_morning(edit rng, 3000)

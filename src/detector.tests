@@ -34,7 +34,7 @@ test "repeating that it's on doesn't hide a stuck detector" {
   expect trusts(detector, 240_000) == [:stuck]
 }
 
-test "nor does an off that reaches the log after the next on" {
+test "an off that reaches the log after the next on doesn't hide a stuck detector" {
   var detector = Detector.new()
   for (at, is_on) in [(0, true), (5000, true), (300, false), (400_000, false)] {
     _ = detector.switch(at, is_on)

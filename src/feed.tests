@@ -90,7 +90,7 @@ test "the lines that wait are taken in the log's order, and the one that frees t
   expect fate_of([0, 0, 5000, 5030, 9000, 5040]) == ([0, 0, 5000, 5030, 5040], 1)
 }
 
-test "they're all skipped at a line that doesn't leap, or is far behind the first of them" {
+test "the lines that wait are all skipped at one that doesn't leap, or is far behind their first" {
   expect fate_of([0, 0, 601, 602, 600]) == ([0, 0, 600], 2)
   expect fate_of([0, 0, 5000, 5030, 4399, 4459]) == ([0, 0, 4399, 4459], 2)
 }

@@ -31,7 +31,7 @@ test "b looks at periods of the length that w has chosen" {
   expect heading_after(state, "bwbwb") == "15 min to 2027-01-08 08:10:00 paused"
 }
 
-test "it's a pause even at the present, and stays as the log grows until the next b" {
+test "b pauses even at the present, and stays there as the log grows until the next b" {
   var state = app_of(base_traffic())
   state.jump_to_busiest()
   expect heading_after(state, "") == "30 min to 2027-01-08 09:00:00 paused"

@@ -33,7 +33,7 @@ test "two cycles of a new length don't stop the advice" {
   expect screen_after(app_of(slowed_until(time_at(8, 4, 30)))).contains(old_advice)
 }
 
-test "three do, live or paused, and on both pages" {
+test "three cycles of a new length stop the advice, live or paused, and on both pages" {
   state = app_of(slowed_until(time_at(8, each(6, 18))))
   pause = each("", " ")
   screen = screen_after(state, pause + down + left.repeat(10))
@@ -56,7 +56,7 @@ test "interrupted cycles aren't among the newest six" {
   expect screen_after(app_of(slowed_until(time_at(8, 6)) + priority)).contains(old_advice)
 }
 
-test "nor are cycles that have no green" {
+test "cycles that have no green aren't among the newest six" {
   entries = busy_hour()
     .filter(line => line.at < time_at(7, 55) * 1000 or line.event is not :lamp(_, :green))
 

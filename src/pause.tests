@@ -47,7 +47,7 @@ test "a b that finds no period keeps the figures" {
   expect screen_after(state, "b") == screen_after(paused_plan())
 }
 
-test "late priority has them worked out again, and then they're kept again" {
+test "paused figures are worked out again for late priority, and then kept again" {
   state = with_late_priority()
   expect screen_after(state).contains("plan: leave as it is")
 
@@ -70,7 +70,7 @@ test "both pages give every warning, in the same order" {
   ]
 }
 
-test "the warning lasts until a period is chosen, the screen goes live or the log is rotated" {
+test "the warning of reworked figures lasts until a period is chosen or the log is rotated" {
   var state = run_on(with_late_priority())
   expect not screen_after(state, each(" ", "  ", "[", "]", "w", "b")).contains(reworked)
 
@@ -79,7 +79,7 @@ test "the warning lasts until a period is chosen, the screen goes live or the lo
   expect screen.contains("09:00:00 live") and not screen.contains(reworked)
 }
 
-test "so does a counted detector that turns out to be stuck" {
+test "paused figures are worked out again if a counted detector turns out to be stuck" {
   later = between(with_rush(), time_at(7, 51), time_at(7, 55))
     .filter(line => line.junction == 0 or line.event is not :detector(:onward, _, _))
   stuck = at_second(time_at(7, 51, 2), 1, :detector(:onward, "1", true))
@@ -88,7 +88,7 @@ test "so does a counted detector that turns out to be stuck" {
   expect screen.contains("Church East leaves out: detector 1 stuck on")
 }
 
-test "so does a late change of timing, up to the period's very end" {
+test "paused figures are worked out again for a late change of timing, up to the period's end" {
   change = at_second(each(time_at(7, 49), time_at(7, 51)), 1, :timing_change)
   page = screen_after(grown(paused_plan(), [change]))
   expect page.contains("no plan") and page.contains(reworked)
@@ -104,7 +104,7 @@ test "lines that rule out nothing that was counted change nothing" {
   expect screen_after(grown(paused_plan(), lines)) == screen_after(paused_plan())
 }
 
-test "nor does priority that only interrupts the running cycle" {
+test "priority that touches only the cycle that was running at the pause leaves the figures alone" {
   paused = paused_plan(between(with_rush(), 0, time_at(7, 51, 30)))
   expect screen_after(grown(paused, [at_second(time_at(7, 51, 40), 1, :priority(true))]))
     == screen_after(paused)
@@ -134,7 +134,7 @@ test "an interrupted cycle that was left out for its length matters only if it h
   expect screen.contains("leave as it is") and screen.contains(reworked) == had_a_say
 }
 
-test "the demo's paused plan stays too, until the morning is rerun" {
+test "the demo's paused plan stays as it was, until the morning is rerun" {
   var state = App.for_demo()
   state.toggle_plan()
   state.toggle_pause()

@@ -45,30 +45,30 @@ test "priority takes out each cycle that it touches, in both directions" {
     == [480, 540, 600]
 }
 
-test "so does priority that began before the log did" {
+test "priority that began before the log did takes out the cycles up to its off" {
   rotated = (steady_lamps() + priority_at(1, 110, 310)).filter(line => line.at >= 120_000)
   expect survey_of(rotated).starts(:counted) == [360, 420, 480, 540]
 }
 
-test "so does the longer of two priorities that overlap" {
+test "two priorities that overlap take out the cycles until the longer one ends" {
   found = survey_of(steady_lamps() + priority_at(1, 100, 110) + priority_at(1, 105, 310))
   expect found.starts(:counted) == [0, 360, 420, 480, 540]
 }
 
-test "so does priority that cuts a cycle short at the instant that it comes on" {
+test "priority takes out a cycle that it cuts short at the instant that it comes on" {
   // The lamp was amber at 178 s, and priority turned it green again.
   held = steady_lamps().filter(line => line.junction != 1 or not (178_000 < line.at < 230_000))
   entries = held + priority_at(1, 178, 230) + [at_second(178, 1, :lamp(:onward, :green))]
   expect survey_of(entries).starts(:priority) == [120, 178]
 }
 
-test "priority also takes out the cycles that its traffic reaches at the next junction" {
+test "priority takes out the cycles that its traffic reaches at the next junction" {
   entries = steady_lamps() + priority_at(0, 130, 135)
   expect survey_of(entries).starts(:after_priority) == [120, 180]
   expect survey_of(entries, direction: :back).starts(:after_priority).is_empty()
 }
 
-test "it does so while the interrupted cycle is still running, even after the period's end" {
+test "a running cycle that's interrupted after the period takes out those that its traffic reaches" {
   // Mill has been green since 150 s, and priority then holds it there.
   held = steady_lamps().filter(line => line.junction != 0 or line.at <= 150_000)
   entries = held + [at_second(190, 0, :priority(true))]

@@ -180,13 +180,13 @@ test "a stuck detector's line doesn't move the advice, even if it's the log's ne
   expect estimates_after(full_period() + stuck, keys) == estimates_after(full_period(), keys)
 }
 
-test "nor if it's the oldest, and the period is moved back to the start and forward again" {
+test "a stuck detector's line that's the log's oldest doesn't move a period that's gone back to it" {
   stuck = [at_second(-290, 1, :detector(:onward, "bad", true))]
   expect estimates_after(full_period(), "\{]]").any(line => line.contains("(suggested)"))
   expect estimates_after(full_period() + stuck, "\{]]") == estimates_after(full_period(), "\{]]")
 }
 
-test "nor does a line from a cycle that priority has interrupted" {
+test "a line from a cycle that priority has interrupted doesn't move the advice" {
   base = full_period() + [at_second(1200, 1, :priority(true))]
   newest = each(
     [at_second(1230, 1, :lamp(:onward, :green))],
@@ -282,7 +282,7 @@ test "advice lapses when the lamps have been silent for over 10 minutes" {
   expect not screen.contains("earlier") and not screen.contains("in all")
 }
 
-test "it does so when every junction stays in priority" {
+test "advice lapses when every junction stays in priority" {
   priority = [0, 1].map(junction => at_second(time_at(8, 30, 10), junction, :priority(true)))
   later = delayed(half_hour(), 1_800_000)
   screen = screen_after(app_of(half_hour() + priority + later))
