@@ -6,6 +6,7 @@ import ./estimate
 import ./excerpt { Excerpt }
 import ./fit
 import ./help
+import ./junction_table { JunctionTable, Row }
 import ./plan_page
 import ./plot
 import ./readout { Readouts }
@@ -16,13 +17,6 @@ import ./words
 const bold = Style { bold: true }
 const muted = Style { dim: true }
 const warning = Style { color: :yellow }
-
-// These fit `100 s` and `100%`.
-const cycle_width = 5
-const share_width = 4
-
-// The gaps between the table's columns, the space before the last, and the scrollbar.
-const spacing = 6
 
 // The warnings leave room for the heading, the table, the chosen junction, the total and the keys.
 const reserved_rows = 10
@@ -37,7 +31,11 @@ fn screen(edit state: App, columns: Size, rows: Size) {
   if state.report is some(current) and state.plan is some(proposed) {
     state.select(plan_page.show(state, current, proposed))
   } else if state.report is some(current) {
-    chosen = junction_table(state, current, columns)
+    table_rows =
+      List.filled_by(state.street.junctions.size, junction => row_for(state, current, junction))
+    junctions = JunctionTable.new(:advice, table_rows, state, current, columns)
+    chosen = junctions.show(state, 5)
+    for line in junctions.chosen_lines { ui.label(line) }
     ui.row(height: :fill, gap: 2, () => {
       for direction in Direction.all {
         ui.column(width: :fill, () => approach_pane(state, current, direction))
@@ -111,45 +109,18 @@ fn heading(state: App) {
   })
 }
 
-// Returns the junction that's selected.
-fn junction_table(state: App, current: Report, width: Size) -> Size {
-  layout = state.street
-  count = layout.junctions.size
-  said = current.assessments.map(each => words.for_advice(each, layout, state.kept().zone))
-  suggestions = current.assessments
-    .filter(each => each.advice is :shift(_))
-    .map(each => words.for_advice(each, layout, state.kept().zone))
-  widths = fit.widths(layout, width - cycle_width - spacing, share_width, said, suggestions)
-  columns = [
-    ui.TableColumn { title: "Junction", width: :fixed(widths.junction) },
-    ui.TableColumn { title: "Cycle", width: :fixed(cycle_width), align: :right },
-    ui.TableColumn { title: layout.onward, width: :fixed(widths.onward), align: :right },
-    ui.TableColumn { title: layout.back, width: :fixed(widths.back), align: :right },
-    ui.TableColumn { title: " Advice" },
-  ]
-
-  chosen = ui.table_list(
-    "junctions",
-    columns,
-    count,
-    state.selected,
-    height: :fixed(min(count, 4) + 1),
-    (junction, column) => {
-      assessment = current.assessments[junction]
-      match column {
-        0 => ui.label(layout.junctions[junction].name)
-        1 => ui.label(cycle_length(current, junction), align: :right)
-        2 | 3 =>
-          ui.label(words.share_on_green(assessment.trial(0).effects[column - 2]), align: :right)
-        else => ui.label(" {said[junction]}", Style { bold: assessment.advice is :shift(_) })
-      }
-    },
-  )
-
-  name = layout.junctions[state.selected].name
-  reason = words.for_reason(current.assessments[state.selected], layout, state.kept().zone)
-  for line in fit.chosen(name, reason, said[state.selected], widths, width) { ui.label(line) }
-  chosen
+fn row_for(state: App, current: Report, junction: Size) -> Row {
+  assessment = current.assessments[junction]
+  effects = assessment.trial(0).effects
+  Row {
+    figures: [
+      cycle_length(current, junction),
+      words.share_on_green(effects[0]),
+      words.share_on_green(effects[1]),
+    ],
+    text: words.for_advice(assessment, state.street, state.kept().zone),
+    is_move: assessment.advice is :shift(_),
+  }
 }
 
 fn cycle_length(current: Report, junction: Size) -> Text {
@@ -212,7 +183,7 @@ fn notices(state: App, columns: Size, rows: Size) {
         if said.is_empty() { continue }
 
         title = "{words.for_approach(leg.approach, state.street)} leaves out:"
-        for line in fit.lines(title, said, columns) { ui.label(line, warning) }
+        for line in fit.all_on_lines(title, said, columns) { ui.label(line, warning) }
       }
     })
   }
@@ -225,7 +196,7 @@ fn one_line_warnings(state: App, columns: Size) -> List<Text> {
   retimed = state.retimed_junctions().map(junction => state.street.junctions[junction].name[..])
   if not retimed.is_empty() {
     title = "retimed since this period: "
-    said.push(title + fit.list(retimed, columns - title.size))
+    said.push(title + fit.some_on_one_line(retimed, columns - title.size))
   }
 
   if state.is_reworked { said.push("worked out again since the pause") }
