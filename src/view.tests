@@ -5,6 +5,7 @@ import ./samples {
   time_at, vehicle,
 }
 import ./screens { app_of, app_of_text, down, frame_after, left, right, screen_after, up }
+import ./street { Direction }
 
 fn sample_app() -> App { app_of(early_at_church(), high_street()) }
 
