@@ -22,6 +22,9 @@ const period_lengths = [30, 60, 15]
 
 pub type Source = log(Feed) | demo(Demo)
 
+// The plan is worked out only while its page is open, and is none until there's a report.
+pub type Page = advice | plan(Plan?)
+
 pub type App {
   pub readonly street: Street,
   pub readonly source: Source,
@@ -29,9 +32,7 @@ pub type App {
   pub readonly report: Report? = none,
   // Whether new lines have forced another report since this paused period was chosen.
   pub readonly is_reworked: Bool = false,
-  pub readonly shows_plan: Bool = false,
-  // It's worked out only while it's shown, and there's a report.
-  pub readonly plan: Plan? = none,
+  pub readonly page: Page = :advice,
   // For each junction, whether the plan has to leave it alone.
   pub readonly held: List<Bool>,
   pub readonly selected: Size = 0,
@@ -151,7 +152,7 @@ pub fn App.try_suggestion(edit self) { @own_shift = none }
 pub fn App.apply_shifts(edit self) {
   :demo(simulation) = @source else return
   @source = :demo(
-    if @plan is some(proposed) {
+    if @page is :plan(some(proposed)) {
       simulation.all_shifted(proposed.shifts)
     } else {
       simulation.shifted(@selected, @tried_shift())
@@ -166,24 +167,22 @@ spec fn App.shows_same_as(self, before: App) -> Bool {
   @paused_at == before.paused_at
     and @is_reworked == before.is_reworked
     and identical(@report, before.report)
-    and identical(@plan, before.plan)
+    and identical(@page, before.page)
 }
 
 // The plan isn't left over from another report, or from other holds.
 spec fn App.has_its_plan(self) -> Bool {
-  if @shows_plan and @report is some(current) {
-    @plan is some(proposed)
-      and proposed.is_for(current, @held)
-      and proposed.does_no_harm(current, @held)
-  } else {
-    @plan is none
-  }
+  :plan(shown) = @page else return true
+  current = @report else return shown is none
+  shown is some(proposed)
+    and proposed.is_for(current, @held)
+    and proposed.does_no_harm(current, @held)
 }
 
 pub fn App.toggle_plan(edit self) {
   claim @has_its_plan() and identical(@report, old @report)
 
-  @shows_plan = not @shows_plan
+  @page = if @page is :advice { :plan(none) } else { :advice }
   @replan()
 }
 
@@ -196,7 +195,9 @@ pub fn App.toggle_hold(edit self) {
 }
 
 fn App.replan(edit self) {
-  @plan = if @shows_plan and @report is some(current) { Plan.new(current, @held) } else { none }
+  if @page is :plan(_) {
+    @page = :plan(@report.map(current => Plan.new(current, @held)))
+  }
 }
 
 // Returns the time that periods are measured from. While the record has no clock, no cycle counts.
@@ -240,8 +241,10 @@ pub fn App.jump_to_busiest(edit self) {
     waiting_search_ms: @waiting_search_ms,
     report: @report,
     is_reworked: @is_reworked,
-    plan: @plan,
+    page: @page,
   })
+
+  claim (@page is :advice) == (old @page is :advice)
 
   if @is_loading { @waiting_search_ms = @length_ms() } else { @pause_on_busiest(@length_ms()) }
 }

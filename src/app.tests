@@ -94,7 +94,7 @@ fn check_plan_against_model(seed: u64, look: Look) -> List<(Int, Int)> {
   layout = morning.layout
   var state = app_for(layout, morning.lines(), look)
   state.toggle_plan()
-  found = state.plan else panic("the log isn't empty")
+  :plan(some(found)) = state.page else panic("the log isn't empty")
   log = model.read_log(morning.lines().join(""), layout)
   (period, stale_since) = log.period(layout, look)
   seen = log.see_street(layout, period)
@@ -377,7 +377,7 @@ fn check_pause_against_model(seed: u64, is_moved_back: Bool) -> Bool {
     }
 
     added = incident.map(line => line_of(line, layout)) + piece
-    before = (state.report, state.plan)
+    before = (state.report, state.page)
     state = grown_by_text(state, added.join(""))
     lines += added
 
@@ -385,9 +385,9 @@ fn check_pause_against_model(seed: u64, is_moved_back: Bool) -> Bool {
     if seen.any(each => log.overturns(layout, each, period)) {
       (seen, is_reworked) = (log.see_street(layout, period), true)
       fresh = Report.new(state.kept(), layout, Period { from: period.0, to: end })
-      expect state.report == fresh and state.plan == Plan.new(fresh, state.held)
+      expect state.report == fresh and state.page == :plan(Plan.new(fresh, state.held))
     } else {
-      expect (state.report, state.plan) == before
+      expect (state.report, state.page) == before
     }
 
     expect screen_after(state).contains("worked out again since the pause") == is_reworked

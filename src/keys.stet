@@ -4,13 +4,17 @@ import extra/tui { Style }
 import ./app { App }
 
 pub fn handle(edit state: App) {
-  if state.shows_plan {
-    if ui.is_pressed(:escape) { state.toggle_plan() }
-    if state.plan is not none and ui.is_pressed(:char('h')) { state.toggle_hold() }
-  } else {
-    if ui.is_pressed(:left) { state.slide(-1) }
-    if ui.is_pressed(:right) { state.slide(1) }
-    if ui.is_pressed(:char('s')) { state.try_suggestion() }
+  match state.page {
+    :advice => {
+      if ui.is_pressed(:left) { state.slide(-1) }
+      if ui.is_pressed(:right) { state.slide(1) }
+      if ui.is_pressed(:char('s')) { state.try_suggestion() }
+    }
+    :plan(shown) => {
+      has_rows = shown is not none
+      if ui.is_pressed(:escape) { state.toggle_plan() }
+      if has_rows and ui.is_pressed(:char('h')) { state.toggle_hold() }
+    }
   }
 
   if ui.is_pressed(:char('a')) { state.apply_shifts() }
@@ -28,10 +32,9 @@ pub fn handle(edit state: App) {
 
 pub fn show_line(state: App) {
   applying = if state.source is :demo(_) { "  a apply" } else { "" }
-  page_keys = if state.shows_plan {
-    "h hold or free{applying}  p back"
-  } else {
-    "←→ shift  s suggested{applying}  p plan"
+  page_keys = match state.page {
+    :advice => "←→ shift  s suggested{applying}  p plan"
+    :plan(_) => "h hold or free{applying}  p back"
   }
 
   ui.label("↑↓ junction  {page_keys}  [ ] time  ? help  q quit", Style { dim: true })

@@ -128,7 +128,7 @@ test "80 by 24 gives the chosen junction, its advice or step and its stuck detec
   screen = screen_after(state)
   expect screen.contains(state.street.junctions[state.selected].name) and screen.contains("q quit")
 
-  if state.plan is some(proposed) and assessment.advice is :shift(_) | :keep {
+  if state.page is :plan(some(proposed)) and assessment.advice is :shift(_) | :keep {
     expect state.held[state.selected] or screen.contains(words.for_step(proposed, state.selected))
   } else {
     expect screen.contains(words.for_advice(assessment, state.street, 0))

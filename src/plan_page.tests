@@ -92,7 +92,7 @@ test "holds change only the plan, and h works only on its rows" {
   var state = app_of_text("", even_street()), session = ui.Session.new((80, 24))
   session.send_keys("ph")
   _ = session.render((edit provider) => with ui.View = edit provider { view.show(edit state) })
-  expect state.shows_plan and not state.held.has(true)
+  expect state.page is :plan(_) and not state.held.has(true)
 }
 
 test "a held junction says so, even if it has no advice" {

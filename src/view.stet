@@ -18,13 +18,14 @@ pub fn show(edit state: App) {
 
 fn screen(edit state: App, columns: Size, rows: Size) {
   heading(state)
-  if state.report is some(current) and state.plan is some(proposed) {
-    state.select(plan_page.show(state, current, proposed))
-  } else if state.report is some(current) {
-    state.select(advice_page.show(state, current, columns))
+  if state.report is some(current) {
+    state.select(match state.page {
+      :advice => advice_page.show(state, current, columns)
+      :plan(shown) => plan_page.show(state, current, shown else panic("a report has a plan"))
+    })
   } else {
     ui.label("Waiting for the log's first lines.")
-    if state.shows_plan { ui.label("no plan", bold) }
+    if state.page is :plan(_) { ui.label("no plan", bold) }
     ui.spacer()
   }
 
