@@ -25,28 +25,33 @@ pub type Source = log(Feed) | demo(Demo)
 // The plan is worked out only while its page is open, and is none until there's a report.
 pub type Page = advice | plan(Plan?)
 
+// How far the log has been read. `b` waits only while it's loading, and `search_ms` is then the
+// length of period that was chosen at the press.
+pub type Progress = caught_up | loading(search_ms: Size?) | failed(message: Text)
+
+// A period that was chosen, and stays as the log grows. Choosing one again starts a new pause.
+data Pause {
+  end: Time,
+  // Whether new lines have forced another report since it began.
+  is_reworked: Bool = false,
+}
+
 pub type App {
   pub readonly street: Street,
   pub readonly source: Source,
   // It's none until something has been recorded. During a pause, it may lack the newest lines.
   pub readonly report: Report? = none,
-  // Whether new lines have forced another report since this paused period was chosen.
-  pub readonly is_reworked: Bool = false,
   pub readonly page: Page = :advice,
   // For each junction, whether the plan has to leave it alone.
   pub readonly held: List<Bool>,
   pub readonly selected: Size = 0,
   // The shift that the technician has chosen to try, in place of the suggested one.
   own_shift: Shift? = none,
-  // Where the period ends, unless it's keeping up with the newest entry.
-  pub readonly paused_at: Time? = none,
+  // It's none while the screen is live. Only `choose_period` begins or ends one.
+  pause: Pause? = none,
   length_choice: Size = 0,
-  // The length of period that's to be searched for, once the rest of the log has loaded.
-  waiting_search_ms: Size? = none,
   pub shows_help: Bool = false,
-  pub readonly is_loading: Bool = false,
-  // Why the log couldn't be read at the last try.
-  pub readonly read_error: Text? = none,
+  pub readonly progress: Progress = :caught_up,
 }
 
 fn App.new(take source: Source, take layout: Street) -> App {
@@ -68,38 +73,54 @@ pub fn App.kept(self) -> read Record {
   }
 }
 
+pub fn App.is_loading(self) -> Bool { @progress is :loading(_) }
+
+// Returns where the period ends, unless it's keeping up with the newest entry.
+pub fn App.paused_at(self) -> Time? { @pause?.end }
+
+pub fn App.is_reworked(self) -> Bool { @pause is some(paused) and paused.is_reworked }
+
 // It's paused where it was. Either its figures are unchanged and still stand, or they're those of
 // the whole record and it says so.
 spec fn App.has_kept_pause_of(self, before: App) -> Bool {
-  if before.paused_at is not none and before.report is some(earlier) {
+  if before.paused_at() is not none and before.report is some(earlier) {
     @shows_same_as(before) and still_stands(earlier, @kept(), @street)
-      or @paused_at == before.paused_at
-        and @is_reworked
+      or @paused_at() == before.paused_at()
+        and @is_reworked()
         and @has_its_paused_report()
         and @has_its_plan()
   }
 }
 
 pub fn App.receive(edit self, news: News) {
-  claim if news is :added(bytes, _) and old @waiting_search_ms is none {
+  // The one exception is the read that ends the loading while a `b` waits, since that `b` then
+  // chooses a period.
+  claim if news is :added(bytes, has_more)
+      and (has_more or old @progress is not :loading(some(_))) {
     if bytes.is_empty() { @shows_same_as(old self) } else { @has_kept_pause_of(old self) }
   }
 
-  :log(log) = edit @source else panic("only a log has news")
-  @read_error = none
   match news {
     :added(bytes, has_more) => {
-      @is_loading = has_more
-      if bytes.is_empty() and @waiting_search_ms is none { return }
-      log.push(bytes, @street)
+      search_ms: Size? = if @progress is :loading(waiting) { waiting } else { none }
+      @progress = if has_more { :loading(search_ms) } else { :caught_up }
+
+      // Most reads find nothing new, and then there's nothing to work out.
+      if not bytes.is_empty() { @add_to_log(bytes) }
+      if not has_more and search_ms is some(ms) { @pause_on_busiest(ms) }
     }
     :replaced => {
-      (log, @is_loading, @paused_at, @waiting_search_ms) = (Feed.new(@street), true, none, none)
+      :log(log) = edit @source else panic("only a log has news")
+      (log, @progress) = (Feed.new(@street), :loading(none))
+      @choose_period(none)
     }
   }
+}
 
+fn App.add_to_log(edit self, bytes: [u8]) {
+  :log(log) = edit @source else panic("only a log has news")
+  log.push(bytes, @street)
   @follow_record()
-  if not @is_loading and @waiting_search_ms.take() is some(ms) { @pause_on_busiest(ms) }
 }
 
 pub fn App.advance_demo(edit self, ms: Size) {
@@ -112,17 +133,14 @@ pub fn App.advance_demo(edit self, ms: Size) {
 
 // Takes in the record's new lines. A pause keeps its figures for as long as they stand.
 fn App.follow_record(edit self) {
-  if @paused_at is none {
+  paused = @pause else return @refresh()
+  if @report is some(current) and recheck.is_overturned(current, @kept(), @street) {
+    @pause = Pause { end: paused.end, is_reworked: true }
     @refresh()
-  } else if @report is some(current) and recheck.is_overturned(current, @kept(), @street) {
-    @refresh()
-    @is_reworked = true
   }
 }
 
-pub fn App.note_read_error(edit self, take message: Text) {
-  (@read_error, @is_loading, @waiting_search_ms) = (message, false, none)
-}
+pub fn App.note_read_error(edit self, take message: Text) { @progress = :failed(message) }
 
 pub fn App.select(edit self, junction: Size) {
   require junction < @street.junctions.size
@@ -160,12 +178,12 @@ pub fn App.apply_shifts(edit self) {
   )
 
   @own_shift = none
-  @refresh()
+  @choose_period(@paused_at())
 }
 
 spec fn App.shows_same_as(self, before: App) -> Bool {
-  @paused_at == before.paused_at
-    and @is_reworked == before.is_reworked
+  @paused_at() == before.paused_at()
+    and @is_reworked() == before.is_reworked()
     and identical(@report, before.report)
     and identical(@page, before.page)
 }
@@ -208,73 +226,78 @@ fn App.present(self) -> Time? { @kept().clock() else @kept().span?.1 }
 pub fn App.move_period(edit self, minutes: Int) {
   earliest = @kept().first_change() else @kept().span?.0 else return
   present = @present() else return
-  end = (@paused_at else present) + minutes * minute_ms
-  @paused_at = if end >= present { none } else { max(end, earliest) }
-  @waiting_search_ms = none
-  @refresh()
+  end = (@paused_at() else present) + minutes * minute_ms
+  @call_off_search()
+  @choose_period(if end >= present { none } else { max(end, earliest) })
 }
 
 pub fn App.toggle_pause(edit self) {
-  @paused_at = if @paused_at is none { @present() } else { none }
-  @waiting_search_ms = none
+  @call_off_search()
+  @choose_period(if @pause is none { @present() } else { none })
+}
+
+fn App.call_off_search(edit self) {
+  if @is_loading() { @progress = :loading(none) }
+}
+
+// Starts a new pause that ends at this time, or with none, goes live.
+fn App.choose_period(edit self, end: Time?) {
+  @pause = end.map(at => Pause { end: at })
   @refresh()
 }
 
 // It's paused on the busiest period, or there's none and it's where it was before.
 spec fn App.is_on_busiest(self, length_ms: Int, before: Time?) -> Bool {
-  @paused_at is some(end) and is_busiest(@kept(), @street, length_ms, end)
-    or @paused_at == before and has_no_traffic(@kept(), @street, length_ms)
+  @paused_at() is some(end) and is_busiest(@kept(), @street, length_ms, end)
+    or @paused_at() == before and has_no_traffic(@kept(), @street, length_ms)
 }
 
 // Part of a log may have another busiest period than the whole, so this waits while it's loading.
 pub fn App.jump_to_busiest(edit self) {
-  claim if @is_loading or has_no_traffic(@kept(), @street, @length_ms()) {
+  claim if @is_loading() or has_no_traffic(@kept(), @street, @length_ms()) {
     @shows_same_as(old self)
   } else {
-    @has_its_plan() and @has_its_paused_report() and not @is_reworked
+    @has_its_plan() and @has_its_paused_report() and not @is_reworked()
   }
 
-  claim @is_loading or @is_on_busiest(@length_ms(), old @paused_at)
+  claim @is_loading() or @is_on_busiest(@length_ms(), (old self).paused_at())
   claim identical(self, App {
     ..old self,
-    paused_at: @paused_at,
-    waiting_search_ms: @waiting_search_ms,
+    pause: @pause,
+    progress: @progress,
     report: @report,
-    is_reworked: @is_reworked,
     page: @page,
   })
 
+  claim @progress == if (old self).is_loading() { :loading(@length_ms()) } else { old @progress }
   claim (@page is :advice) == (old @page is :advice)
 
-  if @is_loading { @waiting_search_ms = @length_ms() } else { @pause_on_busiest(@length_ms()) }
+  if @is_loading() { @progress = :loading(@length_ms()) } else { @pause_on_busiest(@length_ms()) }
 }
 
 fn App.pause_on_busiest(edit self, length_ms: Size) {
-  if busiest.find(@kept(), @street, length_ms) is some(end) {
-    @paused_at = end
-    @refresh()
-  }
+  if busiest.find(@kept(), @street, length_ms) is some(end) { @choose_period(end) }
 }
 
 fn App.length_ms(self) -> Size { period_lengths[@length_choice] * minute_ms }
 
 pub fn App.choose_next_length(edit self) {
   @length_choice = (@length_choice + 1) % period_lengths.size
-  @refresh()
+  @choose_period(@paused_at())
 }
 
 // A live period runs on past the present to the newest entry, so that each dot appears at once.
 fn App.period(self) -> Period? {
   (_, latest) = try @kept().span
-  from = (@paused_at else try @present()) - @length_ms()
-  Period { from, to: @paused_at else latest }
+  from = (@paused_at() else try @present()) - @length_ms()
+  Period { from, to: @paused_at() else latest }
 }
 
 // Returns the present, if the screen isn't paused and the newest entry is too far past that.
 fn App.stale_since(self) -> Time? {
   (_, latest) = try @kept().span
   present = try @present()
-  if @paused_at is none and latest > present + max_age_ms { present } else { none }
+  if @paused_at() is none and latest > present + max_age_ms { present } else { none }
 }
 
 // Returns the junctions that have a change of timing after the paused period, in the street's
@@ -282,11 +305,11 @@ fn App.stale_since(self) -> Time? {
 pub fn App.retimed_junctions(self) -> List<Size> {
   claim every i, junction in @kept().junctions {
     result.has(i)
-      == (@paused_at is some(end)
+      == (@paused_at() is some(end)
         and any line in junction.entries.items() { line.event is :timing_change and line.at > end })
   }
 
-  end = @paused_at else return []
+  end = @paused_at() else return []
   var retimed = List<Size>()
   for i, junction in @kept().junctions {
     invariant every j, other in @kept().junctions {
@@ -308,7 +331,7 @@ spec fn has_outrun_lamps(kept: Record) -> Bool {
 
 // However it came to be paused, the report is the one for the period that ends there.
 spec fn App.has_its_paused_report(self) -> Bool {
-  if @paused_at is some(end) and @kept().span is not none {
+  if @paused_at() is some(end) and @kept().span is not none {
     @report is some(current)
       and current.period.to == end
       and current.period.from == end - @length_ms()
@@ -323,13 +346,12 @@ fn App.refresh(edit self) {
 
   // Only a paused screen gives advice that the log has left behind, and no other advice lapses.
   claim if @report is some(current) {
-    current.is_stale == (@paused_at is none and has_outrun_lamps(@kept()))
+    current.is_stale == (@paused_at() is none and has_outrun_lamps(@kept()))
       and every assessment in current.assessments {
         (assessment.advice is :out_of_date(_)) == current.is_stale
       }
   }
 
-  @is_reworked = false
   @report = @period().map(period => Report.new(@kept(), @street, period))
   if @stale_since() is some(present) and edit @report is some(current) { current.lapse(present) }
   @replan()

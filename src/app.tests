@@ -280,10 +280,10 @@ fn check_busiest_against_model(seed: u64, look: Look) -> Int? {
   state.select(rng.below(layout.junctions.size))
   if rng.chance(0.5) { state.toggle_plan() }
 
-  before = state.paused_at
+  before = state.paused_at()
   state.jump_to_busiest()
   end = model.read_log(lines.join(""), layout).busiest(layout, minutes)
-  expect state.paused_at.map(at => Int(at)) == (end else before.map(at => Int(at)))
+  expect state.paused_at().map(at => Int(at)) == (end else before.map(at => Int(at)))
   end
 }
 
@@ -304,7 +304,7 @@ test "the drawn logs have their busiest periods at many times, or have none" {
 fn Morning.busiest(self) -> Time? {
   var state = app_for(@layout, @lines(), :live)
   state.jump_to_busiest()
-  state.paused_at
+  state.paused_at()
 }
 
 test "a stuck detector doesn't change where b pauses" (seed: u64, is_chattering: Bool) {
@@ -365,7 +365,7 @@ fn check_pause_against_model(seed: u64, is_moved_back: Bool) -> Bool {
   var state = app_for(layout, lines, if is_moved_back { :five_minutes_back } else { :paused })
   state.toggle_plan()
 
-  end = state.paused_at else panic("it's paused")
+  end = state.paused_at() else panic("it's paused")
   period = (end - 900_000, Int(end))
   var seen = model.read_log(lines.join(""), layout).see_street(layout, period)
   var is_reworked = false

@@ -116,7 +116,7 @@ fn pressed_while_loading() -> (App, List<u8>) {
 test "while the log is loading, b waits for the whole of it, and acts once" {
   (loading, rest) = pressed_while_loading()
   var state = loading
-  expect state.paused_at is none
+  expect state.paused_at() is none
 
   // The last read may find nothing more.
   has_more = each(false, true)
@@ -153,9 +153,9 @@ test "a b that waits is called off by a later choice of time, or by losing the l
     :read_error => state.note_read_error("gone")
   }
 
-  before = state.paused_at
+  before = state.paused_at()
   state.receive(:added(unread, false))
-  expect state.paused_at == before
+  expect state.paused_at() == before
 }
 
 test "b works in the demo" {

@@ -31,7 +31,7 @@ const demo_speed = 4
 fn run_on_screen(edit state: App, poll: fn(edit App)) -> u8 {
   (ending, received) = terminal.full_screen(time_to_stop, screen => with ScreenIo = screen.io() {
     ui.run_without_undo((edit provider) => with ui.View = edit provider {
-      if ui.every("poll", if state.is_loading { 1ms } else { poll_interval }) { poll(edit state) }
+      if ui.every("poll", if state.is_loading() { 1ms } else { poll_interval }) { poll(edit state) }
       view.show(edit state)
     })
   }) catch e {

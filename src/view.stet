@@ -43,11 +43,11 @@ fn heading(state: App) {
       ui.label("{minutes} min to {words.date_and_time(current.period.to, state.kept().zone)}")
     }
 
-    mode = if state.is_loading {
+    mode = if state.is_loading() {
       "loading"
     } else if state.report is some(current) and current.is_stale {
       "stale"
-    } else if state.paused_at is none {
+    } else if state.paused_at() is none {
       "live"
     } else {
       "paused"

@@ -62,8 +62,8 @@ fn one_line_warnings(state: App, columns: Size) -> List<Text> {
     said.push(title + fit.some_on_one_line(retimed, columns - title.size))
   }
 
-  if state.is_reworked { said.push("worked out again since the pause") }
-  if state.read_error is some(message) { said.push("Can't read the log: {message}") }
+  if state.is_reworked() { said.push("worked out again since the pause") }
+  if state.progress is :failed(message) { said.push("Can't read the log: {message}") }
   if state.source is :log(log) and log.last_skip is some(last) {
     lines = log.skipped.with_noun("line", "lines")
     said.push("{lines} skipped. Line {last.line_number}: {last.problem.description}")
