@@ -1,4 +1,6 @@
 // What the technician is looking at. This module knows nothing about the terminal.
+part app_pause, app_spec
+
 import ./advice { Shift }
 import ./busiest { has_no_traffic, is_busiest }
 import ./cycle { Time }
@@ -28,13 +30,6 @@ pub type Page = advice | plan(Plan?)
 // How far the log has been read. `b` waits only while it's loading, and `search_ms` is then the
 // length of period that was chosen at the press.
 pub type Progress = caught_up | loading(search_ms: Size?) | failed(message: Text)
-
-// A period that was chosen, and stays as the log grows. Choosing one again starts a new pause.
-data Pause {
-  end: Time,
-  // Whether new lines have forced another report since it began.
-  is_reworked: Bool = false,
-}
 
 pub type App {
   pub readonly street: Street,
@@ -75,23 +70,6 @@ pub fn App.kept(self) -> read Record {
 
 pub fn App.is_loading(self) -> Bool { @progress is :loading(_) }
 
-// Returns where the period ends, unless it's keeping up with the newest entry.
-pub fn App.paused_at(self) -> Time? { @pause?.end }
-
-pub fn App.is_reworked(self) -> Bool { @pause is some(paused) and paused.is_reworked }
-
-// It's paused where it was. Either its figures are unchanged and still stand, or they're those of
-// the whole record and it says so.
-spec fn App.has_kept_pause_of(self, before: App) -> Bool {
-  if before.paused_at() is not none and before.report is some(earlier) {
-    @shows_same_as(before) and still_stands(earlier, @kept(), @street)
-      or @paused_at() == before.paused_at()
-        and @is_reworked()
-        and @has_its_paused_report()
-        and @has_its_plan()
-  }
-}
-
 pub fn App.receive(edit self, news: News) {
   // The one exception is the read that ends the loading while a `b` waits, since that `b` then
   // chooses a period.
@@ -129,15 +107,6 @@ pub fn App.advance_demo(edit self, ms: Size) {
   :demo(simulation) = edit @source else panic("only the demo can be advanced")
   simulation.advance(ms)
   @follow_record()
-}
-
-// Takes in the record's new lines. A pause keeps its figures for as long as they stand.
-fn App.follow_record(edit self) {
-  paused = @pause else return @refresh()
-  if @report is some(current) and recheck.is_overturned(current, @kept(), @street) {
-    @pause = Pause { end: paused.end, is_reworked: true }
-    @refresh()
-  }
 }
 
 pub fn App.note_read_error(edit self, take message: Text) { @progress = :failed(message) }
@@ -181,22 +150,6 @@ pub fn App.apply_shifts(edit self) {
   @choose_period(@paused_at())
 }
 
-spec fn App.shows_same_as(self, before: App) -> Bool {
-  @paused_at() == before.paused_at()
-    and @is_reworked() == before.is_reworked()
-    and identical(@report, before.report)
-    and identical(@page, before.page)
-}
-
-// The plan isn't left over from another report, or from other holds.
-spec fn App.has_its_plan(self) -> Bool {
-  :plan(shown) = @page else return true
-  current = @report else return shown is none
-  shown is some(proposed)
-    and proposed.is_for(current, @held)
-    and proposed.does_no_harm(current, @held)
-}
-
 pub fn App.toggle_plan(edit self) {
   claim @has_its_plan() and identical(@report, old @report)
 
@@ -221,70 +174,7 @@ fn App.replan(edit self) {
 // Returns the time that periods are measured from. While the record has no clock, no cycle counts.
 fn App.present(self) -> Time? { @kept().clock() else @kept().span?.1 }
 
-// Moves the period through the record. It stops at the first lamp change, so that no detector's
-// line can place it, and goes live at the present.
-pub fn App.move_period(edit self, minutes: Int) {
-  earliest = @kept().first_change() else @kept().span?.0 else return
-  present = @present() else return
-  end = (@paused_at() else present) + minutes * minute_ms
-  @call_off_search()
-  @choose_period(if end >= present { none } else { max(end, earliest) })
-}
-
-pub fn App.toggle_pause(edit self) {
-  @call_off_search()
-  @choose_period(if @pause is none { @present() } else { none })
-}
-
-fn App.call_off_search(edit self) {
-  if @is_loading() { @progress = :loading(none) }
-}
-
-// Starts a new pause that ends at this time, or with none, goes live.
-fn App.choose_period(edit self, end: Time?) {
-  @pause = end.map(at => Pause { end: at })
-  @refresh()
-}
-
-// It's paused on the busiest period, or there's none and it's where it was before.
-spec fn App.is_on_busiest(self, length_ms: Int, before: Time?) -> Bool {
-  @paused_at() is some(end) and is_busiest(@kept(), @street, length_ms, end)
-    or @paused_at() == before and has_no_traffic(@kept(), @street, length_ms)
-}
-
-// Part of a log may have another busiest period than the whole, so this waits while it's loading.
-pub fn App.jump_to_busiest(edit self) {
-  claim if @is_loading() or has_no_traffic(@kept(), @street, @length_ms()) {
-    @shows_same_as(old self)
-  } else {
-    @has_its_plan() and @has_its_paused_report() and not @is_reworked()
-  }
-
-  claim @is_loading() or @is_on_busiest(@length_ms(), (old self).paused_at())
-  claim identical(self, App {
-    ..old self,
-    pause: @pause,
-    progress: @progress,
-    report: @report,
-    page: @page,
-  })
-
-  claim @progress == if (old self).is_loading() { :loading(@length_ms()) } else { old @progress }
-  claim (@page is :advice) == (old @page is :advice)
-
-  if @is_loading() { @progress = :loading(@length_ms()) } else { @pause_on_busiest(@length_ms()) }
-}
-
-fn App.pause_on_busiest(edit self, length_ms: Size) {
-  if busiest.find(@kept(), @street, length_ms) is some(end) { @choose_period(end) }
-}
-
 fn App.length_ms(self) -> Size { period_lengths[@length_choice] * minute_ms }
-
-pub fn App.choose_next_length(edit self) {
-  @length_choice = (@length_choice + 1) % period_lengths.size
-  @choose_period(@paused_at())
-}
 
 // A live period runs on past the present to the newest entry, so that each dot appears at once.
 fn App.period(self) -> Period? {
@@ -298,45 +188,6 @@ fn App.stale_since(self) -> Time? {
   (_, latest) = try @kept().span
   present = try @present()
   if @paused_at() is none and latest > present + max_age_ms { present } else { none }
-}
-
-// Returns the junctions that have a change of timing after the paused period, in the street's
-// order.
-pub fn App.retimed_junctions(self) -> List<Size> {
-  claim every i, junction in @kept().junctions {
-    result.has(i)
-      == (@paused_at() is some(end)
-        and any line in junction.entries.items() { line.event is :timing_change and line.at > end })
-  }
-
-  end = @paused_at() else return []
-  var retimed = List<Size>()
-  for i, junction in @kept().junctions {
-    invariant every j, other in @kept().junctions {
-      retimed.has(j) == (j < i and other.timing_changes.any(at => at > end))
-    }
-
-    if junction.timing_changes.any(at => at > end) { retimed.push(i) }
-  }
-
-  retimed
-}
-
-// Some line that's been kept is over 10 minutes newer than the lamps' clock.
-spec fn has_outrun_lamps(kept: Record) -> Bool {
-  kept.clock() is some(now) and any junction in kept.junctions {
-    any line in junction.entries.items() { line.at > now + 600_000 }
-  }
-}
-
-// However it came to be paused, the report is the one for the period that ends there.
-spec fn App.has_its_paused_report(self) -> Bool {
-  if @paused_at() is some(end) and @kept().span is not none {
-    @report is some(current)
-      and current.period.to == end
-      and current.period.from == end - @length_ms()
-      and identical(current, Report.new(@kept(), @street, current.period))
-  }
 }
 
 // Works the figures out afresh, from the whole record.
