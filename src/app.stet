@@ -8,7 +8,7 @@ import ./demo { Demo }
 import ./excerpt { Period }
 import ./feed { Feed }
 import ./plan { Plan }
-import ./recheck { still_stands }
+import ./recheck { NewFault, still_stands }
 import ./record { Record }
 import ./report { Report }
 import ./street { Street }

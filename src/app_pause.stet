@@ -6,12 +6,18 @@ data Pause {
   end: Time,
   // Whether new lines have forced another report since it began.
   is_reworked: Bool = false,
+  // What the newest lines show of detectors, and the report doesn't.
+  new_faults: List<NewFault> = [],
 }
 
 // Returns where the period ends, unless it's keeping up with the newest entry.
 pub fn App.paused_at(self) -> Time? { @pause?.end }
 
 pub fn App.is_reworked(self) -> Bool { @pause is some(paused) and paused.is_reworked }
+
+pub fn App.faults_since_report(self) -> [NewFault] {
+  if @pause is some(paused) { paused.new_faults } else { [] }
+}
 
 // Starts a new pause that ends at this time, or with none, goes live.
 fn App.choose_period(edit self, end: Time?) {
@@ -22,9 +28,13 @@ fn App.choose_period(edit self, end: Time?) {
 // Takes in the record's new lines. A pause keeps its figures for as long as they stand.
 fn App.follow_record(edit self) {
   paused = @pause else return @refresh()
-  if @report is some(current) and recheck.is_overturned(current, @kept(), @street) {
-    @pause = Pause { end: paused.end, is_reworked: true }
-    @refresh()
+  current = @report else return
+  match recheck.of_report(current, @kept(), @street) {
+    :stands(faults) => @pause = Pause { ..paused, new_faults: faults }
+    :overturned => {
+      @pause = Pause { end: paused.end, is_reworked: true }
+      @refresh()
+    }
   }
 }
 

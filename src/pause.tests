@@ -117,6 +117,15 @@ test "a detector that wasn't counted is named when it sticks, and the plan stays
   expect page.contains("step 1: 10 s later, +60/h so far") and not page.contains(reworked)
 }
 
+test "a detector that stuck during the pause is named only for as long as the log says so" {
+  on = at_second(time_at(7, 30), 1, :detector(:onward, "2", true))
+  stuck = grown(paused_plan(), [on])
+  expect warnings_in(screen_after(run_on(stuck))) == ["Church East leaves out: detector 2 stuck on"]
+
+  late_off = at_second(time_at(7, 30, 1), 1, :detector(:onward, "2", false))
+  expect screen_after(grown(stuck, [late_off])) == screen_after(paused_plan())
+}
+
 test "an interrupted cycle that was left out for its length matters only if it had a say" {
   // From 07:44, one or three of Mill's cycles stay green for a minute more.
   (long_cycles, had_a_say) = each((1, false), (3, true))

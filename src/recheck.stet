@@ -1,5 +1,6 @@
 // Checks a paused screen's report against a record that has grown since.
 import ./counting { Conditions }
+import ./detector { Fault }
 import ./excerpt { Excerpt }
 import ./readout { Readouts }
 import ./record { Record }
@@ -8,28 +9,40 @@ import ./scope { Scope }
 import ./street { Approach, Direction, Street }
 import ./survey { Survey }
 
-// Returns whether the record now rules out something that the report counted.
-pub fn is_overturned(earlier: Report, kept: Record, layout: Street) -> Bool {
+// A detector that has stuck since the report, which counted none of its readings.
+pub data NewFault { approach: Approach, name: Text, fault: Fault }
+
+// A report is overturned if the record now rules out something that it counted.
+pub type Outcome = overturned | stands(List<NewFault>)
+
+pub fn of_report(earlier: Report, kept: Record, layout: Street) -> Outcome {
   require kept.junctions.size == layout.junctions.size
 
-  claim result or still_stands(earlier, kept, layout)
+  claim result is :overturned or still_stands(earlier, kept, layout)
 
+  var new_faults = List<NewFault>()
   for junction in 0..layout.junctions.size {
     for direction in Direction.all {
       approach = Approach { junction, direction }
       excerpt = Excerpt { kept, layout, approach, period: earlier.period }
-      if overturns(excerpt, earlier.survey(approach)) { return true }
+      :stands(here) = of_survey(earlier.survey(approach), excerpt) else return :overturned
+      new_faults += here
     }
   }
 
-  false
+  :stands(new_faults)
 }
 
-fn overturns(excerpt: Excerpt, found: Survey) -> Bool {
-  claim result or survey_stands(found, excerpt.scope())
+fn of_survey(found: Survey, excerpt: Excerpt) -> Outcome {
+  claim result is :overturned or survey_stands(found, excerpt.scope())
 
   faults = Readouts.new(excerpt).faults()
-  faults.any(fault => found.heard.has(fault.0)) or counts_other_cycles(found, excerpt)
+  if faults.any(fault => found.heard.has(fault.0)) or counts_other_cycles(found, excerpt) {
+    return :overturned
+  }
+
+  unnamed = faults.filter(fault => found.faults.all(known => known.0 != fault.0))
+  :stands(unnamed.map(((name, fault)) => NewFault { approach: excerpt.approach, name, fault }))
 }
 
 // A cycle of an odd length isn't counted, but may have had a say in which are. So this picks from

@@ -2,9 +2,7 @@
 import extra/term_ui as ui
 import extra/tui { Style }
 import ./app { App }
-import ./excerpt { Excerpt }
 import ./fit
-import ./readout { Readouts }
 import ./report { Report }
 import ./street { Approach }
 import ./words
@@ -35,17 +33,9 @@ pub fn show(state: App, columns: Size, rows: Size) {
 // Returns what's been left out of an approach, other than cycles.
 fn omissions(state: App, current: Report, approach: Approach) -> List<Text> {
   found = current.survey(approach)
-
-  // During a pause, a detector that had no reading counted may have stuck since.
-  newer = Readouts.new(Excerpt {
-    kept: state.kept(),
-    layout: state.street,
-    approach,
-    period: current.period,
-  })
-    .faults()
-    .filter(fault => found.faults.all(known => known.0 != fault.0))
-
+  newer = state.faults_since_report()
+    .filter(each => each.approach == approach)
+    .map(each => (each.name, each.fault))
   var said = (found.faults + newer).map(((name, fault)) => "detector {name} {fault.description}")
   if found.unplaced > 0 {
     said.push("{found.unplaced.with_noun("vehicle", "vehicles")} before the first lamp change")
