@@ -3,15 +3,10 @@
 
 A faulty log has to take about as much processor time as ordinary traffic with as many lines.
 """
-import fcntl
-import json
-import os
-import pty
-import select
-import struct
-import subprocess
-import termios
 import time
+
+from driver import Terminal
+from inputs import DIRECTIONS, LAMP_CHANGES, write_street
 
 SECONDS = 3 * 24 * 3600
 NAMES = ["Mill", "Church"]
@@ -21,9 +16,9 @@ def lamps(names):
     return [
         (start + second, f"{name},{color},{direction}")
         for start in range(0, SECONDS, 60)
-        for second, color in [(0, "red"), (30, "green"), (57, "amber")]
+        for second, color in LAMP_CHANGES
         for name in names
-        for direction in ["East", "West"]
+        for direction in DIRECTIONS
     ]
 
 
@@ -32,41 +27,19 @@ def each_second(*events):
     return [(second, events[second % len(events)]) for second in range(SECONDS)]
 
 
-def processor_time(events, mode=b"live"):
+def processor_time(events, mode="live"):
     """Returns the seconds that it takes to load a log, choose a few periods and the busiest, and quit."""
     with open("log.csv", "w") as file:
         for second, event in sorted(events, key=lambda each: each[0]):
             file.write(time.strftime(f"%Y-%m-%dT%H:%M:%SZ,{event}\n", time.gmtime(second)))
 
-    keyboard, terminal = pty.openpty()
-    fcntl.ioctl(terminal, termios.TIOCSWINSZ, struct.pack("4H", 24, 80, 0, 0))
-    command = [os.environ["PROGRAM"], "follow", "street.json", "log.csv"]
-    program = subprocess.Popen(command, stdin=terminal, stdout=terminal)
-    deadline = time.monotonic() + 50
-
-    def read():
-        assert time.monotonic() < deadline, "the screen froze"
-        return os.read(keyboard, 1 << 16) if select.select([keyboard], [], [], 0.02)[0] else b""
-
-    try:
-        while mode not in read():
-            os.write(keyboard, b"\x0c")  # Ctrl-L redraws all of the screen.
-
-        before = os.times()
-        os.write(keyboard, b"wwwbq")
-        while program.poll() is None:
-            read()
-
-        assert program.returncode == 0
-        after = os.times()
-        return sum(after[2:4]) - sum(before[2:4])
-    finally:
-        program.kill()
+    with Terminal() as screen:
+        screen.wait_for(mode)
+        screen.press("wwwb")
+        return screen.quit()
 
 
-with open("street.json", "w") as file:
-    junctions = [{"name": name, "travel_seconds": 30, "onward_detectors": ["1"]} for name in NAMES]
-    json.dump({"name": "High Street", "onward": "East", "back": "West", "junctions": junctions}, file)
+write_street(NAMES, onward_detectors=["1"])
 
 # Each kind of line floods the log.
 floods = {
@@ -88,6 +61,6 @@ traffic = each_second("Mill,on,East,1", "Mill,off,East,1")
 usual = processor_time(lamps(NAMES) + traffic)
 times = {fault: processor_time(events) for fault, events in faults.items()}
 first_hour = [each for each in lamps(NAMES) if each[0] < 3600]
-times["lamps that fall silent"] = processor_time(first_hour + traffic, b"stale")
+times["lamps that fall silent"] = processor_time(first_hour + traffic, "stale")
 slow = {fault: round(seconds, 1) for fault, seconds in times.items() if seconds > 10 * usual + 0.5}
 assert not slow, f"ordinary traffic takes {usual:.1f} s, but these take: {slow}"
