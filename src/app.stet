@@ -138,14 +138,13 @@ pub fn App.try_suggestion(edit self) { @own_shift = none }
 // Makes the shifts that are on the screen. Only the simulated street can be retimed from here.
 pub fn App.apply_shifts(edit self) {
   :demo(simulation) = @source else return
-  @source = :demo(
-    if @page is :plan(some(proposed)) {
-      simulation.all_shifted(proposed.shifts)
-    } else {
-      simulation.shifted(@selected, @tried_shift())
-    }
-  )
+  shifts: List<Shift> = if @page is :plan(some(proposed)) {
+    proposed.shifts
+  } else {
+    List.filled_by(@street.junctions.size, i => if i == @selected { @tried_shift() } else { 0 })
+  }
 
+  @source = :demo(simulation.shifted(shifts))
   @own_shift = none
   @choose_period(@paused_at())
 }

@@ -1,4 +1,4 @@
-// Signal cycles, and how a lamp's changes are cut into them.
+// Signal cycles, and how a lamp's reports are cut into them.
 import ./history { History }
 
 // Milliseconds since 1970. The range is far wider than the years that a log can name.
@@ -153,7 +153,7 @@ pub fn Lamp.new() -> Lamp { Lamp {} }
 
 // Returns false, and does nothing, if the lamp has reported since that time. A report of the color
 // that it already shows isn't a change.
-pub fn Lamp.change(edit self, at: Time, color: Color) -> Bool {
+pub fn Lamp.add_report(edit self, at: Time, color: Color) -> Bool {
   claim result == not ((old @reports).items().last() is some(last) and at < last.0)
   claim if result {
     @reports.items() == (old @reports).items() + [(at, color)]
@@ -200,7 +200,7 @@ pub fn Lamp.cycles_between(self, from: Time, to: Time) -> List<Cycle> {
   claim result.filter(each => from < each.end <= to)
     == @finished().filter(each => from < each.end <= to)
 
-  // Nothing is left uncovered, apart from the time before the lamp's first change.
+  // Nothing is left uncovered, apart from the time before the lamp's first report.
   claim if from <= to and @cycles.size > 0 and @cycles[0].start <= to {
     result.size > 0
       and result[0].start <= max(from, @cycles[0].start)

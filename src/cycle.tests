@@ -1,6 +1,6 @@
-fn lamp_with(changes: [(Time, Color)]) -> Lamp {
+fn lamp_with(reports: [(Time, Color)]) -> Lamp {
   var lamp = Lamp.new()
-  for (at, color) in changes { expect lamp.change(at, color) }
+  for (at, color) in reports { expect lamp.add_report(at, color) }
   lamp
 }
 
@@ -27,30 +27,30 @@ test "a red that's missing from the log leaves a cycle with no red" {
     == [Cycle { start: 130, green_at: 130, amber_at: 131, end: 131 }]
 }
 
-test "a change from before the latest one is refused" {
+test "a lamp's report from before its latest one is refused" {
   var lamp = lamp_with([(0, :red), (40, :green)])
-  expect not lamp.change(39, :amber)
+  expect not lamp.add_report(39, :amber)
   expect lamp == lamp_with([(0, :red), (40, :green)])
 }
 
 type Gap = Int where 0 <= it <= 3
 type Instant = Int where 0 <= it <= 40
 
-test "each instant is in one cycle, with the color of the latest change" (
+test "each instant is in one cycle, with the color of the latest report" (
   steps: List<(Gap, Color)>,
   from: Instant,
   to: Instant,
 ) {
-  var changes = List<(Time, Color)>(), now = 0
+  var reports = List<(Time, Color)>(), now = 0
   for (gap, color) in steps {
     now += gap
-    changes.push((now, color))
+    reports.push((now, color))
   }
 
-  cycles = lamp_with(changes).cycles_between(from, to)
+  cycles = lamp_with(reports).cycles_between(from, to)
   for at in from..=to {
     colors = cycles.filter(cycle => cycle.contains(at)).map(cycle => cycle.color_at(at))
-    match changes.last_where(change => change.0 <= at) {
+    match reports.last_where(report => report.0 <= at) {
       some((_, color)) => expect colors == [color]
       none => expect colors.is_empty()
     }

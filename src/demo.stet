@@ -59,15 +59,8 @@ pub type Demo {
 
 pub fn Demo.new() -> Demo { simulated(first_offsets, 30 * 60_000) }
 
-// Returns the same morning over again, with one junction's timing shifted.
-pub fn Demo.shifted(self, junction: Size, shift: Shift) -> Demo {
-  var offsets = @offsets
-  offsets[junction] += shift * 1000
-  simulated(offsets, @now - start)
-}
-
-// The same, with a shift for every junction.
-pub fn Demo.all_shifted(self, shifts: [Shift]) -> Demo {
+// Returns the same morning over again, with a shift for each junction.
+pub fn Demo.shifted(self, shifts: [Shift]) -> Demo {
   require shifts.size == layout.junctions.size
 
   var offsets = @offsets

@@ -17,7 +17,7 @@ test "following the advice gains about what was estimated" {
   :shift(shift) = assessment.advice else panic("Church Road needs a shift")
   expect -15 <= shift <= -8
 
-  after = before.shifted(1, shift).latest_report()
+  after = before.shifted([0, shift, 0, 0]).latest_report()
   estimate = assessment.trial(shift).hourly_gain()
   gain = after.hourly_on_green(1) - before.latest_report().hourly_on_green(1)
   expect estimate > 300 and estimate * 3 / 4 <= gain <= estimate * 5 / 4
@@ -36,7 +36,7 @@ fn Report.hourly_on_green_in_all(self) -> Int {
 test "following the plan gains about what was estimated" {
   before = Demo.new().latest_report()
   proposed = Plan.new(before, [false; 4])
-  after = Demo.new().all_shifted(proposed.shifts).latest_report()
+  after = Demo.new().shifted(proposed.shifts).latest_report()
   :shift(shift) = before.assessments[1].advice else panic("Church Road needs a shift")
   estimate = proposed.hourly_gain()
   expect estimate >= before.assessments[1].trial(shift).hourly_gain()
@@ -49,7 +49,7 @@ test "a shift leaves the length and order of the phases unchanged" {
   shift = each(-15, 1, 15)
   approach = Approach { junction: 1, direction: each(Direction.all) }
   before = Demo.new().latest_report().survey(approach).rows
-  after = Demo.new().shifted(1, shift).latest_report().survey(approach).rows
+  after = Demo.new().shifted([0, shift, 0, 0]).latest_report().survey(approach).rows
   for i in 2..20 {
     expect after.any(row => row.cycle == before[i].cycle.shifted(shift * 1000))
   }

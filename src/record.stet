@@ -149,7 +149,7 @@ fn JunctionRecord.add(edit self, new: Entry) -> Bool {
 
   match new.event {
     :lamp(direction, color) => {
-      if not @approaches[Int(direction)].lamp.change(new.at, color) { return false }
+      if not @approaches[Int(direction)].lamp.add_report(new.at, color) { return false }
     }
     :detector(direction, name, is_on) => {
       edit sensor = @approaches[Int(direction)].detectors.get_or_insert(name, Detector.new())
