@@ -277,6 +277,8 @@ pub fn advise(legs: [Leg], trials: [Trial]) -> Advice {
   claim result.is_due(legs, trials)
 
   // A suggested shift gains vehicles over all of the legs together, and none of them is unseen.
+  // This follows from `is_due`, but stays as a second check of the harm that matters most, in case
+  // a slip there or in `beats_chance` matched one in the code.
   claim if result is :shift(shift) {
     (any trial in trials { trial.shift == shift and trial.hourly_gain() > 0 })
       and every leg in legs { leg.samples.size >= 5 }
@@ -305,13 +307,6 @@ fn best_trial(trials: [Trial]) -> Trial? {
     best.is_best_of(trials)
   } else {
     every trial in trials { not trial.beats_chance() }
-  }
-
-  claim if result is some(best) { trials.has(best) and best.hourly_gain() > 0 }
-  claim every trial in trials {
-    if trial.is_clear_gain() {
-      result is some(best) and best.hourly_gain() >= trial.hourly_gain()
-    }
   }
 
   trials

@@ -66,20 +66,15 @@ pub spec fn Survey.is_of(self, subject: Scope) -> Bool {
 pub fn of_approach(excerpt: Excerpt) -> Survey {
   claim result.is_of(excerpt.scope())
 
-  // An arrival is within its row's cycle, and no other row's cycle overlaps that.
+  // An arrival is within its row's cycle, and no other row's cycle overlaps that. These stay as a
+  // second check that it's in just one cycle, since they don't use scope.stet, and harm.stet
+  // doesn't cover that rule. Only they say that the rows are in order.
   claim every row in result.rows {
     every arrival in row.arrivals { row.cycle.start <= arrival.at < row.cycle.end }
   }
 
   claim every j in 0..result.rows.size {
     every i in 0..j { result.rows[i].cycle.end <= result.rows[j].cycle.start }
-  }
-
-  // No cycle that priority touched is counted.
-  claim every row in result.rows {
-    if row.status is :counted {
-      not excerpt.junction().had_priority(row.cycle.start, row.cycle.end)
-    }
   }
 
   conditions = Conditions.new(excerpt)
@@ -158,15 +153,6 @@ proof fn filter_twice(cycles: [Cycle], wide: fn(Cycle) -> Bool, narrow: fn(Cycle
 }
 
 pub fn Survey.samples(self) -> List<Sample> {
-  // Only cycles that count get through, and of their arrivals, only the sound ones.
-  claim every sample in result {
-    any row in @rows {
-      row.status is :counted
-        and row.cycle == sample.cycle
-        and every at in sample.times { row.arrivals.has(Arrival { at, trust: :sound }) }
-    }
-  }
-
   claim every subject: Scope {
     if @is_of(subject) { subject.yields(result) }
   }
@@ -177,8 +163,6 @@ pub fn Survey.samples(self) -> List<Sample> {
         and @selection.length_varies == subject.length_varies(result.map(sample => sample.cycle))
     }
   }
-
-  claim result.size == @rows.count(row => row.status is :counted)
 
   counted = @rows.filter(row => row.status is :counted)
   samples = counted.map(row => Sample { cycle: row.cycle, times: sound_times(row.arrivals) })
@@ -198,7 +182,6 @@ pub fn Survey.samples(self) -> List<Sample> {
 }
 
 fn sound_times(arrivals: [Arrival]) -> List<Time> {
-  claim every at in result { arrivals.has(Arrival { at, trust: :sound }) }
   claim every at: Time {
     result.count(each => each == at) == count_sound_at(arrivals, at)
   }
