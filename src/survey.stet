@@ -24,45 +24,6 @@ pub data Survey {
 // A cycle that counts, and when its vehicles arrived. Advice is worked out from these alone.
 pub data Sample { cycle: Cycle, times: List<Time> }
 
-// Each row has every vehicle that came in its cycle, once, and knows the color that it met.
-spec fn Survey.has_arrivals_of(self, subject: Scope) -> Bool {
-  every row in @rows {
-    row.cycle.agrees_with(subject.lamp().reports.items()) and every at: Time {
-      is_here = row.cycle.start <= at < row.cycle.end and subject.includes(at)
-      count_at(row.arrivals, at) == (if is_here { subject.vehicles_at(at) } else { 0 })
-        and count_sound_at(row.arrivals, at)
-          == if is_here { subject.sound_vehicles_at(at) } else { 0 }
-    }
-  }
-}
-
-// Each instant of the period since the lamp's first report is in exactly one row.
-spec fn Survey.covers(self, subject: Scope) -> Bool {
-  every at: Time {
-    if subject.includes(at)
-        and subject.lamp().reports.items().first() is some(first)
-        and first.0 <= at {
-      @rows.count(row => row.cycle.start <= at < row.cycle.end) == 1
-    }
-  }
-}
-
-spec fn counted_cycles(rows: [Row]) -> [Cycle] {
-  rows.filter(row => row.status is :counted).map(row => row.cycle)
-}
-
-pub spec fn Survey.is_of(self, subject: Scope) -> Bool {
-  opaque
-
-  @covers(subject)
-    and @has_arrivals_of(subject)
-    and @selection.counted == counted_cycles(@rows)
-    and subject.counts_just(@selection.counted)
-    and @detector_out == subject.first_out(@selection.counted)
-    and @selection.length_varies == subject.length_varies(@selection.counted)
-    and every name: Text { @heard.has(name) == subject.hears(name, @selection.counted) }
-}
-
 pub fn of_approach(excerpt: Excerpt) -> Survey {
   claim result.is_of(excerpt.scope())
 
@@ -113,80 +74,6 @@ fn cycles_of(excerpt: Excerpt) -> List<Cycle> {
   cycles = excerpt.lamp().cycles_between(known.from, known.to)
   proof finds_candidates(cycles, subject, known)
   cycles
-}
-
-// Returns the first of the approach's listed detectors that wasn't heard.
-fn first_out(excerpt: Excerpt, heard: [Text]) -> Text? {
-  claim every cycles: [Cycle] {
-    if every name: Text { heard.has(name) == excerpt.scope().hears(name, cycles) } {
-      result == excerpt.scope().first_out(cycles)
-    }
-  }
-
-  excerpt.layout.listed_detectors(excerpt.approach).first_where(name => not heard.has(name))
-}
-
-// Every candidate ends within the part of the period that's known, so none lies outside its cycles.
-proof fn finds_candidates(cycles: [Cycle], subject: Scope, known: Period) {
-  require subject.junction().latest is some(now)
-    and known.from == subject.period.from
-    and known.to == min(subject.period.to, now)
-  require cycles.filter(each => known.from < each.end <= known.to)
-    == subject.lamp().finished().filter(each => known.from < each.end <= known.to)
-
-  claim cycles.filter(each => subject.admits(each)) == subject.candidates()
-
-  filter_twice(cycles, each => known.from < each.end <= known.to, each => subject.admits(each))
-  filter_twice(
-    subject.lamp().finished(),
-    each => known.from < each.end <= known.to,
-    each => subject.admits(each),
-  )
-}
-
-proof fn filter_twice(cycles: [Cycle], wide: fn(Cycle) -> Bool, narrow: fn(Cycle) -> Bool) {
-  require every each in cycles {
-    if narrow(each) { wide(each) }
-  }
-
-  claim cycles.filter(wide).filter(narrow) == cycles.filter(narrow)
-}
-
-pub fn Survey.samples(self) -> List<Sample> {
-  claim every subject: Scope {
-    if @is_of(subject) { subject.yields(result) }
-  }
-
-  claim every subject: Scope {
-    if @is_of(subject) {
-      @detector_out == subject.first_out(result.map(sample => sample.cycle))
-        and @selection.length_varies == subject.length_varies(result.map(sample => sample.cycle))
-    }
-  }
-
-  counted = @rows.filter(row => row.status is :counted)
-  samples = counted.map(row => Sample { cycle: row.cycle, times: sound_times(row.arrivals) })
-  prove samples.map(sample => sample.cycle) == counted_cycles(@rows)
-  prove every subject: Scope {
-    if @is_of(subject) { subject.yields(samples) }
-  } by {
-    prove every i, sample in samples { subject.admits(sample.cycle) and @rows.has(counted[i]) }
-    prove every i, sample in samples {
-      every at: Time {
-        if sample.cycle.start <= at < sample.cycle.end { subject.includes(at) }
-      }
-    }
-  }
-
-  samples
-}
-
-fn sound_times(arrivals: [Arrival]) -> List<Time> {
-  claim every at: Time {
-    result.count(each => each == at) == count_sound_at(arrivals, at)
-  }
-
-  arrivals.filter(arrival => arrival.trust is :sound).map(arrival => arrival.at)
 }
 
 fn place(cycles: [Cycle], arrivals: [Arrival], conditions: Conditions, usual: Cycle?) -> List<Row> {
@@ -242,4 +129,117 @@ fn arrivals_in(subject: Cycle, arrivals: [Arrival]) -> [Arrival] {
   first = arrivals.partition_point(each => each.at < subject.start)
   end = arrivals.partition_point(each => each.at < subject.end)
   arrivals[first..end]
+}
+
+// Returns the first of the approach's listed detectors that wasn't heard.
+fn first_out(excerpt: Excerpt, heard: [Text]) -> Text? {
+  claim every cycles: [Cycle] {
+    if every name: Text { heard.has(name) == excerpt.scope().hears(name, cycles) } {
+      result == excerpt.scope().first_out(cycles)
+    }
+  }
+
+  excerpt.layout.listed_detectors(excerpt.approach).first_where(name => not heard.has(name))
+}
+
+pub fn Survey.samples(self) -> List<Sample> {
+  claim every subject: Scope {
+    if @is_of(subject) { subject.yields(result) }
+  }
+
+  claim every subject: Scope {
+    if @is_of(subject) {
+      @detector_out == subject.first_out(result.map(sample => sample.cycle))
+        and @selection.length_varies == subject.length_varies(result.map(sample => sample.cycle))
+    }
+  }
+
+  counted = @rows.filter(row => row.status is :counted)
+  samples = counted.map(row => Sample { cycle: row.cycle, times: sound_times(row.arrivals) })
+  prove samples.map(sample => sample.cycle) == counted_cycles(@rows)
+  prove every subject: Scope {
+    if @is_of(subject) { subject.yields(samples) }
+  } by {
+    prove every i, sample in samples { subject.admits(sample.cycle) and @rows.has(counted[i]) }
+    prove every i, sample in samples {
+      every at: Time {
+        if sample.cycle.start <= at < sample.cycle.end { subject.includes(at) }
+      }
+    }
+  }
+
+  samples
+}
+
+fn sound_times(arrivals: [Arrival]) -> List<Time> {
+  claim every at: Time {
+    result.count(each => each == at) == count_sound_at(arrivals, at)
+  }
+
+  arrivals.filter(arrival => arrival.trust is :sound).map(arrival => arrival.at)
+}
+
+// Each row has every vehicle that came in its cycle, once, and knows the color that it met.
+spec fn Survey.has_arrivals_of(self, subject: Scope) -> Bool {
+  every row in @rows {
+    row.cycle.agrees_with(subject.lamp().reports.items()) and every at: Time {
+      is_here = row.cycle.start <= at < row.cycle.end and subject.includes(at)
+      count_at(row.arrivals, at) == (if is_here { subject.vehicles_at(at) } else { 0 })
+        and count_sound_at(row.arrivals, at)
+          == if is_here { subject.sound_vehicles_at(at) } else { 0 }
+    }
+  }
+}
+
+// Each instant of the period since the lamp's first report is in exactly one row.
+spec fn Survey.covers(self, subject: Scope) -> Bool {
+  every at: Time {
+    if subject.includes(at)
+        and subject.lamp().reports.items().first() is some(first)
+        and first.0 <= at {
+      @rows.count(row => row.cycle.start <= at < row.cycle.end) == 1
+    }
+  }
+}
+
+spec fn counted_cycles(rows: [Row]) -> [Cycle] {
+  rows.filter(row => row.status is :counted).map(row => row.cycle)
+}
+
+pub spec fn Survey.is_of(self, subject: Scope) -> Bool {
+  opaque
+
+  @covers(subject)
+    and @has_arrivals_of(subject)
+    and @selection.counted == counted_cycles(@rows)
+    and subject.counts_just(@selection.counted)
+    and @detector_out == subject.first_out(@selection.counted)
+    and @selection.length_varies == subject.length_varies(@selection.counted)
+    and every name: Text { @heard.has(name) == subject.hears(name, @selection.counted) }
+}
+
+// Every candidate ends within the part of the period that's known, so none lies outside its cycles.
+proof fn finds_candidates(cycles: [Cycle], subject: Scope, known: Period) {
+  require subject.junction().latest is some(now)
+    and known.from == subject.period.from
+    and known.to == min(subject.period.to, now)
+  require cycles.filter(each => known.from < each.end <= known.to)
+    == subject.lamp().finished().filter(each => known.from < each.end <= known.to)
+
+  claim cycles.filter(each => subject.admits(each)) == subject.candidates()
+
+  filter_twice(cycles, each => known.from < each.end <= known.to, each => subject.admits(each))
+  filter_twice(
+    subject.lamp().finished(),
+    each => known.from < each.end <= known.to,
+    each => subject.admits(each),
+  )
+}
+
+proof fn filter_twice(cycles: [Cycle], wide: fn(Cycle) -> Bool, narrow: fn(Cycle) -> Bool) {
+  require every each in cycles {
+    if narrow(each) { wide(each) }
+  }
+
+  claim cycles.filter(wide).filter(narrow) == cycles.filter(narrow)
 }
